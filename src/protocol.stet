@@ -1,0 +1,30 @@
+// Parses a line into a request. README.md lists the commands.
+must not panic
+
+import ./rejection { Rejection }
+import ./units { Grams, Mass, Name, Portion }
+
+pub type Request = submit(name: Name, mass: Mass, portion: Portion) | query(Query)
+
+pub type Query = sample(name: Name)
+
+pub fn parse(line: [u8]) -> Request {
+  text = line.utf8() else fail Rejection.unknown
+  match text.words().list()[..] {
+    ["SUBMIT", name, mass, portion] =>
+      :submit(parse_name(name), parse_mass(mass), parse_portion(portion))
+    ["SAMPLE", name] => :query(:sample(parse_name(name)))
+    [word, ..] if is_command(word) => fail Rejection.bad
+    else => fail Rejection.unknown
+  }
+}
+
+fn is_command(word: Str) -> Bool { word is "SUBMIT" | "SAMPLE" }
+
+fn parse_name(word: Str) -> Name { Name.of(word) else fail Rejection.bad }
+
+fn parse_grams(word: Str) -> Grams { Grams.read(word) else fail Rejection.bad }
+
+fn parse_mass(word: Str) -> Mass { Mass.of(parse_grams(word)) else fail Rejection.bad }
+
+fn parse_portion(word: Str) -> Portion { Portion.of(parse_grams(word)) else fail Rejection.bad }

@@ -1,0 +1,62 @@
+// Handles one connection. A write gets its reply only once it's on disk, and a read sees only
+// what's on disk.
+import error
+import net
+import server/listener
+import server/rules
+import server/store
+import ./commands
+import ./protocol
+import ./queries
+import ./rejection { Rejection }
+import ./state { database }
+
+const max_line_size = 1_024
+
+pub const options: listener.Options = listener.Options {
+  idle_timeout: 1h,  // An instrument is silent while it measures.
+  request_read_timeout: 30s,
+  shutdown_timeout: 4s,
+  files_per_connection: 0,
+}
+
+pub fn handle_connection(edit connection: listener.Connection) {
+  loop {
+    connection.mark_idle()  // A shutdown doesn't wait for a connection that is between requests.
+    line = connection.read_line(max_line_size)
+    reply = respond(line) catch e {
+      match e {
+        // The client may be speaking another protocol, so its later lines mustn't run as commands.
+        Rejection(:unknown) => return connection.send("ERR unknown\n")
+        Rejection(reason) => "ERR {reason.name}"
+        error.Error(failure) => {
+          Log.line("the store failed: {failure}")
+          return connection.send("ERR down\n")
+        }
+      }
+    }
+
+    connection.send("{reply}\n")
+  }
+}
+
+fn respond(line: [u8]) -> Text {
+  match protocol.parse(line) {
+    :submit(name, mass, portion) => {
+      database.change(
+        rules.no_caller(),
+        (state, _) => commands.submit(edit state, name, mass, portion),
+      )
+      "OK"
+    }
+    :query(query) => store.read_state(database.state(), state => queries.run(state, query))
+  }
+}
+
+pub fn send_goodbye(socket: net.Conn, reason: listener.EndReason) {
+  match reason {
+    :full => _ = Net.write(socket, "ERR down\n")
+    :too_long => _ = Net.write(socket, "ERR unknown\n")
+    :draining | :idle | :stopped(_) | :closed | :aborted => {}
+  }
+}
