@@ -1,0 +1,118 @@
+// What one instrument should measure next, and which of its readings still wait for controls.
+//
+// Its jobs are numbered from 1, and it has one open at a time. They alternate between a *round* of
+// controls and a *stretch* of ore, so the round that closes one stretch also opens the next.
+must not panic
+
+import server/store
+import ./controls { Control }
+
+pub type JobNumber = Size
+pub type Round = List<Control> where not it.is_empty()
+
+pub type Instrument {
+  pub readonly last_job: JobNumber = 0,
+  pub readonly is_busy: Bool = false,  // The last job is still open.
+  pub readonly is_trusted: Bool = false,  // A whole round has passed, and nothing has failed since.
+  pub readonly due: List<Control> = [],  // What's left of the round, from its open job on.
+  pub readonly held: List<JobNumber> = [],  // The ore that it has read since that round.
+}
+  // Ore is only ever measured or held after a round that passed.
+  claim if not @is_trusted { @held.is_empty() and not (@is_busy and @due.is_empty()) }
+
+  // Only a control that passes can earn trust, and only a verdict lets go of a held reading.
+  claim every method except [pass_control] {
+    if @is_trusted { old @is_trusted }
+  }
+  claim every method except [pass_control, distrust] { @held.starts_with(old @held) }
+
+pub Instrument is store.Row
+
+pub fn Instrument.new() -> Instrument {
+  claim not result.is_trusted and not result.is_busy and result.due.is_empty()
+
+  Instrument {}
+}
+
+pub fn Instrument.is_measuring_ore(self) -> Bool { @is_busy and @due.is_empty() }
+
+pub fn Instrument.is_measuring_control(self) -> Bool { @is_busy and not @due.is_empty() }
+
+pub type Work = ore | control(Control)
+
+// Opens the next job, unless there's nothing to do.
+pub fn Instrument.start_job(
+  edit self,
+  round: Round,
+  stretch_size: Size,
+  is_ore_waiting: Bool,
+) -> Work? {
+  require not @is_busy, @last_job < 1 << 56
+
+  claim (result is some(:ore))
+    == (is_ore_waiting
+      and old @is_trusted
+      and old @due.is_empty()
+      and old @held.size < stretch_size)
+
+  // Neither waiting ore nor a held reading is left stranded, and no control is wasted.
+  claim (result is none) == (not is_ore_waiting and old @held.is_empty() and old @due.is_empty())
+
+  // A round begins with all of its controls, and none is skipped.
+  claim if result is some(:control(control)) {
+    @due == (if old @due.is_empty() { round } else { old @due }) and control == @due[0]
+  }
+
+  claim if result is none { identical(self, old self) } else { @is_busy }
+
+  if @due.is_empty() {
+    if not is_ore_waiting and @held.is_empty() { return none }
+    can_take_ore = is_ore_waiting and @is_trusted and @held.size < stretch_size
+    if not can_take_ore { @due = round }
+  }
+
+  @last_job += 1
+  @is_busy = true
+  if @due.first() is some(control) { :control(control) } else { :ore }
+}
+
+// Closes an ore job, whose reading now waits for the next round.
+pub fn Instrument.hold_reading(edit self) {
+  require @is_measuring_ore()
+  claim @held == old @held + [@last_job]
+
+  @held.push(@last_job)
+  @is_busy = false
+}
+
+// Closes a control that passed, and returns the jobs to release.
+pub fn Instrument.pass_control(edit self) -> List<JobNumber> {
+  require @is_measuring_control()
+
+  claim @due == (old @due)[1..]
+  claim if @due.is_empty() {
+    result == old @held and @held.is_empty() and @is_trusted
+  } else {
+    result.is_empty() and @held == old @held and @is_trusted == old @is_trusted
+  }
+
+  // **Release.** Nothing is released unless the round before it passed too.
+  claim if not result.is_empty() { old @is_trusted }
+
+  @is_busy = false
+  _ = @due.remove(0)
+  if not @due.is_empty() { return [] }
+  @is_trusted = true
+  replace(edit @held, [])
+}
+
+// Gives up on the open job and the stretch, and returns the jobs whose readings are now in doubt.
+pub fn Instrument.distrust(edit self) -> List<JobNumber> {
+  claim result == old @held
+  claim not @is_trusted and not @is_busy and @due.is_empty()
+
+  @is_busy = false
+  @is_trusted = false
+  @due.clear()
+  replace(edit @held, [])
+}
