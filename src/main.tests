@@ -1,11 +1,43 @@
 // These tests run the real main on a simulated network, disk and clock.
 import tasks
-import server/scenarios { power_loss, start, write_bytes }
+import server/scenarios { checkpoint, close, power_loss, start, write_bytes }
 
 with scenarios
 
+const server_settings: List<Str> = [
+  "--listen",
+  "127.0.0.1:8090",
+  "--data",
+  "data",
+  "LAB_TOKENS=lab:token-that-belongs-to-lab",
+  "INSTRUMENT_TOKENS=icp:token-that-belongs-to-icp,xrf:token-that-belongs-to-xrf",
+]
+
+// Starts the server with three clients signed in, on the connections "lab", "icp" and "xrf".
 fn with_server(scenario: fn()) {
-  scenarios.run(main, settings: ["--listen", "127.0.0.1:8090", "--data", "data"], scenario)
+  scenarios.run(main, settings: server_settings, () => {
+    log_in_everyone()
+    scenario()
+  })
+}
+
+fn log_in(connection: Str, client: Str) {
+  expect send(connection, "LOGIN token-that-belongs-to-{client}") == "OK"
+}
+
+fn log_in_everyone() {
+  for client in ["lab", "icp", "xrf"] { log_in(client, client) }
+}
+
+fn reconnect_everyone() {
+  for client in ["lab", "icp", "xrf"] { close(client) }
+  log_in_everyone()
+}
+
+fn cut_power_and_restart() {
+  power_loss()
+  start([])
+  reconnect_everyone()
 }
 
 // Sends a request on the named connection, which stays open. Returns the reply, which is empty if
@@ -16,10 +48,9 @@ fn send(connection: Str, request: Str) -> Text {
 
 test "a submitted sample survives a power failure" {
   with_server(() => {
-    expect send("before", "SUBMIT S-1 30 2.5") == "OK"
-    power_loss()
-    start([])
-    expect send("after", "SAMPLE S-1") == "OK waiting 30.000"
+    expect send("lab", "SUBMIT S-1 30 2.5") == "OK"
+    cut_power_and_restart()
+    expect send("lab", "SAMPLE S-1") == "OK waiting 30.000"
   })
 }
 
@@ -47,7 +78,8 @@ test "a rejected request is told why, and changes nothing" {
 test "a line that isn't a command closes the connection, and the lines after it aren't run" {
   with_server(() => {
     for line in ["EHLO", "x".repeat(2_000)] {
-      reply = write_bytes("stranger-{line.size}", "{line}\nSUBMIT S-1 10 1\n", 1s)
+      log_in("confused-{line.size}", "lab")
+      reply = write_bytes("confused-{line.size}", "{line}\nSUBMIT S-1 10 1\n", 1s)
       expect reply.bytes() == "ERR unknown\n"
       expect reply.is_closed()
     }
@@ -58,7 +90,36 @@ test "a line that isn't a command closes the connection, and the lines after it 
 
 test "when two clients submit the same name at once, only one succeeds" {
   with_server(() => {
+    for i in 0..2 { log_in("lab-{i}", "lab") }
     replies = simulate(only: [], () => tasks.map_index(2, i => send("lab-{i}", "SUBMIT S-1 10 1")))
     expect replies.sorted() == ["ERR exists", "OK"]
+  })
+}
+
+test "nothing is run for a client whose first line isn't a valid LOGIN" {
+  with_server(() => {
+    for line in ["LOGIN wrong", "LOGIN", "LOGIN icp", "SAMPLE S-1", ""] {
+      reply = write_bytes("stranger {line}", "{line}\nSUBMIT S-1 10 1\n", 1s)
+      expect reply.bytes() == "ERR denied\n"
+      expect reply.is_closed()
+    }
+
+    expect send("lab", "SAMPLE S-1") == "ERR missing"
+  })
+}
+
+test "each kind of client has its own commands" {
+  with_server(() => {
+    for request in ["SUBMIT S-1 10 1", "SAMPLE S-1"] {
+      expect send("icp", request) == "ERR forbidden"
+    }
+  })
+}
+
+test "the server doesn't start with a token that's ambiguous, or a bad instrument name" {
+  scenarios.run(main, autostart: false, settings: server_settings, () => {
+    since = checkpoint()
+    start([each("INSTRUMENT_TOKENS=icp:token-that-belongs-to-lab", "INSTRUMENT_TOKENS=a/b:secret")])
+    expect since.exit_codes() == [2]
   })
 }

@@ -8,6 +8,12 @@ pub type Request = submit(name: Name, mass: Mass, portion: Portion) | query(Quer
 
 pub type Query = sample(name: Name)
 
+// Returns the token, if the line is a LOGIN.
+pub fn parse_login(line: [u8]) -> Text? {
+  ["LOGIN", token] = (try line.utf8()).words().list()[..] else return none
+  token
+}
+
 pub fn parse(line: [u8]) -> Request {
   text = line.utf8() else fail Rejection.unknown
   match text.words().list()[..] {

@@ -1,6 +1,7 @@
 // Why a request was rejected. The client gets "ERR" and the case's name.
 pub type Rejection =
   | unknown       // There's no such command.
+  | forbidden     // The command is for the other kind of client.
   | bad           // An argument is missing, extra, malformed or out of range.
   | missing       // There's no such sample.
   | exists        // A sample already has that name.

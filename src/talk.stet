@@ -5,6 +5,7 @@ import net
 import server/listener
 import server/rules
 import server/store
+import ./access { Caller, Tokens }
 import ./commands
 import ./protocol
 import ./queries
@@ -14,17 +15,19 @@ import ./state { database }
 const max_line_size = 1_024
 
 pub const options: listener.Options = listener.Options {
-  idle_timeout: 1h,  // An instrument is silent while it measures.
   request_read_timeout: 30s,
   shutdown_timeout: 4s,
   files_per_connection: 0,
 }
 
-pub fn handle_connection(edit connection: listener.Connection) {
+pub fn handle_connection(edit connection: listener.Connection, tokens: Tokens) {
+  caller = log_in(edit connection, tokens) else return connection.send("ERR denied\n")
+  connection.send("OK\n")
+  connection.idle_timeout = 1h  // An instrument is silent while it measures.
   loop {
     connection.mark_idle()  // A shutdown doesn't wait for a connection that is between requests.
     line = connection.read_line(max_line_size)
-    reply = respond(line) catch e {
+    reply = respond(caller, line) catch e {
       match e {
         // The client may be speaking another protocol, so its later lines mustn't run as commands.
         Rejection(:unknown) => return connection.send("ERR unknown\n")
@@ -40,8 +43,16 @@ pub fn handle_connection(edit connection: listener.Connection) {
   }
 }
 
-fn respond(line: [u8]) -> Text {
-  match protocol.parse(line) {
+fn log_in(edit connection: listener.Connection, tokens: Tokens) -> Caller? {
+  connection.mark_idle()
+  token = try protocol.parse_login(connection.read_line(max_line_size))
+  tokens.identify(connection.socket, token)
+}
+
+fn respond(caller: Caller, line: [u8]) -> Text {
+  request = protocol.parse(line)
+  if caller is not :lab { fail Rejection.forbidden }
+  match request {
     :submit(name, mass, portion) => {
       database.change(
         rules.no_caller(),
