@@ -1,27 +1,30 @@
 // A queue of ore samples for a laboratory's instruments. README.md describes its protocol.
 import cli
 import net
+import settings
 import system
 import tasks
 import server/listener
 import server/saved_state
 import server/saved_state_disk
 import ./access
+import ./plan { Plan }
 import ./state { database }
 import ./talk
 
 data Options is cli.Cli {
   listen: net.Address,  // where instruments and the lab connect
   data: cli.File,       // the folder that holds the queue and every reading
+  plan: cli.File,       // the JSON file with the standards and the limits
 }
 
-fn run_listener(address: net.Address, tokens: access.Tokens) {
+fn run_listener(address: net.Address, plan: Plan, tokens: access.Tokens) {
   has_listened = listener.serve(
     address.host,
     address.port,
     talk.options,
     port => Console.line("listening on {address.line_with_port(port)}"),
-    connection => talk.handle_connection(edit connection, tokens),
+    connection => talk.handle_connection(edit connection, plan, tokens),
     talk.send_goodbye,
   )
   if not has_listened { tasks.quit(1) }
@@ -32,8 +35,9 @@ fn run_listener(address: net.Address, tokens: access.Tokens) {
 fn main() {
   system.private_file_modes()  // so that this machine's other users can't read what it saves
   options = cli.read<Options>("assay-queue")
+  plan = settings.load(() => settings.read_json<Plan>(cli.given<Options>().plan.path()))
   tokens = access.tokens_from_env()
   with saved_state.Store = saved_state_disk.open_in(database, options.data.path()) {
-    database.upkeep().run(() => run_listener(options.listen, tokens))
+    database.upkeep().run(() => run_listener(options.listen, plan, tokens))
   }
 }

@@ -9,13 +9,19 @@ const server_settings: List<Str> = [
   "127.0.0.1:8090",
   "--data",
   "data",
+  "--plan",
+  "plan.json",
   "LAB_TOKENS=lab:token-that-belongs-to-lab",
   "INSTRUMENT_TOKENS=icp:token-that-belongs-to-icp,xrf:token-that-belongs-to-xrf",
 ]
 
+const plan_file = """
+  \{"standards": [\{"name": "mid", "grade": 1, "sd": 0.01}], "limits": \{"blank": 0.005}}
+  """
+
 // Starts the server with three clients signed in, on the connections "lab", "icp" and "xrf".
 fn with_server(scenario: fn()) {
-  scenarios.run(main, settings: server_settings, () => {
+  scenarios.run(main, settings: server_settings, files: [("plan.json", plan_file)], () => {
     log_in_everyone()
     scenario()
   })
@@ -110,16 +116,61 @@ test "nothing is run for a client whose first line isn't a valid LOGIN" {
 
 test "each kind of client has its own commands" {
   with_server(() => {
-    for request in ["SUBMIT S-1 10 1", "SAMPLE S-1"] {
+    expect send("lab", "NEXT") == "ERR forbidden"
+    for request in ["SUBMIT S-1 10 1", "SAMPLE S-1", "BENCH"] {
       expect send("icp", request) == "ERR forbidden"
     }
   })
 }
 
 test "the server doesn't start with a token that's ambiguous, or a bad instrument name" {
-  scenarios.run(main, autostart: false, settings: server_settings, () => {
-    since = checkpoint()
-    start([each("INSTRUMENT_TOKENS=icp:token-that-belongs-to-lab", "INSTRUMENT_TOKENS=a/b:secret")])
-    expect since.exit_codes() == [2]
+  scenarios.run(
+    main,
+    autostart: false,
+    settings: server_settings,
+    files: [("plan.json", plan_file)],
+    () => {
+      since = checkpoint()
+      start([
+        each("INSTRUMENT_TOKENS=icp:token-that-belongs-to-lab", "INSTRUMENT_TOKENS=a/b:secret"),
+      ])
+      expect since.exit_codes() == [2]
+    },
+  )
+}
+
+test "the server doesn't start with a plan that would weaken the controls by mistake" {
+  mid = `{"name": "mid", "grade": 1, "sd": 0.01}`
+  (standards, limits) = each(
+    ("", `{"blank": 0.005}`),
+    ("{mid}, {mid}", `{"blank": 0.005}`),
+    (`{"name": "mid", "grade": 1, "sd": 0}`, `{"blank": 0.005}`),
+    (mid, `{}`),
+    (mid, `{"blank": 0.005, "suden_sigmas": 2}`),
+    (mid, `{"blank": 0.005, "drift": [{"readings": 101, "sigmas": 0}]}`),
+  )
+  file = "\{\"standards\": [{standards}], \"limits\": {limits}}"
+  scenarios.run(
+    main,
+    autostart: false,
+    settings: server_settings,
+    files: [("plan.json", file)],
+    () => {
+      since = checkpoint()
+      start([])
+      expect since.exit_codes() == [2]
+    },
+  )
+}
+
+test "an instrument begins with a blank, which only the lab can tell, and keeps that job" {
+  with_server(() => {
+    expect send("icp", "NEXT") == "OK idle"
+    expect send("lab", "SUBMIT S-1 10 1") == "OK"
+    expect send("icp", "NEXT") == "OK job 1"
+    cut_power_and_restart()
+    expect send("icp", "NEXT") == "OK job 1"
+    expect send("lab", "BENCH") == "OK 1\nicp 1 blank -"
+    expect send("lab", "SAMPLE S-1") == "OK waiting 10.000"
   })
 }

@@ -4,9 +4,13 @@ must not panic
 import ./rejection { Rejection }
 import ./units { Grams, Mass, Name, Portion }
 
-pub type Request = submit(name: Name, mass: Mass, portion: Portion) | query(Query)
+pub type Request = lab(LabRequest) | instrument(InstrumentRequest)
 
-pub type Query = sample(name: Name)
+pub type LabRequest = submit(name: Name, mass: Mass, portion: Portion) | query(Query)
+
+pub type Query = sample(name: Name) | bench
+
+pub type InstrumentRequest = next
 
 // Returns the token, if the line is a LOGIN.
 pub fn parse_login(line: [u8]) -> Text? {
@@ -18,14 +22,16 @@ pub fn parse(line: [u8]) -> Request {
   text = line.utf8() else fail Rejection.unknown
   match text.words().list()[..] {
     ["SUBMIT", name, mass, portion] =>
-      :submit(parse_name(name), parse_mass(mass), parse_portion(portion))
-    ["SAMPLE", name] => :query(:sample(parse_name(name)))
+      :lab(:submit(parse_name(name), parse_mass(mass), parse_portion(portion)))
+    ["SAMPLE", name] => :lab(:query(:sample(parse_name(name))))
+    ["BENCH"] => :lab(:query(:bench))
+    ["NEXT"] => :instrument(:next)
     [word, ..] if is_command(word) => fail Rejection.bad
     else => fail Rejection.unknown
   }
 }
 
-fn is_command(word: Str) -> Bool { word is "SUBMIT" | "SAMPLE" }
+fn is_command(word: Str) -> Bool { word is "SUBMIT" | "SAMPLE" | "BENCH" | "NEXT" }
 
 fn parse_name(word: Str) -> Name { Name.of(word) else fail Rejection.bad }
 

@@ -1,4 +1,5 @@
 // The commands that only read.
+import ./jobs { Material }
 import ./protocol { Query }
 import ./state { State }
 
@@ -9,5 +10,31 @@ pub fn run(state: State, query: Query) -> Text {
       sample = state.sample(name)
       "OK {sample.stage.name} {sample.remaining}"
     }
+    :bench => listing(open_jobs(state))
+  }
+}
+
+fn listing(lines: [Text]) -> Text {
+  var reply = "OK {lines.size}"
+  for line in lines { reply.add("\n{line}") }
+  reply
+}
+
+fn open_jobs(state: State) -> List<Text> {
+  var lines = List<Text>()
+  for (name, instrument) in state.instruments.all().to_list() {
+    if not instrument.is_busy { continue }
+    job = state.known_job((name, instrument.last_job))
+    lines.push("{name} {instrument.last_job} {describe_material(job.material)}")
+  }
+
+  lines
+}
+
+fn describe_material(material: Material) -> Text {
+  match material {
+    :ore(sample) => "ore {sample}"
+    :control(:blank) => "blank -"
+    :control(:standard(standard)) => "standard {standard.name}"
   }
 }

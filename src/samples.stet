@@ -5,14 +5,16 @@ import server/store
 import ./rejection { Rejection }
 import ./units { Mass, Portion }
 
-pub type Stage = waiting
+pub type Stage =
+  | waiting
+  | measuring  // It's on an instrument, or its reading waits for controls.
 
 pub type Sample {
   pub readonly arrival: Int,  // Its place in the queue.
   pub readonly portion: Portion,
   pub readonly remaining: Mass,
   pub readonly stage: Stage = :waiting,
-} where remaining >= portion
+} where stage is not :waiting or remaining >= portion
 
 pub Sample is store.Row
 
@@ -24,4 +26,14 @@ pub fn Sample.new(arrival: Int, mass: Mass, portion: Portion) -> Sample {
 
   if mass < portion { fail Rejection.insufficient }
   Sample { arrival, portion, remaining: mass }
+}
+
+// The portion is used up from here on, whether or not a reading comes back.
+pub fn Sample.take_portion(edit self) {
+  require @stage is :waiting
+  claim @stage is :measuring and @remaining == old @remaining - old @portion
+  claim @portion == old @portion
+
+  @stage = :measuring
+  @remaining -= @portion
 }

@@ -7,10 +7,12 @@ import server/rules
 import server/store
 import ./access { Caller, Tokens }
 import ./commands
-import ./protocol
+import ./plan { Plan }
+import ./protocol { InstrumentRequest, LabRequest }
 import ./queries
 import ./rejection { Rejection }
 import ./state { database }
+import ./units { Name }
 
 const max_line_size = 1_024
 
@@ -20,14 +22,14 @@ pub const options: listener.Options = listener.Options {
   files_per_connection: 0,
 }
 
-pub fn handle_connection(edit connection: listener.Connection, tokens: Tokens) {
+pub fn handle_connection(edit connection: listener.Connection, plan: Plan, tokens: Tokens) {
   caller = log_in(edit connection, tokens) else return connection.send("ERR denied\n")
   connection.send("OK\n")
   connection.idle_timeout = 1h  // An instrument is silent while it measures.
   loop {
     connection.mark_idle()  // A shutdown doesn't wait for a connection that is between requests.
     line = connection.read_line(max_line_size)
-    reply = respond(caller, line) catch e {
+    reply = respond(plan, caller, line) catch e {
       match e {
         // The client may be speaking another protocol, so its later lines mustn't run as commands.
         Rejection(:unknown) => return connection.send("ERR unknown\n")
@@ -49,9 +51,15 @@ fn log_in(edit connection: listener.Connection, tokens: Tokens) -> Caller? {
   tokens.identify(connection.socket, token)
 }
 
-fn respond(caller: Caller, line: [u8]) -> Text {
-  request = protocol.parse(line)
-  if caller is not :lab { fail Rejection.forbidden }
+fn respond(plan: Plan, caller: Caller, line: [u8]) -> Text {
+  match (caller, protocol.parse(line)) {
+    (:lab, :lab(request)) => respond_to_lab(request)
+    (:instrument(name), :instrument(request)) => respond_to_instrument(plan, name, request)
+    (:lab, :instrument(_)) | (:instrument(_), :lab(_)) => fail Rejection.forbidden
+  }
+}
+
+fn respond_to_lab(request: LabRequest) -> Text {
   match request {
     :submit(name, mass, portion) => {
       database.change(
@@ -61,6 +69,18 @@ fn respond(caller: Caller, line: [u8]) -> Text {
       "OK"
     }
     :query(query) => store.read_state(database.state(), state => queries.run(state, query))
+  }
+}
+
+fn respond_to_instrument(plan: Plan, name: Name, request: InstrumentRequest) -> Text {
+  match request {
+    :next => {
+      job = database.change(
+        rules.no_caller(),
+        (state, tx) => commands.next_job(edit state, plan, name, tx.now),
+      )
+      if job is some(number) { "OK job {number}" } else { "OK idle" }
+    }
   }
 }
 

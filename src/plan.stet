@@ -1,0 +1,27 @@
+// The lab's quality control plan, which is read from a JSON file at startup.
+import json { Json }
+import ./controls { Control, Limits, Standard }
+import ./instruments { Round }
+
+pub type StretchSize = Int where 1 <= it <= 200
+
+pub data Plan {
+  standards: List<Standard>,
+  limits: Limits,
+  stretch_size: StretchSize = 20,  // The most ore samples between two rounds.
+}
+  where 1 <= standards.size <= 20, "there have to be 1 to 20 standards",
+    has_distinct_names(standards), "two standards have the same name"
+
+pub Plan is Json
+
+fn has_distinct_names(standards: [Standard]) -> Bool {
+  standards.all(one => standards.count(other => other.name == one.name) == 1)
+}
+
+// The blank comes first, where it catches what the ore left behind.
+pub fn Plan.round(self) -> Round {
+  var round: List<Control> = [:blank]
+  for standard in @standards { round.push(:standard(standard)) }
+  round
+}
