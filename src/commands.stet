@@ -1,11 +1,12 @@
 // The commands that write. Each one edits a draft of the State, which is discarded if it fails.
-import ./instruments { JobNumber }
-import ./jobs { Job, Material }
+import ./controls { Control, Failure, Point }
+import ./instruments { Instrument, JobNumber }
+import ./jobs { Job, JobKey, Material, Status }
 import ./plan { Plan }
 import ./rejection { Rejection }
 import ./samples { Sample }
-import ./state { State }
-import ./units { Mass, Name, Portion }
+import ./state { Assay, State }
+import ./units { Mass, Name, Portion, Reading }
 
 pub fn submit(edit state: State, name: Name, mass: Mass, portion: Portion) {
   if state.samples.has(name) { fail Rejection.exists }
@@ -33,6 +34,75 @@ pub fn next_job(edit state: State, plan: Plan, name: Name, now: Moment) -> JobNu
   state.jobs.insert((name, number), Job(material, now))
   state.instruments.put(name, instrument)
   number
+}
+
+// Records an instrument's reading, and returns the job's status. The same reading may be sent
+// again, but a different one may not.
+pub fn record(edit state: State, plan: Plan, key: JobKey, reading: Reading) -> Status {
+  job = state.job(key)
+  if job.status is not :open {
+    if job.reading != reading { fail Rejection.closed }
+    return job.status
+  }
+
+  name = key.0
+  var instrument = state.instrument(name)
+  status: Status = match job.material {
+    :ore(_) => {
+      instrument.hold_reading()
+      :provisional
+    }
+    :control(control) => if judge(state, plan, name, control, reading) is some(failure) {
+      doubt_stretch(edit state, name, edit instrument)
+      :failed(failure)
+    } else {
+      for number in instrument.pass_control() { release(edit state, (name, number)) }
+      :passed(instrument.due.is_empty())
+    }
+  }
+
+  edit_job(edit state, key, it => it.close(reading, status))
+  state.instruments.put(name, instrument)
+  status
+}
+
+fn judge(state: State, plan: Plan, name: Name, control: Control, reading: Reading) -> Failure? {
+  match control {
+    :blank => plan.limits.judge_blank(reading)
+    :standard(standard) => {
+      var chart = state.chart(name, standard.name, plan.limits.chart_size() - 1)
+      chart.insert(0, Point { standard, reading })
+      plan.limits.judge_standard(chart)
+    }
+  }
+}
+
+fn release(edit state: State, key: JobKey) {
+  (sample, grade) = held_reading(state, key)
+  edit_job(edit state, key, it => it.release())
+  edit_sample(edit state, sample, it => it.release())
+  assay = Assay { sample, grade, instrument: key.0, job: key.1 }
+  state.results.insert(state.results.size() + 1, assay)
+}
+
+fn doubt_stretch(edit state: State, name: Name, edit instrument: Instrument) {
+  for number in instrument.distrust() {
+    (sample, _) = held_reading(state, (name, number))
+    edit_job(edit state, (name, number), it => it.doubt())
+    edit_sample(edit state, sample, it => it.send_back())
+  }
+}
+
+fn held_reading(state: State, key: JobKey) -> (Name, Reading) {
+  job = state.known_job(key)
+  match (job.material, job.reading) {
+    (:ore(sample), some(reading)) => (sample, reading)
+    else => panic("only readings of ore are held")
+  }
+}
+
+fn edit_job(edit state: State, key: JobKey, make_edit: fn(edit Job)) {
+  if not state.jobs.update(key, make_edit) { panic("a job is never removed") }
 }
 
 fn edit_sample(edit state: State, name: Name, make_edit: fn(edit Sample)) {

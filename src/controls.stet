@@ -3,11 +3,9 @@ must not panic
 
 import ./units { Grade, Name, Reading }
 
-pub const longest_run = 100
-
 pub type Sigmas = Decimal(2)  // A number of standard deviations.
 pub type SigmaLimit = Sigmas where 0 <= it <= 100
-pub type RunLength = Int where 2 <= it <= longest_run
+pub type RunLength = Int where 2 <= it <= 100
 
 // A material of known grade, with the standard deviation that the lab expects of its readings.
 pub data Standard { name: Name, grade: Grade, sd: Grade }
@@ -33,6 +31,13 @@ pub data Limits {
 pub data Point { standard: Standard, reading: Reading }
 
 pub type Failure = blank | sudden | drift
+
+// How many readings of a standard, counting the latest, the drift rules look at.
+pub fn Limits.chart_size(self) -> Int {
+  claim result >= 1 and every rule in @drift { rule.readings <= result }
+
+  @drift.max_by(rule => rule.readings)?.readings else 1
+}
 
 // Returns why a blank failed, or none if it passed.
 pub fn Limits.judge_blank(self, reading: Reading) -> Failure? {

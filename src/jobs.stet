@@ -2,17 +2,66 @@
 must not panic
 
 import server/store
-import ./controls { Control }
+import ./controls { Control, Failure }
 import ./instruments { JobNumber }
-import ./units { Name }
+import ./units { Name, Reading }
 
 // An instrument's jobs sort in the order that it did them.
 pub type JobKey = (Name, JobNumber)
 
 pub type Material = ore(sample: Name) | control(Control)
 
-pub type Job { pub readonly material: Material, pub readonly started: Moment }
+pub type Status =
+  | open         // There's no answer yet.
+  | provisional  // Ore that waits for the next round.
+  | released     // Ore whose reading is in the results.
+  | doubted      // Ore whose next round didn't pass.
+  | passed(ends_round: Bool)
+  | failed(Failure)
+
+pub type Job {
+  pub readonly material: Material,
+  pub readonly started: Moment,
+  pub readonly reading: Reading? = none,
+  pub readonly status: Status = :open,
+} where status is not :open or reading is none
+  // A reading is never overwritten, or moved to other material.
+  claim every method { @material == old @material }
+  claim every method {
+    if old @status is not :open { @reading == old @reading and @status is not :open }
+  }
 
 pub Job is store.Row
 
 pub fn Job.new(take material: Material, now: Moment) -> Job { Job { material, started: now } }
+
+pub fn Job.close(edit self, reading: Reading?, status: Status) {
+  require @status is :open, status is not :open
+  claim @reading == reading and @status == status
+
+  @status = status
+  @reading = reading
+}
+
+pub fn Job.release(edit self) {
+  require @status is :provisional
+
+  @status = :released
+}
+
+pub fn Job.doubt(edit self) {
+  require @status is :provisional
+
+  @status = :doubted
+}
+
+pub fn Status.describe(self) -> Text {
+  match self {
+    :open => "open"
+    :provisional => "provisional"
+    :released => "released"
+    :doubted => "doubted"
+    :passed(_) => "passed"
+    :failed(failure) => "failed {failure.name}"
+  }
+}

@@ -52,6 +52,20 @@ fn send(connection: Str, request: Str) -> Text {
   write_bytes(connection, "{request}\n", 10s).bytes().utf8_lossy().trim_end()
 }
 
+// Has an instrument take its next job and report this reading, and returns the job's status.
+fn measure(instrument: Str, reading: Str) -> Text {
+  job = send(instrument, "NEXT").trim_prefix("OK job ")
+  send(instrument, "READING {job} {reading}").trim_prefix("OK ")
+}
+
+fn pass_round(instrument: Str) {
+  expect measure(instrument, "0") == "passed"
+  expect measure(instrument, "1") == "passed"
+}
+
+// Each sample has a portion of 10 g.
+fn submit(name: Str, grams: Int) { expect send("lab", "SUBMIT {name} {grams} 10") == "OK" }
+
 test "a submitted sample survives a power failure" {
   with_server(() => {
     expect send("lab", "SUBMIT S-1 30 2.5") == "OK"
@@ -117,7 +131,7 @@ test "nothing is run for a client whose first line isn't a valid LOGIN" {
 test "each kind of client has its own commands" {
   with_server(() => {
     expect send("lab", "NEXT") == "ERR forbidden"
-    for request in ["SUBMIT S-1 10 1", "SAMPLE S-1", "BENCH"] {
+    for request in ["SUBMIT S-1 10 1", "SAMPLE S-1", "BENCH", "RESULTS 0"] {
       expect send("icp", request) == "ERR forbidden"
     }
   })
@@ -172,5 +186,93 @@ test "an instrument begins with a blank, which only the lab can tell, and keeps 
     expect send("icp", "NEXT") == "OK job 1"
     expect send("lab", "BENCH") == "OK 1\nicp 1 blank -"
     expect send("lab", "SAMPLE S-1") == "OK waiting 10.000"
+  })
+}
+
+test "a reading is provisional until the whole of the next round has passed" {
+  with_server(() => {
+    submit("A", 30)
+    pass_round("icp")
+    expect measure("icp", "0.62") == "provisional"
+    expect measure("icp", "0") == "passed"
+    expect send("icp", "ACK 3") == "OK provisional"
+    expect send("lab", "RESULTS 0") == "OK 0"
+
+    cut_power_and_restart()
+    expect measure("icp", "1.01") == "passed"
+    expect send("icp", "ACK 3") == "OK released"
+    expect send("lab", "RESULTS 0") == "OK 1\n1 A 0.6200 icp 3"
+    expect send("lab", "SAMPLE A") == "OK released 20.000"
+    expect send("icp", "NEXT") == "OK idle"
+  })
+}
+
+test "a failed control requeues its stretch ahead of newer ore, and flags what's too small" {
+  is_blank_bad = each(true, false)
+  with_server(() => {
+    submit("A", 19)
+    submit("B", 20)
+    pass_round("icp")
+    for _ in 0..2 { expect measure("icp", "0.5") == "provisional" }
+    expect send("icp", "NEXT") == "OK job 5"
+    submit("A2", 20)
+    if is_blank_bad {
+      expect measure("icp", "0.2") == "failed blank"
+    } else {
+      expect measure("icp", "0") == "passed"
+      expect measure("icp", "1.2") == "failed sudden"
+    }
+
+    expect send("icp", "ACK 3") == "OK doubted"
+    expect send("lab", "SAMPLE A") == "OK flagged 9.000"
+    expect send("lab", "SAMPLE B") == "OK waiting 10.000"
+
+    pass_round("xrf")
+    expect measure("xrf", "0.4") == "provisional"
+    expect measure("xrf", "0.3") == "provisional"
+    pass_round("xrf")
+    expect send("lab", "RESULTS 0") == "OK 2\n1 B 0.4000 xrf 3\n2 A2 0.3000 xrf 4"
+  })
+}
+
+test "slow drift fails the instrument that has it, until it reads true again" {
+  with_server(() => {
+    submit("A", 100)
+    for instrument in ["icp", "xrf"] {
+      expect measure(instrument, "0") == "passed"
+      expect measure(instrument, "1.025") == "passed"
+    }
+
+    expect measure("icp", "0.5") == "provisional"
+    for _ in 0..2 {
+      expect measure("icp", "0") == "passed"
+      expect measure("icp", "1.025") == "failed drift"
+    }
+
+    pass_round("icp")
+    expect send("lab", "RESULTS 0") == "OK 0"
+  })
+}
+
+test "a reading can be repeated, but not changed, nor given by another instrument" {
+  with_server(() => {
+    submit("A", 10)
+    expect send("icp", "NEXT") == "OK job 1"
+    expect send("xrf", "READING 1 0") == "ERR missing"
+    expect send("icp", "READING 2 0") == "ERR missing"
+    expect send("icp", "READING 1 NaN") == "ERR bad"
+    for _ in 0..2 { expect send("icp", "READING 1 0.3") == "OK failed blank" }
+    expect send("icp", "READING 1 0") == "ERR closed"
+    expect send("icp", "ACK 1") == "OK failed blank"
+  })
+}
+
+test "two instruments that ask at once don't get the same sample" {
+  with_server(() => {
+    submit("A", 100)
+    for instrument in ["icp", "xrf"] { pass_round(instrument) }
+    replies = simulate(only: [], () => tasks.map(["icp", "xrf"], name => send(name, "NEXT")))
+    expect replies.sorted() == ["OK idle", "OK job 3"]
+    expect send("lab", "SAMPLE A") == "OK measuring 90.000"
   })
 }

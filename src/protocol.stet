@@ -1,16 +1,17 @@
 // Parses a line into a request. README.md lists the commands.
 must not panic
 
+import ./instruments { JobNumber }
 import ./rejection { Rejection }
-import ./units { Grams, Mass, Name, Portion }
+import ./units { Grams, Mass, Name, Percent, Portion, Reading }
 
 pub type Request = lab(LabRequest) | instrument(InstrumentRequest)
 
 pub type LabRequest = submit(name: Name, mass: Mass, portion: Portion) | query(Query)
 
-pub type Query = sample(name: Name) | bench
+pub type Query = sample(name: Name) | bench | results(after: Size)
 
-pub type InstrumentRequest = next
+pub type InstrumentRequest = next | answer(job: JobNumber, reading: Reading) | ack(job: JobNumber)
 
 // Returns the token, if the line is a LOGIN.
 pub fn parse_login(line: [u8]) -> Text? {
@@ -25,13 +26,18 @@ pub fn parse(line: [u8]) -> Request {
       :lab(:submit(parse_name(name), parse_mass(mass), parse_portion(portion)))
     ["SAMPLE", name] => :lab(:query(:sample(parse_name(name))))
     ["BENCH"] => :lab(:query(:bench))
+    ["RESULTS", after] => :lab(:query(:results(parse_number(after))))
     ["NEXT"] => :instrument(:next)
+    ["READING", job, reading] => :instrument(:answer(parse_number(job), parse_reading(reading)))
+    ["ACK", job] => :instrument(:ack(parse_number(job)))
     [word, ..] if is_command(word) => fail Rejection.bad
     else => fail Rejection.unknown
   }
 }
 
-fn is_command(word: Str) -> Bool { word is "SUBMIT" | "SAMPLE" | "BENCH" | "NEXT" }
+fn is_command(word: Str) -> Bool {
+  word is "SUBMIT" | "SAMPLE" | "BENCH" | "RESULTS" | "NEXT" | "READING" | "ACK"
+}
 
 fn parse_name(word: Str) -> Name { Name.of(word) else fail Rejection.bad }
 
@@ -40,3 +46,11 @@ fn parse_grams(word: Str) -> Grams { Grams.read(word) else fail Rejection.bad }
 fn parse_mass(word: Str) -> Mass { Mass.of(parse_grams(word)) else fail Rejection.bad }
 
 fn parse_portion(word: Str) -> Portion { Portion.of(parse_grams(word)) else fail Rejection.bad }
+
+fn parse_number(word: Str) -> Size {
+  Size.of(word.parse_digits(10) else fail Rejection.bad) else fail Rejection.bad
+}
+
+fn parse_reading(word: Str) -> Reading {
+  Reading.of(Percent.read(word) else fail Rejection.bad) else fail Rejection.bad
+}

@@ -3,6 +3,8 @@ import ./jobs { Material }
 import ./protocol { Query }
 import ./state { State }
 
+const page_size = 100
+
 // Returns the reply.
 pub fn run(state: State, query: Query) -> Text {
   match query {
@@ -11,6 +13,7 @@ pub fn run(state: State, query: Query) -> Text {
       "OK {sample.stage.name} {sample.remaining}"
     }
     :bench => listing(open_jobs(state))
+    :results(after) => listing(results_after(state, after))
   }
 }
 
@@ -18,6 +21,12 @@ fn listing(lines: [Text]) -> Text {
   var reply = "OK {lines.size}"
   for line in lines { reply.add("\n{line}") }
   reply
+}
+
+fn results_after(state: State, after: Int) -> List<Text> {
+  state.results.all().after(after).limit(page_size).to_list().map(((number, assay)) => {
+    "{number} {assay.sample} {assay.grade} {assay.instrument} {assay.job}"
+  })
 }
 
 fn open_jobs(state: State) -> List<Text> {

@@ -8,13 +8,15 @@ import ./units { Mass, Portion }
 pub type Stage =
   | waiting
   | measuring  // It's on an instrument, or its reading waits for controls.
+  | released
+  | flagged  // It has no result, and too little is left to try again.
 
 pub type Sample {
   pub readonly arrival: Int,  // Its place in the queue.
   pub readonly portion: Portion,
   pub readonly remaining: Mass,
   pub readonly stage: Stage = :waiting,
-} where stage is not :waiting or remaining >= portion
+} where stage is not :waiting or remaining >= portion, stage is not :flagged or remaining < portion
 
 pub Sample is store.Row
 
@@ -36,4 +38,19 @@ pub fn Sample.take_portion(edit self) {
 
   @stage = :measuring
   @remaining -= @portion
+}
+
+pub fn Sample.release(edit self) {
+  require @stage is :measuring
+
+  @stage = :released
+}
+
+// Puts it back in the queue, in its old place, or flags it.
+pub fn Sample.send_back(edit self) {
+  require @stage is :measuring
+  claim if @remaining >= @portion { @stage is :waiting } else { @stage is :flagged }
+  claim @remaining == old @remaining and @portion == old @portion and @arrival == old @arrival
+
+  @stage = if @remaining >= @portion { :waiting } else { :flagged }
 }

@@ -1,11 +1,12 @@
 // The stored data, and the rules that every change to it has to follow.
 import server/saved_state
 import server/store
-import ./instruments { Instrument }
+import ./controls { Point }
+import ./instruments { Instrument, JobNumber }
 import ./jobs { Job, JobKey }
 import ./rejection { Rejection }
 import ./samples { Sample }
-import ./units { Name }
+import ./units { Name, Reading }
 
 pub data SampleIndexes { queue: store.Index<Int> }
 
@@ -15,10 +16,25 @@ pub SampleIndexes is store.Indexes<Name, Sample> {
   }
 }
 
+// `chart` is by instrument and standard.
+pub data JobIndexes { chart: store.Index<(Name, Name)> }
+
+pub JobIndexes is store.Indexes<JobKey, Job> {
+  fn add_keys(edit self, key: JobKey, job: Job) {
+    if job.material is :control(:standard(standard)) and job.reading is not none {
+      @chart.add((key.0, standard.name))
+    }
+  }
+}
+
+// One line of the results feed. They're numbered from 1, in the order of their release.
+pub data Assay { sample: Name, grade: Reading, instrument: Name, job: JobNumber }
+
 pub type State {
   pub samples: store.Table<Name, Sample, store.OnDisk, SampleIndexes> = store.Table(),
   pub instruments: store.Table<Name, Instrument> = store.Table(),
-  pub jobs: store.Table<JobKey, Job, store.OnDisk> = store.Table(),
+  pub jobs: store.Table<JobKey, Job, store.OnDisk, JobIndexes> = store.Table(),
+  pub results: store.Table<Int, Assay, store.OnDisk> = store.Table(),
 }
 
 pub State is store.Tables
@@ -35,7 +51,18 @@ pub fn State.first_in_queue(self) -> Name? { @samples.all_by(it => it.queue).lim
 
 pub fn State.instrument(self, name: Name) -> Instrument { @instruments.get(name) else Instrument() }
 
+pub fn State.job(self, key: JobKey) -> Job { @jobs.get(key) else fail Rejection.missing }
+
 // For a job that the stored data refers to.
 pub fn State.known_job(self, key: JobKey) -> Job {
   @jobs.get(key) else panic("a job is never removed")
+}
+
+// Returns an instrument's latest readings of a standard, newest first, including those that failed.
+pub fn State.chart(self, instrument: Name, standard: Name, size: Int) -> List<Point> {
+  latest = @jobs.all_with_key(it => it.chart, (instrument, standard)).reversed().limit(size)
+  latest.values().map(job => match (job.material, job.reading) {
+    (:control(:standard(certified)), some(reading)) => Point { standard: certified, reading }
+    else => panic("a chart has only readings of standards")
+  })
 }

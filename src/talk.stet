@@ -81,6 +81,17 @@ fn respond_to_instrument(plan: Plan, name: Name, request: InstrumentRequest) -> 
       )
       if job is some(number) { "OK job {number}" } else { "OK idle" }
     }
+    :answer(job, reading) => {
+      status = database.change(
+        rules.no_caller(),
+        (state, _) => commands.record(edit state, plan, (name, job), reading),
+      )
+      "OK {status.describe()}"
+    }
+    :ack(job) => {
+      status = store.read_state(database.state(), state => state.job((name, job)).status)
+      "OK {status.describe()}"
+    }
   }
 }
 
