@@ -36,9 +36,9 @@ pub fn next_job(edit state: State, plan: Plan, name: Name, now: Moment) -> JobNu
   number
 }
 
-// Records an instrument's reading, and returns the job's status. The same reading may be sent
-// again, but a different one may not.
-pub fn record(edit state: State, plan: Plan, key: JobKey, reading: Reading) -> Status {
+// Records an instrument's reading, or none if it couldn't take one, and returns the job's status.
+// The same answer may be sent again, but a different one may not.
+pub fn record(edit state: State, plan: Plan, key: JobKey, reading: Reading?) -> Status {
   job = state.job(key)
   if job.status is not :open {
     if job.reading != reading { fail Rejection.closed }
@@ -48,9 +48,13 @@ pub fn record(edit state: State, plan: Plan, key: JobKey, reading: Reading) -> S
   name = key.0
   var instrument = state.instrument(name)
   status: Status = match job.material {
-    :ore(_) => {
+    :ore(sample) => if reading is some(grade) and plan.limits.is_possible(grade) {
       instrument.hold_reading()
       :provisional
+    } else {
+      instrument.spoil(plan.round())
+      edit_sample(edit state, sample, it => it.send_back())
+      :spoiled
     }
     :control(control) => if judge(state, plan, name, control, reading) is some(failure) {
       doubt_stretch(edit state, name, edit instrument)
@@ -66,7 +70,8 @@ pub fn record(edit state: State, plan: Plan, key: JobKey, reading: Reading) -> S
   status
 }
 
-fn judge(state: State, plan: Plan, name: Name, control: Control, reading: Reading) -> Failure? {
+fn judge(state: State, plan: Plan, name: Name, control: Control, answer: Reading?) -> Failure? {
+  reading = answer else return :fault
   match control {
     :blank => plan.limits.judge_blank(reading)
     :standard(standard) => {

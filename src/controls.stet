@@ -30,7 +30,7 @@ pub data Limits {
 // One reading of a standard, with the grade and deviation that the standard had at the time.
 pub data Point { standard: Standard, reading: Reading }
 
-pub type Failure = blank | sudden | drift
+pub type Failure = blank | sudden | drift | fault
 
 // How many readings of a standard, counting the latest, the drift rules look at.
 pub fn Limits.chart_size(self) -> Int {
@@ -38,6 +38,9 @@ pub fn Limits.chart_size(self) -> Int {
 
   @drift.max_by(rule => rule.readings)?.readings else 1
 }
+
+// Whether ore could read so. Barren rock may read as far below zero as a blank may.
+pub fn Limits.is_possible(self, reading: Reading) -> Bool { -@blank <= reading <= 100 }
 
 // Returns why a blank failed, or none if it passed.
 pub fn Limits.judge_blank(self, reading: Reading) -> Failure? {

@@ -85,6 +85,16 @@ pub fn Instrument.hold_reading(edit self) {
   @is_busy = false
 }
 
+// Closes an ore job that gave no usable reading. The stretch ends there, so that a broken
+// instrument can't go on to use up the rest of the queue.
+pub fn Instrument.spoil(edit self, round: Round) {
+  require @is_measuring_ore()
+  claim @held == old @held and @due == round
+
+  @is_busy = false
+  @due = round
+}
+
 // Closes a control that passed, and returns the jobs to release.
 pub fn Instrument.pass_control(edit self) -> List<JobNumber> {
   require @is_measuring_control()

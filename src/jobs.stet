@@ -16,6 +16,7 @@ pub type Status =
   | provisional  // Ore that waits for the next round.
   | released     // Ore whose reading is in the results.
   | doubted      // Ore whose next round didn't pass.
+  | spoiled      // Ore that gave no reading, or an impossible one.
   | passed(ends_round: Bool)
   | failed(Failure)
 
@@ -61,6 +62,7 @@ pub fn Status.describe(self) -> Text {
     :provisional => "provisional"
     :released => "released"
     :doubted => "doubted"
+    :spoiled => "spoiled"
     :passed(_) => "passed"
     :failed(failure) => "failed {failure.name}"
   }

@@ -276,3 +276,32 @@ test "two instruments that ask at once don't get the same sample" {
     expect send("lab", "SAMPLE A") == "OK measuring 90.000"
   })
 }
+
+test "ore with no usable reading goes back alone, and the controls come next" {
+  answer = each("FAULT 4", "READING 4 100.0001", "READING 4 -0.0051")
+  with_server(() => {
+    for name in ["A", "B", "C"] { submit(name, 20) }
+    pass_round("icp")
+    expect measure("icp", "-0.005") == "provisional"
+    expect send("icp", "NEXT") == "OK job 4"
+    for _ in 0..2 { expect send("icp", answer) == "OK spoiled" }
+    expect send("icp", "READING 4 0.5") == "ERR closed"
+    expect send("lab", "SAMPLE B") == "OK waiting 10.000"
+
+    pass_round("icp")
+    expect send("lab", "RESULTS 0") == "OK 1\n1 A -0.0050 icp 3"
+  })
+}
+
+test "a control that can't be read has failed" {
+  with_server(() => {
+    submit("A", 20)
+    pass_round("icp")
+    expect measure("icp", "100") == "provisional"
+    expect measure("icp", "0") == "passed"
+    expect send("icp", "NEXT") == "OK job 5"
+    expect send("icp", "FAULT 5") == "OK failed fault"
+    expect send("lab", "SAMPLE A") == "OK waiting 10.000"
+    pass_round("icp")
+  })
+}

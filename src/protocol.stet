@@ -11,7 +11,7 @@ pub type LabRequest = submit(name: Name, mass: Mass, portion: Portion) | query(Q
 
 pub type Query = sample(name: Name) | bench | results(after: Size)
 
-pub type InstrumentRequest = next | answer(job: JobNumber, reading: Reading) | ack(job: JobNumber)
+pub type InstrumentRequest = next | answer(job: JobNumber, reading: Reading?) | ack(job: JobNumber)
 
 // Returns the token, if the line is a LOGIN.
 pub fn parse_login(line: [u8]) -> Text? {
@@ -29,6 +29,7 @@ pub fn parse(line: [u8]) -> Request {
     ["RESULTS", after] => :lab(:query(:results(parse_number(after))))
     ["NEXT"] => :instrument(:next)
     ["READING", job, reading] => :instrument(:answer(parse_number(job), parse_reading(reading)))
+    ["FAULT", job] => :instrument(:answer(parse_number(job), none))
     ["ACK", job] => :instrument(:ack(parse_number(job)))
     [word, ..] if is_command(word) => fail Rejection.bad
     else => fail Rejection.unknown
@@ -36,7 +37,7 @@ pub fn parse(line: [u8]) -> Request {
 }
 
 fn is_command(word: Str) -> Bool {
-  word is "SUBMIT" | "SAMPLE" | "BENCH" | "RESULTS" | "NEXT" | "READING" | "ACK"
+  word is "SUBMIT" | "SAMPLE" | "BENCH" | "RESULTS" | "NEXT" | "READING" | "FAULT" | "ACK"
 }
 
 fn parse_name(word: Str) -> Name { Name.of(word) else fail Rejection.bad }
