@@ -16,6 +16,7 @@ pub fn submit(edit state: State, name: Name, mass: Mass, portion: Portion) {
 // Returns the job that the instrument should measure. That stays the same until it's answered, so
 // asking again after a lost reply uses no more material.
 pub fn next_job(edit state: State, plan: Plan, name: Name, now: Moment) -> JobNumber? {
+  expire_if_overdue(edit state, name, now)
   var instrument = state.instrument(name)
   if instrument.is_busy { return instrument.last_job }
 
@@ -32,20 +33,28 @@ pub fn next_job(edit state: State, plan: Plan, name: Name, now: Moment) -> JobNu
 
   number = instrument.last_job
   state.jobs.insert((name, number), Job(material, now))
+  instrument.deadline = now + plan.timeout()
   state.instruments.put(name, instrument)
   number
 }
 
 // Records an instrument's reading, or none if it couldn't take one, and returns the job's status.
 // The same answer may be sent again, but a different one may not.
-pub fn record(edit state: State, plan: Plan, key: JobKey, reading: Reading?) -> Status {
+pub fn record(
+  edit state: State,
+  plan: Plan,
+  key: JobKey,
+  reading: Reading?,
+  now: Moment,
+) -> Status {
+  name = key.0
+  expire_if_overdue(edit state, name, now)
   job = state.job(key)
   if job.status is not :open {
     if job.reading != reading { fail Rejection.closed }
     return job.status
   }
 
-  name = key.0
   var instrument = state.instrument(name)
   status: Status = match job.material {
     :ore(sample) => if reading is some(grade) and plan.limits.is_possible(grade) {
@@ -66,8 +75,26 @@ pub fn record(edit state: State, plan: Plan, key: JobKey, reading: Reading?) -> 
   }
 
   edit_job(edit state, key, it => it.close(reading, status))
+  instrument.deadline = now + plan.timeout()
   state.instruments.put(name, instrument)
   status
+}
+
+// Treats an instrument that has been silent for too long as if it had failed a control.
+pub fn expire_if_overdue(edit state: State, name: Name, now: Moment) {
+  var instrument = state.instrument(name)
+  if not instrument.is_overdue(now) { return }
+
+  if instrument.is_busy {
+    key: JobKey = (name, instrument.last_job)
+    edit_job(edit state, key, it => it.close(none, :expired))
+    if state.known_job(key).material is :ore(sample) {
+      edit_sample(edit state, sample, it => it.send_back())
+    }
+  }
+
+  doubt_stretch(edit state, name, edit instrument)
+  state.instruments.put(name, instrument)
 }
 
 fn judge(state: State, plan: Plan, name: Name, control: Control, answer: Reading?) -> Failure? {

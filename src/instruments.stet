@@ -16,6 +16,7 @@ pub type Instrument {
   pub readonly is_trusted: Bool = false,  // A whole round has passed, and nothing has failed since.
   pub readonly due: List<Control> = [],  // What's left of the round, from its open job on.
   pub readonly held: List<JobNumber> = [],  // The ore that it has read since that round.
+  pub deadline: Moment = Moment.epoch(),  // When its last job, or its last answer, is too old.
 }
   // Ore is only ever measured or held after a round that passed.
   claim if not @is_trusted { @held.is_empty() and not (@is_busy and @due.is_empty()) }
@@ -37,6 +38,14 @@ pub fn Instrument.new() -> Instrument {
 pub fn Instrument.is_measuring_ore(self) -> Bool { @is_busy and @due.is_empty() }
 
 pub fn Instrument.is_measuring_control(self) -> Bool { @is_busy and not @due.is_empty() }
+
+// An idle instrument is overdue too, since an old round says little about today's ore.
+pub fn Instrument.is_overdue(self, now: Moment) -> Bool {
+  // No sample waits forever on an instrument that has gone.
+  claim if now >= @deadline and (@is_busy or not @held.is_empty()) { result }
+
+  now >= @deadline and (@is_busy or @is_trusted or not @due.is_empty())
+}
 
 pub type Work = ore | control(Control)
 

@@ -17,6 +17,7 @@ pub type Status =
   | released     // Ore whose reading is in the results.
   | doubted      // Ore whose next round didn't pass.
   | spoiled      // Ore that gave no reading, or an impossible one.
+  | expired      // There was no answer in time.
   | passed(ends_round: Bool)
   | failed(Failure)
 
@@ -63,6 +64,7 @@ pub fn Status.describe(self) -> Text {
     :released => "released"
     :doubted => "doubted"
     :spoiled => "spoiled"
+    :expired => "expired"
     :passed(_) => "passed"
     :failed(failure) => "failed {failure.name}"
   }

@@ -11,6 +11,7 @@ import ./access
 import ./plan { Plan }
 import ./state { database }
 import ./talk
+import ./watchdog
 
 data Options is cli.Cli {
   listen: net.Address,  // where instruments and the lab connect
@@ -26,6 +27,7 @@ fn run_listener(address: net.Address, plan: Plan, tokens: access.Tokens) {
     port => Console.line("listening on {address.line_with_port(port)}"),
     connection => talk.handle_connection(edit connection, plan, tokens),
     talk.send_goodbye,
+    background: watchdog.run,
   )
   if not has_listened { tasks.quit(1) }
 }

@@ -1,6 +1,6 @@
 // These tests run the real main on a simulated network, disk and clock.
 import tasks
-import server/scenarios { checkpoint, close, power_loss, start, write_bytes }
+import server/scenarios { checkpoint, close, move_clock, power_loss, start, wait, write_bytes }
 
 with scenarios
 
@@ -303,5 +303,54 @@ test "a control that can't be read has failed" {
     expect send("icp", "FAULT 5") == "OK failed fault"
     expect send("lab", "SAMPLE A") == "OK waiting 10.000"
     pass_round("icp")
+  })
+}
+
+test "a silent instrument's samples go back, and its late reading is refused" {
+  with_server(() => {
+    submit("A", 20)
+    submit("B", 10)
+    pass_round("icp")
+    expect measure("icp", "0.5") == "provisional"
+    expect send("icp", "NEXT") == "OK job 4"
+
+    wait(29m)
+    expect send("icp", "NEXT") == "OK job 4"  // Asking again doesn't give it more time.
+    expect send("lab", "SAMPLE A") == "OK measuring 10.000"
+
+    wait(70s)
+    expect send("lab", "SAMPLE A") == "OK waiting 10.000"
+    expect send("lab", "SAMPLE B") == "OK flagged 0.000"
+    expect send("icp", "READING 4 0.5") == "ERR closed"
+    expect send("icp", "ACK 3") == "OK doubted"
+    expect send("icp", "ACK 4") == "OK expired"
+    pass_round("icp")
+  })
+}
+
+test "a control that comes too late releases nothing, even before the watchdog has looked" {
+  with_server(() => {
+    submit("A", 20)
+    pass_round("icp")
+    expect measure("icp", "0.5") == "provisional"
+    expect measure("icp", "0") == "passed"
+    expect send("icp", "NEXT") == "OK job 5"
+    move_clock(30m)
+    expect send("icp", "READING 5 1") == "ERR closed"
+    expect send("lab", "RESULTS 0") == "OK 0"
+  })
+}
+
+test "an idle instrument's round is good for the timeout, and no longer" {
+  (pause, next_material) = each((29m, "ore B"), (30m, "blank -"))
+  with_server(() => {
+    submit("A", 20)
+    pass_round("icp")
+    expect measure("icp", "0.5") == "provisional"
+    pass_round("icp")
+    move_clock(pause)
+    submit("B", 20)
+    expect send("icp", "NEXT") == "OK job 6"
+    expect send("lab", "BENCH") == "OK 1\nicp 6 {next_material}"
   })
 }

@@ -4,11 +4,13 @@ import ./controls { Control, Limits, Standard }
 import ./instruments { Round }
 
 pub type StretchSize = Int where 1 <= it <= 200
+pub type Minutes = Int where 1 <= it <= 525_600
 
 pub data Plan {
   standards: List<Standard>,
   limits: Limits,
   stretch_size: StretchSize = 20,  // The most ore samples between two rounds.
+  timeout_minutes: Minutes = 30,   // How long an instrument may go without a new job or an answer.
 }
   where 1 <= standards.size <= 20, "there have to be 1 to 20 standards",
     has_distinct_names(standards), "two standards have the same name"
@@ -25,3 +27,5 @@ pub fn Plan.round(self) -> Round {
   for standard in @standards { round.push(:standard(standard)) }
   round
 }
+
+pub fn Plan.timeout(self) -> Duration { 1m * @timeout_minutes }

@@ -84,7 +84,7 @@ fn respond_to_instrument(plan: Plan, name: Name, request: InstrumentRequest) -> 
     :answer(job, reading) => {
       status = database.change(
         rules.no_caller(),
-        (state, _) => commands.record(edit state, plan, (name, job), reading),
+        (state, tx) => commands.record(edit state, plan, (name, job), reading, tx.now),
       )
       "OK {status.describe()}"
     }
