@@ -27,7 +27,7 @@ pub fn next_job(edit state: State, plan: Plan, name: Name, now: Moment) -> JobNu
     :ore => {
       sample = first else panic("ore is only chosen when some is waiting")
       edit_sample(edit state, sample, it => it.take_portion())
-      :ore(sample)
+      :ore(sample, state.sample(sample).attempts)
     }
   }
 
@@ -57,7 +57,7 @@ pub fn record(
 
   var instrument = state.instrument(name)
   status: Status = match job.material {
-    :ore(sample) => if reading is some(grade) and plan.limits.is_possible(grade) {
+    :ore(sample, _) => if reading is some(grade) and plan.limits.is_possible(grade) {
       instrument.hold_reading()
       :provisional
     } else {
@@ -88,7 +88,7 @@ pub fn expire_if_overdue(edit state: State, name: Name, now: Moment) {
   if instrument.is_busy {
     key: JobKey = (name, instrument.last_job)
     edit_job(edit state, key, it => it.close(none, :expired))
-    if state.known_job(key).material is :ore(sample) {
+    if state.known_job(key).material is :ore(sample, _) {
       edit_sample(edit state, sample, it => it.send_back())
     }
   }
@@ -128,7 +128,7 @@ fn doubt_stretch(edit state: State, name: Name, edit instrument: Instrument) {
 fn held_reading(state: State, key: JobKey) -> (Name, Reading) {
   job = state.known_job(key)
   match (job.material, job.reading) {
-    (:ore(sample), some(reading)) => (sample, reading)
+    (:ore(sample, _), some(reading)) => (sample, reading)
     else => panic("only readings of ore are held")
   }
 }

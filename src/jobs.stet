@@ -9,7 +9,7 @@ import ./units { Name, Reading }
 // An instrument's jobs sort in the order that it did them.
 pub type JobKey = (Name, JobNumber)
 
-pub type Material = ore(sample: Name) | control(Control)
+pub type Material = ore(sample: Name, attempt: Int) | control(Control)
 
 pub type Status =
   | open         // There's no answer yet.

@@ -66,6 +66,13 @@ fn pass_round(instrument: Str) {
 // Each sample has a portion of 10 g.
 fn submit(name: Str, grams: Int) { expect send("lab", "SUBMIT {name} {grams} 10") == "OK" }
 
+// Returns the lines of a JOBS or a HISTORY, without their times.
+fn list_jobs(request: Str) -> List<Text> {
+  lines = send("lab", request).lines()
+  expect lines[0] == "OK {lines.size - 1}"
+  lines[1..].map(line => line.words().filter(word => not word.starts_with("2027-")).join(" "))
+}
+
 test "a submitted sample survives a power failure" {
   with_server(() => {
     expect send("lab", "SUBMIT S-1 30 2.5") == "OK"
@@ -131,7 +138,10 @@ test "nothing is run for a client whose first line isn't a valid LOGIN" {
 test "each kind of client has its own commands" {
   with_server(() => {
     expect send("lab", "NEXT") == "ERR forbidden"
-    for request in ["SUBMIT S-1 10 1", "SAMPLE S-1", "BENCH", "RESULTS 0"] {
+    for request in [
+      "SUBMIT S-1 10 1", "SAMPLE S-1", "BENCH", "RESULTS 0", "FLAGGED", "HISTORY S-1 0",
+      "JOBS icp 0",
+    ] {
       expect send("icp", request) == "ERR forbidden"
     }
   })
@@ -352,5 +362,28 @@ test "an idle instrument's round is good for the timeout, and no longer" {
     submit("B", 20)
     expect send("icp", "NEXT") == "OK job 6"
     expect send("lab", "BENCH") == "OK 1\nicp 6 {next_material}"
+  })
+}
+
+test "the lab can see every reading, including those that were doubted" {
+  with_server(() => {
+    submit("A", 20)
+    submit("B", 10)
+    pass_round("xrf")
+    for reading in ["0.7", "0.8"] { expect measure("xrf", reading) == "provisional" }
+    expect measure("xrf", "0.2") == "failed blank"
+    pass_round("icp")
+    expect measure("icp", "0.5") == "provisional"
+    pass_round("icp")
+
+    cut_power_and_restart()
+    expect list_jobs("HISTORY A 0") == ["xrf 3 ore A 0.7000 doubted", "icp 3 ore A 0.5000 released"]
+    expect list_jobs("HISTORY A 1") == ["icp 3 ore A 0.5000 released"]
+    expect send("lab", "HISTORY C 0") == "ERR missing"
+    expect list_jobs("JOBS icp 4") == ["icp 5 standard mid 1.0000 passed"]
+    expect list_jobs("JOBS xrf 3")
+      == ["xrf 4 ore B 0.8000 doubted", "xrf 5 blank - 0.2000 failed blank"]
+    expect send("lab", "FLAGGED") == "OK 1\nB 0.000"
+    expect send("lab", "FLAGGED B") == "OK 0"
   })
 }

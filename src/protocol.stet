@@ -9,7 +9,13 @@ pub type Request = lab(LabRequest) | instrument(InstrumentRequest)
 
 pub type LabRequest = submit(name: Name, mass: Mass, portion: Portion) | query(Query)
 
-pub type Query = sample(name: Name) | bench | results(after: Size)
+pub type Query =
+  | sample(name: Name)
+  | bench
+  | results(after: Size)
+  | flagged(after: Name?)
+  | history(sample: Name, after: Size)
+  | jobs(instrument: Name, after: JobNumber)
 
 pub type InstrumentRequest = next | answer(job: JobNumber, reading: Reading?) | ack(job: JobNumber)
 
@@ -27,6 +33,10 @@ pub fn parse(line: [u8]) -> Request {
     ["SAMPLE", name] => :lab(:query(:sample(parse_name(name))))
     ["BENCH"] => :lab(:query(:bench))
     ["RESULTS", after] => :lab(:query(:results(parse_number(after))))
+    ["FLAGGED"] => :lab(:query(:flagged(none)))
+    ["FLAGGED", after] => :lab(:query(:flagged(parse_name(after))))
+    ["HISTORY", name, after] => :lab(:query(:history(parse_name(name), parse_number(after))))
+    ["JOBS", name, after] => :lab(:query(:jobs(parse_name(name), parse_number(after))))
     ["NEXT"] => :instrument(:next)
     ["READING", job, reading] => :instrument(:answer(parse_number(job), parse_reading(reading)))
     ["FAULT", job] => :instrument(:answer(parse_number(job), none))
@@ -37,7 +47,8 @@ pub fn parse(line: [u8]) -> Request {
 }
 
 fn is_command(word: Str) -> Bool {
-  word is "SUBMIT" | "SAMPLE" | "BENCH" | "RESULTS" | "NEXT" | "READING" | "FAULT" | "ACK"
+  word is "SUBMIT" | "SAMPLE" | "BENCH" | "RESULTS" | "FLAGGED" | "HISTORY" | "JOBS" | "NEXT"
+    | "READING" | "FAULT" | "ACK"
 }
 
 fn parse_name(word: Str) -> Name { Name.of(word) else fail Rejection.bad }

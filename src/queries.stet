@@ -1,7 +1,9 @@
 // The commands that only read.
-import ./jobs { Material }
+import ./jobs { Job, JobKey, Material }
 import ./protocol { Query }
+import ./rejection { Rejection }
 import ./state { State }
+import ./units { Name }
 
 const page_size = 100
 
@@ -14,6 +16,9 @@ pub fn run(state: State, query: Query) -> Text {
     }
     :bench => listing(open_jobs(state))
     :results(after) => listing(results_after(state, after))
+    :flagged(after) => listing(flagged_after(state, after))
+    :history(sample, after) => listing(history_after(state, sample, after))
+    :jobs(instrument, after) => listing(jobs_after(state, instrument, after))
   }
 }
 
@@ -29,6 +34,29 @@ fn results_after(state: State, after: Int) -> List<Text> {
   })
 }
 
+fn flagged_after(state: State, after: Name?) -> List<Text> {
+  first_excluded: Text = if after is some(name) { name } else { "" }
+  flagged = state.samples.all_by(it => it.flagged).after(first_excluded)
+  flagged.limit(page_size).to_list().map(((name, sample)) => "{name} {sample.remaining}")
+}
+
+fn history_after(state: State, sample: Name, after: Int) -> List<Text> {
+  if not state.samples.has(sample) { fail Rejection.missing }
+  attempts = state.jobs.all_by(it => it.history).under(sample).after((sample, after))
+  attempts.limit(page_size).to_list().map(((key, job)) => describe_job(key, job))
+}
+
+fn jobs_after(state: State, instrument: Name, after: Size) -> List<Text> {
+  later = state.jobs.all().under(instrument).after((instrument, after))
+  later.limit(page_size).to_list().map(((key, job)) => describe_job(key, job))
+}
+
+fn describe_job(key: JobKey, job: Job) -> Text {
+  material = describe_material(job.material)
+  reading: Text = if job.reading is some(value) { "{value}" } else { "-" }
+  "{key.0} {key.1} {material} {job.started} {reading} {job.status.describe()}"
+}
+
 fn open_jobs(state: State) -> List<Text> {
   var lines = List<Text>()
   for (name, instrument) in state.instruments.all().to_list() {
@@ -42,7 +70,7 @@ fn open_jobs(state: State) -> List<Text> {
 
 fn describe_material(material: Material) -> Text {
   match material {
-    :ore(sample) => "ore {sample}"
+    :ore(sample, _) => "ore {sample}"
     :control(:blank) => "blank -"
     :control(:standard(standard)) => "standard {standard.name}"
   }

@@ -15,6 +15,7 @@ pub type Sample {
   pub readonly arrival: Int,  // Its place in the queue.
   pub readonly portion: Portion,
   pub readonly remaining: Mass,
+  pub readonly attempts: Size = 0,
   pub readonly stage: Stage = :waiting,
 } where stage is not :waiting or remaining >= portion, stage is not :flagged or remaining < portion
 
@@ -32,12 +33,13 @@ pub fn Sample.new(arrival: Int, mass: Mass, portion: Portion) -> Sample {
 
 // The portion is used up from here on, whether or not a reading comes back.
 pub fn Sample.take_portion(edit self) {
-  require @stage is :waiting
+  require @stage is :waiting, @attempts < 1 << 56
   claim @stage is :measuring and @remaining == old @remaining - old @portion
   claim @portion == old @portion
 
   @stage = :measuring
   @remaining -= @portion
+  @attempts += 1
 }
 
 pub fn Sample.release(edit self) {

@@ -8,19 +8,23 @@ import ./rejection { Rejection }
 import ./samples { Sample }
 import ./units { Name, Reading }
 
-pub data SampleIndexes { queue: store.Index<Int> }
+pub data SampleIndexes { queue: store.Index<Int>, flagged: store.Index<Name> }
 
 pub SampleIndexes is store.Indexes<Name, Sample> {
-  fn add_keys(edit self, _name: Name, sample: Sample) {
+  fn add_keys(edit self, name: Name, sample: Sample) {
     if sample.stage is :waiting { @queue.add(sample.arrival) }
+    if sample.stage is :flagged { @flagged.add(name) }
   }
 }
 
-// `chart` is by instrument and standard.
-pub data JobIndexes { chart: store.Index<(Name, Name)> }
+pub data JobIndexes {
+  chart: store.Index<(Name, Name)>,   // by instrument and standard
+  history: store.Index<(Name, Int)>,  // by sample and attempt
+}
 
 pub JobIndexes is store.Indexes<JobKey, Job> {
   fn add_keys(edit self, key: JobKey, job: Job) {
+    if job.material is :ore(sample, attempt) { @history.add((sample, attempt)) }
     if job.material is :control(:standard(standard)) and job.reading is not none {
       @chart.add((key.0, standard.name))
     }
