@@ -1,6 +1,8 @@
 // These tests run the real main on a simulated network, disk and clock.
 import tasks
-import server/scenarios { checkpoint, close, move_clock, power_loss, start, wait, write_bytes }
+import server/scenarios {
+  checkpoint, close, move_clock, power_loss, send_sigterm, start, wait, write_bytes,
+}
 
 with scenarios
 
@@ -139,7 +141,7 @@ test "each kind of client has its own commands" {
   with_server(() => {
     expect send("lab", "NEXT") == "ERR forbidden"
     for request in [
-      "SUBMIT S-1 10 1", "SAMPLE S-1", "BENCH", "RESULTS 0", "FLAGGED", "HISTORY S-1 0",
+      "SUBMIT S-1 10 1", "SAMPLE S-1", "BENCH", "RESULTS 0", "FOLLOW 0", "FLAGGED", "HISTORY S-1 0",
       "JOBS icp 0",
     ] {
       expect send("icp", request) == "ERR forbidden"
@@ -385,5 +387,38 @@ test "the lab can see every reading, including those that were doubted" {
       == ["xrf 4 ore B 0.8000 doubted", "xrf 5 blank - 0.2000 failed blank"]
     expect send("lab", "FLAGGED") == "OK 1\nB 0.000"
     expect send("lab", "FLAGGED B") == "OK 0"
+  })
+}
+
+fn receive(connection: Str) -> Text { write_bytes(connection, "", 1s).bytes().utf8_lossy() }
+
+test "a follower gets the results that it missed, and then each one as it's released" {
+  with_server(() => {
+    for name in ["A", "B"] { submit(name, 10) }
+    pass_round("icp")
+    for reading in ["0.1", "0.2"] { expect measure("icp", reading) == "provisional" }
+    pass_round("icp")
+
+    log_in("feed", "lab")
+    expect send("feed", "FOLLOW 1") == "OK\n2 B 0.2000 icp 4"
+    submit("C", 10)
+    expect measure("icp", "0.3") == "provisional"
+    expect receive("feed") == ""
+    pass_round("icp")
+    expect receive("feed") == "3 C 0.3000 icp 7\n"
+
+    wait(3h)
+    expect send("feed", "") == "END"
+    expect send("feed", "SAMPLE C") == "OK released 0.000"
+  })
+}
+
+test "a shutdown doesn't wait for a follower" {
+  with_server(() => {
+    expect send("lab", "FOLLOW 0") == "OK"
+    since = checkpoint()
+    send_sigterm()
+    expect since.exit_codes() == [0]
+    expect checkpoint().at - since.at < 1_000
   })
 }

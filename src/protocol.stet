@@ -7,7 +7,10 @@ import ./units { Grams, Mass, Name, Percent, Portion, Reading }
 
 pub type Request = lab(LabRequest) | instrument(InstrumentRequest)
 
-pub type LabRequest = submit(name: Name, mass: Mass, portion: Portion) | query(Query)
+pub type LabRequest =
+  | submit(name: Name, mass: Mass, portion: Portion)
+  | query(Query)
+  | follow(after: Size)
 
 pub type Query =
   | sample(name: Name)
@@ -33,6 +36,7 @@ pub fn parse(line: [u8]) -> Request {
     ["SAMPLE", name] => :lab(:query(:sample(parse_name(name))))
     ["BENCH"] => :lab(:query(:bench))
     ["RESULTS", after] => :lab(:query(:results(parse_number(after))))
+    ["FOLLOW", after] => :lab(:follow(parse_number(after)))
     ["FLAGGED"] => :lab(:query(:flagged(none)))
     ["FLAGGED", after] => :lab(:query(:flagged(parse_name(after))))
     ["HISTORY", name, after] => :lab(:query(:history(parse_name(name), parse_number(after))))
@@ -47,8 +51,8 @@ pub fn parse(line: [u8]) -> Request {
 }
 
 fn is_command(word: Str) -> Bool {
-  word is "SUBMIT" | "SAMPLE" | "BENCH" | "RESULTS" | "FLAGGED" | "HISTORY" | "JOBS" | "NEXT"
-    | "READING" | "FAULT" | "ACK"
+  word is "SUBMIT" | "SAMPLE" | "BENCH" | "RESULTS" | "FOLLOW" | "FLAGGED" | "HISTORY" | "JOBS"
+    | "NEXT" | "READING" | "FAULT" | "ACK"
 }
 
 fn parse_name(word: Str) -> Name { Name.of(word) else fail Rejection.bad }

@@ -28,7 +28,7 @@ fn listing(lines: [Text]) -> Text {
   reply
 }
 
-fn results_after(state: State, after: Int) -> List<Text> {
+pub fn results_after(state: State, after: Int) -> List<Text> {
   state.results.all().after(after).limit(page_size).to_list().map(((number, assay)) => {
     "{number} {assay.sample} {assay.grade} {assay.instrument} {assay.job}"
   })

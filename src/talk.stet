@@ -29,19 +29,18 @@ pub fn handle_connection(edit connection: listener.Connection, plan: Plan, token
   loop {
     connection.mark_idle()  // A shutdown doesn't wait for a connection that is between requests.
     line = connection.read_line(max_line_size)
-    reply = respond(plan, caller, line) catch e {
+    respond(edit connection, plan, caller, line) catch e {
       match e {
         // The client may be speaking another protocol, so its later lines mustn't run as commands.
         Rejection(:unknown) => return connection.send("ERR unknown\n")
-        Rejection(reason) => "ERR {reason.name}"
+        Rejection(reason) => connection.send("ERR {reason.name}\n")
         error.Error(failure) => {
           Log.line("the store failed: {failure}")
           return connection.send("ERR down\n")
         }
+        listener.EndReason(reason) => fail reason
       }
     }
-
-    connection.send("{reply}\n")
   }
 }
 
@@ -51,15 +50,17 @@ fn log_in(edit connection: listener.Connection, tokens: Tokens) -> Caller? {
   tokens.identify(connection.socket, token)
 }
 
-fn respond(plan: Plan, caller: Caller, line: [u8]) -> Text {
-  match (caller, protocol.parse(line)) {
-    (:lab, :lab(request)) => respond_to_lab(request)
+fn respond(edit connection: listener.Connection, plan: Plan, caller: Caller, line: [u8]) {
+  reply = match (caller, protocol.parse(line)) {
+    (:lab, :lab(request)) => respond_to_lab(edit connection, request)
     (:instrument(name), :instrument(request)) => respond_to_instrument(plan, name, request)
     (:lab, :instrument(_)) | (:instrument(_), :lab(_)) => fail Rejection.forbidden
   }
+
+  connection.send("{reply}\n")
 }
 
-fn respond_to_lab(request: LabRequest) -> Text {
+fn respond_to_lab(edit connection: listener.Connection, request: LabRequest) -> Text {
   match request {
     :submit(name, mass, portion) => {
       database.change(
@@ -69,7 +70,30 @@ fn respond_to_lab(request: LabRequest) -> Text {
       "OK"
     }
     :query(query) => store.read_state(database.state(), state => queries.run(state, query))
+    :follow(after) => {
+      connection.send("OK\n")
+      follow_results(edit connection, after)
+      "END"
+    }
   }
+}
+
+// Sends each result after this one as it's released, until the client sends a line. They're read
+// from the store, so a slow client holds up nobody and misses nothing.
+fn follow_results(edit connection: listener.Connection, after: Int) {
+  usual_timeout = replace(edit connection.idle_timeout, forever)
+  var last_sent = after
+  loop {
+    lines = store.read_state(database.state(), state => queries.results_after(state, last_sent))
+    for line in lines { connection.send("{line}\n") }
+    last_sent += lines.size
+
+    news = database.watch(state => state.results.has(last_sent + 1))
+    connection.mark_idle()
+    if connection.read_line_or(max_line_size, news.key, () => news.is_due()) is not none { break }
+  }
+
+  connection.idle_timeout = usual_timeout
 }
 
 fn respond_to_instrument(plan: Plan, name: Name, request: InstrumentRequest) -> Text {
