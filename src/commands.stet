@@ -47,6 +47,8 @@ pub fn record(
   reading: Reading?,
   now: Moment,
 ) -> Status {
+  claim keeps_records(old state, state)
+
   name = key.0
   expire_if_overdue(edit state, name, now)
   job = state.job(key)
@@ -69,7 +71,12 @@ pub fn record(
       doubt_stretch(edit state, name, edit instrument)
       :failed(failure)
     } else {
-      for number in instrument.pass_control() { release(edit state, (name, number)) }
+      for number in instrument.pass_control() {
+        invariant keeps_records(old state, state)
+
+        release(edit state, (name, number))
+      }
+
       :passed(instrument.due.is_empty())
     }
   }
@@ -82,6 +89,8 @@ pub fn record(
 
 // Treats an instrument that has been silent for too long as if it had failed a control.
 pub fn expire_if_overdue(edit state: State, name: Name, now: Moment) {
+  claim keeps_records(old state, state)
+
   var instrument = state.instrument(name)
   if not instrument.is_overdue(now) { return }
 
@@ -110,6 +119,8 @@ fn judge(state: State, plan: Plan, name: Name, control: Control, answer: Reading
 }
 
 fn release(edit state: State, key: JobKey) {
+  claim keeps_records(old state, state)
+
   (sample, grade) = held_reading(state, key)
   edit_job(edit state, key, it => it.release())
   edit_sample(edit state, sample, it => it.release())
@@ -118,7 +129,11 @@ fn release(edit state: State, key: JobKey) {
 }
 
 fn doubt_stretch(edit state: State, name: Name, edit instrument: Instrument) {
+  claim keeps_records(old state, state)
+
   for number in instrument.distrust() {
+    invariant keeps_records(old state, state)
+
     (sample, _) = held_reading(state, (name, number))
     edit_job(edit state, (name, number), it => it.doubt())
     edit_sample(edit state, sample, it => it.send_back())
@@ -139,4 +154,18 @@ fn edit_job(edit state: State, key: JobKey, make_edit: fn(edit Job)) {
 
 fn edit_sample(edit state: State, name: Name, make_edit: fn(edit Sample)) {
   if not state.samples.update(name, make_edit) { panic("a sample is never removed") }
+}
+
+// What State.rules needs of each step: no sample is removed, and no reading is changed.
+spec fn keeps_records(before: State, after: State) -> Bool {
+  (every name: Name {
+    if before.samples.row(name) is not none { after.samples.row(name) is not none }
+  })
+    and every key: JobKey {
+      if before.jobs.row(key) is some(was) {
+        after.jobs.row(key) is some(job)
+          and job.material == was.material
+          and (was.reading is none or job.reading == was.reading)
+      }
+    }
 }

@@ -1,6 +1,7 @@
 // The stored data, and the rules that every change to it has to follow.
 import server/saved_state
 import server/store
+import ./audit
 import ./controls { Point }
 import ./instruments { Instrument, JobNumber }
 import ./jobs { Job, JobKey }
@@ -34,11 +35,18 @@ pub JobIndexes is store.Indexes<JobKey, Job> {
 // One line of the results feed. They're numbered from 1, in the order of their release.
 pub data Assay { sample: Name, grade: Reading, instrument: Name, job: JobNumber }
 
+pub data AssayIndexes { sample: store.Index<Name> }
+
+pub AssayIndexes is store.Indexes<Int, Assay> {
+  // No sample gets two results.
+  fn add_keys(edit self, _number: Int, assay: Assay) { @sample.add_unique(assay.sample) }
+}
+
 pub type State {
   pub samples: store.Table<Name, Sample, store.OnDisk, SampleIndexes> = store.Table(),
   pub instruments: store.Table<Name, Instrument> = store.Table(),
   pub jobs: store.Table<JobKey, Job, store.OnDisk, JobIndexes> = store.Table(),
-  pub results: store.Table<Int, Assay, store.OnDisk> = store.Table(),
+  pub results: store.Table<Int, Assay, store.OnDisk, AssayIndexes> = store.Table(),
 }
 
 pub State is store.Tables
@@ -46,7 +54,40 @@ pub State is store.Tables
 pub const database = saved_state.Database<State>.new()
 
 pub State is saved_state.Stored {
-  fn rules(_before: State, _after: State, edit _tx: saved_state.Tx) {}
+  // This runs after every change, and nothing is saved if a rule is broken.
+  fn rules(before: State, after: State, edit tx: saved_state.Tx) {
+    readings_stay = after.jobs.all_changes(before.jobs, (_, old_job, new_job) => {
+      was = old_job else return true
+      job = new_job else return false
+      job.material == was.material and (was.reading is none or job.reading == was.reading)
+    })
+
+    kept_readings = tx.keeps_rule("a reading is never changed or removed", readings_stay)
+    proved require kept_readings
+
+    results_stay = after.results.all_old_rows(before.results, _ => false)
+    kept_results = tx.keeps_rule("a result is never changed or removed", results_stay)
+    proved require kept_results
+
+    samples_stay = after.samples.all_changes(before.samples, (_, _, sample) => sample is not none)
+    kept_samples = tx.keeps_rule("a sample is never removed", samples_stay)
+    proved require kept_samples
+
+    are_supported = after.results.all_changes(
+      before.results,
+      (_, _, assay) => assay is not some(added) or audit.is_supported(after, added),
+    )
+    tx.guard_rule("a result lies between two rounds that passed", are_supported)
+
+    are_followed_up = after.jobs.all_changes(
+      before.jobs,
+      (key, _, job) => job is not some(changed) or audit.is_followed_up(after, key, changed),
+    )
+    tx.guard_rule(
+      "a failure requeues or flags every sample since the last good round",
+      are_followed_up,
+    )
+  }
 }
 
 pub fn State.sample(self, name: Name) -> Sample { @samples.get(name) else fail Rejection.missing }

@@ -1,0 +1,58 @@
+// Checks a change against the log of jobs, as an auditor would. It doesn't consult an Instrument,
+// so a mistake in that bookkeeping can't be repeated here.
+import ./jobs { Job, JobKey }
+import ./state { Assay, State }
+
+// Whether a result is a reading that was taken of its sample, between two rounds that passed.
+pub fn is_supported(state: State, assay: Assay) -> Bool {
+  key: JobKey = (assay.instrument, assay.job)
+  job = state.jobs.get(key) else return false
+  job.material is :ore(sample, _)
+    and sample == assay.sample
+    and job.reading == assay.grade
+    and job.status is :released
+    and follows_good_round(state, key)
+    and precedes_good_round(state, key)
+}
+
+fn follows_good_round(state: State, key: JobKey) -> Bool {
+  for row in state.jobs.all().under(key.0).before(key).reversed() {
+    status = row.value().status
+    if status is not :released { return status is :passed(true) }
+  }
+
+  false
+}
+
+fn precedes_good_round(state: State, key: JobKey) -> Bool {
+  for row in state.jobs.all().under(key.0).after(key) {
+    status = row.value().status
+    if status is not :released | :spoiled | :passed(false) { return status is :passed(true) }
+  }
+
+  false
+}
+
+// Whether a job that has just gone wrong was followed up. A failure has to doubt all the ore since
+// the last good round, and ore whose reading is lost has to be requeued or flagged.
+pub fn is_followed_up(state: State, key: JobKey, job: Job) -> Bool {
+  if job.status is :failed(_) | :expired and not is_stretch_doubted(state, key) { return false }
+  if job.status is :doubted | :spoiled | :expired and job.material is :ore(sample, _) {
+    return state.samples.get(sample)?.stage is some(:waiting | :flagged)
+  }
+
+  true
+}
+
+fn is_stretch_doubted(state: State, key: JobKey) -> Bool {
+  for row in state.jobs.all().under(key.0).before(key).reversed() {
+    match row.value().status {
+      :passed(true) => return true
+      :failed(_) | :expired => return true  // What came before was checked at that time.
+      :passed(false) | :doubted | :spoiled => {}
+      :open | :provisional | :released => return false
+    }
+  }
+
+  true
+}
