@@ -1,7 +1,7 @@
 // These tests run the real main on a simulated network, disk and clock.
 import tasks
 import server/scenarios {
-  checkpoint, close, move_clock, power_loss, send_sigterm, start, wait, write_bytes,
+  checkpoint, close, move_clock, power_loss, send_sigterm, set_disk_fault, start, wait, write_bytes,
 }
 
 with scenarios
@@ -420,5 +420,101 @@ test "a shutdown doesn't wait for a follower" {
     send_sigterm()
     expect since.exit_codes() == [0]
     expect checkpoint().at - since.at < 1_000
+  })
+}
+
+// Leaves icp with samples A and B provisional, and with job 6, the round's last control, open.
+fn reach_last_control() {
+  submit("A", 20)
+  submit("B", 10)
+  pass_round("icp")
+  for reading in ["0.1", "0.2"] { expect measure("icp", reading) == "provisional" }
+  expect measure("icp", "0") == "passed"
+  expect send("icp", "NEXT") == "OK job 6"
+}
+
+fn stages() -> Text {
+  ["A", "B"].map(name => send("lab", "SAMPLE {name}")).join(", ")
+}
+
+// Each of these runs many times, with a crash, a power loss or a bad disk at each write in turn.
+test "whatever fails, a stretch is released whole or not at all, and only once" {
+  set_time_limit(120s)
+  with_server(() => {
+    reach_last_control()
+    reply = simulate(() => send("icp", "READING 6 1"))
+    reconnect_everyone()
+
+    released = "OK 2\n1 A 0.1000 icp 3\n2 B 0.2000 icp 4"
+    results = send("lab", "RESULTS 0")
+    expect results == released or (results == "OK 0" and reply != "OK passed")
+
+    expect send("icp", "READING 6 1") == "OK passed"
+    cut_power_and_restart()
+    expect send("lab", "RESULTS 0") == released
+  })
+}
+
+test "whatever fails, a failed control sends back its whole stretch or isn't recorded" {
+  set_time_limit(120s)
+  with_server(() => {
+    reach_last_control()
+    reply = simulate(() => send("icp", "READING 6 2"))
+    reconnect_everyone()
+
+    sent_back = "OK waiting 10.000, OK flagged 0.000"
+    if send("icp", "ACK 6") == "OK open" {
+      expect reply != "OK failed sudden"
+      expect stages() == "OK measuring 10.000, OK measuring 0.000"
+    } else {
+      expect stages() == sent_back
+    }
+
+    expect send("icp", "READING 6 2") == "OK failed sudden"
+    cut_power_and_restart()
+    expect stages() == sent_back
+    expect send("lab", "RESULTS 0") == "OK 0"
+  })
+}
+
+test "whatever fails, asking again for a job uses only one portion" {
+  set_time_limit(120s)
+  with_server(() => {
+    submit("A", 30)
+    pass_round("icp")
+    _ = simulate(() => send("icp", "NEXT"))
+    reconnect_everyone()
+    expect send("icp", "NEXT") == "OK job 3"
+    expect send("lab", "SAMPLE A") == "OK measuring 20.000"
+  })
+}
+
+test "of two different readings that arrive at once, one is kept and the other refused" {
+  with_server(() => {
+    reach_last_control()
+    log_in("icp-again", "icp")
+    replies = simulate(
+      only: [],
+      () => tasks.all(() => send("icp", "READING 6 1"), () => send("icp-again", "READING 6 2")),
+    )
+    if replies.0 == "OK passed" {
+      expect replies.1 == "ERR closed"
+      expect stages() == "OK released 10.000, OK released 0.000"
+    } else {
+      expect replies == ("ERR closed", "OK failed sudden")
+      expect stages() == "OK waiting 10.000, OK flagged 0.000"
+    }
+  })
+}
+
+test "the watchdog outlasts a full disk" {
+  with_server(() => {
+    reach_last_control()
+    set_disk_fault(:full)
+    wait(31m)
+    expect stages() == "OK measuring 10.000, OK measuring 0.000"
+    set_disk_fault(:ok)
+    wait(1m)
+    expect stages() == "OK waiting 10.000, OK flagged 0.000"
   })
 }
