@@ -1,0 +1,127 @@
+#!/usr/bin/env python3
+"""Runs a busy lab against the built server, with the largest plan that it accepts.
+
+Eight instruments work at once, and half of them lose their calibration partway through their first
+stretch. No reading that they take after that may be released. SAMPLES sets the size of the run.
+"""
+import json
+import os
+import socket
+import subprocess
+import time
+from concurrent.futures import ThreadPoolExecutor
+
+PORT = int(os.environ["PORT"])
+SAMPLES = int(os.environ.get("SAMPLES", 2000))
+INSTRUMENTS = [f"icp-{n}" for n in range(8)]
+STANDARDS = {f"std-{n}": n for n in range(1, 21)}
+
+
+def token(name):
+    return f"a-token-for-testing-{name}"
+
+
+def sample_name(number):
+    return f"{number:064}"
+
+
+def true_grade(sample):
+    return int(sample) % 50_000 / 10_000
+
+
+def start_server():
+    server = subprocess.Popen(
+        [os.environ["PROGRAM"], "--listen", f"127.0.0.1:{PORT}", "--data", "data", "--plan", "plan.json"],
+        env={
+            "LAB_TOKENS": f"lab:{token('lab')}",
+            "INSTRUMENT_TOKENS": ",".join(f"{name}:{token(name)}" for name in INSTRUMENTS),
+        },
+        stdout=subprocess.PIPE,
+    )
+    assert server.stdout.readline().startswith(b"listening")
+    return server
+
+
+class Client:
+    def __init__(self, name):
+        self.socket = socket.create_connection(("127.0.0.1", PORT), timeout=60)
+        self.replies = self.socket.makefile("r")
+        assert self.ask(f"LOGIN {token(name)}") == ["OK"]
+
+    def read(self):
+        return self.replies.readline().split()
+
+    def ask(self, request):
+        self.socket.sendall(f"{request}\n".encode())
+        reply = self.read()
+        assert reply[:1] == ["OK"], (request, reply)
+        return reply
+
+    def list(self, request):
+        return [self.read() for _ in range(int(self.ask(request)[1]))]
+
+
+def submit(first):
+    lab = Client("lab")
+    for number in range(first, SAMPLES, 8):
+        lab.ask(f"SUBMIT {sample_name(number)} 1000000 1")
+
+
+def run_instrument(name):
+    """Measures until there's nothing to do, and returns the number of controls that failed."""
+    instrument, bench = Client(name), Client("lab")
+    bias, ore_count, failures = 0, 0, 0
+    while (reply := instrument.ask("NEXT")) != ["OK", "idle"]:
+        [(kind, material)] = [line[2:] for line in bench.list("BENCH") if line[0] == name]
+        ore_count += kind == "ore"
+        if name in INSTRUMENTS[:4] and kind == "ore" and ore_count == 5:
+            bias = 0.1
+        grade = true_grade(material) if kind == "ore" else STANDARDS.get(material, 0)
+        reading = grade * (1 + bias)
+        if instrument.ask(f"READING {reply[2]} {reading:.4f}")[1] == "failed":
+            bias, failures = 0, failures + 1
+    return failures
+
+
+def follow():
+    feed = Client("lab")
+    feed.ask("FOLLOW 0")
+    return [feed.read() for _ in range(SAMPLES)]
+
+
+with open("plan.json", "w") as plan:
+    json.dump({
+        "standards": [{"name": name, "grade": grade, "sd": 0.01} for name, grade in STANDARDS.items()],
+        "limits": {"blank": 0.005, "drift": [{"readings": 100, "sigmas": 0}]},
+        "stretch_size": 200,
+    }, plan)
+
+server = start_server()
+try:
+    began = time.monotonic()
+    with ThreadPoolExecutor(9) as pool:
+        list(pool.map(submit, range(8)))
+        feed = pool.submit(follow)
+        assert sum(pool.map(run_instrument, INSTRUMENTS)) == 4
+        results = feed.result()
+    print(f"{SAMPLES} samples in {time.monotonic() - began:.1f} s")
+
+    assert [int(line[0]) for line in results] == list(range(1, SAMPLES + 1))
+    assert sorted(line[1] for line in results) == [sample_name(n) for n in range(SAMPLES)]
+    assert all(float(line[2]) == true_grade(line[1]) for line in results)
+
+    server.kill()
+    server.wait()
+    server = start_server()
+    lab, listed = Client("lab"), []
+    while page := lab.list(f"RESULTS {len(listed)}"):
+        assert len(page) == min(100, SAMPLES - len(listed))
+        listed += page
+    assert listed == results
+    assert follow() == results
+    assert len(lab.list("JOBS icp-0 0")) == 100
+
+    server.terminate()
+    assert server.wait(10) == 0
+finally:
+    server.kill()
