@@ -20,3 +20,22 @@
    enough.
 5. No sample is lost, and none gets two results.
 6. Whatever the server has answered with OK survives a crash.
+
+## Other rules
+- The queue is first come, first served, and a requeued sample keeps its place. Any instrument may
+  take it, including the one that failed, once that has passed a round.
+- A portion is used up when its job is handed out, even if no reading comes back.
+- A flag is final. New material is submitted under a new name. Names are case-sensitive.
+- A stretch ends early if the queue is empty. With no ore waiting or provisional, no round is begun.
+- A round stops at its first failure, and starts again from the blank.
+- A job doesn't say what it is, but the order of controls is fixed, so an instrument can work it out.
+- A reading exactly on a limit passes. One with more than four decimal places, or beyond a million
+  percent, gets `ERR bad` and leaves its job open.
+- An ore reading is impossible if it's over 100%, or further below zero than a blank may be. A
+  smaller negative one is released as it was read.
+- Drift is tracked for each instrument and standard, and not for blanks. Failed readings count, and
+  nothing resets it, so an instrument that has drifted fails until a reading breaks the run.
+- The timeout follows the machine's clock, and runs while the server is down. An answer that comes
+  after it isn't recorded. An instrument that was idle that long needs a new round.
+- The plan and the tokens are read at startup. A round that has begun keeps its standards, and is
+  judged by the new limits. No earlier verdict changes.

@@ -1,2 +1,98 @@
 # Assay queue
-A TCP server that queues ore samples for a laboratory's instruments. SPEC.md says what it's for.
+A TCP server that hands ore samples to a laboratory's instruments, with blanks and standards slipped
+in among them. Each instrument alternates between a **round** of controls (a blank, and then every
+standard) and a **stretch** of ore. A reading is provisional until the round after it has passed, and
+then goes to the results feed. If a control fails, the stretch is requeued, and any sample with too
+little material left is flagged. Every reading is kept.
+
+## Running it
+    stet build
+    export LAB_TOKENS=lab:example-token-for-the-lab
+    export INSTRUMENT_TOKENS=icp-1:example-token-for-icp-1,icp-2:example-token-for-icp-2
+    tmp/main --listen 127.0.0.1:7000 --data data --plan plan.json
+
+Use random tokens of your own, as from `openssl rand -hex 16`. There's no TLS, so keep it on a
+network that you trust. Then, with `nc 127.0.0.1 7000` in two terminals:
+
+| Client | Sends | Gets |
+|-|-|-|
+| lab | `LOGIN example-token-for-the-lab` | `OK` |
+| lab | `SUBMIT DH7-001 30 10` | `OK` |
+| icp-1 | `LOGIN example-token-for-icp-1` | `OK` |
+| icp-1 | `NEXT` | `OK job 1` |
+| lab | `BENCH` | `OK 1`, `icp-1 1 blank -` |
+| icp-1 | `READING 1 0.0004`, `NEXT` | `OK passed`, `OK job 2` |
+| icp-1 | `READING 2 1.21`, `NEXT` | `OK passed`, `OK job 3` |
+| icp-1 | `READING 3 0.62`, `NEXT` | `OK provisional`, `OK job 4` |
+| icp-1 | `READING 4 0`, `NEXT` | `OK passed`, `OK job 5` |
+| icp-1 | `READING 5 1.19`, `ACK 3` | `OK passed`, `OK released` |
+| lab | `RESULTS 0` | `OK 1`, `1 DH7-001 0.6200 icp-1 3` |
+
+## The plan
+plan.json is an example. Grades and readings are in percent copper, with up to four decimal places.
+
+| Field | Meaning | Default |
+|-|-|-|
+| `standards` | 1 to 20 of `{"name", "grade", "sd"}`, where `sd` is the standard deviation | |
+| `limits.blank` | The furthest from zero that a blank may read | |
+| `limits.sudden_sigmas` | A standard fails if it's more than this many deviations from its grade | 3 |
+| `limits.drift` | A list of `{"readings", "sigmas"}`. A standard fails if its last `readings` (2 to 100) on that instrument are all more than `sigmas` deviations out, on the same side | 2 beyond 2, 4 beyond 1, and 10 beyond 0 |
+| `stretch_size` | The most ore samples between two rounds, up to 200 | 20 |
+| `timeout_minutes` | An instrument that takes no new job and gives no answer for this long is treated as if it had failed a control | 30 |
+
+## The protocol
+A request is one line of words, and the first has to be `LOGIN token`. A name is 1 to 64 letters,
+digits, `-`, `_` and `.`. Masses are in grams, with up to three decimal places, up to a million.
+
+| An instrument sends | To |
+|-|-|
+| `NEXT` | Get `OK job N`, which stays the same until it's answered, or `OK idle`, to ask again later |
+| `READING job percent` | Answer a job, and get its status |
+| `FAULT job` | Say that it couldn't be read, and get its status |
+| `ACK job` | Get a job's status now |
+
+| A job's status | Means |
+|-|-|
+| `open`, `expired` | It has no answer yet, or had none in time |
+| `provisional` | Ore that waits for the next round. It becomes `released` or `doubted` |
+| `spoiled` | Ore that had a fault or an impossible reading. That sample goes back, and a round is next |
+| `passed`, `failed why` | A control's verdict. `why` is `blank`, `sudden`, `drift` or `fault` |
+
+| The lab sends | To |
+|-|-|
+| `SUBMIT name grams portion` | Queue a sample. Each measurement uses up `portion` grams |
+| `SAMPLE name` | Get `OK stage grams-left`. It's `waiting`, `measuring` (which includes provisional), `released` or `flagged` |
+| `BENCH` | List what to load for each open job, as `instrument job kind name` |
+| `RESULTS after` | List the results after that number, as `number sample grade instrument job` |
+| `FOLLOW after` | Get `OK`, and then those lines as they're released. Send a line to get `END` |
+| `FLAGGED [after]` | List the flagged samples after that name, as `name grams-left` |
+| `JOBS instrument after` | List its jobs after that number, as `instrument job kind name started reading status` |
+| `HISTORY sample after` | List its jobs in the same way, skipping the first `after` |
+
+A listing is `OK n` and then n lines. All but BENCH give 100 at most, so ask again for more.
+
+A rejection is `ERR` and a word from src/rejection.stet, and changes nothing. The connection is
+closed after `ERR unknown`, `ERR denied` (a bad LOGIN) and `ERR down` (the server is full or its disk
+is failing), and after an hour's silence, except in FOLLOW. After `ERR down` or no reply, send the
+request again: none has its effect twice, though a SUBMIT that was saved gets `ERR exists`.
+
+## How sure it is
+**Proved**
+- No command changes or removes a saved reading or result, or removes a sample.
+- Given its earlier readings, a control passes exactly when it's within the plan's limits. Finding
+  those readings is only tested.
+- An instrument's bookkeeping (src/instruments.stet) chooses ore only after a whole round has passed,
+  gives up readings for release only when the next whole round has, and gives up all of them as
+  doubted on a failure. That the commands tell it the truth, and act on its answers, is checked below.
+- Taking a portion reduces a sample by just that much, and never below zero. A sample that's sent
+  back is requeued if a portion is left, and otherwise flagged.
+
+**Checked on every change,** which isn't saved if it breaks one
+- A result is its sample's own reading, and the instrument's log shows a round that passed on each
+  side of it, with no failure between. No sample has two results.
+- A failed control leaves nothing provisional since the last good round, and each doubted sample is
+  requeued or flagged.
+
+**Only tested**
+- The order of the queue, timeouts, sign-in, parsing, the listings and the feed.
+- That what was answered with OK survives a crash, a power failure or a bad disk.
