@@ -72,7 +72,13 @@ pub fn Instrument.start_job(
     @due == (if old @due.is_empty() { round } else { old @due }) and control == @due[0]
   }
 
-  claim if result is none { identical(self, old self) } else { @is_busy }
+  claim if result is some(:ore) { @is_measuring_ore() }
+  claim @held == old @held
+  claim if result is none {
+    identical(self, old self)
+  } else {
+    @is_busy and @last_job == old @last_job + 1
+  }
 
   if @due.is_empty() {
     if not is_ore_waiting and @held.is_empty() { return none }
@@ -88,7 +94,7 @@ pub fn Instrument.start_job(
 // Closes an ore job, whose reading now waits for the next round.
 pub fn Instrument.hold_reading(edit self) {
   require @is_measuring_ore()
-  claim @held == old @held + [@last_job]
+  claim @held == old @held + [old @last_job] and not @is_busy and @due.is_empty()
 
   @held.push(@last_job)
   @is_busy = false
@@ -98,7 +104,7 @@ pub fn Instrument.hold_reading(edit self) {
 // instrument can't go on to use up the rest of the queue.
 pub fn Instrument.spoil(edit self, round: Round) {
   require @is_measuring_ore()
-  claim @held == old @held and @due == round
+  claim @held == old @held and not @is_busy and @due == round
 
   @is_busy = false
   @due = round
@@ -108,7 +114,7 @@ pub fn Instrument.spoil(edit self, round: Round) {
 pub fn Instrument.pass_control(edit self) -> List<JobNumber> {
   require @is_measuring_control()
 
-  claim @due == (old @due)[1..]
+  claim @due == (old @due)[1..] and not @is_busy
   claim if @due.is_empty() {
     result == old @held and @held.is_empty() and @is_trusted
   } else {

@@ -44,6 +44,7 @@ pub fn Sample.take_portion(edit self) {
 
 pub fn Sample.release(edit self) {
   require @stage is :measuring
+  claim @stage is :released and @remaining == old @remaining
 
   @stage = :released
 }
