@@ -2,6 +2,7 @@
 import tasks
 import server/scenarios {
   checkpoint, close, move_clock, power_loss, send_sigterm, set_disk_fault, start, wait, write_bytes,
+  write_file,
 }
 
 with scenarios
@@ -516,5 +517,19 @@ test "the watchdog outlasts a full disk" {
     set_disk_fault(:ok)
     wait(1m)
     expect stages() == "OK waiting 10.000, OK flagged 0.000"
+  })
+}
+
+test "a round that has begun keeps its standards when the plan changes" {
+  with_server(() => {
+    reach_last_control()
+    write_file("plan.json", plan_file.replace(`"grade": 1`, `"grade": 2`))
+    cut_power_and_restart()
+    expect send("icp", "READING 6 1") == "OK passed"
+
+    submit("C", 10)
+    expect measure("icp", "0.3") == "provisional"
+    expect measure("icp", "0") == "passed"
+    expect measure("icp", "1") == "failed sudden"
   })
 }

@@ -89,6 +89,20 @@ def follow():
     return [feed.read() for _ in range(SAMPLES)]
 
 
+def spoil_everything():
+    """Gives one sample 101 attempts, flags 101 samples, and pages through both lists."""
+    instrument, lab = Client("icp-0"), Client("lab")
+    for number in range(101):
+        lab.ask(f"SUBMIT small-{number:03} {101 if number == 0 else 1} 1")
+    while instrument.ask("NEXT") != ["OK", "idle"]:
+        [(_, job, kind, material)] = lab.list("BENCH")
+        instrument.ask(f"FAULT {job}" if kind == "ore" else f"READING {job} {STANDARDS.get(material, 0)}")
+
+    assert [len(lab.list(f"HISTORY small-000 {after}")) for after in (0, 100)] == [100, 1]
+    assert [line[0] for line in lab.list("FLAGGED")] == [f"small-{n:03}" for n in range(100)]
+    assert lab.list("FLAGGED small-099") == [["small-100", "0.000"]]
+
+
 with open("plan.json", "w") as plan:
     json.dump({
         "standards": [{"name": name, "grade": grade, "sd": 0.01} for name, grade in STANDARDS.items()],
@@ -120,6 +134,7 @@ try:
     assert listed == results
     assert follow() == results
     assert len(lab.list("JOBS icp-0 0")) == 100
+    spoil_everything()
 
     server.terminate()
     assert server.wait(10) == 0
