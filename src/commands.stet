@@ -132,8 +132,6 @@ fn doubt_stretch(edit state: State, name: Name, edit instrument: Instrument) {
   claim keeps_records(old state, state)
 
   for number in instrument.distrust() {
-    invariant keeps_records(old state, state)
-
     (sample, _) = held_reading(state, (name, number))
     edit_job(edit state, (name, number), it => it.doubt())
     edit_sample(edit state, sample, it => it.send_back())
