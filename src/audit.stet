@@ -1,7 +1,26 @@
 // Checks a change against the log of jobs, as an auditor would. It doesn't consult an Instrument,
 // so a mistake in that bookkeeping can't be repeated here.
 import ./jobs { Job, JobKey }
+import ./samples { Sample }
 import ./state { Assay, State }
+
+// A job is answered once. After that, all that can change is that provisional ore is settled.
+pub fn job_may_become(was: Job, job: Job) -> Bool {
+  if job.material != was.material or job.started != was.started { return false }
+  match was.status {
+    :open => true
+    :provisional => job.reading == was.reading and job.status is :provisional | :released | :doubted
+    :released | :doubted | :spoiled | :expired | :passed(_) | :failed(_) => job == was
+  }
+}
+
+// A sample keeps its place, only loses material to a new attempt, and stays released or flagged.
+pub fn sample_may_become(was: Sample, sample: Sample) -> Bool {
+  if was.stage is :released | :flagged { return sample == was }
+  if sample.arrival != was.arrival or sample.portion != was.portion { return false }
+  if sample.attempts == was.attempts { return sample.remaining == was.remaining }
+  sample.attempts == was.attempts + 1 and sample.remaining == was.remaining - was.portion
+}
 
 // Whether a result is a reading that was taken of its sample, between two rounds that passed.
 pub fn is_supported(state: State, assay: Assay) -> Bool {

@@ -1,4 +1,5 @@
 // The commands that write. Each one edits a draft of the State, which is discarded if it fails.
+import ./audit
 import ./controls { Control, Failure, Point }
 import ./instruments { Instrument, JobNumber }
 import ./jobs { Job, JobKey, Material, Status }
@@ -154,16 +155,18 @@ fn edit_sample(edit state: State, name: Name, make_edit: fn(edit Sample)) {
   if not state.samples.update(name, make_edit) { panic("a sample is never removed") }
 }
 
-// What State.rules needs of each step: no sample is removed, and no reading is changed.
+// What State.rules needs of each step that hands out no job.
 spec fn keeps_records(before: State, after: State) -> Bool {
   (every name: Name {
-    if before.samples.row(name) is not none { after.samples.row(name) is not none }
+    if before.samples.row(name) is some(was) {
+      after.samples.row(name) is some(sample)
+        and audit.sample_may_become(was, sample)
+        and sample.attempts == was.attempts
+    }
   })
     and every key: JobKey {
       if before.jobs.row(key) is some(was) {
-        after.jobs.row(key) is some(job)
-          and job.material == was.material
-          and (was.reading is none or job.reading == was.reading)
+        after.jobs.row(key) is some(job) and audit.job_may_become(was, job)
       }
     }
 }

@@ -58,19 +58,24 @@ pub State is saved_state.Stored {
   fn rules(before: State, after: State, edit tx: saved_state.Tx) {
     readings_stay = after.jobs.all_changes(before.jobs, (_, old_job, new_job) => {
       was = old_job else return true
-      job = new_job else return false
-      job.material == was.material and (was.reading is none or job.reading == was.reading)
+      new_job is some(job) and audit.job_may_become(was, job)
     })
 
-    kept_readings = tx.keeps_rule("a reading is never changed or removed", readings_stay)
+    kept_readings =
+      tx.keeps_rule("a reading or a verdict is never changed or removed", readings_stay)
     proved require kept_readings
 
     results_stay = after.results.all_old_rows(before.results, _ => false)
     kept_results = tx.keeps_rule("a result is never changed or removed", results_stay)
     proved require kept_results
 
-    samples_stay = after.samples.all_changes(before.samples, (_, _, sample) => sample is not none)
-    kept_samples = tx.keeps_rule("a sample is never removed", samples_stay)
+    samples_stay = after.samples.all_changes(before.samples, (_, old_sample, new_sample) => {
+      was = old_sample else return true
+      new_sample is some(sample) and audit.sample_may_become(was, sample)
+    })
+
+    kept_samples =
+      tx.keeps_rule("a sample is kept, and loses a portion to each attempt", samples_stay)
     proved require kept_samples
 
     are_supported = after.results.all_changes(

@@ -1,19 +1,25 @@
 // These tests break each rule in `State.rules` on purpose, which the commands never do.
 import ./controls { Standard }
 import ./jobs { Material, Status }
+import ./units { Mass, Portion }
 
 const ore: Material = :ore("A", 1)
 const standard: Material = :control(:standard(Standard { name: "mid", grade: 1, sd: 0.01 }))
 const assay: Assay = Assay { sample: "A", grade: 1, instrument: "icp", job: 2 }
 
-fn is_allowed(before: State, make_edit: fn(edit State)) -> Bool {
+// Returns the name of the first rule that the change breaks.
+fn broken_rule(before: State, make_edit: fn(edit State)) -> Text? {
   var after = copy before, tx = saved_state.fake_tx("", Moment.epoch())
   make_edit(edit after)
   saved_state.run_rules(before, after, edit tx)
-  tx.broken_rule is none
+  (tx.broken_rule.map(rule => rule.text())).map(line => copy Str(line))
 }
 
-fn closed_job(status: Status, reading: Reading = 1) -> Job {
+fn is_allowed(before: State, make_edit: fn(edit State)) -> Bool {
+  broken_rule(before, make_edit) is none
+}
+
+fn closed_job(status: Status, reading: Reading? = 1) -> Job {
   var job = Job(if status is :passed(_) | :failed(_) { standard } else { ore }, Moment.epoch())
   job.close(reading, status)
   job
@@ -75,4 +81,82 @@ test "a reading, a result or a sample can't be rewritten or removed" {
   expect not is_allowed(before, state => state.results.remove(1))
   expect not is_allowed(before, state => state.samples.remove("A"))
   expect before.results.has_conflict(2, assay)
+}
+
+const reading_rule = "a reading or a verdict is never changed or removed"
+const sample_rule = "a sample is kept, and loses a portion to each attempt"
+
+fn ore_job(status: Status, reading: Reading? = 1, started: Moment = Moment.epoch()) -> Job {
+  var job = Job(ore, started)
+  job.close(reading, status)
+  job
+}
+
+fn can_replace(was: Job, job: Job) -> Bool {
+  var before = with_jobs([])
+  before.jobs.insert(("icp", 1), was)
+  broken_rule(before, state => state.jobs.put(("icp", 1), job)) != reading_rule
+}
+
+test "the only status that changes after an answer is provisional, to released or doubted" {
+  statuses: List<Status> = [
+    :provisional,
+    :released,
+    :doubted,
+    :spoiled,
+    :expired,
+    :passed(false),
+    :passed(true),
+    :failed(:drift),
+    :failed(:sudden),
+  ]
+  for was in statuses {
+    for status in statuses {
+      is_settled = was is :provisional and status is :released | :doubted
+      expect can_replace(ore_job(was), ore_job(status)) == (status == was or is_settled)
+    }
+
+    expect not can_replace(ore_job(was, none), Job(ore, Moment.epoch()))
+  }
+}
+
+test "a job that closed without a reading can't gain one, and no job's time changes" {
+  status: Status = each(:spoiled, :expired, :failed(:fault))
+  expect not can_replace(ore_job(status, none), ore_job(status, 1))
+  expect not can_replace(Job(ore, Moment.epoch()), ore_job(status, none, Moment.epoch() + 1s))
+  expect can_replace(Job(ore, Moment.epoch()), ore_job(status, none))
+}
+
+// Returns a sample that is being measured, on the last of these attempts.
+fn measured_sample(mass: Mass, attempts: Int, portion: Portion = 10, arrival: Int = 1) -> Sample {
+  var sample = Sample(arrival, mass, portion) catch _ { panic("it's large enough") }
+  for attempt in 1..=attempts {
+    if attempt > 1 { sample.send_back() }
+    sample.take_portion()
+  }
+
+  sample
+}
+
+fn can_replace_sample(was: Sample, sample: Sample) -> Bool {
+  var before = State {}
+  before.samples.insert("A", was)
+  broken_rule(before, state => state.samples.put("A", sample)) != sample_rule
+}
+
+test "a sample loses just one portion to an attempt, and keeps its place" {
+  was = measured_sample(40, attempts: 1)
+  expect can_replace_sample(was, measured_sample(40, attempts: 2))
+  expect not can_replace_sample(was, measured_sample(50, attempts: 2))
+  expect not can_replace_sample(was, measured_sample(50, attempts: 1))
+  expect not can_replace_sample(was, measured_sample(40, attempts: 3))
+  expect not can_replace_sample(was, measured_sample(35, attempts: 1, portion: 5))
+  expect not can_replace_sample(was, measured_sample(40, attempts: 1, arrival: 2))
+}
+
+test "a released or flagged sample stays so" {
+  measuring = measured_sample(10, attempts: 1)
+  var was = copy measuring
+  if each(true, false) { was.release() } else { was.send_back() }
+  expect not can_replace_sample(was, measuring)
 }
