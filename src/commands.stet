@@ -1,6 +1,6 @@
 // The commands that write. Each one edits a draft of the State, which is discarded if it fails.
 import ./audit
-import ./controls { Control, Failure, Point }
+import ./controls { Control, Failure, Point, could_be_ore, is_near_grade }
 import ./instruments { Instrument, JobNumber }
 import ./jobs { Job, JobKey, Material, Status }
 import ./plan { Plan }
@@ -49,6 +49,17 @@ pub fn record(
   now: Moment,
 ) -> Status {
   claim keeps_records(old state, state)
+
+  // What the instrument is told is what's saved.
+  claim if succeeds {
+    state.jobs.row(key) is some(saved) and saved.status == result and saved.reading == reading
+  }
+
+  // An answer that's in time is accepted, and judged by the plan's limits.
+  spec is_in_time = not (old state).instrument(key.0).is_overdue(now)
+  claim if is_in_time and (old state).jobs.row(key) is some(asked) and asked.status is :open {
+    succeeds and is_verdict(plan, asked.material, reading, result)
+  }
 
   name = key.0
   expire_if_overdue(edit state, name, now)
@@ -108,6 +119,16 @@ pub fn expire_if_overdue(edit state: State, name: Name, now: Moment) {
 }
 
 fn judge(state: State, plan: Plan, name: Name, control: Control, answer: Reading?) -> Failure? {
+  // A standard is judged with this instrument's earlier readings of it, as many as any rule needs.
+  claim if control is :standard(standard) and answer is some(reading) {
+    last State.chart(
+      instrument: name,
+      standard: standard.name,
+      size: plan.limits.chart_size() - 1,
+    ) returned earlier
+      and result == plan.limits.judge_standard([Point { standard, reading }] + earlier)
+  }
+
   reading = answer else return :fault
   match control {
     :blank => plan.limits.judge_blank(reading)
@@ -153,6 +174,28 @@ fn edit_job(edit state: State, key: JobKey, make_edit: fn(edit Job)) {
 
 fn edit_sample(edit state: State, name: Name, make_edit: fn(edit Sample)) {
   if not state.samples.update(name, make_edit) { panic("a sample is never removed") }
+}
+
+// Whether an answer could earn this status. Only drift depends on more than the answer itself.
+spec fn is_verdict(plan: Plan, material: Material, answer: Reading?, status: Status) -> Bool {
+  match (material, answer) {
+    (:ore(_, _), none) => status is :spoiled
+    (:ore(_, _), some(reading)) => if could_be_ore(plan.limits, reading) {
+      status is :provisional
+    } else {
+      status is :spoiled
+    }
+    (:control(_), none) => status is :failed(:fault)
+    (:control(control), some(reading)) => match (
+      control,
+      is_near_grade(plan.limits, control, reading),
+    ) {
+      (:blank, true) => status is :passed(_)
+      (:blank, false) => status is :failed(:blank)
+      (:standard(_), true) => status is :passed(_) | :failed(:drift)
+      (:standard(_), false) => status is :failed(:sudden)
+    }
+  }
 }
 
 // What State.rules needs of each step that hands out no job.

@@ -40,11 +40,16 @@ pub fn Limits.chart_size(self) -> Int {
 }
 
 // Whether ore could read so. Barren rock may read as far below zero as a blank may.
-pub fn Limits.is_possible(self, reading: Reading) -> Bool { -@blank <= reading <= 100 }
+pub fn Limits.is_possible(self, reading: Reading) -> Bool {
+  claim result == could_be_ore(self, reading)
+
+  -@blank <= reading <= 100
+}
 
 // Returns why a blank failed, or none if it passed.
 pub fn Limits.judge_blank(self, reading: Reading) -> Failure? {
   claim (result is none) == (-@blank.units <= reading.units <= @blank.units)
+  claim result is none | some(:blank)
 
   if reading.abs() > @blank { :blank } else { none }
 }
@@ -57,6 +62,8 @@ pub fn Limits.judge_standard(self, chart: [Point]) -> Failure? {
   spec is_sudden = is_high(chart[0], @sudden_sigmas) or is_low(chart[0], @sudden_sigmas)
   claim (result is none)
     == (not is_sudden and every rule in @drift { not shows_drift(chart, rule) })
+
+  claim if is_sudden { result is some(:sudden) } else { result is none | some(:drift) }
 
   // An instrument that reads the known grade exactly is never blamed for its past.
   claim if chart[0].reading == chart[0].standard.grade { result is none }
@@ -83,6 +90,28 @@ fn Point.side(self, limit: SigmaLimit) -> Side {
   error = (@reading - @standard.grade).units * 100
   allowed = limit.units * @standard.sd.units
   if error > allowed { :high } else if error < -allowed { :low } else { :within }
+}
+
+// Cutting a chart down to `chart_size` changes no verdict.
+pub proof fn short_chart_is_enough(limits: Limits, whole: [Point], size: Size) {
+  require limits.chart_size() <= size <= whole.size
+  claim limits.judge_standard(whole[..size]) == limits.judge_standard(whole)
+}
+
+// A unit is one part per million, so the upper limit is pure copper.
+pub spec fn could_be_ore(limits: Limits, reading: Reading) -> Bool {
+  reading.units + limits.blank.units >= 0 and reading.units <= 1_000_000
+}
+
+// The limits that apply to one reading by itself, whatever came before it.
+pub spec fn is_near_grade(limits: Limits, control: Control, reading: Reading) -> Bool {
+  match control {
+    :blank => -limits.blank.units <= reading.units <= limits.blank.units
+    :standard(standard) => {
+      point = Point { standard, reading }
+      not is_high(point, limits.sudden_sigmas) and not is_low(point, limits.sudden_sigmas)
+    }
+  }
 }
 
 spec fn is_high(point: Point, limit: SigmaLimit) -> Bool {

@@ -46,3 +46,8 @@ test "an old reading is judged by the grade that the standard had then" {
   earlier = Point { standard: Standard { ..standard, grade: 1.025 }, reading: 1.025 }
   expect limits.judge_standard([Point { standard, reading: 1.025 }, earlier]) is none
 }
+
+test "ore may read from as far below zero as a blank, up to pure copper" {
+  expect limits.is_possible(-0.005) and limits.is_possible(100)
+  expect not limits.is_possible(-0.0051) and not limits.is_possible(100.0001)
+}

@@ -1,7 +1,7 @@
 // These tests break each rule in `State.rules` on purpose, which the commands never do.
 import ./controls { Standard }
 import ./jobs { Material, Status }
-import ./units { Mass, Portion }
+import ./units { Grade, Mass, Portion }
 
 const ore: Material = :ore("A", 1)
 const standard: Material = :control(:standard(Standard { name: "mid", grade: 1, sd: 0.01 }))
@@ -159,4 +159,39 @@ test "a released or flagged sample stays so" {
   var was = copy measuring
   if each(true, false) { was.release() } else { was.send_back() }
   expect not can_replace_sample(was, measuring)
+}
+
+// One name starts with the other, as the keys of an index mustn't confuse them.
+type Label = a | ab
+type Logged = blank | ore | standard(name: Label, grade: Grade)
+
+fn Label.to_name(self) -> Name { Name.of(@name) else panic("it's a name") }
+
+test "a chart is what a plain scan of the log finds" (log: List<(Label, Logged, Reading?)>) {
+  var state = State {}
+  var points = List<(Label, Point)>()
+  for index, (instrument, logged, reading) in log {
+    material: Material = match logged {
+      :blank => :control(:blank)
+      :ore => :ore("a", index)
+      :standard(name, grade) => :control(:standard(Standard { name: name.to_name(), grade, sd: 1 }))
+    }
+
+    var job = Job(material, Moment.epoch())
+    job.close(reading, if index % 2 == 0 { :passed(true) } else { :failed(:sudden) })
+    state.jobs.insert((instrument.to_name(), 100 * index + 1), job)  // These span several bytes.
+    if material is :control(:standard(measured)) and reading is some(value) {
+      points.insert(0, (instrument, Point { standard: measured, reading: value }))
+    }
+  }
+
+  for instrument in Label.all {
+    for name in Label.all {
+      found = points.filter(it => it.0 == instrument and it.1.standard.name == name.name)
+      for size in [0, 1, 2, 99] {
+        chart = state.chart(instrument.to_name(), name.to_name(), size)
+        expect chart == found.first_items(size).map(it => it.1)
+      }
+    }
+  }
 }
