@@ -37,5 +37,5 @@
   nothing resets it, so an instrument that has drifted fails until a reading breaks the run.
 - The timeout follows the machine's clock, and runs while the server is down. An answer that comes
   after it isn't recorded. An instrument that was idle that long needs a new round.
-- The plan and the tokens are read at startup. A round that has begun keeps its standards, and is
-  judged by the new limits. No earlier verdict changes.
+- The plan and the tokens are read at startup. A round whose blank has been handed out keeps its
+  standards, and is judged by the new limits. No earlier verdict changes.

@@ -75,7 +75,7 @@ pub fn record(
       instrument.hold_reading()
       :provisional
     } else {
-      instrument.spoil(plan.round())
+      instrument.spoil()
       edit_sample(edit state, sample, it => it.send_back())
       :spoiled
     }

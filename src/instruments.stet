@@ -8,7 +8,10 @@ import server/store
 import ./controls { Control }
 
 pub type JobNumber = Size
-pub type Round = List<Control> where not it.is_empty()
+
+// A blank, and then at least one standard.
+pub type Round = List<Control>
+  where it.size >= 2, it[0] is :blank, every i in 1..it.size { it[i] is :standard(_) }
 
 pub type Instrument {
   pub readonly last_job: JobNumber = 0,
@@ -69,7 +72,8 @@ pub fn Instrument.start_job(
 
   // A round begins with all of its controls, and none is skipped.
   claim if result is some(:control(control)) {
-    @due == (if old @due.is_empty() { round } else { old @due }) and control == @due[0]
+    @due == (if old @due.first() is some(:standard(_)) { old @due } else { round })
+      and control == @due[0]
   }
 
   claim if result is some(:ore) { @is_measuring_ore() }
@@ -83,8 +87,11 @@ pub fn Instrument.start_job(
   if @due.is_empty() {
     if not is_ore_waiting and @held.is_empty() { return none }
     can_take_ore = is_ore_waiting and @is_trusted and @held.size < stretch_size
-    if not can_take_ore { @due = round }
+    if not can_take_ore { @due = [:blank] }
   }
+
+  // A round's standards are settled when its blank is handed out, since the plan may have changed.
+  if @due.first() is some(:blank) { @due = round }
 
   @last_job += 1
   @is_busy = true
@@ -102,12 +109,12 @@ pub fn Instrument.hold_reading(edit self) {
 
 // Closes an ore job that gave no usable reading. The stretch ends there, so that a broken
 // instrument can't go on to use up the rest of the queue.
-pub fn Instrument.spoil(edit self, round: Round) {
+pub fn Instrument.spoil(edit self) {
   require @is_measuring_ore()
-  claim @held == old @held and not @is_busy and @due == round
+  claim @held == old @held and not @is_busy and @due == [:blank]
 
   @is_busy = false
-  @due = round
+  @due = [:blank]
 }
 
 // Closes a control that passed, and returns the jobs to release.

@@ -533,3 +533,20 @@ test "a round that has begun keeps its standards when the plan changes" {
     expect measure("icp", "1") == "failed sudden"
   })
 }
+
+test "a round that spoiled ore has called for follows the plan that's in force when it begins" {
+  with_server(() => {
+    for name in ["A", "B"] { submit(name, 10) }
+    pass_round("icp")
+    expect measure("icp", "0.1") == "provisional"
+    expect measure("icp", "101") == "spoiled"
+    high = `{"name": "high", "grade": 5, "sd": 0.01}`
+    write_file("plan.json", plan_file.replace("}]", "}, {high}]"))
+    cut_power_and_restart()
+
+    pass_round("icp")
+    expect send("icp", "ACK 3") == "OK provisional"
+    expect measure("icp", "5") == "passed"
+    expect send("icp", "ACK 3") == "OK released"
+  })
+}

@@ -23,6 +23,9 @@ fn has_distinct_names(standards: [Standard]) -> Bool {
 
 // The blank comes first, where it catches what the ore left behind.
 pub fn Plan.round(self) -> Round {
+  claim result.size == 1 + @standards.size and result[0] is :blank
+  claim every i, standard in @standards { result[i + 1] == :standard(standard) }
+
   var round: List<Control> = [:blank]
   for standard in @standards { round.push(:standard(standard)) }
   round
