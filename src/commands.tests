@@ -1,45 +1,41 @@
 // Compares the commands with a plain model of the lab, which calls none of their code. Its readings
-// are whole parts per million, and its time is in minutes.
-import sim
+// are whole parts per million, its limits are in tenths of a deviation, and its time is in minutes.
+import random { Rng }
 import server/saved_state
-import ./controls { Limits, Standard }
-import ./units { Grams, Percent }
+import ./controls { DriftRule, Limits, SigmaLimit, Sigmas, Standard }
+import ./units { Grade, Grams, Percent }
 
-const lab_plan: Plan = Plan {
-  standards: [
-    Standard { name: "low", grade: 0.1, sd: 0.001 },
-    Standard { name: "high", grade: 2, sd: 0.001 },
-  ],
-  limits: Limits { blank: 0.003 },
-  stretch_size: 3,
+data ModelStandard { name: Name, grade: Int, sd: Int }
+
+data ModelPlan {
+  standards: List<ModelStandard>,
+  blank: Int,
+  sudden: Int,
+  drift: List<(Int, Int)>,  // How many readings, and how far out.
+  stretch_size: Int,
+  timeout: Int,
 }
 
 data ModelSample { name: Name, portions: Int, stage: Text = "waiting" }
 
 data ModelJob {
   instrument: Name,
-  material: Text,  // "blank", "low", "high" or a sample's name
+  material: Text,  // "blank", or the name of a standard or a sample
+  standard: ModelStandard? = none,
   reading: Int? = none,
   status: Text = "open",
 }
 
 data Model {
+  plan: ModelPlan,
   samples: List<ModelSample> = [],
   jobs: List<ModelJob> = [],
   results: List<(Text, Int?)> = [],
 
-  // What each instrument has done since it last went wrong, and when it last did anything.
+  // What each instrument has done since its last blank, unless it has gone wrong since.
   trails: Map<Text, List<Text>> = Map(),
-  active_at: Map<Text, Int> = Map(),
-}
-
-fn known_grade(material: Str) -> Int? {
-  match material {
-    "blank" => 0
-    "low" => 1_000
-    "high" => 20_000
-    else => none
-  }
+  standards_at_blank: Map<Text, List<ModelStandard>> = Map(),
+  deadlines: Map<Text, Int> = Map(),
 }
 
 fn Model.jobs_of(self, name: Name) -> List<ModelJob> { @jobs.filter(job => job.instrument == name) }
@@ -50,44 +46,50 @@ fn Model.open_job(self, name: Name) -> Int? {
 
 fn Model.next(edit self, name: Name, minute: Int) {
   if @open_job(name) is not none { return }
-  trail = @trails.get_or_insert(name, [])[..].join(" ")
+  trail = @trails.get(name) else []
+  standards = @standards_at_blank.get(name) else []
   waiting = @samples.find_where(sample => sample.stage == "waiting")
-  has_room =
-    trail.ends_with("high") or trail.ends_with("ore") and not trail.ends_with("ore ore ore")
-  material: Text = if trail.ends_with("blank") {
-    "low"
-  } else if trail.ends_with("low") {
-    "high"
+  has_room = trail.has("blank")
+    and not trail.has("spoiled")
+    and trail.count(it => it == "ore") < @plan.stretch_size
+
+  var job = ModelJob { instrument: name, material: "blank" }
+  if trail.has("blank") and standards.get(trail.size - 1) is some(standard) {
+    job.material = standard.name
+    job.standard = standard
   } else if has_room and waiting is some(index) {
     @samples[index].portions -= 1
     @samples[index].stage = "measuring"
-    @samples[index].name
-  } else if waiting is not none or trail.ends_with("ore") or trail.ends_with("spoiled") {
-    "blank"
+    job.material = @samples[index].name
+  } else if waiting is not none or trail.has("ore") or trail.has("spoiled") {
+    @trails[name] = []
+    @standards_at_blank[name] = @plan.standards
   } else {
     return
   }
 
-  @jobs.push(ModelJob { instrument: name, material })
-  @active_at[name] = minute
+  @jobs.push(job)
+  @deadlines[name] = minute + @plan.timeout
 }
 
+fn ModelJob.is_ore(self) -> Bool { @material != "blank" and @standard is none }
+
 fn Model.answer(edit self, name: Name, index: Int, reading: Int?, minute: Int) {
-  @active_at[name] = minute
+  @deadlines[name] = minute + @plan.timeout
   @jobs[index].reading = reading
   material = copy @jobs[index].material
-  if known_grade(material) is none {
-    is_usable = reading is some(ppm) and -30 <= ppm <= 1_000_000
+  if @jobs[index].is_ore() {
+    is_usable = reading is some(ppm) and -@plan.blank <= ppm <= 1_000_000
     @jobs[index].status = if is_usable { "provisional" } else { "spoiled" }
     @trails.get_or_insert(name, []).push(if is_usable { "ore" } else { "spoiled" })
     if not is_usable { @send_back(material) }
     return
   }
 
-  @jobs[index].status = if reading is none { "failed fault" } else { @verdict(name, material) }
+  @jobs[index].status = @verdict(@jobs[index])
   if @jobs[index].status != "passed" { return @go_wrong(name) }
   @trails.get_or_insert(name, []).push(material)
-  if material != "high" { return }
+  if not @standards_at_blank[name].all(it => @trails[name].has(it.name)) { return }
   for edit job in @jobs {
     if job.instrument != name or job.status != "provisional" { continue }
     job.status = "released"
@@ -98,20 +100,31 @@ fn Model.answer(edit self, name: Name, index: Int, reading: Int?, minute: Int) {
   }
 }
 
-// Both standards have a deviation of 10 ppm.
-fn Model.verdict(self, name: Name, material: Str) -> Text {
-  grade = known_grade(material) else panic("it's a control")
-  readings = @jobs_of(name).filter(job => job.material == material).filter_map(job => job.reading)
-  errors = readings.map(ppm => ppm - grade)
-  if errors[errors.size - 1].abs() > 30 {
-    return if material == "blank" { "failed blank" } else { "failed sudden" }
+// Whether a standard read more than this many tenths of a deviation high (1) or low (-1).
+fn ModelJob.is_out(self, side: Int, tenths: Int) -> Bool {
+  @standard is some(known)
+    and @reading is some(ppm)
+    and side * (ppm - known.grade) * 10 > tenths * known.sd
+}
+
+fn Model.verdict(self, job: ModelJob) -> Text {
+  ppm = job.reading else return "failed fault"
+  if job.material == "blank" {
+    return if ppm.abs() > @plan.blank { "failed blank" } else { "passed" }
   }
 
-  for (count, limit) in [(2, 20), (4, 10), (10, 0)] {
-    run = errors.last_items(count)
-    is_drift =
-      run.count(error => error > limit) == count or run.count(error => error < -limit) == count
-    if material != "blank" and is_drift { return "failed drift" }
+  if [1, -1].any(side => job.is_out(side, @plan.sudden)) { return "failed sudden" }
+
+  chart = @jobs.filter(it => {
+    it.instrument == job.instrument and it.material == job.material and it.reading is not none
+  })
+
+  for (count, limit) in @plan.drift {
+    for side in [1, -1] {
+      if chart.last_items(count).count(it => it.is_out(side, limit)) == count {
+        return "failed drift"
+      }
+    }
   }
 
   "passed"
@@ -151,6 +164,11 @@ fn expect_agreement(state: State, model: Model) {
       :control(:blank) => "blank"
       :control(:standard(standard)) => standard.name
     },
+    standard: if job.material is :control(:standard(it)) {
+      ModelStandard { name: it.name, grade: it.grade.units, sd: it.sd.units }
+    } else {
+      none
+    },
     reading: job.reading?.units,
     status: job.status.describe(),
   })
@@ -158,53 +176,142 @@ fn expect_agreement(state: State, model: Model) {
   expect jobs == model.jobs.sorted_by(job => job.instrument[..])
 }
 
-// Most readings are close to the instrument's bias, and a few are wild or missing.
-fn draw_reading(material: Str, bias: Int) -> Int? {
-  grade = known_grade(material) else Sim.below(50_000)
-  match Sim.below(40) {
-    39 => none
-    38 => grade + sim.one_of([-31, 31, -100_000, 2_000_000])
-    35..=37 => grade + sim.one_of([-30, -21, -20, 20, 21, 30])
-    else => grade + bias + Sim.below(5) - 2
+fn pick<T: Copy>(edit rng: Rng, choices: [T]) -> T {
+  rng.choice(choices) else panic("there's a choice")
+}
+
+// Two plans often have a standard of the same name, with a different grade or deviation.
+fn draw_plan(edit rng: Rng) -> ModelPlan {
+  names: List<Name> =
+    pick(edit rng, [["low", "high"], ["low"], ["high", "low"], ["low", "mid", "high"]])
+  ModelPlan {
+    standards: names.map(name => ModelStandard {
+      name,
+      grade: (if name == "low" { 1_000 } else { 20_000 }) + pick(edit rng, [0, 0, 25]),
+      sd: pick(edit rng, [10, 10, 7, 20]),
+    }),
+    blank: pick(edit rng, [30, 15, 50]),
+    sudden: pick(edit rng, [30, 30, 25, 40]),
+    drift: match rng.below(6) {
+      5 => []
+      4 => [(3, 5)]
+      3 => [(6, 0), (2, 15)]
+      else => [(2, 20), (4, 10), (10, 0)]
+    },
+    stretch_size: pick(edit rng, [3, 1, 2, 6]),
+    timeout: pick(edit rng, [30, 1, 60]),
   }
 }
 
-test "the commands agree with the model, and never break a rule" {
-  set_time_limit(120s)
-  simulate(() => {
-    names: List<Name> = ["icp", "xrf"]
-    biases = [sim.one_of([0, 3, -3]), sim.one_of([0, 12, -21])]
-    var state = State {}, model = Model {}, minute = 0
-    for _ in 0..250 {
-      before = copy state
-      which = Sim.below(2)
-      name = names[which]
-      if Sim.below(80) == 79 { minute += sim.one_of([1, 29, 30]) }
-      now = Moment.epoch() + 1m * minute
-      if minute >= (model.active_at.get(name) else 0) + 30 { model.go_wrong(name) }
+fn to_grade(ppm: Int) -> Grade { Grade.of(Percent.units(ppm)) else panic("it's in range") }
 
-      if Sim.below(10) == 0 {
-        sample = Name.of("S{model.samples.size}") else panic("that's a name")
-        portions = 1 + Sim.below(3)
-        expire_if_overdue(edit state, name, now)
-        submit(edit state, sample, Grams(10 * portions + 5), 10)
-        model.samples.push(ModelSample { name: sample, portions })
-      } else if model.open_job(name) is some(index) and Sim.below(10) < 9 {
-        ppm = draw_reading(model.jobs[index].material, biases[which])
-        reading: Reading? = if ppm is some(units) { Reading.of(Percent.units(units)) } else { none }
-        status = record(edit state, lab_plan, (name, model.jobs_of(name).size), reading, now)
-        model.answer(name, index, ppm, minute)
-        expect status.describe() == model.jobs[index].status
-      } else {
-        number = next_job(edit state, lab_plan, name, now)
-        model.next(name, minute)
-        expect number == model.open_job(name).map(_ => model.jobs_of(name).size)
+fn to_sigmas(tenths: Int) -> SigmaLimit {
+  SigmaLimit.of(Sigmas.units(10 * tenths)) else panic("it's in range")
+}
+
+fn ModelPlan.to_plan(self) -> Plan {
+  Plan {
+    standards: @standards.map(it => Standard {
+      name: it.name,
+      grade: to_grade(it.grade),
+      sd: to_grade(it.sd),
+    }),
+    limits: Limits {
+      blank: to_grade(@blank),
+      sudden_sigmas: to_sigmas(@sudden),
+      drift: @drift.map(((readings, limit)) => DriftRule { readings, sigmas: to_sigmas(limit) }),
+    },
+    stretch_size: @stretch_size,
+    timeout_minutes: @timeout,
+  }
+}
+
+// Most readings are close to the instrument's bias. A few are at a limit, wild or missing.
+fn draw_reading(edit rng: Rng, plan: ModelPlan, job: ModelJob, bias: Int) -> Int? {
+  grade = if job.is_ore() { rng.below(50_000) } else { job.standard?.grade else 0 }
+  match rng.below(40) {
+    39 => none
+    38 => grade + pick(edit rng, [-100_000, 2_000_000])
+    34..=37 => {
+      beyond = rng.below(2)
+      if job.is_ore() {
+        return pick(edit rng, [-plan.blank - beyond, 1_000_000 + beyond])
       }
 
-      var tx = saved_state.fake_tx("", now)
-      saved_state.run_rules(before, state, edit tx)
-      expect tx.broken_rule is none
-      expect_agreement(state, model)
+      tenths = pick(edit rng, [plan.sudden] + plan.drift.map(rule => rule.1))
+      limit = if job.standard is some(known) { tenths * known.sd / 10 } else { plan.blank }
+      grade + pick(edit rng, [1, -1]) * (limit + beyond)
     }
-  })
+    else => grade + bias + rng.below(5) - 2
+  }
+}
+
+// Takes 250 steps in both, compares them after each, and returns the model as it ends.
+fn run_lab(seed: u64) -> Model {
+  var rng = random.new(seed)
+  names: List<Name> = ["icp", "xrf"]
+  biases = [pick(edit rng, [0, 3, -3]), pick(edit rng, [0, 12, -21])]
+  steps_per_plan = pick(edit rng, [1_000, 60, 15])
+  var state = State {}, model = Model { plan: draw_plan(edit rng) }, minute = 0
+  var plan = model.plan.to_plan()
+  for _ in 0..250 {
+    if rng.below(steps_per_plan) == 1 {
+      model.plan = draw_plan(edit rng)
+      plan = model.plan.to_plan()
+    }
+
+    before = copy state
+    which = rng.below(2)
+    name = names[which]
+    if rng.below(80) == 79 { minute += pick(edit rng, [1, 29, 30]) }
+    now = Moment.epoch() + 1m * minute
+    if minute >= (model.deadlines.get(name) else 0) { model.go_wrong(name) }
+
+    if rng.below(10) == 0 {
+      sample = Name.of("S{model.samples.size}") else panic("that's a name")
+      portions = 1 + rng.below(3)
+      expire_if_overdue(edit state, name, now)
+      submit(edit state, sample, Grams(10 * portions + 5), 10)
+      model.samples.push(ModelSample { name: sample, portions })
+    } else if model.open_job(name) is some(index) and rng.below(10) < 9 {
+      ppm = draw_reading(edit rng, model.plan, model.jobs[index], biases[which])
+      reading: Reading? = if ppm is some(units) { Reading.of(Percent.units(units)) } else { none }
+      status = record(edit state, plan, (name, model.jobs_of(name).size), reading, now)
+      model.answer(name, index, ppm, minute)
+      expect status.describe() == model.jobs[index].status
+    } else {
+      number = next_job(edit state, plan, name, now)
+      model.next(name, minute)
+      expect number == model.open_job(name).map(_ => model.jobs_of(name).size)
+    }
+
+    var tx = saved_state.fake_tx("", now)
+    saved_state.run_rules(before, state, edit tx)
+    expect tx.broken_rule is none
+    expect_agreement(state, model)
+  }
+
+  model
+}
+
+test "the commands agree with the model, and never break a rule" (seed: u64) {
+  set_time_limit(120s)
+  _ = run_lab(seed)
+}
+
+// Generated seeds can repeat, so this has 200 that differ.
+test "the model's runs reach every status and stage" {
+  set_time_limit(120s)
+  var reached = Set<Text>()
+  for seed in 0..200 {
+    model = run_lab(u64(seed))
+    for job in model.jobs { reached.add(job.status) }
+    for sample in model.samples { reached.add("{sample.stage} sample") }
+  }
+
+  expect reached.keys().sorted() == [
+    "doubted", "expired", "failed blank", "failed drift", "failed fault", "failed sudden",
+    "flagged sample", "measuring sample", "open", "passed", "provisional", "released",
+    "released sample", "spoiled", "waiting sample",
+  ]
 }

@@ -51,3 +51,9 @@ test "ore may read from as far below zero as a blank, up to pure copper" {
   expect limits.is_possible(-0.005) and limits.is_possible(100)
   expect not limits.is_possible(-0.0051) and not limits.is_possible(100.0001)
 }
+
+test "the default limits are Westgard's" {
+  expect limits.sudden_sigmas == 3
+  expect limits.drift.map(rule => (Int(rule.readings), rule.sigmas.units))
+    == [(2, 200), (4, 100), (10, 0)]
+}
