@@ -1,5 +1,6 @@
 // Checks a change against the log of jobs, as an auditor would. It doesn't consult an Instrument,
 // so a mistake in that bookkeeping can't be repeated here.
+import ./controls { Standard }
 import ./jobs { Job, JobKey }
 import ./samples { Sample }
 import ./state { Assay, State }
@@ -7,6 +8,7 @@ import ./state { Assay, State }
 // A job is answered once. After that, all that can change is that provisional ore is settled.
 pub fn job_may_become(was: Job, job: Job) -> Bool {
   if job.material != was.material or job.started != was.started { return false }
+  if job.standards != was.standards { return false }
   match was.status {
     :open => true
     :provisional => job.reading == was.reading and job.status is :provisional | :released | :doubted
@@ -20,6 +22,25 @@ pub fn sample_may_become(was: Sample, sample: Sample) -> Bool {
   if sample.arrival != was.arrival or sample.portion != was.portion { return false }
   if sample.attempts == was.attempts { return sample.remaining == was.remaining }
   sample.attempts == was.attempts + 1 and sample.remaining == was.remaining - was.portion
+}
+
+// Whether the round that ends with this job is a blank and then just the standards that the blank
+// lists, all of which passed.
+pub fn is_whole_round(state: State, last: JobKey) -> Bool {
+  var measured = List<Standard>()
+  for number in reverse 1..=last.1 {
+    job = state.jobs.get((last.0, number)) else return false
+    if job.status != :passed(number == last.1) { return false }
+    match job.material {
+      :control(:standard(standard)) => measured.insert(0, standard)
+      // A blank from before the log listed standards can only show that some were measured.
+      :control(:blank) if job.standards.is_empty() => return not measured.is_empty()
+      :control(:blank) => return measured == job.standards
+      :ore(_, _) => return false
+    }
+  }
+
+  false
 }
 
 // Whether a result is a reading that was taken of its sample, between two rounds that passed.

@@ -33,7 +33,7 @@ pub fn next_job(edit state: State, plan: Plan, name: Name, now: Moment) -> JobNu
   }
 
   number = instrument.last_job
-  state.jobs.insert((name, number), Job(material, now))
+  state.jobs.insert((name, number), Job(material, now, plan.standards))
   instrument.deadline = now + plan.timeout()
   state.instruments.put(name, instrument)
   number
@@ -210,6 +210,8 @@ spec fn keeps_records(before: State, after: State) -> Bool {
     and every key: JobKey {
       if before.jobs.row(key) is some(was) {
         after.jobs.row(key) is some(job) and audit.job_may_become(was, job)
+      } else {
+        after.jobs.row(key) is none
       }
     }
 }

@@ -2,7 +2,7 @@
 must not panic
 
 import server/store
-import ./controls { Control, Failure }
+import ./controls { Control, Failure, Standard }
 import ./instruments { JobNumber }
 import ./units { Name, Reading }
 
@@ -26,16 +26,23 @@ pub type Job {
   pub readonly started: Moment,
   pub readonly reading: Reading? = none,
   pub readonly status: Status = :open,
+
+  // For a blank, the plan's standards at the time, which make up the rest of its round. It's empty
+  // for other jobs, and for a blank that was saved before the log recorded this.
+  pub readonly standards: List<Standard> = [],
 } where status is not :open or reading is none
   // A reading is never overwritten, or moved to other material.
-  claim every method { @material == old @material }
+  claim every method { @material == old @material and @standards == old @standards }
   claim every method {
     if old @status is not :open { @reading == old @reading and @status is not :open }
   }
 
 pub Job is store.Row
 
-pub fn Job.new(take material: Material, now: Moment) -> Job { Job { material, started: now } }
+pub fn Job.new(take material: Material, now: Moment, planned: [Standard] = []) -> Job {
+  standards: List<Standard> = if material is :control(:blank) { planned } else { [] }
+  Job { material, started: now, standards }
+}
 
 pub fn Job.close(edit self, reading: Reading?, status: Status) {
   require @status is :open, status is not :open

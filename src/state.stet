@@ -78,6 +78,20 @@ pub State is saved_state.Stored {
       tx.keeps_rule("a sample is kept, and loses a portion to each attempt", samples_stay)
     proved require kept_samples
 
+    rounds_are_listed = after.jobs.all_changes(before.jobs, (_, old_job, new_job) => {
+      job = new_job else return true
+      old_job is not none or job.material is not :control(:blank) or not job.standards.is_empty()
+    })
+
+    kept_lists = tx.keeps_rule("a new blank lists its round's standards", rounds_are_listed)
+    proved require kept_lists
+
+    rounds_are_whole = after.jobs.all_changes(
+      before.jobs,
+      (key, _, job) => job?.status is not some(:passed(true)) or audit.is_whole_round(after, key),
+    )
+    tx.guard_rule("a round that passes has left out no control", rounds_are_whole)
+
     are_supported = after.results.all_changes(
       before.results,
       (_, _, assay) => assay is not some(added) or audit.is_supported(after, added),

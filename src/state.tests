@@ -195,3 +195,51 @@ test "a chart is what a plain scan of the log finds" (log: List<(Label, Logged, 
     }
   }
 }
+
+const low: Standard = Standard { name: "low", grade: 1, sd: 0.01 }
+const high: Standard = Standard { name: "high", grade: 2, sd: 0.01 }
+const blank: Material = :control(:blank)
+
+// Whether the last of these jobs may end a round, if the others have this status.
+fn can_end_round(
+  materials: [Material],
+  planned: [Standard] = [low, high],
+  earlier: Status = :passed(false),
+) -> Bool {
+  var before = State {}
+  for index, material in materials {
+    var job = Job(material, Moment.epoch(), planned)
+    if index < materials.size - 1 { job.close(0, earlier) }
+    before.jobs.insert(("icp", index + 1), job)
+  }
+
+  is_allowed(before, state => {
+    _ = state.jobs.update(("icp", materials.size), job => job.close(0, :passed(true)))
+  })
+}
+
+fn vial(measured: Standard) -> Material { :control(:standard(measured)) }
+
+test "a round can't end until its blank and every standard that it lists have passed" {
+  expect can_end_round([blank, vial(low), vial(high)])
+  expect can_end_round([blank, vial(low), blank, vial(low), vial(high)])
+  expect not can_end_round([blank])
+  expect not can_end_round([blank, vial(low)])
+  expect not can_end_round([blank, vial(high)])
+  expect not can_end_round([vial(low), vial(high)])
+  expect not can_end_round([blank, vial(low), vial(low)])
+  expect not can_end_round([blank, vial(low), vial(Standard { ..high, sd: 1 })])
+  expect not can_end_round([blank, vial(low), ore, vial(high)])
+  expect not can_end_round([blank, vial(low), vial(high)], earlier: :failed(:drift))
+}
+
+test "a round whose blank was saved with no list can end, but a new blank needs one" {
+  expect can_end_round([blank, vial(low)], planned: [])
+  expect not can_end_round([blank], planned: [])
+
+  listed = Job(blank, Moment.epoch(), [low])
+  unlisted = Job(blank, Moment.epoch())
+  expect is_allowed(State {}, state => state.jobs.insert(("icp", 1), listed))
+  expect not is_allowed(State {}, state => state.jobs.insert(("icp", 1), unlisted))
+  expect not can_replace(listed, unlisted)
+}
