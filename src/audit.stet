@@ -1,9 +1,10 @@
 // Checks a change against the log of jobs, as an auditor would. It doesn't consult an Instrument,
 // so a mistake in that bookkeeping can't be repeated here.
 import ./controls { Standard }
-import ./jobs { Job, JobKey }
-import ./samples { Sample }
+import ./jobs { Job, JobKey, Status }
+import ./samples { Sample, Stage }
 import ./state { Assay, State }
+import ./units { Name }
 
 // A job is answered once. After that, all that can change is that provisional ore is settled.
 pub fn job_may_become(was: Job, job: Job) -> Bool {
@@ -95,4 +96,42 @@ fn is_stretch_doubted(state: State, key: JobKey) -> Bool {
   }
 
   true
+}
+
+// Whether a sample's stage is what its latest job says, and the attempt before that is over.
+pub fn sample_has_its_job(state: State, name: Name, was: Sample?, sample: Sample) -> Bool {
+  if sample.attempts == 0 { return sample.stage is :waiting }
+  is_retry = sample.attempts > 1 and was?.attempts != sample.attempts
+  attempt_shows(state, name, sample.attempts, sample.stage)
+    and (not is_retry or attempt_shows(state, name, sample.attempts - 1, :waiting))
+}
+
+fn attempt_shows(state: State, name: Name, attempt: Int, stage: Stage) -> Bool {
+  jobs = state.jobs.all_with_key(it => it.history, (name, attempt)).values()
+  jobs.size == 1 and goes_with(jobs[0].status, stage)
+}
+
+// Whether a job of ore is one attempt at its sample, with the stage and the result that it implies.
+pub fn job_has_its_sample(state: State, key: JobKey, was: Job?, job: Job) -> Bool {
+  :ore(name, attempt) =
+    job.material else return job.status is :open | :expired | :passed(_) | :failed(_)
+
+  sample = state.samples.get(name) else return false
+  if not (1 <= attempt <= sample.attempts) { return false }
+  if was is none and state.jobs.count_by(it => it.history, (name, attempt)) != 1 { return false }
+  if attempt < sample.attempts { return goes_with(job.status, :waiting) }
+  goes_with(job.status, sample.stage)
+    and (job.status is not :released or has_result(state, name, key))
+}
+
+fn has_result(state: State, name: Name, key: JobKey) -> Bool {
+  results = state.results.all_with_key(it => it.sample, name).values()
+  results.any(assay => (assay.instrument, assay.job) == key)
+}
+
+table goes_with(status: Status, stage: Stage) -> Bool {
+  :open or :provisional            | :measuring           => true
+  :released                        | :released            => true
+  :doubted or :spoiled or :expired | :waiting or :flagged => true
+  _                                | _                    => false
 }

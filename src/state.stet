@@ -106,6 +106,16 @@ pub State is saved_state.Stored {
       "a failure requeues or flags every sample since the last good round",
       are_followed_up,
     )
+
+    samples_agree = after.samples.all_changes(before.samples, (name, was, sample) => {
+      sample is not some(changed) or audit.sample_has_its_job(after, name, was, changed)
+    })
+
+    jobs_agree = after.jobs.all_changes(before.jobs, (key, was, job) => {
+      job is not some(changed) or audit.job_has_its_sample(after, key, was, changed)
+    })
+
+    tx.guard_rule("a sample, its jobs and its result agree", samples_agree and jobs_agree)
   }
 }
 

@@ -243,3 +243,72 @@ test "a round whose blank was saved with no list can end, but a new blank needs 
   expect not is_allowed(State {}, state => state.jobs.insert(("icp", 1), unlisted))
   expect not can_replace(listed, unlisted)
 }
+
+// Returns a State in which A is waiting for this attempt, and any earlier ones were spoiled.
+fn before_attempt(attempt: Int) -> State {
+  var state = State {}, sample = Sample(1, 50, 10) catch _ { panic("it's large enough") }
+  for earlier in 1..attempt {
+    sample.take_portion()
+    sample.send_back()
+    var job = Job(:ore("A", earlier), Moment.epoch())
+    job.close(none, :spoiled)
+    state.jobs.insert(("xrf", earlier), job)
+  }
+
+  state.samples.insert("A", sample)
+  state
+}
+
+fn hand_out(edit state: State, instrument: Name, material: Material) {
+  state.jobs.insert((instrument, 1), Job(material, Moment.epoch()))
+}
+
+test "a measuring sample has exactly one job, and a waiting one has none" {
+  (attempt, takes_portion, job_count) = (each(1, 2), each(true, false), each(0, 1, 2))
+  instruments: List<Name> = ["icp", "aas"]
+  was_allowed = is_allowed(before_attempt(attempt), state => {
+    if takes_portion {
+      _ = state.samples.update("A", sample => sample.take_portion())
+    }
+
+    for name in instruments[..job_count] { hand_out(edit state, name, :ore("A", attempt)) }
+  })
+
+  expect was_allowed == (job_count == if takes_portion { 1 } else { 0 })
+}
+
+test "a sample that's on an instrument can't be sent back, or handed to another" {
+  var before = before_attempt(2)
+  _ = before.samples.update("A", sample => sample.take_portion())
+  hand_out(edit before, "icp", :ore("A", 2))
+
+  expect not is_allowed(before, state => { _ = state.samples.update("A", it => it.send_back()) })
+  for attempt in 0..=3 {
+    expect not is_allowed(before, state => hand_out(edit state, "aas", :ore("A", attempt)))
+  }
+
+  expect not is_allowed(before, state => {
+    state.samples.put("A", measured_sample(50, attempts: 3))
+    hand_out(edit state, "aas", :ore("A", 3))
+  })
+}
+
+test "a job needs a sample, and a control is never provisional or released" {
+  expect not is_allowed(State {}, state => hand_out(edit state, "icp", ore))
+
+  var job = Job(standard, Moment.epoch())
+  job.close(1, each(:provisional, :released))
+  expect not is_allowed(State {}, state => state.jobs.insert(("icp", 1), job))
+}
+
+test "a job, its sample and its result are released together or not at all" {
+  before = with_jobs([:passed(true), :provisional, :passed(true)])
+  (has_job, has_sample, has_result) = (each(true, false), each(true, false), each(true, false))
+  was_allowed = is_allowed(before, state => {
+    if has_job { _ = state.jobs.update(("icp", 2), job => job.release()) }
+    if has_sample { _ = state.samples.update("A", sample => sample.release()) }
+    if has_result { state.results.insert(1, assay) }
+  })
+
+  expect was_allowed == (has_job == has_sample and has_sample == has_result)
+}
