@@ -3,6 +3,7 @@ import ./audit
 import ./controls { Control, Failure, Point, could_be_ore, is_near_grade }
 import ./instruments { Instrument, JobNumber }
 import ./jobs { Job, JobKey, Material, Status }
+import ./ledger { is_balanced }
 import ./plan { Plan }
 import ./rejection { Rejection }
 import ./samples { Sample }
@@ -10,6 +11,8 @@ import ./state { Assay, State }
 import ./units { Mass, Name, Portion, Reading }
 
 pub fn submit(edit state: State, name: Name, mass: Mass, portion: Portion) {
+  claim if is_balanced(old state) { is_balanced(state) }
+
   if state.samples.has(name) { fail Rejection.exists }
   state.samples.insert(name, Sample(state.samples.size() + 1, mass, portion))
 }
@@ -17,6 +20,8 @@ pub fn submit(edit state: State, name: Name, mass: Mass, portion: Portion) {
 // Returns the job that the instrument should measure. That stays the same until it's answered, so
 // asking again after a lost reply uses no more material.
 pub fn next_job(edit state: State, plan: Plan, name: Name, now: Moment) -> JobNumber? {
+  claim if is_balanced(old state) { is_balanced(state) }
+
   expire_if_overdue(edit state, name, now)
   var instrument = state.instrument(name)
   if instrument.is_busy { return instrument.last_job }
@@ -49,6 +54,7 @@ pub fn record(
   now: Moment,
 ) -> Status {
   claim keeps_records(old state, state)
+  claim if is_balanced(old state) { is_balanced(state) }
 
   // What the instrument is told is what's saved.
   claim if succeeds {
@@ -71,12 +77,11 @@ pub fn record(
 
   var instrument = state.instrument(name)
   status: Status = match job.material {
-    :ore(sample, _) => if reading is some(grade) and plan.limits.is_possible(grade) {
+    :ore(_, _) => if reading is some(grade) and plan.limits.is_possible(grade) {
       instrument.hold_reading()
       :provisional
     } else {
       instrument.spoil()
-      edit_sample(edit state, sample, it => it.send_back())
       :spoiled
     }
     :control(control) => if judge(state, plan, name, control, reading) is some(failure) {
@@ -85,6 +90,7 @@ pub fn record(
     } else {
       for number in instrument.pass_control() {
         invariant keeps_records(old state, state)
+        invariant if is_balanced(old state) { is_balanced(state) }
 
         release(edit state, (name, number))
       }
@@ -93,7 +99,7 @@ pub fn record(
     }
   }
 
-  edit_job(edit state, key, it => it.close(reading, status))
+  close_job(edit state, key, reading, status)
   instrument.deadline = now + plan.timeout()
   state.instruments.put(name, instrument)
   status
@@ -102,16 +108,13 @@ pub fn record(
 // Treats an instrument that has been silent for too long as if it had failed a control.
 pub fn expire_if_overdue(edit state: State, name: Name, now: Moment) {
   claim keeps_records(old state, state)
+  claim if is_balanced(old state) { is_balanced(state) }
 
   var instrument = state.instrument(name)
   if not instrument.is_overdue(now) { return }
 
   if instrument.is_busy {
-    key: JobKey = (name, instrument.last_job)
-    edit_job(edit state, key, it => it.close(none, :expired))
-    if state.known_job(key).material is :ore(sample, _) {
-      edit_sample(edit state, sample, it => it.send_back())
-    }
+    close_job(edit state, (name, instrument.last_job), none, :expired)
   }
 
   doubt_stretch(edit state, name, edit instrument)
@@ -140,8 +143,25 @@ fn judge(state: State, plan: Plan, name: Name, control: Control, answer: Reading
   }
 }
 
+// Saves a job's answer. Ore that gave no usable reading goes back.
+fn close_job(edit state: State, key: JobKey, reading: Reading?, status: Status) {
+  proved require status is not :released | :doubted
+  proved require if status is :passed(_) | :failed(_) {
+    state.jobs.row(key)?.material is not some(:ore(_, _))
+  }
+
+  claim keeps_records(old state, state)
+  claim if is_balanced(old state) { is_balanced(state) }
+
+  edit_job(edit state, key, it => it.close(reading, status))
+  if status is :spoiled | :expired and state.known_job(key).material is :ore(sample, _) {
+    edit_sample(edit state, sample, it => it.send_back())
+  }
+}
+
 fn release(edit state: State, key: JobKey) {
   claim keeps_records(old state, state)
+  claim if is_balanced(old state) { is_balanced(state) }
 
   (sample, grade) = held_reading(state, key)
   edit_job(edit state, key, it => it.release())
@@ -152,8 +172,12 @@ fn release(edit state: State, key: JobKey) {
 
 fn doubt_stretch(edit state: State, name: Name, edit instrument: Instrument) {
   claim keeps_records(old state, state)
+  claim if is_balanced(old state) { is_balanced(state) }
 
   for number in instrument.distrust() {
+    invariant keeps_records(old state, state)
+    invariant if is_balanced(old state) { is_balanced(state) }
+
     (sample, _) = held_reading(state, (name, number))
     edit_job(edit state, (name, number), it => it.doubt())
     edit_sample(edit state, sample, it => it.send_back())

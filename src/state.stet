@@ -5,6 +5,7 @@ import ./audit
 import ./controls { Point }
 import ./instruments { Instrument, JobNumber }
 import ./jobs { Job, JobKey }
+import ./ledger
 import ./rejection { Rejection }
 import ./samples { Sample }
 import ./units { Name, Reading }
@@ -116,6 +117,11 @@ pub State is saved_state.Stored {
     })
 
     tx.guard_rule("a sample, its jobs and its result agree", samples_agree and jobs_agree)
+
+    // This is about every row, so it's proved and never run.
+    if not tx.skips_proof {
+      proved require if ledger.is_balanced(before) { ledger.is_balanced(after) }
+    }
   }
 }
 
