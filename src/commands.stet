@@ -6,23 +6,28 @@ import ./jobs { Job, JobKey, Material, Status }
 import ./ledger { is_balanced }
 import ./plan { Plan }
 import ./rejection { Rejection }
+import ./rounds { is_orderly }
 import ./samples { Sample }
 import ./state { Assay, State }
 import ./units { Mass, Name, Portion, Reading }
 
 pub fn submit(edit state: State, name: Name, mass: Mass, portion: Portion) {
   claim if is_balanced(old state) { is_balanced(state) }
+  claim if is_orderly(old state) { is_orderly(state) }
 
   if state.samples.has(name) { fail Rejection.exists }
   state.samples.insert(name, Sample(state.samples.size() + 1, mass, portion))
+  proof rounds.samples_dont_matter(old state, state)
 }
 
 // Returns the job that the instrument should measure. That stays the same until it's answered, so
 // asking again after a lost reply uses no more material.
 pub fn next_job(edit state: State, plan: Plan, name: Name, now: Moment) -> JobNumber? {
   claim if is_balanced(old state) { is_balanced(state) }
+  claim if is_orderly(old state) { is_orderly(state) }
 
   expire_if_overdue(edit state, name, now)
+  spec before = state
   var instrument = state.instrument(name)
   if instrument.is_busy { return instrument.last_job }
 
@@ -41,6 +46,7 @@ pub fn next_job(edit state: State, plan: Plan, name: Name, now: Moment) -> JobNu
   state.jobs.insert((name, number), Job(material, now, plan.standards))
   instrument.deadline = now + plan.timeout()
   state.instruments.put(name, instrument)
+  proof if is_orderly(before) { rounds.opening_keeps_order(before, state, name) }
   number
 }
 
@@ -55,6 +61,7 @@ pub fn record(
 ) -> Status {
   claim keeps_records(old state, state)
   claim if is_balanced(old state) { is_balanced(state) }
+  claim if is_orderly(old state) { is_orderly(state) }
 
   // What the instrument is told is what's saved.
   claim if succeeds {
@@ -69,12 +76,14 @@ pub fn record(
 
   name = key.0
   expire_if_overdue(edit state, name, now)
+  spec before = state
   job = state.job(key)
   if job.status is not :open {
     if job.reading != reading { fail Rejection.closed }
     return job.status
   }
 
+  proof if is_orderly(before) { rounds.open_job_is_last(before, key) }
   var instrument = state.instrument(name)
   status: Status = match job.material {
     :ore(_, _) => if reading is some(grade) and plan.limits.is_possible(grade) {
@@ -85,16 +94,10 @@ pub fn record(
       :spoiled
     }
     :control(control) => if judge(state, plan, name, control, reading) is some(failure) {
-      doubt_stretch(edit state, name, edit instrument)
+      doubt_stretch(edit state, name, instrument.distrust())
       :failed(failure)
     } else {
-      for number in instrument.pass_control() {
-        invariant keeps_records(old state, state)
-        invariant if is_balanced(old state) { is_balanced(state) }
-
-        release(edit state, (name, number))
-      }
-
+      release_stretch(edit state, name, instrument.pass_control())
       :passed(instrument.due.is_empty())
     }
   }
@@ -102,6 +105,7 @@ pub fn record(
   close_job(edit state, key, reading, status)
   instrument.deadline = now + plan.timeout()
   state.instruments.put(name, instrument)
+  proof if is_orderly(before) { rounds.answer_keeps_order(before, state, name, status) }
   status
 }
 
@@ -109,6 +113,7 @@ pub fn record(
 pub fn expire_if_overdue(edit state: State, name: Name, now: Moment) {
   claim keeps_records(old state, state)
   claim if is_balanced(old state) { is_balanced(state) }
+  claim if is_orderly(old state) { is_orderly(state) }
 
   var instrument = state.instrument(name)
   if not instrument.is_overdue(now) { return }
@@ -117,8 +122,11 @@ pub fn expire_if_overdue(edit state: State, name: Name, now: Moment) {
     close_job(edit state, (name, instrument.last_job), none, :expired)
   }
 
-  doubt_stretch(edit state, name, edit instrument)
+  doubt_stretch(edit state, name, instrument.distrust())
   state.instruments.put(name, instrument)
+  proof if is_orderly(old state) {
+    rounds.distrust_keeps_order(old state, state, name, :expired)
+  }
 }
 
 fn judge(state: State, plan: Plan, name: Name, control: Control, answer: Reading?) -> Failure? {
@@ -152,6 +160,9 @@ fn close_job(edit state: State, key: JobKey, reading: Reading?, status: Status) 
 
   claim keeps_records(old state, state)
   claim if is_balanced(old state) { is_balanced(state) }
+  claim identical(state.instruments, old state.instruments)
+    and state.jobs.differs_only_at(old state.jobs, key)
+  claim state.jobs.row(key) is some(job) and job.status == status and job.reading == reading
 
   edit_job(edit state, key, it => it.close(reading, status))
   if status is :spoiled | :expired and state.known_job(key).material is :ore(sample, _) {
@@ -159,8 +170,21 @@ fn close_job(edit state: State, key: JobKey, reading: Reading?, status: Status) 
   }
 }
 
+fn release_stretch(edit state: State, name: Name, held: [JobNumber]) {
+  claim keeps_records(old state, state) and settles(old state, state, name, held, :released)
+  claim if is_balanced(old state) { is_balanced(state) }
+
+  for done, number in held {
+    invariant keeps_records(old state, state)
+      and settles(old state, state, name, held[..done], :released)
+    invariant if is_balanced(old state) { is_balanced(state) }
+
+    release(edit state, (name, number))
+  }
+}
+
 fn release(edit state: State, key: JobKey) {
-  claim keeps_records(old state, state)
+  claim keeps_records(old state, state) and settles(old state, state, key.0, [key.1], :released)
   claim if is_balanced(old state) { is_balanced(state) }
 
   (sample, grade) = held_reading(state, key)
@@ -170,12 +194,13 @@ fn release(edit state: State, key: JobKey) {
   state.results.insert(state.results.size() + 1, assay)
 }
 
-fn doubt_stretch(edit state: State, name: Name, edit instrument: Instrument) {
-  claim keeps_records(old state, state)
+fn doubt_stretch(edit state: State, name: Name, held: [JobNumber]) {
+  claim keeps_records(old state, state) and settles(old state, state, name, held, :doubted)
   claim if is_balanced(old state) { is_balanced(state) }
 
-  for number in instrument.distrust() {
+  for done, number in held {
     invariant keeps_records(old state, state)
+      and settles(old state, state, name, held[..done], :doubted)
     invariant if is_balanced(old state) { is_balanced(state) }
 
     (sample, _) = held_reading(state, (name, number))
@@ -238,4 +263,15 @@ spec fn keeps_records(before: State, after: State) -> Bool {
         after.jobs.row(key) is none
       }
     }
+}
+
+// These jobs now have this status, and no other job or instrument has changed.
+spec fn settles(before: State, after: State, name: Name, held: [JobNumber], fate: Status) -> Bool {
+  identical(after.instruments, before.instruments) and every key: JobKey {
+    if key.0 == name and held.has(key.1) {
+      after.jobs.row(key)?.status == fate
+    } else {
+      after.jobs.row(key) == before.jobs.row(key)
+    }
+  }
 }

@@ -7,6 +7,7 @@ import ./instruments { Instrument, JobNumber }
 import ./jobs { Job, JobKey }
 import ./ledger
 import ./rejection { Rejection }
+import ./rounds
 import ./samples { Sample }
 import ./units { Name, Reading }
 
@@ -121,6 +122,7 @@ pub State is saved_state.Stored {
     // This is about every row, so it's proved and never run.
     if not tx.skips_proof {
       proved require if ledger.is_balanced(before) { ledger.is_balanced(after) }
+      proved require if rounds.is_orderly(before) { rounds.is_orderly(after) }
     }
   }
 }
