@@ -5,6 +5,7 @@ import ./instruments { Instrument, JobNumber }
 import ./jobs { Job, JobKey, Material, Status }
 import ./ledger { is_balanced }
 import ./plan { Plan }
+import ./promises { requeues_or_flags }
 import ./rejection { Rejection }
 import ./rounds { is_orderly }
 import ./samples { Sample }
@@ -14,6 +15,7 @@ import ./units { Mass, Name, Portion, Reading }
 pub fn submit(edit state: State, name: Name, mass: Mass, portion: Portion) {
   claim if is_balanced(old state) { is_balanced(state) }
   claim if is_orderly(old state) { is_orderly(state) }
+  claim if is_balanced(old state) { requeues_or_flags(old state, state) }
 
   if state.samples.has(name) { fail Rejection.exists }
   state.samples.insert(name, Sample(state.samples.size() + 1, mass, portion))
@@ -25,6 +27,7 @@ pub fn submit(edit state: State, name: Name, mass: Mass, portion: Portion) {
 pub fn next_job(edit state: State, plan: Plan, name: Name, now: Moment) -> JobNumber? {
   claim if is_balanced(old state) { is_balanced(state) }
   claim if is_orderly(old state) { is_orderly(state) }
+  claim if is_balanced(old state) { requeues_or_flags(old state, state) }
 
   expire_if_overdue(edit state, name, now)
   spec before = state
@@ -62,6 +65,7 @@ pub fn record(
   claim keeps_records(old state, state)
   claim if is_balanced(old state) { is_balanced(state) }
   claim if is_orderly(old state) { is_orderly(state) }
+  claim if is_balanced(old state) { requeues_or_flags(old state, state) }
 
   // What the instrument is told is what's saved.
   claim if succeeds {
@@ -114,6 +118,7 @@ pub fn expire_if_overdue(edit state: State, name: Name, now: Moment) {
   claim keeps_records(old state, state)
   claim if is_balanced(old state) { is_balanced(state) }
   claim if is_orderly(old state) { is_orderly(state) }
+  claim if is_balanced(old state) { requeues_or_flags(old state, state) }
 
   var instrument = state.instrument(name)
   if not instrument.is_overdue(now) { return }

@@ -6,6 +6,7 @@ import ./controls { Point }
 import ./instruments { Instrument, JobNumber }
 import ./jobs { Job, JobKey }
 import ./ledger
+import ./promises
 import ./rejection { Rejection }
 import ./rounds
 import ./samples { Sample }
@@ -119,10 +120,11 @@ pub State is saved_state.Stored {
 
     tx.guard_rule("a sample, its jobs and its result agree", samples_agree and jobs_agree)
 
-    // This is about every row, so it's proved and never run.
+    // These are about every row, so they're proved and never run. A new State starts out sound.
     if not tx.skips_proof {
-      proved require if ledger.is_balanced(before) { ledger.is_balanced(after) }
-      proved require if rounds.is_orderly(before) { rounds.is_orderly(after) }
+      spec was_sound = ledger.is_balanced(before) and rounds.is_orderly(before)
+      proved require if was_sound { ledger.is_balanced(after) and rounds.is_orderly(after) }
+      proved require if was_sound { promises.requeues_or_flags(before, after) }
     }
   }
 }

@@ -424,3 +424,32 @@ pub proof fn samples_dont_matter(before: State, after: State) {
     step_keeps_order(before, after, "any")
   }
 }
+
+pub proof fn released_is_between_rounds(state: State, name: Name, number: Int) {
+  require is_orderly(state), status_at(state, name, number) is some(:released)
+  claim is_between_good_rounds(state, name, number)
+
+  unfold is_orderly(state)
+  prove is_justified(state, name, number)
+}
+
+// If a job still has its sample, a good round lies between it and any later failure.
+pub proof fn good_round_comes_first(state: State, name: Name, earlier: Int, failure: Int) {
+  require is_orderly(state), earlier < failure
+  require status_at(state, name, earlier) is some(:open | :provisional | :released)
+  require status_at(state, name, failure) is some(:failed(_) | :expired)
+  claim any number in earlier..failure { ends_good_round(state, name, number) }
+
+  it = instrument_of(state, name)
+  prove matches_log(state, name, it) by { unfold is_orderly(state) }
+  prove not is_held(it, earlier)
+  released_is_between_rounds(state, name, earlier)
+  prove every opened: JobNumber {
+    every closed: JobNumber {
+      if opened < earlier < closed and is_good_stretch(state, name, opened, closed) {
+        round_end(state, name, closed) < failure
+          and ends_good_round(state, name, round_end(state, name, closed))
+      }
+    }
+  }
+}
