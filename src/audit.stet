@@ -21,7 +21,11 @@ pub fn job_may_become(was: Job, job: Job) -> Bool {
 pub fn sample_may_become(was: Sample, sample: Sample) -> Bool {
   if was.stage is :released | :flagged { return sample == was }
   if sample.arrival != was.arrival or sample.portion != was.portion { return false }
-  if sample.attempts == was.attempts { return sample.remaining == was.remaining }
+  if sample.attempts == was.attempts {
+    return sample.remaining == was.remaining
+      and (was.stage is :measuring or sample.stage is :waiting)
+  }
+
   sample.attempts == was.attempts + 1 and sample.remaining == was.remaining - was.portion
 }
 

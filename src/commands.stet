@@ -5,17 +5,24 @@ import ./instruments { Instrument, JobNumber }
 import ./jobs { Job, JobKey, Material, Status }
 import ./ledger { is_balanced }
 import ./plan { Plan }
-import ./promises { requeues_or_flags }
+import ./promises { keeps_promises }
 import ./rejection { Rejection }
-import ./rounds { is_orderly }
+import ./rounds { has_nothing_pending, instrument_of, is_orderly, status_at }
 import ./samples { Sample }
 import ./state { Assay, State }
 import ./units { Mass, Name, Portion, Reading }
 
 pub fn submit(edit state: State, name: Name, mass: Mass, portion: Portion) {
-  claim if is_balanced(old state) { is_balanced(state) }
-  claim if is_orderly(old state) { is_orderly(state) }
-  claim if is_balanced(old state) { requeues_or_flags(old state, state) }
+  claim keeps_promises(old state, state)
+
+  // Any new sample that's large enough is queued.
+  claim succeeds == ((old state).samples.row(name) is none and mass >= portion)
+  claim if succeeds {
+    state.samples.row(name) is some(it)
+      and it.stage is :waiting
+      and it.remaining == mass
+      and it.portion == portion
+  }
 
   if state.samples.has(name) { fail Rejection.exists }
   state.samples.insert(name, Sample(state.samples.size() + 1, mass, portion))
@@ -25,12 +32,32 @@ pub fn submit(edit state: State, name: Name, mass: Mass, portion: Portion) {
 // Returns the job that the instrument should measure. That stays the same until it's answered, so
 // asking again after a lost reply uses no more material.
 pub fn next_job(edit state: State, plan: Plan, name: Name, now: Moment) -> JobNumber? {
-  claim if is_balanced(old state) { is_balanced(state) }
-  claim if is_orderly(old state) { is_orderly(state) }
-  claim if is_balanced(old state) { requeues_or_flags(old state, state) }
+  claim keeps_promises(old state, state)
+
+  // A round that begins now is held to all of this plan's standards, and ore uses up a portion.
+  claim every key: JobKey {
+    if (old state).jobs.row(key) is none and state.jobs.row(key) is some(job) {
+      succeeds
+        and result == key.1
+        and key.0 == name
+        and job.status is :open
+        and match job.material {
+          :control(:blank) => job.standards == plan.standards
+          :control(:standard(_)) => true
+          :ore(sample, _) => (old state).samples.row(sample) is some(was)
+            and state.samples.row(sample) is some(it)
+            and it.remaining == was.remaining - was.portion
+        }
+    }
+  }
+
+  // An instrument is never told to idle while it has ore that waits for a round.
+  claim succeeds
+    and if is_orderly(old state) and result is none { has_nothing_pending(state, name) }
 
   expire_if_overdue(edit state, name, now)
   spec before = state
+  proof rounds.pending_jobs_are_known(before, name)
   var instrument = state.instrument(name)
   if instrument.is_busy { return instrument.last_job }
 
@@ -49,6 +76,10 @@ pub fn next_job(edit state: State, plan: Plan, name: Name, now: Moment) -> JobNu
   state.jobs.insert((name, number), Job(material, now, plan.standards))
   instrument.deadline = now + plan.timeout()
   state.instruments.put(name, instrument)
+
+  // An instrument that has just lost its samples gets a control, so none of them is taken again.
+  prove if work is :ore { identical(before, old state) }
+  prove if is_balanced(before) { is_balanced(state) }
   proof if is_orderly(before) { rounds.opening_keeps_order(before, state, name) }
   number
 }
@@ -63,9 +94,7 @@ pub fn record(
   now: Moment,
 ) -> Status {
   claim keeps_records(old state, state)
-  claim if is_balanced(old state) { is_balanced(state) }
-  claim if is_orderly(old state) { is_orderly(state) }
-  claim if is_balanced(old state) { requeues_or_flags(old state, state) }
+  claim keeps_promises(old state, state)
 
   // What the instrument is told is what's saved.
   claim if succeeds {
@@ -73,14 +102,27 @@ pub fn record(
   }
 
   // An answer that's in time is accepted, and judged by the plan's limits.
-  spec is_in_time = not (old state).instrument(key.0).is_overdue(now)
+  spec is_in_time = now < instrument_of(old state, key.0).deadline
   claim if is_in_time and (old state).jobs.row(key) is some(asked) and asked.status is :open {
     succeeds and is_verdict(plan, asked.material, reading, result)
+  }
+
+  // The control that ends a good round releases all the ore that was waiting for it.
+  claim if is_orderly(old state)
+      and succeeds
+      and result is :passed(true)
+      and status_at(old state, key.0, key.1) is some(:open) {
+    every number: JobNumber {
+      if status_at(old state, key.0, number) is some(:provisional) {
+        status_at(state, key.0, number) is some(:released)
+      }
+    }
   }
 
   name = key.0
   expire_if_overdue(edit state, name, now)
   spec before = state
+  proof rounds.pending_jobs_are_known(before, name)
   job = state.job(key)
   if job.status is not :open {
     if job.reading != reading { fail Rejection.closed }
@@ -106,6 +148,7 @@ pub fn record(
     }
   }
 
+  prove is_verdict(plan, job.material, reading, status)
   close_job(edit state, key, reading, status)
   instrument.deadline = now + plan.timeout()
   state.instruments.put(name, instrument)
@@ -116,10 +159,15 @@ pub fn record(
 // Treats an instrument that has been silent for too long as if it had failed a control.
 pub fn expire_if_overdue(edit state: State, name: Name, now: Moment) {
   claim keeps_records(old state, state)
-  claim if is_balanced(old state) { is_balanced(state) }
-  claim if is_orderly(old state) { is_orderly(state) }
-  claim if is_balanced(old state) { requeues_or_flags(old state, state) }
+  claim keeps_promises(old state, state)
 
+  // An instrument keeps its samples until its deadline, and no longer.
+  spec deadline = instrument_of(old state, name).deadline
+  claim if now < deadline { identical(state, old state) }
+  claim identical(state, old state) or not instrument_of(state, name).is_trusted
+  claim if is_orderly(old state) and now >= deadline { has_nothing_pending(state, name) }
+
+  proof rounds.pending_jobs_are_known(state, name)
   var instrument = state.instrument(name)
   if not instrument.is_overdue(now) { return }
 
@@ -132,6 +180,8 @@ pub fn expire_if_overdue(edit state: State, name: Name, now: Moment) {
   proof if is_orderly(old state) {
     rounds.distrust_keeps_order(old state, state, name, :expired)
   }
+
+  proof rounds.pending_jobs_are_known(state, name)
 }
 
 fn judge(state: State, plan: Plan, name: Name, control: Control, answer: Reading?) -> Failure? {

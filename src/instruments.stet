@@ -46,6 +46,7 @@ pub fn Instrument.is_measuring_control(self) -> Bool { @is_busy and not @due.is_
 pub fn Instrument.is_overdue(self, now: Moment) -> Bool {
   // No sample waits forever on an instrument that has gone.
   claim if now >= @deadline and (@is_busy or not @held.is_empty()) { result }
+  claim if now < @deadline { not result }
 
   now >= @deadline and (@is_busy or @is_trusted or not @due.is_empty())
 }

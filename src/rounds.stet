@@ -75,6 +75,12 @@ spec fn is_planned(state: State, name: Name, first: Int, number: Int, control: C
   }
 }
 
+pub spec fn has_nothing_pending(state: State, name: Name) -> Bool {
+  every number: Int {
+    status_at(state, name, number) is not some(:open | :provisional)
+  }
+}
+
 pub spec fn job_at(state: State, name: Name, number: Int) -> Job? {
   if 0 <= number <= 1 << 56 { state.jobs.row((name, number)) } else { none }
 }

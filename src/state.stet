@@ -5,10 +5,8 @@ import ./audit
 import ./controls { Point }
 import ./instruments { Instrument, JobNumber }
 import ./jobs { Job, JobKey }
-import ./ledger
 import ./promises
 import ./rejection { Rejection }
-import ./rounds
 import ./samples { Sample }
 import ./units { Name, Reading }
 
@@ -120,11 +118,9 @@ pub State is saved_state.Stored {
 
     tx.guard_rule("a sample, its jobs and its result agree", samples_agree and jobs_agree)
 
-    // These are about every row, so they're proved and never run. A new State starts out sound.
+    // This is about every row, so it's proved and never run.
     if not tx.skips_proof {
-      spec was_sound = ledger.is_balanced(before) and rounds.is_orderly(before)
-      proved require if was_sound { ledger.is_balanced(after) and rounds.is_orderly(after) }
-      proved require if was_sound { promises.requeues_or_flags(before, after) }
+      proved require promises.keeps_promises(before, after)
     }
   }
 }

@@ -154,6 +154,13 @@ test "a sample loses just one portion to an attempt, and keeps its place" {
   expect not can_replace_sample(was, measured_sample(40, attempts: 1, arrival: 2))
 }
 
+test "a waiting sample can't be measured for nothing" {
+  var waiting = measured_sample(40, attempts: 1)
+  waiting.send_back()
+  expect can_replace_sample(waiting, measured_sample(40, attempts: 2))
+  expect not can_replace_sample(waiting, measured_sample(40, attempts: 1))
+}
+
 test "a released or flagged sample stays so" {
   measuring = measured_sample(10, attempts: 1)
   var was = copy measuring

@@ -453,3 +453,25 @@ pub proof fn good_round_comes_first(state: State, name: Name, earlier: Int, fail
     }
   }
 }
+
+pub proof fn pending_jobs_are_known(state: State, name: Name) {
+  spec it = instrument_of(state, name)
+  claim if is_orderly(state) {
+    every number: Int {
+      if status_at(state, name, number) is some(:provisional) {
+        it.held.any(held => held == number)
+      }
+    }
+  }
+
+  claim if is_orderly(state) and not it.is_busy and it.held.is_empty() {
+    has_nothing_pending(state, name)
+  }
+
+  if is_orderly(state) {
+    prove matches_log(state, name, it) by { unfold is_orderly(state) }
+    prove every number: Int {
+      if is_held(it, number) { it.held[number - it.held[0]] == number }
+    }
+  }
+}
