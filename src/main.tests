@@ -490,6 +490,34 @@ test "whatever fails, asking again for a job uses only one portion" {
   })
 }
 
+test "whatever fails, a sample that got OK is kept" {
+  set_time_limit(120s)
+  with_server(() => {
+    reply = simulate(() => send("lab", "SUBMIT A 30 10"))
+    cut_power_and_restart()
+    second_reply = send("lab", "SUBMIT A 30 10")
+    expect second_reply == "ERR exists" or (second_reply == "OK" and reply != "OK")
+    expect send("lab", "SAMPLE A") == "OK waiting 30.000"
+  })
+}
+
+test "whatever fails, a provisional reading that got OK is kept, and released once" {
+  set_time_limit(120s)
+  with_server(() => {
+    submit("A", 30)
+    pass_round("icp")
+    expect send("icp", "NEXT") == "OK job 3"
+    reply = simulate(() => send("icp", "READING 3 0.5"))
+    cut_power_and_restart()
+    status = send("icp", "ACK 3")
+    expect status == "OK provisional" or (status == "OK open" and reply != "OK provisional")
+
+    expect send("icp", "READING 3 0.5") == "OK provisional"
+    pass_round("icp")
+    expect send("lab", "RESULTS 0") == "OK 1\n1 A 0.5000 icp 3"
+  })
+}
+
 test "of two different readings that arrive at once, one is kept and the other refused" {
   with_server(() => {
     reach_last_control()
