@@ -107,6 +107,16 @@ pub fn record(
     succeeds and is_verdict(plan, asked.material, reading, result)
   }
 
+  // That leaves drift open, so also: a control's status is `judge`'s verdict on this answer.
+  claim if is_in_time
+      and (old state).jobs.row(key) is some(asked)
+      and asked.status is :open
+      and asked.material is :control(control) {
+    succeeds
+      and last judge(plan: plan, name: key.0, control: control, answer: reading) returned verdict
+      and if verdict is some(failure) { result == :failed(failure) } else { result is :passed(_) }
+  }
+
   // The control that ends a good round releases all the ore that was waiting for it.
   claim if is_orderly(old state)
       and succeeds
