@@ -162,6 +162,9 @@ pub fn record(
   close_job(edit state, key, reading, status)
   instrument.deadline = now + plan.timeout()
   state.instruments.put(name, instrument)
+
+  // An instrument that has just timed out has no open job, so this one hasn't.
+  prove if is_orderly(old state) { identical(before, old state) }
   proof if is_orderly(before) { rounds.answer_keeps_order(before, state, name, status) }
   status
 }
@@ -242,7 +245,6 @@ fn release_stretch(edit state: State, name: Name, held: [JobNumber]) {
   for done, number in held {
     invariant keeps_records(old state, state)
       and settles(old state, state, name, held[..done], :released)
-    invariant if is_balanced(old state) { is_balanced(state) }
 
     release(edit state, (name, number))
   }

@@ -57,18 +57,7 @@ pub proof fn promises_follow(state: State) {
   }
 
   if is_balanced(state) and is_orderly(state) {
-    unfold is_balanced(state)
-    prove results_are_controlled(state) by {
-      unfold results_are_controlled(state)
-      prove every key: JobKey {
-        if ledger.is_released(state, key) { is_between_good_rounds(state, key.0, key.1) }
-      } by {
-        rounds.released_is_between_rounds(state, key.0, key.1)
-      }
-    }
-
     prove failures_take_back_ore(state) by {
-      unfold failures_take_back_ore(state)
       prove every failure: JobKey {
         every earlier: JobNumber {
           if status_at(state, failure.0, failure.1) is some(:failed(_) | :expired)

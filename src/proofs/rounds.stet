@@ -90,37 +90,9 @@ spec fn log_grows(before: State, after: State, name: Name) -> Bool {
   }
 }
 
-proof fn step_grows_log(before: State, after: State, name: Name, any_name: Name) {
-  require is_step(before, after, name)
-  claim log_grows(before, after, any_name)
-}
-
-proof fn good_round_stays(before: State, after: State, name: Name, first: Int) {
-  require log_grows(before, after, name), is_good_round(before, name, first)
-  claim is_good_round(after, name, first)
-    and round_end(after, name, first) == round_end(before, name, first)
-  prove is_as_planned(before, name, first, first)
-}
-
 proof fn round_end_stays(before: State, after: State, name: Name, last: Int) {
   require log_grows(before, after, name), ends_good_round(before, name, last)
   claim ends_good_round(after, name, last)
-  prove every first: JobNumber {
-    if is_good_round(before, name, first) {
-      is_good_round(after, name, first)
-        and round_end(after, name, first) == round_end(before, name, first)
-    }
-  } by {
-    good_round_stays(before, after, name, first)
-  }
-}
-
-proof fn good_stretch_stays(before: State, after: State, name: Name, opened: Int, closed: Int) {
-  require log_grows(before, after, name), is_good_stretch(before, name, opened, closed)
-  claim is_good_stretch(after, name, opened, closed)
-
-  round_end_stays(before, after, name, opened)
-  good_round_stays(before, after, name, closed)
 }
 
 proof fn stays_justified(before: State, after: State, name: Name, number: Int) {
@@ -131,25 +103,12 @@ proof fn stays_justified(before: State, after: State, name: Name, number: Int) {
   if status_at(before, name, number) is some(:passed(true)) {
     round_end_stays(before, after, name, number)
   }
-
-  prove every opened: JobNumber {
-    every closed: JobNumber {
-      if is_good_stretch(before, name, opened, closed) {
-        is_good_stretch(after, name, opened, closed)
-      }
-    }
-  } by {
-    good_stretch_stays(before, after, name, opened, closed)
-  }
 }
 
 proof fn same_log_matches(before: State, after: State, name: Name, it: Instrument) {
   require every number: Int { job_at(after, name, number) == job_at(before, name, number) }
   require matches_log(before, name, it)
   claim matches_log(after, name, it)
-  prove every first: JobNumber {
-    if is_in_round(before, name, it, first) { is_in_round(after, name, it, first) }
-  }
 }
 
 // A step only has to account for its own instrument, and for the statuses that it changes.
@@ -164,12 +123,9 @@ proof fn step_keeps_order(before: State, after: State, name: Name) {
 
   claim is_orderly(after)
 
-  unfold is_orderly(before)
-  unfold is_orderly(after)
   prove every other: Name {
     every number: Int { is_justified(after, other, number) }
   } by {
-    step_grows_log(before, after, name, other)
     stays_justified(before, after, other, number)
   }
 
@@ -206,18 +162,6 @@ pub proof fn opening_keeps_order(before: State, after: State, name: Name) {
   require is_orderly(before), opens_job(before, after, name)
   claim is_orderly(after)
 
-  (was, it) = (instrument_of(before, name), instrument_of(after, name))
-  prove matches_log(before, name, was) by { unfold is_orderly(before) }
-  prove jobs_match(after, name, it)
-  prove stretch_matches(after, name, it)
-  if it.due.first() is some(:blank) { prove is_in_round(after, name, it, it.last_job) }
-  if it.due.first() is some(:standard(_)) {
-    prove every first: JobNumber {
-      if is_in_round(before, name, was, first) { is_in_round(after, name, it, first) }
-    }
-  }
-
-  prove matches_log(after, name, it)
   step_keeps_order(before, after, name)
 }
 
@@ -263,8 +207,6 @@ proof fn closing_facts(before: State, after: State, name: Name, answer: Status, 
       }
   }
 
-  unfold is_orderly(before)
-  step_grows_log(before, after, name, name)
   prove every number: Int { was.held.any(held => held == number) == is_held(was, number) } by {
     if is_held(was, number) { prove was.held[number - was.held[0]] == number }
   }
@@ -283,7 +225,6 @@ pub proof fn distrust_keeps_order(before: State, after: State, name: Name, answe
   claim is_orderly(after)
 
   closing_facts(before, after, name, answer, :doubted)
-  prove matches_log(after, name, instrument_of(after, name))
   step_keeps_order(before, after, name)
 }
 
@@ -302,11 +243,6 @@ pub proof fn ore_keeps_order(before: State, after: State, name: Name, answer: St
   require is_orderly(before), answers_ore(before, after, name, answer)
   claim is_orderly(after)
 
-  it = instrument_of(after, name)
-  closing_facts(before, after, name, answer, :provisional)
-  prove jobs_match(after, name, it)
-  prove stretch_matches(after, name, it)
-  prove matches_log(after, name, it)
   step_keeps_order(before, after, name)
 }
 
@@ -327,20 +263,8 @@ proof fn round_goes_on(before: State, after: State, name: Name, first: JobNumber
   require is_in_round(before, name, instrument_of(before, name), first)
   claim is_orderly(after)
 
-  (was, it) = (instrument_of(before, name), instrument_of(after, name))
   closing_facts(before, after, name, :passed(false), :provisional)
-  prove is_as_planned(before, name, first, first)
-  prove jobs_match(after, name, it)
-  prove stretch_matches(after, name, it)
-  prove every i, control in it.due {
-    is_planned(after, name, first, it.last_job + 1 + i, control)
-  } by {
-    prove is_planned(before, name, first, it.last_job + (i + 1), was.due[i + 1])
-  }
-
-  prove is_in_round(after, name, it, first)
-  prove it.due[0] is :standard(_)
-  prove matches_log(after, name, it)
+  prove is_in_round(after, name, instrument_of(after, name), first)
   step_keeps_order(before, after, name)
 }
 
@@ -351,20 +275,12 @@ proof fn round_ends(before: State, after: State, name: Name, first: JobNumber) {
 
   (was, it) = (instrument_of(before, name), instrument_of(after, name))
   closing_facts(before, after, name, :passed(true), :released)
-  prove is_as_planned(before, name, first, first)
+
+  // Nothing more is due, so the round is whole. It closes the stretch that the last one opened.
   prove round_end(after, name, first) == it.last_job
   prove is_good_round(after, name, first)
-  prove ends_good_round(after, name, it.last_job)
-  if was.held.first() is some(oldest) {
-    prove is_justified(before, name, oldest - 1)
-    round_end_stays(before, after, name, oldest - 1)
-    prove is_good_stretch(after, name, oldest - 1, first)
-    prove every number: Int {
-      if is_held(was, number) { is_between_good_rounds(after, name, number) }
-    }
-  }
+  if was.held.first() is some(oldest) { prove is_good_stretch(after, name, oldest - 1, first) }
 
-  prove matches_log(after, name, it)
   step_keeps_order(before, after, name)
 }
 
@@ -373,7 +289,6 @@ pub proof fn passing_keeps_order(before: State, after: State, name: Name, ends_r
   claim is_orderly(after)
 
   was = instrument_of(before, name)
-  prove matches_log(before, name, was) by { unfold is_orderly(before) }
   prove every first: JobNumber {
     if is_in_round(before, name, was, first) { is_orderly(after) }
   } by {
@@ -409,9 +324,6 @@ pub proof fn open_job_is_last(state: State, key: JobKey) {
 
   spec it = instrument_of(state, key.0)
   claim it.is_busy and key.1 == it.last_job
-
-  unfold is_orderly(state)
-  prove status_at(state, key.0, key.1) is some(:open)
 }
 
 pub proof fn samples_dont_matter(before: State, after: State) {
@@ -420,17 +332,13 @@ pub proof fn samples_dont_matter(before: State, after: State) {
 
   if is_orderly(before) {
     unfold is_orderly(before)
-    same_log_matches(before, after, "any", instrument_of(before, "any"))
-    step_keeps_order(before, after, "any")
+    step_keeps_order(before, after, "any")  // No instrument has changed, so any name will do.
   }
 }
 
 pub proof fn released_is_between_rounds(state: State, name: Name, number: Int) {
   require is_orderly(state), status_at(state, name, number) is some(:released)
   claim is_between_good_rounds(state, name, number)
-
-  unfold is_orderly(state)
-  prove is_justified(state, name, number)
 }
 
 // If a job still has its sample, a good round lies between it and any later failure.
@@ -440,18 +348,10 @@ pub proof fn good_round_comes_first(state: State, name: Name, earlier: Int, fail
   require status_at(state, name, failure) is some(:failed(_) | :expired)
   claim any number in earlier..failure { ends_good_round(state, name, number) }
 
-  it = instrument_of(state, name)
-  prove matches_log(state, name, it) by { unfold is_orderly(state) }
-  prove not is_held(it, earlier)
+  // No failure comes after a job that's still open or held, so this one was released.
+  prove status_at(state, name, earlier) is some(:released)
+
   released_is_between_rounds(state, name, earlier)
-  prove every opened: JobNumber {
-    every closed: JobNumber {
-      if opened < earlier < closed and is_good_stretch(state, name, opened, closed) {
-        round_end(state, name, closed) < failure
-          and ends_good_round(state, name, round_end(state, name, closed))
-      }
-    }
-  }
 }
 
 pub proof fn pending_jobs_are_known(state: State, name: Name) {
@@ -469,7 +369,6 @@ pub proof fn pending_jobs_are_known(state: State, name: Name) {
   }
 
   if is_orderly(state) {
-    prove matches_log(state, name, it) by { unfold is_orderly(state) }
     prove every number: Int {
       if is_held(it, number) { it.held[number - it.held[0]] == number }
     }
