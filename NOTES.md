@@ -15,10 +15,12 @@
 1. A result is released only when the controls before and after it on the same instrument have
    passed.
 2. A failed control requeues or flags every sample since the last good one.
-3. Earlier readings are never overwritten, and nor is a released result.
+3. Earlier readings are never overwritten, and nor is a verdict or a released result. A job that
+   closed without a reading never gains one.
 4. A sample is never sent for measurement without enough material, and never flagged while it has
    enough.
-5. No sample is lost, and none gets two results.
+5. No sample is lost, and none gets two results. A measuring sample has exactly one open or
+   provisional job, a waiting or flagged one has none, and a released one has its result.
 6. Whatever the server has answered with OK survives a crash.
 
 ## Other rules
@@ -39,3 +41,5 @@
   after it isn't recorded. An instrument that was idle that long needs a new round.
 - The plan and the tokens are read at startup. A round whose blank has been handed out keeps its
   standards, and is judged by the new limits. No earlier verdict changes.
+- Data from a version whose blanks didn't list their standards still opens, but that version can't
+  open it again afterwards.

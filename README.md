@@ -77,22 +77,50 @@ is failing), and after an hour's silence, except in FOLLOW. After `ERR down` or 
 request again: none has its effect twice, though a SUBMIT that was saved gets `ERR exists`.
 
 ## How sure it is
-**Proved**
-- No command changes or removes a saved reading or result, or removes a sample.
-- Given its earlier readings, a control passes exactly when it's within the plan's limits. Finding
-  those readings is only tested.
-- An instrument's bookkeeping (src/instruments.stet) chooses ore only after a whole round has passed,
-  gives up readings for release only when the next whole round has, and gives up all of them as
-  doubted on a failure. That the commands tell it the truth, and act on its answers, is checked below.
-- Taking a portion reduces a sample by just that much, and never below zero. A sample that's sent
-  back is requeued if a portion is left, and otherwise flagged.
+**Proved of every change to the saved data,** including those of commands that are added later
+- A result is a reading of its own sample, with a whole round that passed on each side of it on that
+  instrument, and only ore between them. A whole round is a blank and every standard that the
+  blank's job lists (src/promises.stet, src/rounds.stet).
+- A failed control or an expired job takes back every sample since the last good round, and none of
+  those readings is ever released. The change that takes a sample back requeues or flags it.
+- A measuring sample has exactly one open or provisional job, and a waiting or flagged one has none.
+  A released sample or job has its result, and no sample has two (src/ledger.stet).
+- A job that has closed never changes, except from provisional to released or doubted. No result
+  changes, and no job, result or sample is removed.
+- A sample loses one portion to each attempt, and nothing otherwise. Released and flagged are final.
 
-**Checked on every change,** which isn't saved if it breaks one
+**Proved of today's commands** (src/commands.stet)
+- A new sample that's large enough is queued. Handing it out uses up a portion. If it's sent back,
+  it's requeued if a portion is left, and otherwise flagged.
+- A blank's job lists all of the plan's standards.
+- An answer that comes in time is saved. Ore is provisional exactly when its reading is possible. A
+  control fails if it has no reading or is beyond the blank or sudden limit, and otherwise exactly
+  when its chart shows drift. The chart that's asked for is long enough for every drift rule.
+- The control that ends a good round releases all of that instrument's provisional ore.
+- An instrument isn't told to idle while it has provisional ore. Expiring it does nothing before its
+  deadline, and leaves it no open or provisional job after.
+
+**Where the proofs stop**
+- The first three rules, and the last two about commands, are proved for a store that began empty
+  under this version. Blanks that an earlier version saved list no standards, so on such a store
+  there are just the checks below, which accept those blanks' rounds if they had any standard.
+- The limits aren't saved, so no rule would stop a new command from passing a control unjudged.
+- They cover the calls that return, and take the store's word for what it reads and writes. A command
+  that panics saves nothing.
+
+**Checked on every change,** which isn't saved if it breaks one (src/audit.stet)
+- A round that passes is its blank and just the standards that the blank lists.
 - A result is its sample's own reading, and the instrument's log shows a round that passed on each
   side of it, with no failure between. No sample has two results.
 - A failed control leaves nothing provisional since the last good round, and each doubted sample is
   requeued or flagged.
+- A sample or a job that has changed agrees with the other, and with its result.
+- The fourth and fifth proved rules, again.
 
 **Only tested**
-- The order of the queue, timeouts, sign-in, parsing, the listings and the feed.
+- Finding a chart's earlier readings, and the first sample in the queue. Both use an index on disk,
+  which a proof can't see into.
+- That no command panics or is refused by a check above. A plain model of the lab tests that, along
+  with the size of a stretch and the deadlines, under varied plans that change partway.
+- The watchdog, reading the plan, sign-in, parsing, the replies, the listings and the feed.
 - That what was answered with OK survives a crash, a power failure or a bad disk.
