@@ -79,7 +79,7 @@ request again: none has its effect twice, though a SUBMIT that was saved gets `E
 ## How sure it is
 **Proved of every change to the saved data,** including those of commands that are added later
 - A result is a reading of its own sample, with a whole round that passed on each side of it on that
-  instrument, and only ore between them. A whole round is a blank and every standard that the
+  instrument, and no failure between them. A whole round is a blank and every standard that the
   blank's job lists (src/promises.stet, src/rounds.stet).
 - A failed control or an expired job takes back every sample since the last good round, and none of
   those readings is ever released. The change that takes a sample back requeues or flags it.
