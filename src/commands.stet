@@ -122,17 +122,12 @@ pub fn record(
       and succeeds
       and result is :passed(true)
       and status_at(old state, key.0, key.1) is some(:open) {
-    every number: JobNumber {
-      if status_at(old state, key.0, number) is some(:provisional) {
-        status_at(state, key.0, number) is some(:released)
-      }
-    }
+    rounds.releases_all(old state, state, key.0)
   }
 
   name = key.0
   expire_if_overdue(edit state, name, now)
   spec before = state
-  proof rounds.pending_jobs_are_known(before, name)
   job = state.job(key)
   if job.status is not :open {
     if job.reading != reading { fail Rejection.closed }
@@ -179,6 +174,12 @@ pub fn expire_if_overdue(edit state: State, name: Name, now: Moment) {
   claim if now < deadline { identical(state, old state) }
   claim identical(state, old state) or not instrument_of(state, name).is_trusted
   claim if is_orderly(old state) and now >= deadline { has_nothing_pending(state, name) }
+
+  // Silence never passes a control or releases a reading.
+  claim every key: JobKey {
+    state.jobs.row(key) == (old state).jobs.row(key)
+      or state.jobs.row(key)?.status is some(:expired | :doubted)
+  }
 
   proof rounds.pending_jobs_are_known(state, name)
   var instrument = state.instrument(name)

@@ -81,6 +81,16 @@ pub spec fn has_nothing_pending(state: State, name: Name) -> Bool {
   }
 }
 
+// All of this instrument's provisional jobs have been released.
+pub spec fn releases_all(before: State, after: State, name: Name) -> Bool {
+  opaque
+  every number: Int {
+    if status_at(before, name, number) is some(:provisional) {
+      status_at(after, name, number) is some(:released)
+    }
+  }
+}
+
 pub spec fn job_at(state: State, name: Name, number: Int) -> Job? {
   if 0 <= number <= 1 << 56 { state.jobs.row((name, number)) } else { none }
 }

@@ -309,7 +309,9 @@ pub proof fn answer_keeps_order(before: State, after: State, name: Name, answer:
   }
 
   claim is_orderly(after)
+  claim if answer is :passed(true) { releases_all(before, after, name) }
 
+  pending_jobs_are_known(before, name)
   if answer is :passed(ends_round) {
     passing_keeps_order(before, after, name, ends_round)
   } else if answer is :failed(_) {
