@@ -368,6 +368,31 @@ test "an idle instrument's round is good for the timeout, and no longer" {
   })
 }
 
+// Restarts the server under a plan with this timeout.
+fn set_timeout(minutes: Int) {
+  write_file("plan.json", plan_file.replace("}}", "}, \"timeout_minutes\": {minutes}}"))
+  cut_power_and_restart()
+}
+
+test "putting the clock back doesn't leave samples on a dead instrument" {
+  with_server(() => {
+    reach_last_control()
+    move_clock(-24h)
+    wait(31m)
+    expect stages() == "OK waiting 10.000, OK flagged 0.000"
+  })
+}
+
+test "a shorter timeout frees the samples of an instrument that had already died" {
+  with_server(() => {
+    set_timeout(525_600)
+    reach_last_control()
+    set_timeout(1)
+    wait(2m)
+    expect stages() == "OK waiting 10.000, OK flagged 0.000"
+  })
+}
+
 test "the lab can see every reading, including those that were doubted" {
   with_server(() => {
     submit("A", 20)
