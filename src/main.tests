@@ -393,6 +393,61 @@ test "a shorter timeout frees the samples of an instrument that had already died
   })
 }
 
+type Steps = Int where 1 <= it <= 10
+type ShortTimeout = Int where 1 <= it <= 4
+type Setback = Int where 0 <= it <= 1_000_000  // In minutes.
+
+// Takes icp through a round, one sample and another round.
+const steps_of_a_stretch: List<Str> = [
+  "NEXT", "READING 1 0", "NEXT", "READING 2 1", "NEXT", "READING 3 0.5", "NEXT", "READING 4 0",
+  "NEXT", "READING 5 1",
+]
+
+test "whatever the date or the earlier plan, an instrument that's silent for the timeout starts over" (
+  steps: Steps,
+  first: ShortTimeout,
+  changed: ShortTimeout?,
+  setback: Setback,
+) {
+  set_time_limit(120s)
+  with_server(() => {
+    set_timeout(first)
+    submit("A", 20)
+    for request in steps_of_a_stretch[..steps] { expect send("icp", request).starts_with("OK") }
+    jobs = list_jobs("JOBS icp 0")
+    if changed is some(minutes) { set_timeout(minutes) }
+    move_clock(-1m * setback)
+
+    timeout = 1m * (changed else first)
+    too_soon = min(timeout, 1m * first) - 15s
+    wait(too_soon)
+    expect list_jobs("JOBS icp 0") == jobs
+
+    wait(timeout + 15s - too_soon)
+    expect not send("lab", "SAMPLE A").contains("measuring")
+    submit("B", 20)
+    expect send("icp", "NEXT") == "OK job {jobs.size + 1}"
+    expect send("lab", "BENCH") == "OK 1\nicp {jobs.size + 1} blank -"
+  })
+}
+
+test "an instrument that keeps working never times out, though a silent one beside it does" {
+  setback = each(0s, 24h)
+  with_server(() => {
+    set_timeout(1)
+    submit("A", 20)
+    expect send("xrf", "NEXT") == "OK job 1"
+    for request in steps_of_a_stretch {
+      expect send("icp", request).starts_with("OK")
+      move_clock(-setback)
+      wait(58s)
+    }
+
+    expect send("lab", "RESULTS 0") == "OK 1\n1 A 0.5000 icp 3"
+    expect send("xrf", "ACK 1") == "OK expired"
+  })
+}
+
 test "the lab can see every reading, including those that were doubted" {
   with_server(() => {
     submit("A", 20)
