@@ -37,8 +37,11 @@
   smaller negative one is released as it was read.
 - Drift is tracked for each instrument and standard, and not for blanks. Failed readings count, and
   nothing resets it, so an instrument that has drifted fails until a reading breaks the run.
-- The timeout follows the machine's clock, and runs while the server is down. An answer that comes
-  after it isn't recorded. An instrument that was idle that long needs a new round.
+- Each job or answer sets a deadline on the machine's clock, which runs while the server is down. An
+  instrument also times out once the running server has seen it silent for today's timeout. So
+  shortening the timeout affects work in progress, and lengthening it doesn't.
+- An answer that comes after a timeout isn't recorded. An instrument that was idle that long needs a
+  new round.
 - The plan and the tokens are read at startup. A round whose blank has been handed out keeps its
   standards, and is judged by the new limits. No earlier verdict changes.
 - Data from a version whose blanks didn't list their standards still opens, but that version can't

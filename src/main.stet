@@ -27,7 +27,7 @@ fn run_listener(address: net.Address, plan: Plan, tokens: access.Tokens) {
     port => Console.line("listening on {address.line_with_port(port)}"),
     connection => talk.handle_connection(edit connection, plan, tokens),
     talk.send_goodbye,
-    background: watchdog.run,
+    background: () => watchdog.run(plan.timeout()),
   )
   if not has_listened { tasks.quit(1) }
 }

@@ -616,6 +616,23 @@ test "of two different readings that arrive at once, one is kept and the other r
   })
 }
 
+test "the watchdog spares an instrument whose answer is still being saved" {
+  setback = each(0s, 24h)
+  with_server(() => {
+    submit("A", 20)
+    pass_round("icp")
+    expect send("icp", "NEXT") == "OK job 3"
+    move_clock(-setback)
+    wait(30m - 2s)
+    set_disk_fault(:slow(15s))
+    expect send("icp", "READING 3 0.5") == ""
+    wait(5s)
+    set_disk_fault(:ok)
+    wait(1m)
+    expect list_jobs("HISTORY A 0") == ["icp 3 ore A 0.5000 provisional"]
+  })
+}
+
 test "the watchdog outlasts a full disk" {
   with_server(() => {
     reach_last_control()
