@@ -1,0 +1,25 @@
+import fake_net { FakeNet, Network, new_fake_network }
+import system { FakeEnv }
+
+// Guesses are only limited for short tokens, such as these, and from a public address.
+with Network = new_fake_network(fake_net.no_faults),
+  Net = FakeNet {},
+  Env = FakeEnv {
+    vars: Map.of_pairs([("LAB_TOKENS", "lab:lab-key"), ("INSTRUMENT_TOKENS", "icp:icp-key")]),
+  }
+
+// Tries these tokens in turn from one public address, and returns who each was taken for.
+fn try_tokens(tries: [Str]) -> List<Caller?> {
+  tokens = tokens_from_env()
+  fake_net.at(fake_net.nth_address(1))
+  :ok(listening) = Net.listen("127.0.0.1", 7000) else panic("the port is free")
+  :ok(_client) = Net.connect("127.0.0.1", 7000) else panic("it's listening")
+  :ok(socket) = Net.accept(listening) else panic("a client is waiting")
+  tries.map(token => tokens.identify(socket, token))
+}
+
+test "a lab that signs in often doesn't lock out its own address" {
+  callers = try_tokens(List.filled(50, "lab-key"[..]) + ["icp-key"])
+  expect callers.count(caller => caller == :lab) == 50
+  expect callers[50] == :instrument("icp")
+}
