@@ -23,3 +23,25 @@ test "a lab that signs in often doesn't lock out its own address" {
   expect callers.count(caller => caller == :lab) == 50
   expect callers[50] == :instrument("icp")
 }
+
+type Try = lab | instrument | wrong
+
+// The library allows an address 30 wrong guesses. The pattern repeats, so that it gets that far.
+test "a token signs in its owner until the address has made 30 wrong guesses" (pattern: List<Try>) {
+  var tries = List<Str>(), expected = List<Caller?>(), guesses = 0
+  for _ in 0..40 {
+    for kind in pattern {
+      (token, owner): (Str, Caller?) = match kind {
+        :lab => ("lab-key", :lab)
+        :instrument => ("icp-key", :instrument("icp"))
+        :wrong => ("guess", none)
+      }
+
+      tries.push(token)
+      expected.push(if guesses < 30 { owner } else { none })
+      if kind is :wrong { guesses += 1 }
+    }
+  }
+
+  expect try_tokens(tries) == expected
+}
