@@ -6,3 +6,4 @@ limits src/main.stet
   may read $BACKUP_SENT, $--plan
   may edit $--data
   nobody may use saved_state.Tx.skip_proof
+  only src/access may use server/auth.verify_token_text

@@ -1,5 +1,6 @@
 // Who a client is. Its token says so, and an instrument can't choose its own name.
 import net
+import server/auth
 import server/auth_throttle
 import server/config
 import ./units { Name }
@@ -24,10 +25,17 @@ pub fn tokens_from_env() -> Tokens {
   Tokens { lab, instruments }
 }
 
+// Looking in both lists is one try, and only a token that's in neither counts as a wrong guess.
 pub fn Tokens.identify(self, socket: net.Conn, token: Str) -> Caller? {
-  if auth_throttle.verify_token_text(socket, token, @instruments) is :valid(name) {
-    return :instrument(Name.of(name) else panic("the names were checked at startup"))
+  source = auth_throttle.from_conn(socket).unless_long_token_text(token)
+  :valid(caller) = auth_throttle.attempt(source, () => @owner_of(token)) else return none
+  caller
+}
+
+fn Tokens.owner_of(self, token: Str) -> Caller? {
+  if auth.verify_token_text(token, @instruments) is some(verified) {
+    return :instrument(Name.of(verified.subject) else panic("the names were checked at startup"))
   }
 
-  if auth_throttle.verify_token_text(socket, token, @lab) is :valid(_) { :lab } else { none }
+  if auth.verify_token_text(token, @lab) is not none { :lab } else { none }
 }

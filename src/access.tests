@@ -1,11 +1,14 @@
 import fake_net { FakeNet, Network, new_fake_network }
 import system { FakeEnv }
 
-// Guesses are only limited for short tokens, such as these, and from a public address.
+// Guesses are only limited for short tokens, and from a public address.
 with Network = new_fake_network(fake_net.no_faults),
   Net = FakeNet {},
   Env = FakeEnv {
-    vars: Map.of_pairs([("LAB_TOKENS", "lab:lab-key"), ("INSTRUMENT_TOKENS", "icp:icp-key")]),
+    vars: Map.of_pairs([
+      ("LAB_TOKENS", "lab:lab-key,bench:a-token-too-long-to-guess"),
+      ("INSTRUMENT_TOKENS", "icp:icp-key"),
+    ]),
   }
 
 // Tries these tokens in turn from one public address, and returns who each was taken for.
@@ -44,4 +47,9 @@ test "a token signs in its owner until the address has made 30 wrong guesses" (p
   }
 
   expect try_tokens(tries) == expected
+}
+
+test "a neighbor's guesses can't lock out a long token" {
+  callers = try_tokens(List.filled(50, "guess"[..]) + ["a-token-too-long-to-guess"])
+  expect callers[50] == :lab
 }
