@@ -166,6 +166,25 @@ test "the server doesn't start with a token that's ambiguous, or a bad instrumen
   )
 }
 
+// Starts the server with this setting, and expects its log not to have the word SECRET.
+fn expect_secret_kept(setting: Str) {
+  scenarios.run(
+    main,
+    autostart: false,
+    settings: server_settings,
+    files: [("plan.json", plan_file)],
+    () => {
+      since = checkpoint()
+      start([setting])
+      expect not since.was_logged("SECRET")
+    },
+  )
+}
+
+test "a token that's given in place of its name isn't logged" {
+  expect_secret_kept(`INSTRUMENT_TOKENS={"icp": "SECRET/0123456789abcdef=="}`)
+}
+
 test "the server doesn't start with a plan that would weaken the controls by mistake" {
   mid = `{"name": "mid", "grade": 1, "sd": 0.01}`
   (standards, limits) = each(
