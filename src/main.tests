@@ -167,7 +167,7 @@ test "the server doesn't start with a token that's ambiguous, or a bad instrumen
 }
 
 // Starts the server with this setting, and expects its log not to have the word SECRET.
-fn expect_secret_kept(setting: Str) {
+fn expect_secret_kept(setting: Str, is_refused: Bool = true) {
   scenarios.run(
     main,
     autostart: false,
@@ -176,6 +176,8 @@ fn expect_secret_kept(setting: Str) {
     () => {
       since = checkpoint()
       start([setting])
+      expected: List<Int> = if is_refused { [2] } else { [] }
+      expect since.exit_codes() == expected
       expect not since.was_logged("SECRET")
     },
   )
@@ -183,6 +185,25 @@ fn expect_secret_kept(setting: Str) {
 
 test "a token that's given in place of its name isn't logged" {
   expect_secret_kept(`INSTRUMENT_TOKENS={"icp": "SECRET/0123456789abcdef=="}`)
+}
+
+test "no part of a token setting is logged at startup, however it's written" {
+  variable = each("LAB_TOKENS", "INSTRUMENT_TOKENS")
+  (secret, is_name) = each(
+    ("SECRET0123456789abcdef", true),
+    ("SECRET/0123456789abcdef==", false),
+    ("SECRET".repeat(20), false),
+  )
+  is_bad_name = variable == "INSTRUMENT_TOKENS" and not is_name
+  (form, is_refused) = each(
+    ("a:#", false),
+    (`{"#": "a"}`, false),
+    ("#:a", is_bad_name),
+    (`{"a": "#"}`, is_bad_name),
+    ("#", true),
+    ("a:#,b:#", true),
+  )
+  expect_secret_kept("{variable}={form.replace("#", secret)}", is_refused)
 }
 
 test "the server doesn't start with a plan that would weaken the controls by mistake" {
