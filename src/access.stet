@@ -16,10 +16,12 @@ pub fn tokens_from_env() -> Tokens {
     fail config.exit_error(2, "a token is in both LAB_TOKENS and INSTRUMENT_TOKENS")
   }
 
-  for name in instruments.names() {
-    if Name.of(name) is none {
-      fail config.exit_error(2, "{name} isn't a valid instrument name")
-    }
+  // The message leaves the name out, since it may be a token in the wrong place.
+  if instruments.names().any(name => Name.of(name) is none) {
+    fail config.exit_error(
+      2,
+      "each name in INSTRUMENT_TOKENS has to be 1 to 64 letters, digits, '-', '_' and '.'",
+    )
   }
 
   Tokens { lab, instruments }
