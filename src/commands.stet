@@ -51,6 +51,17 @@ pub fn next_job(edit state: State, plan: Plan, name: Name, now: Moment) -> JobNu
     }
   }
 
+  // A new job gets the whole timeout. Ore never follows a stale round, or overfills its stretch.
+  spec earlier = instrument_of(old state, name)
+  claim every key: JobKey {
+    if (old state).jobs.row(key) is none and state.jobs.row(key) is some(job) {
+      instrument_of(state, name).deadline == now + 1m * plan.timeout_minutes
+        and if job.material is :ore(_, _) {
+          now < earlier.deadline and earlier.held.size < plan.stretch_size
+        }
+    }
+  }
+
   // An instrument is never told to idle while it has ore that waits for a round.
   claim succeeds
     and if is_orderly(old state) and result is none { has_nothing_pending(state, name) }
@@ -101,10 +112,12 @@ pub fn record(
     state.jobs.row(key) is some(saved) and saved.status == result and saved.reading == reading
   }
 
-  // An answer that's in time is accepted, and judged by the plan's limits.
+  // An answer that's in time is accepted, is judged by the plan's limits and renews the deadline.
   spec is_in_time = now < instrument_of(old state, key.0).deadline
   claim if is_in_time and (old state).jobs.row(key) is some(asked) and asked.status is :open {
-    succeeds and is_verdict(plan, asked.material, reading, result)
+    succeeds
+      and is_verdict(plan, asked.material, reading, result)
+      and instrument_of(state, key.0).deadline == now + 1m * plan.timeout_minutes
   }
 
   // That leaves drift open, so also: a control's status is `judge`'s verdict on this answer.
@@ -116,6 +129,9 @@ pub fn record(
       and last judge(plan: plan, name: key.0, control: control, answer: reading) returned verdict
       and if verdict is some(failure) { result == :failed(failure) } else { result is :passed(_) }
   }
+
+  // A late answer never passes a control or releases a reading.
+  claim if is_orderly(old state) and not is_in_time { only_takes_back(old state, state) }
 
   // The control that ends a good round releases all the ore that was waiting for it.
   claim if is_orderly(old state)
@@ -172,14 +188,11 @@ pub fn expire_if_overdue(edit state: State, name: Name, now: Moment) {
   // An instrument keeps its samples until its deadline, and no longer.
   spec deadline = instrument_of(old state, name).deadline
   claim if now < deadline { identical(state, old state) }
-  claim identical(state, old state) or not instrument_of(state, name).is_trusted
+  claim if now >= deadline { not instrument_of(state, name).is_trusted }
   claim if is_orderly(old state) and now >= deadline { has_nothing_pending(state, name) }
 
   // Silence never passes a control or releases a reading.
-  claim every key: JobKey {
-    state.jobs.row(key) == (old state).jobs.row(key)
-      or state.jobs.row(key)?.status is some(:expired | :doubted)
-  }
+  claim only_takes_back(old state, state)
 
   proof rounds.pending_jobs_are_known(state, name)
   var instrument = state.instrument(name)
@@ -312,6 +325,13 @@ spec fn is_verdict(plan: Plan, material: Material, answer: Reading?, status: Sta
       (:standard(_), true) => status is :passed(_) | :failed(:drift)
       (:standard(_), false) => status is :failed(:sudden)
     }
+  }
+}
+
+spec fn only_takes_back(before: State, after: State) -> Bool {
+  every key: JobKey {
+    after.jobs.row(key) == before.jobs.row(key)
+      or after.jobs.row(key)?.status is some(:expired | :doubted)
   }
 }
 
