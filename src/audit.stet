@@ -17,7 +17,7 @@ pub fn job_may_become(was: Job, job: Job) -> Bool {
   }
 }
 
-// A sample keeps its place, only loses material to a new attempt, and stays released or flagged.
+// A sample keeps its place, only loses material as it's handed out, and stays released or flagged.
 pub fn sample_may_become(was: Sample, sample: Sample) -> Bool {
   if was.stage is :released | :flagged { return sample == was }
   if sample.arrival != was.arrival or sample.portion != was.portion { return false }
@@ -26,7 +26,10 @@ pub fn sample_may_become(was: Sample, sample: Sample) -> Bool {
       and (was.stage is :measuring or sample.stage is :waiting)
   }
 
-  sample.attempts == was.attempts + 1 and sample.remaining == was.remaining - was.portion
+  was.stage is :waiting
+    and sample.stage is :measuring
+    and sample.attempts == was.attempts + 1
+    and sample.remaining == was.remaining - was.portion
 }
 
 // Whether the round that ends with this job is a blank and then just the standards that the blank

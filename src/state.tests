@@ -145,8 +145,10 @@ fn can_replace_sample(was: Sample, sample: Sample) -> Bool {
 }
 
 test "a sample loses just one portion to an attempt, and keeps its place" {
-  was = measured_sample(40, attempts: 1)
-  expect can_replace_sample(was, measured_sample(40, attempts: 2))
+  is_waiting = each(true, false)
+  var was = measured_sample(40, attempts: 1)
+  if is_waiting { was.send_back() }
+  expect can_replace_sample(was, measured_sample(40, attempts: 2)) == is_waiting
   expect not can_replace_sample(was, measured_sample(50, attempts: 2))
   expect not can_replace_sample(was, measured_sample(50, attempts: 1))
   expect not can_replace_sample(was, measured_sample(40, attempts: 3))
@@ -159,6 +161,14 @@ test "a waiting sample can't be measured for nothing" {
   waiting.send_back()
   expect can_replace_sample(waiting, measured_sample(40, attempts: 2))
   expect not can_replace_sample(waiting, measured_sample(40, attempts: 1))
+}
+
+test "a sample can't lose a portion without being handed out" {
+  was = Sample(1, each(10, 40), 10)
+  var sample = copy was
+  sample.take_portion()
+  sample.send_back()
+  expect not can_replace_sample(was, sample)
 }
 
 test "a released or flagged sample stays so" {
