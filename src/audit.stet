@@ -6,12 +6,13 @@ import ./samples { Sample, Stage }
 import ./state { Assay, State }
 import ./units { Name }
 
-// A job is answered once. After that, all that can change is that provisional ore is settled.
+// A job is answered once, and can't pass or be held without a reading. After that, all that can
+// change is that provisional ore is settled.
 pub fn job_may_become(was: Job, job: Job) -> Bool {
   if job.material != was.material or job.started != was.started { return false }
   if job.standards != was.standards { return false }
   match was.status {
-    :open => true
+    :open => job.reading is not none or job.status is :open | :expired | :spoiled | :failed(:fault)
     :provisional => job.reading == was.reading and job.status is :provisional | :released | :doubted
     :released | :doubted | :spoiled | :expired | :passed(_) | :failed(_) => job == was
   }

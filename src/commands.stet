@@ -130,6 +130,13 @@ pub fn record(
       and if verdict is some(failure) { result == :failed(failure) } else { result is :passed(_) }
   }
 
+  // It passes no control but the one that was answered.
+  claim every other: JobKey {
+    if other != key and state.jobs.row(other)?.status is some(:passed(_)) {
+      state.jobs.row(other) == (old state).jobs.row(other)
+    }
+  }
+
   // A late answer never passes a control or releases a reading.
   claim if is_orderly(old state) and not is_in_time { only_takes_back(old state, state) }
 
@@ -236,6 +243,7 @@ fn judge(state: State, plan: Plan, name: Name, control: Control, answer: Reading
 // Saves a job's answer. Ore that gave no usable reading goes back.
 fn close_job(edit state: State, key: JobKey, reading: Reading?, status: Status) {
   proved require status is not :released | :doubted
+  proved require reading is not none or status is :expired | :spoiled | :failed(:fault)
   proved require if status is :passed(_) | :failed(_) {
     state.jobs.row(key)?.material is not some(:ore(_, _))
   }

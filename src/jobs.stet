@@ -36,6 +36,7 @@ pub type Job {
   claim every method {
     if old @status is not :open { @reading == old @reading and @status is not :open }
   }
+  claim every method except [close] { @status == old @status or old @status is :provisional }
 
 pub Job is store.Row
 

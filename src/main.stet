@@ -8,10 +8,16 @@ import server/listener
 import server/saved_state
 import server/saved_state_disk
 import ./access
+import ./commands
+import ./jobs { Job }
 import ./plan { Plan }
 import ./state { database }
 import ./talk
 import ./watchdog
+
+// No control passes unjudged: only these two can close a job, and their claims say with what
+// status.
+claim never uses Job.close except [commands.record, commands.expire_if_overdue]
 
 data Options is cli.Cli {
   listen: net.Address,  // where instruments and the lab connect

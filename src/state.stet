@@ -79,6 +79,14 @@ pub State is saved_state.Stored {
       tx.keeps_rule("a sample is kept, and loses a portion to each attempt", samples_stay)
     proved require kept_samples
 
+    jobs_begin_open = after.jobs.all_changes(before.jobs, (_, old_job, new_job) => {
+      job = new_job else return true
+      old_job is not none or job.status is :open
+    })
+
+    kept_openings = tx.keeps_rule("a new job is open", jobs_begin_open)
+    proved require kept_openings
+
     rounds_are_listed = after.jobs.all_changes(before.jobs, (_, old_job, new_job) => {
       job = new_job else return true
       old_job is not none or job.material is not :control(:blank) or not job.standards.is_empty()

@@ -62,10 +62,11 @@ test "a result has to be what was read" {
 }
 
 test "a failure can't leave ore provisional, and doubted ore has to go back" {
-  before = with_jobs([:passed(true), :provisional, :passed(false)])
+  var before = with_jobs([:passed(true), :provisional, :passed(false)])
+  before.jobs.insert(("icp", 4), Job(standard, Moment.epoch()))
   (doubts, sends_back) = (each(true, false), each(true, false))
   was_allowed = is_allowed(before, state => {
-    state.jobs.insert(("icp", 4), closed_job(:failed(:sudden)))
+    state.jobs.put(("icp", 4), closed_job(:failed(:sudden)))
     if doubts { _ = state.jobs.update(("icp", 2), job => job.doubt()) }
     if sends_back { _ = state.samples.update("A", sample => sample.send_back()) }
   })
@@ -310,12 +311,27 @@ test "a sample that's on an instrument can't be sent back, or handed to another"
   })
 }
 
+fn can_close_control(reading: Reading?, status: Status) -> Bool {
+  var before = State {}
+  hand_out(edit before, "icp", standard)
+  is_allowed(before, state => {
+    _ = state.jobs.update(("icp", 1), job => job.close(reading, status))
+  })
+}
+
 test "a job needs a sample, and a control is never provisional or released" {
   expect not is_allowed(State {}, state => hand_out(edit state, "icp", ore))
 
-  var job = Job(standard, Moment.epoch())
-  job.close(1, each(:provisional, :released))
-  expect not is_allowed(State {}, state => state.jobs.insert(("icp", 1), job))
+  expect not can_close_control(1, each(:provisional, :released))
+}
+
+test "a control can't pass without a reading, or without having been handed out" {
+  expect can_close_control(1, :passed(false))
+  expect can_close_control(none, :failed(:fault))
+  expect not can_close_control(none, :passed(false))
+
+  passed = closed_job(:passed(false))
+  expect not is_allowed(State {}, state => state.jobs.insert(("icp", 1), passed))
 }
 
 test "a job, its sample and its result are released together or not at all" {
