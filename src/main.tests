@@ -307,6 +307,22 @@ test "slow drift fails the instrument that has it, until it reads true again" {
   })
 }
 
+test "a restart forgets neither a run of drift nor the order of the queue" {
+  with_server(() => {
+    for name in ["B", "A"] { submit(name, 100) }
+    expect measure("icp", "0") == "passed"
+    expect measure("icp", "1.025") == "passed"
+    expect measure("icp", "101") == "spoiled"
+
+    cut_power_and_restart()
+    expect measure("icp", "0") == "passed"
+    expect measure("icp", "1.025") == "failed drift"
+    pass_round("icp")
+    expect send("icp", "NEXT") == "OK job 8"
+    expect send("lab", "BENCH") == "OK 1\nicp 8 ore B"
+  })
+}
+
 test "a reading can be repeated, but not changed, nor given by another instrument" {
   with_server(() => {
     submit("A", 10)
