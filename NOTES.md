@@ -10,6 +10,19 @@
   round passes, however many tries that takes.
 - **Who fills the vials?** Instruments aren't told what a job is, so we assume a preparation bench
   that signs in as the lab and looks that up.
+- **Should there be a limit on spoiled attempts?** There's none. A sample that never reads stays first
+  in the queue, and ties up an instrument until it's used up. An instrument that passes its controls
+  but spoils all ore uses up and flags the whole queue. A limit would save material, but the spec
+  requeues for as long as any is left.
+- **Should a control fail if its reading can't be parsed?** An overrange value such as `9.9e37`, or
+  `0.20001`, gets `ERR bad` and isn't recorded. A second reading can then pass and release the
+  stretch. Failing it is stricter, but a slip in formatting would cost each sample a portion.
+- **Should blanks be checked for drift?** They aren't, since a blank has no deviation in the plan. So
+  contamination that builds up slowly passes until it's over `limits.blank`.
+- **Should each verdict's limits be saved?** The log has each standard's grade and deviation, but not
+  `limits`. To audit an old verdict, you need the plan file of that day.
+- **Should an instrument be allowed two tokens?** It is, so that a token can be replaced. But two
+  machines under one name count as one instrument, and each one's controls vouch for the other's ore.
 
 ## Rules that must always hold
 1. A result is released only when the controls before and after it on the same instrument have
@@ -42,6 +55,10 @@
   shortening the timeout affects work in progress, and lengthening it doesn't.
 - An answer that comes after a timeout isn't recorded. An instrument that was idle that long needs a
   new round.
+- FOLLOW stops when the client sends any line, which isn't run, or closes its sending side. That may
+  be before it has caught up, so resume from the last number received.
+- After 30 wrong tokens, a public address gets one try every 2 seconds, and `ERR denied` otherwise,
+  even for a right one. Tokens of 16 bytes or more are exempt.
 - The plan and the tokens are read at startup. A round whose blank has been handed out keeps its
   standards, and is judged by the new limits. No earlier verdict changes.
 - Data from a version whose blanks didn't list their standards still opens, but that version can't

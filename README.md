@@ -3,7 +3,7 @@ A TCP server that hands ore samples to a laboratory's instruments, with blanks a
 in among them. Each instrument alternates between a **round** of controls (a blank, and then every
 standard) and a **stretch** of ore. A reading is provisional until the round after it has passed, and
 then goes to the results feed. If a control fails, the stretch is requeued, and any sample with too
-little material left is flagged. Every reading is kept.
+little material left is flagged. Every accepted reading is kept.
 
 ## Running it
     stet build
@@ -12,7 +12,10 @@ little material left is flagged. Every reading is kept.
     tmp/main --listen 127.0.0.1:7000 --data data --plan plan.json
 
 Use random tokens of your own, as from `openssl rand -hex 16`. There's no TLS, so keep it on a
-network that you trust. Then, with `nc 127.0.0.1 7000` in two terminals:
+network that you trust. After the first start, set `DATA_THERE=1`, so that a missing data folder stops
+the server and doesn't number jobs and results from 1 again.
+
+Then, with `nc 127.0.0.1 7000` in two terminals:
 
 | Client | Sends | Gets |
 |-|-|-|
@@ -41,8 +44,9 @@ plan.json is an example. Grades and readings are in percent copper, with up to f
 | `timeout_minutes` | An instrument that takes no new job and gives no answer for this long is treated as if it had failed a control | 30 |
 
 ## The protocol
-A request is one line of words, and the first has to be `LOGIN token`. A name is 1 to 64 letters,
-digits, `-`, `_` and `.`. Masses are in grams, with up to three decimal places, up to a million.
+A request is one line of words, up to 1,024 bytes. The first has to be `LOGIN token`, so a token can't
+have a space in it. A name is 1 to 64 letters, digits, `-`, `_` and `.`. Masses are in grams, with up
+to three decimal places, up to a million.
 
 | An instrument sends | To |
 |-|-|
@@ -87,7 +91,10 @@ request again: none has its effect twice, though a SUBMIT that was saved gets `E
   A released sample or job has its result, and no sample has two (src/ledger.stet).
 - A job that has closed never changes, except from provisional to released or doubted. No result
   changes, and no job, result or sample is removed.
-- A sample loses one portion to each attempt, and nothing otherwise. Released and flagged are final.
+- A sample loses one portion each time it's handed out, and nothing otherwise. Released and flagged
+  are final.
+- A job begins open, and can't pass without a reading. Only an answer or a timeout can close it, so
+  a control only passes by the verdict below (src/main.stet).
 
 **Proved of today's commands** (src/commands.stet)
 - A new sample that's large enough is queued. Handing it out uses up a portion. If it's sent back,
@@ -96,15 +103,18 @@ request again: none has its effect twice, though a SUBMIT that was saved gets `E
 - An answer that comes in time is saved. Ore is provisional exactly when its reading is possible. A
   control fails if it has no reading or is beyond the blank or sudden limit, and otherwise exactly
   when its chart shows drift. The chart that's asked for is long enough for every drift rule.
+- Each new job or answer sets the instrument's deadline by the plan's timeout. Once that has gone by,
+  or its stretch is full, it isn't handed ore.
+- An answer that comes after the deadline passes no control and releases nothing.
 - The control that ends a good round releases all of that instrument's provisional ore.
 - An instrument isn't told to idle while it has provisional ore. Expiring it does nothing before its
   deadline, and leaves it no open or provisional job after.
 
 **Where the proofs stop**
-- The first three rules, and the last two about commands, are proved for a store that began empty
+- The first three rules, and the last three about commands, are proved for a store that began empty
   under this version. Blanks that an earlier version saved list no standards, so on such a store
   there are just the checks below, which accept those blanks' rounds if they had any standard.
-- The limits aren't saved, so no rule would stop a new command from passing a control unjudged.
+- That a command is given the lab's plan, the right time and the caller's own name is only tested.
 - They cover the calls that return, and take the store's word for what it reads and writes. A command
   that panics saves nothing.
 
@@ -115,12 +125,13 @@ request again: none has its effect twice, though a SUBMIT that was saved gets `E
 - A failed control leaves nothing provisional since the last good round, and each doubted sample is
   requeued or flagged.
 - A sample or a job that has changed agrees with the other, and with its result.
-- The fourth and fifth proved rules, again.
+- The fourth and fifth proved rules, again, and the first sentence of the sixth.
 
 **Only tested**
 - Finding a chart's earlier readings, and the first sample in the queue. Both use an index on disk,
   which a proof can't see into.
 - That no command panics or is refused by a check above. A plain model of the lab tests that, along
-  with the size of a stretch and the deadlines, under varied plans that change partway.
-- The watchdog, reading the plan, sign-in, parsing, the replies, the listings and the feed.
+  with which job comes next, under varied plans that change partway.
+- The watchdog, which also times out a silent instrument whose saved deadline is too far off.
+- Reading the plan, sign-in, parsing, the replies, the listings and the feed.
 - That what was answered with OK survives a crash, a power failure or a bad disk.

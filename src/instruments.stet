@@ -108,8 +108,8 @@ pub fn Instrument.hold_reading(edit self) {
   @is_busy = false
 }
 
-// Closes an ore job that gave no usable reading. The stretch ends there, so that a broken
-// instrument can't go on to use up the rest of the queue.
+// Closes an ore job that gave no usable reading. The stretch ends there, so the instrument has to
+// pass a round before it uses up any more ore.
 pub fn Instrument.spoil(edit self) {
   require @is_measuring_ore()
   claim @held == old @held and not @is_busy and @due == [:blank]
