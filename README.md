@@ -93,8 +93,8 @@ request again: none has its effect twice, though a SUBMIT that was saved gets `E
   changes, and no job, result or sample is removed.
 - A sample loses one portion each time it's handed out, and nothing otherwise. Released and flagged
   are final.
-- A job begins open, and can't pass without a reading. Only an answer or a timeout can close it, so
-  a control only passes by the verdict below (src/main.stet).
+- A job begins open, and can't pass without a reading. Only the commands for an answer and a timeout
+  can make a verdict (src/main.stet), and theirs are described below.
 
 **Proved of today's commands** (src/commands.stet)
 - A new sample that's large enough is queued. Handing it out uses up a portion. If it's sent back,
@@ -103,8 +103,8 @@ request again: none has its effect twice, though a SUBMIT that was saved gets `E
 - An answer that comes in time is saved. Ore is provisional exactly when its reading is possible. A
   control fails if it has no reading or is beyond the blank or sudden limit, and otherwise exactly
   when its chart shows drift. The chart that's asked for is long enough for every drift rule.
-- Each new job or answer sets the instrument's deadline by the plan's timeout. Once that has gone by,
-  or its stretch is full, it isn't handed ore.
+- A new job, or its first answer if that's in time, sets the instrument's deadline by the plan's
+  timeout. Once that has gone by, or its stretch is full, its next job isn't ore.
 - An answer that comes after the deadline passes no control and releases nothing.
 - The control that ends a good round releases all of that instrument's provisional ore.
 - An instrument isn't told to idle while it has provisional ore. Expiring it does nothing before its
