@@ -276,8 +276,10 @@ proof fn round_ends(before: State, after: State, name: Name, first: JobNumber) {
   (was, it) = (instrument_of(before, name), instrument_of(after, name))
   closing_facts(before, after, name, :passed(true), :released)
 
-  // Nothing more is due, so the round is whole. It closes the stretch that the last one opened.
+  // Nothing more is due, so the round is whole.
   prove round_end(after, name, first) == it.last_job
+
+  // All of it passed, so it closes the stretch that the last one opened.
   prove is_good_round(after, name, first)
   if was.held.first() is some(oldest) { prove is_good_stretch(after, name, oldest - 1, first) }
 
@@ -311,7 +313,6 @@ pub proof fn answer_keeps_order(before: State, after: State, name: Name, answer:
   claim is_orderly(after)
   claim if answer is :passed(true) { releases_all(before, after, name) }
 
-  pending_jobs_are_known(before, name)
   if answer is :passed(ends_round) {
     passing_keeps_order(before, after, name, ends_round)
   } else if answer is :failed(_) {
@@ -353,6 +354,7 @@ pub proof fn good_round_comes_first(state: State, name: Name, earlier: Int, fail
   // No failure comes after a job that's still open or held, so this one was released.
   prove status_at(state, name, earlier) is some(:released)
 
+  // The round that released it has to end before the failure.
   released_is_between_rounds(state, name, earlier)
 }
 
