@@ -375,6 +375,68 @@ test "a control that can't be read has failed" {
   })
 }
 
+// Leaves icp with sample A provisional, and with job 4, the blank after it, open.
+fn reach_closing_blank() {
+  submit("A", 30)
+  pass_round("icp")
+  expect measure("icp", "0.62") == "provisional"
+  expect send("icp", "NEXT") == "OK job 4"
+}
+
+test "a blank that's too high fails though it has five places, and gets no second try" {
+  with_server(() => {
+    reach_closing_blank()
+    expect send("icp", "READING 4 0.20001") == "OK failed blank"
+    expect send("icp", "READING 4 0") == "ERR closed"
+    expect send("icp", "READING 4 0.2") == "OK failed blank"
+    expect list_jobs("JOBS icp 3") == ["icp 4 blank - 0.2000 failed blank"]
+    expect send("icp", "ACK 3") == "OK doubted"
+    expect send("lab", "SAMPLE A") == "OK waiting 20.000"
+  })
+}
+
+test "a control whose value is overrange or isn't a number has had a fault" {
+  value = each("9.9e37", "OVER", "NaN", "1e999", "0,001", "OVER RANGE")
+  with_server(() => {
+    reach_closing_blank()
+    for request in ["READING 4", "READING x 0"] { expect send("icp", request) == "ERR bad" }
+    expect send("icp", "READING 9 OVER") == "ERR missing"
+    for _ in 0..2 { expect send("icp", "READING 4 {value}") == "OK failed fault" }
+    expect send("icp", "FAULT 4") == "OK failed fault"
+    expect send("icp", "READING 4 0") == "ERR closed"
+    expect list_jobs("JOBS icp 3") == ["icp 4 blank - - failed fault"]
+    expect send("lab", "SAMPLE A") == "OK waiting 20.000"
+  })
+}
+
+test "a control is judged and shown by its rounded reading" {
+  (value, shown, status) = each(
+    ("0.00504", "0.0050", "passed"),
+    ("0.005049999999999999999999", "0.0050", "passed"),
+    ("-0.00004", "0.0000", "passed"),
+    ("1e-5", "0.0000", "passed"),
+    ("1e-999", "0.0000", "passed"),
+    ("0.00505", "0.0051", "failed blank"),
+    ("-0.00505", "-0.0051", "failed blank"),
+  )
+  with_server(() => {
+    reach_closing_blank()
+    expect measure("icp", value) == status
+    expect list_jobs("JOBS icp 3") == ["icp 4 blank - {shown} {status}"]
+  })
+}
+
+test "ore is released with its rounded reading, which a later fault can't replace" {
+  with_server(() => {
+    submit("A", 30)
+    pass_round("icp")
+    expect measure("icp", "0.61995") == "provisional"
+    expect send("icp", "READING 3 OVER") == "ERR closed"
+    pass_round("icp")
+    expect send("lab", "RESULTS 0") == "OK 1\n1 A 0.6200 icp 3"
+  })
+}
+
 test "a silent instrument's samples go back, and its late reading is refused" {
   with_server(() => {
     submit("A", 20)
