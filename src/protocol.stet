@@ -29,6 +29,14 @@ pub fn parse_login(line: [u8]) -> Text? {
 }
 
 pub fn parse(line: [u8]) -> Request {
+  // A READING with a value is an answer to its job, whatever that value is.
+  claim if line.utf8() is some(sent)
+      and sent.words().list()[..] is ["READING", word, _, ..]
+      and word.parse_digits(10) is some(number)
+      and number <= 1 << 56 {
+    succeeds and result is :instrument(:answer(answered, _)) and answered == number
+  }
+
   text = line.utf8() else fail Rejection.unknown
   match text.words().list()[..] {
     ["SUBMIT", name, mass, portion] =>

@@ -1,0 +1,71 @@
+// These tests start from a known number and spell it, so they share no arithmetic with the parser.
+
+// Returns the reading in parts per million, or none for a fault.
+fn reading_of(value: Str) -> Int? {
+  :instrument(:answer(7, reading)) = parse("READING 7 {value}") else panic("it's an answer")
+  reading?.units
+}
+
+type Digit = Int where 0 <= it <= 9
+type Exponent = Int where -999 <= it <= 999
+type Ppm = Int where 0 <= it <= 10_000_000_001  // Just over a million percent.
+
+// Spells these digits, of which the last `places` are a fraction, with this exponent.
+fn spell(digits: Str, places: Int, exponent: Exponent?) -> Text {
+  moved = places + (exponent else 0)
+  padded = (digits + "0".repeat(max(-moved, 0))).pad_start(max(moved, 0), '0')
+  point = padded.size - max(moved, 0)
+  suffix: Text = if exponent is some(power) { "e{power}" } else { "" }
+  "{padded[..point]}.{padded[point..]}{suffix}"
+}
+
+test "a number is rounded to four places, with halves away from zero, however it's spelled" (
+  ppm: Ppm,
+  further: List<Digit>,
+  exponent: Exponent?,
+) {
+  spelled = spell("{ppm}" + further.map(digit => "{digit}").join(""), 4 + further.size, exponent)
+  rounded = if further.first() is some(5..=9) { ppm + 1 } else { ppm }
+  for (sign, factor) in [("", 1), ("+", 1), ("-", -1)] {
+    expected: Int? = if rounded <= 10_000_000_000 { factor * rounded } else { none }
+    expect reading_of(sign + spelled) == expected
+  }
+}
+
+test "the limit of a million percent applies once a number is rounded" {
+  (sign, factor) = each(("", 1), ("-", -1))
+  expect reading_of("{sign}1000000.0000499") == factor * 10_000_000_000
+  for value in ["1000000.00005", "92233720368547.75807", "92233720368547.75808", "9".repeat(999)] {
+    expect reading_of(sign + value) is none
+  }
+}
+
+// None of these needs more places than a mass has.
+test "a number has the spellings that a mass has, and anything else is a fault" {
+  for sign in ["", "+", "-", "--", "x", "0 "] {
+    for digits in ["0", "00", "10", "10.", "10.00", ".0", ".", "0.0.0", "0,0", "1_0", "٣"] {
+      for ending in [
+        "", "e", "e1", "E+001", "e-002", "e0001", "E-0001", "e+-1", "e1.0", "%", " 0",
+      ] {
+        value = "{sign}{digits}{ending}"
+        expect reading_of(value) == Grams.read(value).map(grams => 10 * grams.units)
+      }
+    }
+  }
+}
+
+test "any text after the job's number is an answer" (value: Text) {
+  if value.is_blank() {
+    expect reading_of(value) fails Rejection.bad
+  } else {
+    _ = reading_of(value)
+  }
+}
+
+test "a READING still needs a job's number and a value, and has to be text" {
+  for line in ["READING", "READING 7 \t", "READING -7 0", "READING 7.0 OVER RANGE", "FAULT 7 0"] {
+    expect parse(line) fails Rejection.bad
+  }
+
+  expect parse(concat(["READING 7 ", [0xff]])) fails Rejection.unknown
+}
