@@ -14,9 +14,6 @@
   in the queue, and ties up an instrument until it's used up. An instrument that passes its controls
   but spoils all ore uses up and flags the whole queue. A limit would save material, but the spec
   requeues for as long as any is left.
-- **Should a control fail if its reading can't be parsed?** An overrange value such as `9.9e37`, or
-  `0.20001`, gets `ERR bad` and isn't recorded. A second reading can then pass and release the
-  stretch. Failing it is stricter, but a slip in formatting would cost each sample a portion.
 - **Should blanks be checked for drift?** They aren't, since a blank has no deviation in the plan. So
   contamination that builds up slowly passes until it's over `limits.blank`.
 - **Should each verdict's limits be saved?** The log has each standard's grade and deviation, but not
@@ -35,6 +32,8 @@
 5. No sample is lost, and none gets two results. A measuring sample has exactly one open or
    provisional job, a waiting or flagged one has none, and a released one has its result.
 6. Whatever the server has answered with OK survives a crash.
+7. A READING with a value, sent in time for an open job, always closes that job, so no control gets
+   a second try.
 
 ## Other rules
 - The queue is first come, first served, and a requeued sample keeps its place. Any instrument may
@@ -44,8 +43,7 @@
 - A stretch ends early if the queue is empty. With no ore waiting or provisional, no round is begun.
 - A round stops at its first failure, and starts again from the blank.
 - A job doesn't say what it is, but the order of controls is fixed, so an instrument can work it out.
-- A reading exactly on a limit passes. One with more than four decimal places, or beyond a million
-  percent, gets `ERR bad` and leaves its job open.
+- A reading that's exactly on a limit, once it's rounded, passes.
 - An ore reading is impossible if it's over 100%, or further below zero than a blank may be. A
   smaller negative one is released as it was read.
 - Drift is tracked for each instrument and standard, and not for blanks. Failed readings count, and

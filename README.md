@@ -32,7 +32,7 @@ Then, with `nc 127.0.0.1 7000` in two terminals:
 | lab | `RESULTS 0` | `OK 1`, `1 DH7-001 0.6200 icp-1 3` |
 
 ## The plan
-plan.json is an example. Grades and readings are in percent copper, with up to four decimal places.
+plan.json is an example. Grades are in percent copper, with up to four decimal places.
 
 | Field | Meaning | Default |
 |-|-|-|
@@ -54,6 +54,13 @@ to three decimal places, up to a million.
 | `READING job percent` | Answer a job, and get its status |
 | `FAULT job` | Say that it couldn't be read, and get its status |
 | `ACK job` | Get a job's status now |
+
+A reading is in percent copper, as in `0.62`, `-.001` or `6.2E-1`, with up to three digits in any
+exponent. It may have any count of decimal places, and is rounded to four, with halves away from zero.
+That's the number that is judged, saved, shown and compared with a repeated answer. If what follows
+the job isn't one such number, or is beyond a million percent either way once rounded, the request is
+the same as `FAULT job`. A READING with no value gets `ERR bad`. Masses and the plan's numbers are
+never rounded.
 
 | A job's status | Means |
 |-|-|

@@ -329,7 +329,7 @@ test "a reading can be repeated, but not changed, nor given by another instrumen
     expect send("icp", "NEXT") == "OK job 1"
     expect send("xrf", "READING 1 0") == "ERR missing"
     expect send("icp", "READING 2 0") == "ERR missing"
-    expect send("icp", "READING 1 NaN") == "ERR bad"
+    expect send("icp", "READING 1") == "ERR bad"
     for _ in 0..2 { expect send("icp", "READING 1 0.3") == "OK failed blank" }
     expect send("icp", "READING 1 0") == "ERR closed"
     expect send("icp", "ACK 1") == "OK failed blank"

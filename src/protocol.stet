@@ -1,6 +1,7 @@
 // Parses a line into a request. README.md lists the commands.
 must not panic
 
+import decimal
 import ./instruments { JobNumber }
 import ./rejection { Rejection }
 import ./units { Grams, Mass, Name, Percent, Portion, Reading }
@@ -51,7 +52,7 @@ pub fn parse(line: [u8]) -> Request {
     ["JOBS", name, after] => :lab(:query(:jobs(parse_name(name), parse_number(after))))
     ["NEXT"] => :instrument(:next)
     ["READING", job, reading] => :instrument(:answer(parse_number(job), parse_reading(reading)))
-    ["FAULT", job] => :instrument(:answer(parse_number(job), none))
+    ["FAULT", job] | ["READING", job, _, _, ..] => :instrument(:answer(parse_number(job), none))
     ["ACK", job] => :instrument(:ack(parse_number(job)))
     [word, ..] if is_command(word) => fail Rejection.bad
     else => fail Rejection.unknown
@@ -75,6 +76,27 @@ fn parse_number(word: Str) -> Size {
   Size.of(word.parse_digits(10) else fail Rejection.bad) else fail Rejection.bad
 }
 
-fn parse_reading(word: Str) -> Reading {
-  Reading.of(Percent.read(word) else fail Rejection.bad) else fail Rejection.bad
+// Returns the number rounded to four places, with halves away from zero. Anything that isn't a
+// number in range is none, which is a fault. Rejecting it would give a control a second try.
+fn parse_reading(word: Str) -> Reading? {
+  Reading.of(try Percent.from_decimal(try read_five_places(word), :half_up))
+}
+
+type FivePlaces = Decimal(5)  // No later place can change how a reading is rounded.
+
+// Accepts the spellings that `FivePlaces.read` does, but drops any further places.
+fn read_five_places(word: Str) -> FivePlaces? {
+  number = try decimal.split(word)
+  if has_long_exponent(word) { return none }
+
+  digits = number.digits()
+  extra_places = max(-number.scale() - FivePlaces.places, 0)
+  kept = digits.first_bytes(digits.size - extra_places)
+  sign = if number.is_negative { "-" } else { "" }
+  FivePlaces.read("{sign}0{kept}e{number.scale() + extra_places}")
+}
+
+// A Decimal's exponent has three digits at most, but `decimal.split` takes any.
+fn has_long_exponent(word: Str) -> Bool {
+  word.lower_ascii().cut('e').1 is some(exponent) and exponent.bytes.count(c => c.is_digit()) > 3
 }
