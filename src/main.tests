@@ -486,9 +486,13 @@ test "an idle instrument's round is good for the timeout, and no longer" {
   })
 }
 
+fn write_plan_with(field: Str, value: Str) {
+  write_file("plan.json", plan_file.replace("}}", "}, \"{field}\": {value}}"))
+}
+
 // Restarts the server under a plan with this timeout.
 fn set_timeout(minutes: Int) {
-  write_file("plan.json", plan_file.replace("}}", "}, \"timeout_minutes\": {minutes}}"))
+  write_plan_with("timeout_minutes", "{minutes}")
   cut_power_and_restart()
 }
 
@@ -791,5 +795,37 @@ test "a round that spoiled ore has called for follows the plan that's in force w
     expect send("icp", "ACK 3") == "OK provisional"
     expect measure("icp", "5") == "passed"
     expect send("icp", "ACK 3") == "OK released"
+  })
+}
+
+fn submit_500_portions(name: Str) { expect send("lab", "SUBMIT {name} 250 0.5") == "OK" }
+
+// Has an instrument pass a round and take this job, which is ore.
+fn reach_ore(instrument: Str, job: Int) {
+  pass_round(instrument)
+  expect send(instrument, "NEXT") == "OK job {job}"
+}
+
+fn spoil(instrument: Str, job: Int) {
+  reach_ore(instrument, job)
+  expect send(instrument, "FAULT {job}") == "OK spoiled"
+}
+
+test "a sample that never reads is flagged at its third spoiled job, and the next gets its turn" {
+  with_server(() => {
+    for name in ["A", "B"] { submit_500_portions(name) }
+    spoil("icp", job: 3)
+    reach_ore("icp", job: 6)
+    for _ in 0..2 { expect send("icp", "READING 6 101") == "OK spoiled" }
+    expect send("lab", "SAMPLE A") == "OK waiting 249.000"
+
+    cut_power_and_restart()
+    reach_ore("icp", job: 9)
+    expect send("icp", "READING 9 OVER") == "OK spoiled"
+    expect send("lab", "SAMPLE A") == "OK flagged 248.500"
+    expect send("lab", "FLAGGED") == "OK 1\nA 248.500"
+
+    reach_ore("icp", job: 12)
+    expect send("lab", "BENCH") == "OK 1\nicp 12 ore B"
   })
 }
