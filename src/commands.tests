@@ -14,6 +14,7 @@ data ModelPlan {
   drift: List<(Int, Int)>,  // How many readings, and how far out.
   stretch_size: Int,
   timeout: Int,
+  max_spoiled: Int,
 }
 
 data ModelSample { name: Name, portions: Int, stage: Text = "waiting" }
@@ -82,7 +83,11 @@ fn Model.answer(edit self, name: Name, index: Int, reading: Int?, minute: Int) {
     is_usable = reading is some(ppm) and -@plan.blank <= ppm <= 1_000_000
     @jobs[index].status = if is_usable { "provisional" } else { "spoiled" }
     @trails.get_or_insert(name, []).push(if is_usable { "ore" } else { "spoiled" })
-    if not is_usable { @send_back(material) }
+    if not is_usable {
+      spoiled = @jobs.count(job => job.material == material and job.status == "spoiled")
+      @send_back(material, gives_up: spoiled >= @plan.max_spoiled)
+    }
+
     return
   }
 
@@ -140,10 +145,10 @@ fn Model.go_wrong(edit self, name: Name) {
   }
 }
 
-fn Model.send_back(edit self, name: Str) {
+fn Model.send_back(edit self, name: Str, gives_up: Bool = false) {
   for edit sample in @samples {
     if sample.name == name {
-      sample.stage = if sample.portions > 0 { "waiting" } else { "flagged" }
+      sample.stage = if sample.portions > 0 and not gives_up { "waiting" } else { "flagged" }
     }
   }
 }
@@ -200,6 +205,7 @@ fn draw_plan(edit rng: Rng) -> ModelPlan {
     },
     stretch_size: pick(edit rng, [3, 1, 2, 6]),
     timeout: pick(edit rng, [30, 1, 60]),
+    max_spoiled: pick(edit rng, [3, 1, 2, 100]),
   }
 }
 
@@ -223,11 +229,18 @@ fn ModelPlan.to_plan(self) -> Plan {
     },
     stretch_size: @stretch_size,
     timeout_minutes: @timeout,
+    max_spoiled: @max_spoiled,
   }
 }
 
-// Most readings are close to the instrument's bias. A few are at a limit, wild or missing.
+// Most readings are close to the instrument's bias. A few are at a limit, wild or missing. One
+// sample in five is hard to read.
 fn draw_reading(edit rng: Rng, plan: ModelPlan, job: ModelJob, bias: Int) -> Int? {
+  is_hard = job.material.ends_with("1") or job.material.ends_with("6")
+  if is_hard and rng.below(4) > 0 {
+    return if rng.below(2) == 0 { none } else { 2_000_000 }
+  }
+
   grade = if job.is_ore() { rng.below(50_000) } else { job.standard?.grade else 0 }
   match rng.below(40) {
     39 => none
@@ -269,7 +282,7 @@ fn run_lab(seed: u64) -> Model {
 
     if rng.below(10) == 0 {
       sample = Name.of("S{model.samples.size}") else panic("that's a name")
-      portions = 1 + rng.below(3)
+      portions = pick(edit rng, [1, 2, 3, 8])
       expire_if_overdue(edit state, name, now)
       submit(edit state, sample, Grams(10 * portions + 5), 10)
       model.samples.push(ModelSample { name: sample, portions })
@@ -306,12 +319,28 @@ test "the model's runs reach every status and stage" {
   for seed in 0..200 {
     model = run_lab(u64(seed))
     for job in model.jobs { reached.add(job.status) }
-    for sample in model.samples { reached.add("{sample.stage} sample") }
+    for sample in model.samples {
+      is_set_aside = sample.stage == "flagged" and sample.portions > 0
+      reached.add(if is_set_aside { "flagged with a portion" } else { "{sample.stage} sample" })
+    }
   }
 
   expect reached.keys().sorted() == [
-    "doubted", "expired", "failed blank", "failed drift", "failed fault", "failed sudden",
-    "flagged sample", "measuring sample", "open", "passed", "provisional", "released",
-    "released sample", "spoiled", "waiting sample",
+    "doubted",
+    "expired",
+    "failed blank",
+    "failed drift",
+    "failed fault",
+    "failed sudden",
+    "flagged sample",
+    "flagged with a portion",
+    "measuring sample",
+    "open",
+    "passed",
+    "provisional",
+    "released",
+    "released sample",
+    "spoiled",
+    "waiting sample",
   ]
 }

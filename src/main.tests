@@ -829,3 +829,14 @@ test "a sample that never reads is flagged at its third spoiled job, and the nex
     expect send("lab", "BENCH") == "OK 1\nicp 12 ore B"
   })
 }
+
+test "the server only starts if max_spoiled is a whole number from 1 to 100" {
+  value = each("1", "100", "0", "101", "-1", "2.5", `"3"`, "null", "true")
+  scenarios.run(main, autostart: false, settings: server_settings, () => {
+    write_plan_with("max_spoiled", value)
+    since = checkpoint()
+    start([])
+    expected: List<Int> = if value is "1" | "100" { [] } else { [2] }
+    expect since.exit_codes() == expected
+  })
+}

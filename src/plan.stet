@@ -2,6 +2,7 @@
 import json { Json }
 import ./controls { Control, Limits, Standard }
 import ./instruments { Round }
+import ./samples { SpoilLimit }
 
 pub type StretchSize = Int where 1 <= it <= 200
 pub type Minutes = Int where 1 <= it <= 525_600
@@ -11,6 +12,7 @@ pub data Plan {
   limits: Limits,
   stretch_size: StretchSize = 20,  // The most ore samples between two rounds.
   timeout_minutes: Minutes = 30,   // How long an instrument may go without a new job or an answer.
+  max_spoiled: SpoilLimit = 3,     // How many spoiled jobs it takes to flag a sample.
 }
   where 1 <= standards.size <= 20, "there have to be 1 to 20 standards",
     has_distinct_names(standards), "two standards have the same name"

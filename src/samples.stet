@@ -11,6 +11,8 @@ pub type Stage =
   | released
   | flagged  // It has no result, and too little is left to try again.
 
+pub type SpoilLimit = Int where 1 <= it <= 100
+
 pub type Sample {
   pub readonly arrival: Int,  // Its place in the queue.
   pub readonly portion: Portion,
