@@ -10,10 +10,6 @@
   round passes, however many tries that takes.
 - **Who fills the vials?** Instruments aren't told what a job is, so we assume a preparation bench
   that signs in as the lab and looks that up.
-- **Should there be a limit on spoiled attempts?** There's none. A sample that never reads stays first
-  in the queue, and ties up an instrument until it's used up. An instrument that passes its controls
-  but spoils all ore uses up and flags the whole queue. A limit would save material, but the spec
-  requeues for as long as any is left.
 - **Should blanks be checked for drift?** They aren't, since a blank has no deviation in the plan. So
   contamination that builds up slowly passes until it's over `limits.blank`.
 - **Should each verdict's limits be saved?** The log has each standard's grade and deviation, but not
@@ -28,7 +24,8 @@
 3. Earlier readings are never overwritten, and nor is a verdict or a released result. A job that
    closed without a reading never gains one.
 4. A sample is never sent for measurement without enough material, and never flagged while it has
-   enough.
+   enough, except by a spoiled job that leaves it with `max_spoiled` or more of them. One that a failed
+   control or a timeout sends back is requeued whenever a portion is left.
 5. No sample is lost, and none gets two results. A measuring sample has exactly one open or
    provisional job, a waiting or flagged one has none, and a released one has its result.
 6. Whatever the server has answered with OK survives a crash.
@@ -39,7 +36,7 @@
 - The queue is first come, first served, and a requeued sample keeps its place. Any instrument may
   take it, including the one that failed, once that has passed a round.
 - A portion is used up when its job is handed out, even if no reading comes back.
-- A flag is final. New material is submitted under a new name. Names are case-sensitive.
+- Names are case-sensitive.
 - A stretch ends early if the queue is empty. With no ore waiting or provisional, no round is begun.
 - A round stops at its first failure, and starts again from the blank.
 - A job doesn't say what it is, but the order of controls is fixed, so an instrument can work it out.
@@ -61,3 +58,5 @@
   standards, and is judged by the new limits. No earlier verdict changes.
 - Data from a version whose blanks didn't list their standards still opens, but that version can't
   open it again afterwards.
+- Jobs that were spoiled under a version without `max_spoiled` don't count toward it. That version
+  can't open the data once this one has counted a spoiled job.

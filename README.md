@@ -3,7 +3,7 @@ A TCP server that hands ore samples to a laboratory's instruments, with blanks a
 in among them. Each instrument alternates between a **round** of controls (a blank, and then every
 standard) and a **stretch** of ore. A reading is provisional until the round after it has passed, and
 then goes to the results feed. If a control fails, the stretch is requeued, and any sample with too
-little material left is flagged. Every accepted reading is kept.
+little material left is flagged. So is a sample that won't read. Every accepted reading is kept.
 
 ## Running it
     stet build
@@ -42,6 +42,11 @@ plan.json is an example. Grades are in percent copper, with up to four decimal p
 | `limits.drift` | A list of `{"readings", "sigmas"}`. A standard fails if its last `readings` (2 to 100) on that instrument are all more than `sigmas` deviations out, on the same side | 2 beyond 2, 4 beyond 1, and 10 beyond 0 |
 | `stretch_size` | The most ore samples between two rounds, up to 200 | 20 |
 | `timeout_minutes` | An instrument that takes no new job and gives no answer for this long is treated as if it had failed a control | 30 |
+| `max_spoiled` | A sample is flagged when a job of it is spoiled and it then has this many spoiled jobs or more, from 1 to 100 | 3 |
+
+Spoiled jobs are counted over all instruments and restarts, and needn't be in a row. Doubted and expired
+jobs don't count, and changing the plan flags or frees nothing by itself. A flag is final, but the
+sample keeps the material that's left, which the lab may submit under a new name.
 
 ## The protocol
 A request is one line of words, up to 1,024 bytes. The first has to be `LOGIN token`, so a token can't
@@ -66,7 +71,7 @@ never rounded.
 |-|-|
 | `open`, `expired` | It has no answer yet, or had none in time |
 | `provisional` | Ore that waits for the next round. It becomes `released` or `doubted` |
-| `spoiled` | Ore that had a fault or an impossible reading. That sample goes back, and a round is next |
+| `spoiled` | Ore that had a fault or an impossible reading. That sample is requeued or flagged, and a round is next |
 | `passed`, `failed why` | A control's verdict. `why` is `blank`, `sudden`, `drift` or `fault` |
 
 | The lab sends | To |

@@ -177,7 +177,7 @@ pub fn record(
   }
 
   prove is_verdict(plan, job.material, reading, status)
-  close_job(edit state, key, reading, status)
+  close_job(edit state, plan, key, reading, status)
   instrument.deadline = now + plan.timeout()
   state.instruments.put(name, instrument)
 
@@ -205,10 +205,7 @@ pub fn expire_if_overdue(edit state: State, name: Name, now: Moment) {
   var instrument = state.instrument(name)
   if not instrument.is_overdue(now) { return }
 
-  if instrument.is_busy {
-    close_job(edit state, (name, instrument.last_job), none, :expired)
-  }
-
+  if instrument.is_busy { expire_job(edit state, (name, instrument.last_job)) }
   doubt_stretch(edit state, name, instrument.distrust())
   state.instruments.put(name, instrument)
   proof if is_orderly(old state) {
@@ -240,22 +237,29 @@ fn judge(state: State, plan: Plan, name: Name, control: Control, answer: Reading
   }
 }
 
-// Saves a job's answer. Ore that gave no usable reading goes back.
-fn close_job(edit state: State, key: JobKey, reading: Reading?, status: Status) {
-  proved require status is not :released | :doubted
-  proved require reading is not none or status is :expired | :spoiled | :failed(:fault)
+// Saves a job's answer. Ore that gave no usable reading goes back, unless that's once too often.
+fn close_job(edit state: State, plan: Plan, key: JobKey, reading: Reading?, status: Status) {
+  proved require status is not :released | :doubted | :expired
+  proved require reading is not none or status is :spoiled | :failed(:fault)
   proved require if status is :passed(_) | :failed(_) {
     state.jobs.row(key)?.material is not some(:ore(_, _))
   }
 
-  claim keeps_records(old state, state)
+  claim keeps_records(old state, state) and closes(old state, state, key, reading, status)
   claim if is_balanced(old state) { is_balanced(state) }
-  claim identical(state.instruments, old state.instruments)
-    and state.jobs.differs_only_at(old state.jobs, key)
-  claim state.jobs.row(key) is some(job) and job.status == status and job.reading == reading
 
   edit_job(edit state, key, it => it.close(reading, status))
-  if status is :spoiled | :expired and state.known_job(key).material is :ore(sample, _) {
+  if status is :spoiled and state.known_job(key).material is :ore(sample, _) {
+    edit_sample(edit state, sample, it => it.spoil(plan.max_spoiled))
+  }
+}
+
+fn expire_job(edit state: State, key: JobKey) {
+  claim keeps_records(old state, state) and closes(old state, state, key, none, :expired)
+  claim if is_balanced(old state) { is_balanced(state) }
+
+  edit_job(edit state, key, it => it.close(none, :expired))
+  if state.known_job(key).material is :ore(sample, _) {
     edit_sample(edit state, sample, it => it.send_back())
   }
 }
@@ -359,6 +363,21 @@ spec fn keeps_records(before: State, after: State) -> Bool {
         after.jobs.row(key) is none
       }
     }
+}
+
+// This job now has this reading and status, and no other job or instrument has changed.
+spec fn closes(
+  before: State,
+  after: State,
+  key: JobKey,
+  reading: Reading?,
+  status: Status,
+) -> Bool {
+  identical(after.instruments, before.instruments)
+    and after.jobs.differs_only_at(before.jobs, key)
+    and after.jobs.row(key) is some(job)
+    and job.status == status
+    and job.reading == reading
 }
 
 // These jobs now have this status, and no other job or instrument has changed.

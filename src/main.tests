@@ -830,6 +830,96 @@ test "a sample that never reads is flagged at its third spoiled job, and the nex
   })
 }
 
+// Restarts the server under a plan with this limit.
+fn set_max_spoiled(limit: Int) {
+  write_plan_with("max_spoiled", "{limit}")
+  cut_power_and_restart()
+}
+
+test "a sample's spoiled jobs are counted over all instruments" {
+  with_server(() => {
+    set_max_spoiled(2)
+    submit_500_portions("A")
+    for instrument in ["icp", "xrf"] { spoil(instrument, job: 3) }
+    expect send("lab", "SAMPLE A") == "OK flagged 249.000"
+
+    pass_round("xrf")  // A round follows, though no ore is left.
+    expect send("xrf", "NEXT") == "OK idle"
+  })
+}
+
+test "doubted jobs don't count against a sample" {
+  with_server(() => {
+    set_max_spoiled(1)
+    submit("A", 50)
+    for _ in 0..4 {
+      pass_round("icp")
+      expect measure("icp", "0.62") == "provisional"
+      expect measure("icp", "0.2") == "failed blank"
+    }
+
+    expect send("lab", "SAMPLE A") == "OK waiting 10.000"
+  })
+}
+
+test "an expired job doesn't count against a sample, even if its fault comes late" {
+  with_server(() => {
+    set_max_spoiled(2)
+    submit_500_portions("A")
+    reach_ore("icp", job: 3)
+    move_clock(30m)
+    expect send("icp", "READING 3 OVER") == "OK expired"
+    spoil("icp", job: 6)
+    expect send("lab", "SAMPLE A") == "OK waiting 249.000"
+  })
+}
+
+test "a new limit flags or frees nothing until a job is spoiled" {
+  with_server(() => {
+    submit_500_portions("A")
+    for job in [3, 6] { spoil("icp", job) }
+    set_max_spoiled(1)
+    expect send("lab", "SAMPLE A") == "OK waiting 249.000"
+
+    pass_round("icp")
+    expect measure("icp", "0.62") == "provisional"
+    expect measure("icp", "0.2") == "failed blank"
+    expect send("lab", "SAMPLE A") == "OK waiting 248.500"
+
+    spoil("icp", job: 13)
+    expect send("lab", "SAMPLE A") == "OK flagged 248.000"
+    set_max_spoiled(100)
+    expect send("lab", "SAMPLE A") == "OK flagged 248.000"
+  })
+}
+
+test "a fault that's sent twice at once counts once" {
+  with_server(() => {
+    set_max_spoiled(2)
+    submit_500_portions("A")
+    reach_ore("icp", job: 3)
+    log_in("icp-again", "icp")
+    replies = simulate(only: [], () => tasks.map(["icp", "icp-again"], it => send(it, "FAULT 3")))
+    expect replies == ["OK spoiled", "OK spoiled"]
+    expect send("lab", "SAMPLE A") == "OK waiting 249.500"
+  })
+}
+
+test "whatever fails, a spoiled job counts exactly once" {
+  set_time_limit(120s)
+  with_server(() => {
+    submit_500_portions("A")
+    spoil("icp", job: 3)
+    reach_ore("icp", job: 6)
+    _ = simulate(() => send("icp", "FAULT 6"))
+    cut_power_and_restart()
+    expect send("icp", "FAULT 6") == "OK spoiled"
+    expect send("lab", "SAMPLE A") == "OK waiting 249.000"
+    spoil("icp", job: 9)
+    expect send("lab", "SAMPLE A") == "OK flagged 248.500"
+  })
+}
+
 test "the server only starts if max_spoiled is a whole number from 1 to 100" {
   value = each("1", "100", "0", "101", "-1", "2.5", `"3"`, "null", "true")
   scenarios.run(main, autostart: false, settings: server_settings, () => {

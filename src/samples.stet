@@ -9,7 +9,7 @@ pub type Stage =
   | waiting
   | measuring  // It's on an instrument, or its reading waits for controls.
   | released
-  | flagged  // It has no result, and too little is left to try again.
+  | flagged  // It has no result. Too little is left to try again, or it was spoiled too often.
 
 pub type SpoilLimit = Int where 1 <= it <= 100
 
@@ -19,7 +19,12 @@ pub type Sample {
   pub readonly remaining: Mass,
   pub readonly attempts: Size = 0,
   pub readonly stage: Stage = :waiting,
-} where stage is not :waiting or remaining >= portion, stage is not :flagged or remaining < portion
+
+  // How many of its jobs were spoiled, leaving out any from before this was saved.
+  pub readonly spoiled: Size = 0,
+}
+  where stage is not :waiting or remaining >= portion,
+    stage is not :flagged or remaining < portion or spoiled > 0
 
 pub Sample is store.Row
 
@@ -58,4 +63,12 @@ pub fn Sample.send_back(edit self) {
   claim @remaining == old @remaining and @portion == old @portion and @arrival == old @arrival
 
   @stage = if @remaining >= @portion { :waiting } else { :flagged }
+}
+
+// Counts a spoiled job. At the limit it's flagged with what's left, and otherwise it's sent back.
+pub fn Sample.spoil(edit self, limit: SpoilLimit) {
+  require @stage is :measuring, @spoiled < 1 << 56
+
+  @spoiled += 1
+  if @spoiled >= limit { @stage = :flagged } else { @send_back() }
 }

@@ -92,13 +92,20 @@ def follow():
 def spoil_everything():
     """Gives one sample 101 attempts, flags 101 samples, and pages through both lists."""
     instrument, lab = Client("icp-0"), Client("lab")
-    for number in range(101):
-        lab.ask(f"SUBMIT small-{number:03} {101 if number == 0 else 1} 1")
+    # Only 100 attempts can be spoiled, so the first is doubted, by a blank that fills its line.
+    lab.ask("SUBMIT small-000 500 1")
+    assert instrument.ask(f"READING {instrument.ask('NEXT')[2]} 1") == ["OK", "provisional"]
+    longest = f"READING {instrument.ask('NEXT')[2]} 0.".ljust(1024, "9")
+    assert instrument.ask(longest) == ["OK", "failed", "blank"]
+
+    for number in range(1, 101):
+        lab.ask(f"SUBMIT small-{number:03} 1 1")
     while instrument.ask("NEXT") != ["OK", "idle"]:
         [(_, job, kind, material)] = lab.list("BENCH")
         instrument.ask(f"FAULT {job}" if kind == "ore" else f"READING {job} {STANDARDS.get(material, 0)}")
 
     assert [len(lab.list(f"HISTORY small-000 {after}")) for after in (0, 100)] == [100, 1]
+    assert lab.ask("SAMPLE small-000") == ["OK", "flagged", "399.000"]
     assert [line[0] for line in lab.list("FLAGGED")] == [f"small-{n:03}" for n in range(100)]
     assert lab.list("FLAGGED small-099") == [["small-100", "0.000"]]
 
@@ -108,6 +115,7 @@ with open("plan.json", "w") as plan:
         "standards": [{"name": name, "grade": grade, "sd": 0.01} for name, grade in STANDARDS.items()],
         "limits": {"blank": 0.005, "drift": [{"readings": 100, "sigmas": 0}]},
         "stretch_size": 200,
+        "max_spoiled": 100,
     }, plan)
 
 server = start_server()
