@@ -107,14 +107,21 @@ request again: none has its effect twice, though a SUBMIT that was saved gets `E
   are final.
 - A job begins open, and can't pass without a reading. Only the commands for an answer and a timeout
   can make a verdict (src/main.stet), and theirs are described below.
+- A sample's count of spoiled jobs goes up by one as a job of it is spoiled, and never changes
+  otherwise. Only that change can flag it with a portion left, so one that a failed control or a
+  timeout sends back is never flagged while it has one (src/spoils.stet).
 
 **Proved of today's commands** (src/commands.stet)
-- A new sample that's large enough is queued. Handing it out uses up a portion. If it's sent back,
-  it's requeued if a portion is left, and otherwise flagged.
+- A new sample that's large enough is queued. Handing it out uses up a portion. If a failed
+  control or a timeout sends it back, it's requeued if a portion is left, and otherwise flagged.
+- A sample whose job is spoiled keeps what's left. It's requeued if that's a portion or more and its
+  count is then under `max_spoiled`, and otherwise flagged.
+- A READING with a job's number and any value is parsed as an answer to that job (src/protocol.stet).
 - A blank's job lists all of the plan's standards.
-- An answer that comes in time is saved. Ore is provisional exactly when its reading is possible. A
-  control fails if it has no reading or is beyond the blank or sudden limit, and otherwise exactly
-  when its chart shows drift. The chart that's asked for is long enough for every drift rule.
+- An answer that comes in time is saved, and closes its job. Ore is provisional exactly when its
+  reading is possible. A control fails if it has no reading or is beyond the blank or sudden limit, and
+  otherwise exactly when its chart shows drift. The chart that's asked for is long enough for every
+  drift rule.
 - A new job, or its first answer if that's in time, sets the instrument's deadline by the plan's
   timeout. Once that has gone by, or its stretch is full, its next job isn't ore.
 - An answer that comes after the deadline passes no control and releases nothing.
@@ -126,7 +133,8 @@ request again: none has its effect twice, though a SUBMIT that was saved gets `E
 - The first three rules, and the last three about commands, are proved for a store that began empty
   under this version. Blanks that an earlier version saved list no standards, so on such a store
   there are just the checks below, which accept those blanks' rounds if they had any standard.
-- That a command is given the lab's plan, the right time and the caller's own name is only tested.
+- That a command is given the lab's plan, the right time, the caller's own name and the answer that
+  was parsed is only tested.
 - They cover the calls that return, and take the store's word for what it reads and writes. A command
   that panics saves nothing.
 
@@ -145,5 +153,6 @@ request again: none has its effect twice, though a SUBMIT that was saved gets `E
 - That no command panics or is refused by a check above. A plain model of the lab tests that, along
   with which job comes next, under varied plans that change partway.
 - The watchdog, which also times out a silent instrument whose saved deadline is too far off.
-- Reading the plan, sign-in, parsing, the replies, the listings and the feed.
+- How a reading is rounded, and which values are faults.
+- Reading the plan, sign-in, the rest of parsing, the replies, the listings and the feed.
 - That what was answered with OK survives a crash, a power failure or a bad disk.

@@ -9,6 +9,7 @@ import ./promises { keeps_promises }
 import ./rejection { Rejection }
 import ./rounds { has_nothing_pending, instrument_of, is_orderly, status_at }
 import ./samples { Sample }
+import ./spoils { is_flagged_early, spares_all, spoiled_count }
 import ./state { Assay, State }
 import ./units { Mass, Name, Portion, Reading }
 
@@ -130,6 +131,23 @@ pub fn record(
       and if verdict is some(failure) { result == :failed(failure) } else { result is :passed(_) }
   }
 
+  // Spoiled ore keeps what's left. It's requeued if that's a portion and it's under the limit.
+  claim if is_in_time
+      and (old state).jobs.row(key) is some(asked)
+      and asked.status is :open
+      and asked.material is :ore(sample, _)
+      and succeeds
+      and result is :spoiled {
+    spoils_sample(old state, state, plan, sample)
+  }
+
+  // No sample that could be measured again is given up on while it's under the limit.
+  claim every sample: Name {
+    if is_flagged_early(state, sample) and not is_flagged_early(old state, sample) {
+      spoiled_count(state, sample) >= plan.max_spoiled
+    }
+  }
+
   // It passes no control but the one that was answered.
   claim every other: JobKey {
     if other != key and state.jobs.row(other)?.status is some(:passed(_)) {
@@ -198,8 +216,9 @@ pub fn expire_if_overdue(edit state: State, name: Name, now: Moment) {
   claim if now >= deadline { not instrument_of(state, name).is_trusted }
   claim if is_orderly(old state) and now >= deadline { has_nothing_pending(state, name) }
 
-  // Silence never passes a control or releases a reading.
+  // Silence never passes a control, releases a reading or counts against a sample.
   claim only_takes_back(old state, state)
+  claim spares_all(old state, state)
 
   proof rounds.pending_jobs_are_known(state, name)
   var instrument = state.instrument(name)
@@ -247,6 +266,11 @@ fn close_job(edit state: State, plan: Plan, key: JobKey, reading: Reading?, stat
 
   claim keeps_records(old state, state) and closes(old state, state, key, reading, status)
   claim if is_balanced(old state) { is_balanced(state) }
+  claim if status is :spoiled and state.jobs.row(key)?.material is some(:ore(sample, _)) {
+    spoils_sample(old state, state, plan, sample)
+  } else {
+    identical(state.samples, old state.samples)
+  }
 
   edit_job(edit state, key, it => it.close(reading, status))
   if status is :spoiled and state.known_job(key).material is :ore(sample, _) {
@@ -257,6 +281,7 @@ fn close_job(edit state: State, plan: Plan, key: JobKey, reading: Reading?, stat
 fn expire_job(edit state: State, key: JobKey) {
   claim keeps_records(old state, state) and closes(old state, state, key, none, :expired)
   claim if is_balanced(old state) { is_balanced(state) }
+  claim spares_all(old state, state)
 
   edit_job(edit state, key, it => it.close(none, :expired))
   if state.known_job(key).material is :ore(sample, _) {
@@ -267,6 +292,7 @@ fn expire_job(edit state: State, key: JobKey) {
 fn release_stretch(edit state: State, name: Name, held: [JobNumber]) {
   claim keeps_records(old state, state) and settles(old state, state, name, held, :released)
   claim if is_balanced(old state) { is_balanced(state) }
+  claim spares_all(old state, state)
 
   for done, number in held {
     invariant keeps_records(old state, state)
@@ -279,6 +305,7 @@ fn release_stretch(edit state: State, name: Name, held: [JobNumber]) {
 fn release(edit state: State, key: JobKey) {
   claim keeps_records(old state, state) and settles(old state, state, key.0, [key.1], :released)
   claim if is_balanced(old state) { is_balanced(state) }
+  claim spares_all(old state, state)
 
   (sample, grade) = held_reading(state, key)
   edit_job(edit state, key, it => it.release())
@@ -290,6 +317,7 @@ fn release(edit state: State, key: JobKey) {
 fn doubt_stretch(edit state: State, name: Name, held: [JobNumber]) {
   claim keeps_records(old state, state) and settles(old state, state, name, held, :doubted)
   claim if is_balanced(old state) { is_balanced(state) }
+  claim spares_all(old state, state)
 
   for done, number in held {
     invariant keeps_records(old state, state)
@@ -338,6 +366,19 @@ spec fn is_verdict(plan: Plan, material: Material, answer: Reading?, status: Sta
       (:standard(_), false) => status is :failed(:sudden)
     }
   }
+}
+
+spec fn spoils_sample(before: State, after: State, plan: Plan, name: Name) -> Bool {
+  after.samples.differs_only_at(before.samples, name)
+    and before.samples.row(name) is some(was)
+    and after.samples.row(name) is some(it)
+    and it.spoiled == was.spoiled + 1
+    and it.remaining == was.remaining
+    and if it.spoiled < plan.max_spoiled and it.remaining >= it.portion {
+      it.stage is :waiting
+    } else {
+      it.stage is :flagged
+    }
 }
 
 spec fn only_takes_back(before: State, after: State) -> Bool {

@@ -11,6 +11,7 @@ import ./access
 import ./commands
 import ./jobs { Job }
 import ./plan { Plan }
+import ./samples { Sample }
 import ./state { database }
 import ./talk
 import ./watchdog
@@ -18,6 +19,9 @@ import ./watchdog
 // No control passes unjudged: only these two can close a job, and their claims say with what
 // status.
 claim never uses Job.close except [commands.record, commands.expire_if_overdue]
+
+// Only an answer can flag a sample that has a portion left, and its claims say when.
+claim never uses Sample.spoil except [commands.record]
 
 data Options is cli.Cli {
   listen: net.Address,  // where instruments and the lab connect

@@ -3,11 +3,13 @@ import ./instruments { JobNumber }
 import ./jobs { JobKey }
 import ./ledger { is_balanced, sample_of }
 import ./rounds { ends_good_round, is_between_good_rounds, is_orderly, job_at, status_at }
+import ./spoils { counts_spoils }
 import ./state { State }
 
 // What each change has to do. A new State is balanced and orderly, so every later one is too.
 pub spec fn keeps_promises(before: State, after: State) -> Bool {
-  (if is_balanced(before) { is_balanced(after) and requeues_or_flags(before, after) })
+  counts_spoils(before, after)
+    and (if is_balanced(before) { is_balanced(after) and requeues_or_flags(before, after) })
     and if is_orderly(before) { is_orderly(after) }
 }
 

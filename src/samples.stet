@@ -68,6 +68,7 @@ pub fn Sample.send_back(edit self) {
 // Counts a spoiled job. At the limit it's flagged with what's left, and otherwise it's sent back.
 pub fn Sample.spoil(edit self, limit: SpoilLimit) {
   require @stage is :measuring, @spoiled < 1 << 56
+  claim @spoiled == old @spoiled + 1 and @remaining == old @remaining
 
   @spoiled += 1
   if @spoiled >= limit { @stage = :flagged } else { @send_back() }

@@ -1,0 +1,43 @@
+// When a sample may be flagged with a portion left, for proofs. `State.rules` has every change keep
+// to `counts_spoils`, and `commands.record` claims the part that depends on the plan.
+import ./jobs { JobKey }
+import ./state { State }
+import ./units { Name }
+
+// A sample's count goes up by one as a job of it is spoiled, and otherwise stays the same. No other
+// change flags it with a portion left.
+pub spec fn counts_spoils(before: State, after: State) -> Bool {
+  every name: Name {
+    if any key: JobKey { spoils(before, after, key, name) } {
+      spoiled_count(after, name) == spoiled_count(before, name) + 1
+    } else {
+      spares(before, after, name)
+    }
+  }
+}
+
+spec fn spoils(before: State, after: State, key: JobKey, name: Name) -> Bool {
+  before.jobs.row(key)?.status is not some(:spoiled)
+    and after.jobs.row(key) is some(job)
+    and job.status is :spoiled
+    and job.material is :ore(sample, _)
+    and sample == name
+}
+
+// Nothing is counted against this sample, and it isn't flagged while it has a portion.
+pub spec fn spares(before: State, after: State, name: Name) -> Bool {
+  spoiled_count(after, name) == spoiled_count(before, name)
+    and if is_flagged_early(after, name) { is_flagged_early(before, name) }
+}
+
+pub spec fn spares_all(before: State, after: State) -> Bool {
+  every name: Name { spares(before, after, name) }
+}
+
+pub spec fn spoiled_count(state: State, name: Name) -> Int {
+  state.samples.row(name)?.spoiled else 0
+}
+
+pub spec fn is_flagged_early(state: State, name: Name) -> Bool {
+  state.samples.row(name) is some(it) and it.stage is :flagged and it.remaining >= it.portion
+}
