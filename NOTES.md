@@ -1,21 +1,7 @@
 # Notes
 
 ## Open questions about the spec
-- **Is "a control" one vial or a set?** A blank can't show a bad calibration, and a standard can't
-  show contamination. So controls come in *rounds*: a blank and then every standard. "The last good
-  one" is the last round that passed whole, which sends back more ore than a vial-by-vial reading.
-- **Should drift recall results?** Drift shows only after several rounds, and the stretches between
-  those were released, since their controls passed. They stay released.
-- **Should an instrument that keeps failing be stopped?** It isn't. It gets only controls until a
-  round passes, however many tries that takes.
-- **Who fills the vials?** Instruments aren't told what a job is, so we assume a preparation bench
-  that signs in as the lab and looks that up.
-- **Should blanks be checked for drift?** They aren't, since a blank has no deviation in the plan. So
-  contamination that builds up slowly passes until it's over `limits.blank`.
-- **Should each verdict's limits be saved?** The log has each standard's grade and deviation, but not
-  `limits`. To audit an old verdict, you need the plan file of that day.
-- **Should an instrument be allowed two tokens?** It is, so that a token can be replaced. But two
-  machines under one name count as one instrument, and each one's controls vouch for the other's ore.
+None.
 
 ## Rules that must always hold
 1. A result is released only when the controls before and after it on the same instrument have
@@ -43,11 +29,11 @@
 - A reading that's exactly on a limit, once it's rounded, passes.
 - An ore reading is impossible if it's over 100%, or further below zero than a blank may be. A
   smaller negative one is released as it was read.
-- Drift is tracked for each instrument and standard, and not for blanks. Failed readings count, and
-  nothing resets it, so an instrument that has drifted fails until a reading breaks the run.
-- Each job or answer sets a deadline on the machine's clock, which runs while the server is down. An
-  instrument also times out once the running server has seen it silent for today's timeout. So
-  shortening the timeout affects work in progress, and lengthening it doesn't.
+- Drift is tracked for each instrument and standard. Failed readings count, and nothing resets it, so
+  an instrument that has drifted fails until a reading breaks the run.
+- Each job or answer sets a deadline on the machine's clock. An instrument also times out once the
+  running server has seen it silent for today's timeout. So shortening the timeout affects work in
+  progress, and lengthening it doesn't.
 - An answer that comes after a timeout isn't recorded. An instrument that was idle that long needs a
   new round.
 - FOLLOW stops when the client sends any line, which isn't run, or closes its sending side. That may

@@ -92,6 +92,25 @@ closed after `ERR unknown`, `ERR denied` (a bad LOGIN) and `ERR down` (the serve
 is failing), and after an hour's silence, except in FOLLOW. After `ERR down` or no reply, send the
 request again: none has its effect twice, though a SUBMIT that was saved gets `ERR exists`.
 
+## Limits
+- A control is a whole round. A failure sends back all the ore since the last round that passed whole,
+  even if a blank or a standard has passed since.
+- Instruments aren't told what a job is. The preparation bench signs in as the lab, and looks up the
+  vials with BENCH.
+- Blanks aren't checked for drift, so contamination that builds up slowly passes until it's over
+  `limits.blank`.
+- The log has each standard's grade and deviation, but not the plan's `limits`. Keep your old plan
+  files, to audit old verdicts.
+- An instrument may have two tokens, so that one can be replaced, but each machine needs its own name.
+  Two machines under one name count as one instrument, and each one's controls vouch for the other's
+  ore.
+- The timeout runs while the server is down, so a long outage sends back the ore that was in progress.
+- Drift doesn't recall results. It shows only after several rounds, and the stretches between those
+  stay released.
+- An instrument is never stopped. One that keeps failing gets only controls until a round passes. One
+  that passes its controls but spoils all its ore can flag every sample in turn, at a cost of
+  `max_spoiled` portions each.
+
 ## How sure it is
 **Proved of every change to the saved data,** including those of commands that are added later
 - A result is a reading of its own sample, with a whole round that passed on each side of it on that
