@@ -1,7 +1,8 @@
 # Notes
 
 ## Open questions about the spec
-None.
+- A spoiled job gives no strike if "that sample gave one of its present strikes". Does a timeout that
+  expired or doubted the sample count as that? Today it doesn't: only a spoiled job of it does.
 
 ## Rules that must always hold
 1. A result is released only when the controls before and after it on the same instrument have
@@ -11,12 +12,17 @@ None.
    closed without a reading never gains one.
 4. A sample is never sent for measurement without enough material, and never flagged while it has
    enough, except by a spoiled job that leaves it with `max_spoiled` or more of them. One that a failed
-   control or a timeout sends back is requeued whenever a portion is left.
+   control, a timeout or a STOP sends back is requeued whenever a portion is left.
 5. No sample is lost, and none gets two results. A measuring sample has exactly one open or
    provisional job, a waiting or flagged one has none, and a released one has its result.
 6. Whatever the server has answered with OK survives a crash.
 7. A READING with a value, sent in time for an open job, always closes that job, so no control gets
    a second try.
+8. A stopped instrument has no open or provisional job, is given no job, and stays stopped until the
+   lab resumes it.
+9. No result is released with a stop or a recalibration between the round before it and the round
+   after it.
+10. An event is never changed or removed.
 
 ## Other rules
 - The queue is first come, first served, and a requeued sample keeps its place. Any instrument may
@@ -29,13 +35,19 @@ None.
 - A reading that's exactly on a limit, once it's rounded, passes.
 - An ore reading is impossible if it's over 100%, or further below zero than a blank may be. A
   smaller negative one is released as it was read.
-- Drift is tracked for each instrument and standard. Failed readings count, and nothing resets it, so
-  an instrument that has drifted fails until a reading breaks the run.
+- Drift is tracked for each instrument and standard. Failed readings count, and only a recalibration
+  resets it, so an instrument that has drifted fails until a reading breaks the run or it's stopped.
 - Each job or answer sets a deadline on the machine's clock. An instrument also times out once the
   running server has seen it silent for today's timeout. So shortening the timeout affects work in
   progress, and lengthening it doesn't.
 - An answer that comes after a timeout isn't recorded. An instrument that was idle that long needs a
-  new round.
+  new round, but gets no strike.
+- STOP, PARK and RESUME act after any timeout whose deadline has gone by, so that timeout still gives
+  its strike. None of them gives an instrument more time.
+- An event's time is when the server made the change, which for a timeout may be after the deadline.
+- A parking instrument whose last work ends in a failure or a timeout has the event `park`, unless
+  that was its last allowed strike. One with no provisional ore doesn't finish a round that it began.
+- A stopped instrument keeps its strikes until it's resumed.
 - FOLLOW stops when the client sends any line, which isn't run, or closes its sending side. That may
   be before it has caught up, so resume from the last number received.
 - After 30 wrong tokens, a public address gets one try every 2 seconds, and `ERR denied` otherwise,
@@ -46,3 +58,5 @@ None.
   open it again afterwards.
 - Jobs that were spoiled under a version without `max_spoiled` don't count toward it. That version
   can't open the data once this one has counted a spoiled job.
+- Data from a version without strikes opens with every instrument running on 0 strikes, and with its
+  drift as it was.
