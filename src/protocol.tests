@@ -55,11 +55,15 @@ test "a number has the spellings that a mass has, and anything else is a fault" 
 }
 
 test "any text after the job's number is an answer" (value: Text) {
-  if value.is_blank() {
+  if value.bytes.all(c => c.is_space()) {
     expect reading_of(value) fails Rejection.bad
   } else {
     _ = reading_of(value)
   }
+}
+
+test "a value that can't be seen is a fault, unless it's ASCII whitespace" {
+  expect reading_of(each("\u{200d}", "\u{a0}", "\u{b}")) is none
 }
 
 test "a READING still needs a job's number and a value, and has to be text" {
