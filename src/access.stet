@@ -27,6 +27,11 @@ pub fn tokens_from_env() -> Tokens {
   Tokens { lab, instruments }
 }
 
+// The instruments that have a token now.
+pub fn Tokens.instrument_names(self) -> List<Name> {
+  @instruments.names().map(name => Name.of(name) else panic("the names were checked at startup"))
+}
+
 // Looking in both lists is one try, and only a token that's in neither counts as a wrong guess.
 pub fn Tokens.identify(self, socket: net.Conn, token: Str) -> Caller? {
   source = auth_throttle.from_conn(socket).unless_long_token_text(token)

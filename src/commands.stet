@@ -30,16 +30,18 @@ pub fn submit(edit state: State, name: Name, mass: Mass, portion: Portion) {
   proof rounds.samples_dont_matter(old state, state)
 }
 
+pub type Assignment = job(JobNumber) | idle | stopped
+
 // Returns the job that the instrument should measure. That stays the same until it's answered, so
 // asking again after a lost reply uses no more material.
-pub fn next_job(edit state: State, plan: Plan, name: Name, now: Moment) -> JobNumber? {
+pub fn next_job(edit state: State, plan: Plan, name: Name, now: Moment) -> Assignment {
   claim keeps_promises(old state, state)
 
   // A round that begins now is held to all of this plan's standards, and ore uses up a portion.
   claim every key: JobKey {
     if (old state).jobs.row(key) is none and state.jobs.row(key) is some(job) {
       succeeds
-        and result == key.1
+        and result == :job(key.1)
         and key.0 == name
         and job.status is :open
         and match job.material {
@@ -65,16 +67,17 @@ pub fn next_job(edit state: State, plan: Plan, name: Name, now: Moment) -> JobNu
 
   // An instrument is never told to idle while it has ore that waits for a round.
   claim succeeds
-    and if is_orderly(old state) and result is none { has_nothing_pending(state, name) }
+    and if is_orderly(old state) and result is not :job(_) { has_nothing_pending(state, name) }
 
   expire_if_overdue(edit state, name, now)
   spec before = state
   proof rounds.pending_jobs_are_known(before, name)
   var instrument = state.instrument(name)
-  if instrument.is_busy { return instrument.last_job }
+  if instrument.mode is :stopped { return :stopped }
+  if instrument.is_busy { return :job(instrument.last_job) }
 
   first = state.first_in_queue()
-  work = try instrument.start_job(plan.round(), plan.stretch_size, first is not none)
+  work = instrument.start_job(plan.round(), plan.stretch_size, first is not none) else return :idle
   material: Material = match work {
     :control(control) => :control(control)
     :ore => {
@@ -93,7 +96,7 @@ pub fn next_job(edit state: State, plan: Plan, name: Name, now: Moment) -> JobNu
   prove if work is :ore { identical(before, old state) }
   prove if is_balanced(before) { is_balanced(state) }
   proof if is_orderly(before) { rounds.opening_keeps_order(before, state, name) }
-  number
+  :job(number)
 }
 
 // Records an instrument's reading, or none if it couldn't take one, and returns the job's status.
@@ -221,9 +224,34 @@ pub fn expire_if_overdue(edit state: State, name: Name, now: Moment) {
   claim spares_all(old state, state)
 
   proof rounds.pending_jobs_are_known(state, name)
-  var instrument = state.instrument(name)
-  if not instrument.is_overdue(now) { return }
+  if state.instrument(name).is_overdue(now) { take_back_work(edit state, name) }
+}
 
+// Stops an instrument that's suspect, and takes back its work as a timeout would.
+pub fn stop(edit state: State, name: Name, now: Moment) {
+  expire_if_overdue(edit state, name, now)
+  if state.instrument(name).mode is :stopped { return }
+  take_back_work(edit state, name)
+  mark_stopped(edit state, name)
+}
+
+pub fn resume(edit state: State, name: Name, now: Moment) {
+  expire_if_overdue(edit state, name, now)
+  var instrument = state.instrument(name)
+  if instrument.mode is not :stopped { fail Rejection.running }
+  instrument.resume()
+  state.instruments.put(name, instrument)
+}
+
+fn mark_stopped(edit state: State, name: Name) {
+  var instrument = state.instrument(name)
+  instrument.stop()
+  state.instruments.put(name, instrument)
+}
+
+// Expires an instrument's open job, and doubts its provisional ore.
+fn take_back_work(edit state: State, name: Name) {
+  var instrument = state.instrument(name)
   if instrument.is_busy { expire_job(edit state, (name, instrument.last_job)) }
   doubt_stretch(edit state, name, instrument.distrust())
   state.instruments.put(name, instrument)

@@ -37,7 +37,10 @@ data Model {
   trails: Map<Text, List<Text>> = Map(),
   standards_at_blank: Map<Text, List<ModelStandard>> = Map(),
   deadlines: Map<Text, Int> = Map(),
+  modes: Map<Text, Text> = Map(),
 }
+
+fn Model.mode(self, name: Name) -> Text { @modes.get(name) else "running" }
 
 fn Model.jobs_of(self, name: Name) -> List<ModelJob> { @jobs.filter(job => job.instrument == name) }
 
@@ -46,7 +49,7 @@ fn Model.open_job(self, name: Name) -> Int? {
 }
 
 fn Model.next(edit self, name: Name, minute: Int) {
-  if @open_job(name) is not none { return }
+  if @open_job(name) is not none or @mode(name) == "stopped" { return }
   trail = @trails.get(name) else []
   standards = @standards_at_blank.get(name) else []
   waiting = @samples.find_where(sample => sample.stage == "waiting")
@@ -71,6 +74,11 @@ fn Model.next(edit self, name: Name, minute: Int) {
 
   @jobs.push(job)
   @deadlines[name] = minute + @plan.timeout
+}
+
+fn Model.assignment(self, name: Name) -> Assignment {
+  if @open_job(name) is not none { return :job(@jobs_of(name).size) }
+  if @mode(name) == "stopped" { :stopped } else { :idle }
 }
 
 fn ModelJob.is_ore(self) -> Bool { @material != "blank" and @standard is none }
@@ -145,6 +153,13 @@ fn Model.go_wrong(edit self, name: Name) {
   }
 }
 
+fn Model.stop(edit self, name: Name) {
+  @go_wrong(name)
+  @modes[name] = "stopped"
+}
+
+fn Model.resume(edit self, name: Name) { @modes[name] = "running" }
+
 fn Model.send_back(edit self, name: Str, gives_up: Bool = false) {
   for edit sample in @samples {
     if sample.name == name {
@@ -153,7 +168,11 @@ fn Model.send_back(edit self, name: Str, gives_up: Bool = false) {
   }
 }
 
+const instrument_names: List<Name> = ["icp", "xrf"]
+
 fn expect_agreement(state: State, model: Model) {
+  for name in instrument_names { expect state.instrument(name).mode.name == model.mode(name) }
+
   for sample in model.samples {
     expect state.sample(sample.name).stage.name == sample.stage
     expect state.sample(sample.name).remaining == Grams(10 * sample.portions + 5)
@@ -259,12 +278,26 @@ fn draw_reading(edit rng: Rng, plan: ModelPlan, job: ModelJob, bias: Int) -> Int
   }
 }
 
+// Gives one of the lab's orders to both. A stopped instrument is mostly resumed.
+fn give_order(edit rng: Rng, edit state: State, edit model: Model, name: Name, now: Moment) {
+  is_stopped = model.mode(name) == "stopped"
+  if rng.below(4) >= (if is_stopped { 3 } else { 1 }) {
+    stop(edit state, name, now)
+    model.stop(name)
+  } else if is_stopped {
+    resume(edit state, name, now)
+    model.resume(name)
+  } else {
+    expect resume(edit state, name, now) fails Rejection.running
+  }
+}
+
 // Takes 250 steps in both, compares them after each, and returns the model as it ends.
 fn run_lab(seed: u64) -> Model {
   var rng = random.new(seed)
-  names: List<Name> = ["icp", "xrf"]
   biases = [pick(edit rng, [0, 3, -3]), pick(edit rng, [0, 12, -21])]
   steps_per_plan = pick(edit rng, [1_000, 60, 15])
+  steps_per_order = pick(edit rng, [1_000, 40, 12])
   var state = State {}, model = Model { plan: draw_plan(edit rng) }, minute = 0
   var plan = model.plan.to_plan()
   for _ in 0..250 {
@@ -275,7 +308,7 @@ fn run_lab(seed: u64) -> Model {
 
     before = copy state
     which = rng.below(2)
-    name = names[which]
+    name = instrument_names[which]
     if rng.below(80) == 79 { minute += pick(edit rng, [1, 29, 30]) }
     now = Moment.epoch() + 1m * minute
     if minute >= (model.deadlines.get(name) else 0) { model.go_wrong(name) }
@@ -286,6 +319,8 @@ fn run_lab(seed: u64) -> Model {
       expire_if_overdue(edit state, name, now)
       submit(edit state, sample, Grams(10 * portions + 5), 10)
       model.samples.push(ModelSample { name: sample, portions })
+    } else if rng.below(if model.mode(name) == "stopped" { 2 } else { steps_per_order }) == 1 {
+      give_order(edit rng, edit state, edit model, name, now)
     } else if model.open_job(name) is some(index) and rng.below(10) < 9 {
       ppm = draw_reading(edit rng, model.plan, model.jobs[index], biases[which])
       reading: Reading? = if ppm is some(units) { Reading.of(Percent.units(units)) } else { none }
@@ -293,9 +328,9 @@ fn run_lab(seed: u64) -> Model {
       model.answer(name, index, ppm, minute)
       expect status.describe() == model.jobs[index].status
     } else {
-      number = next_job(edit state, plan, name, now)
+      assignment = next_job(edit state, plan, name, now)
       model.next(name, minute)
-      expect number == model.open_job(name).map(_ => model.jobs_of(name).size)
+      expect assignment == model.assignment(name)
     }
 
     var tx = saved_state.fake_tx("", now)

@@ -13,6 +13,8 @@ pub type JobNumber = Size
 pub type Round = List<Control>
   where it.size >= 2, it[0] is :blank, every i in 1..it.size { it[i] is :standard(_) }
 
+pub type Mode = running | stopped
+
 pub type Instrument {
   pub readonly last_job: JobNumber = 0,
   pub readonly is_busy: Bool = false,  // The last job is still open.
@@ -20,6 +22,7 @@ pub type Instrument {
   pub readonly due: List<Control> = [],  // What's left of the round, from its open job on.
   pub readonly held: List<JobNumber> = [],  // The ore that it has read since that round.
   pub deadline: Moment = Moment.epoch(),  // When its last job, or its last answer, is too old.
+  pub readonly mode: Mode = :running,
 }
   // Ore is only ever measured or held after a round that passed.
   claim if not @is_trusted { @held.is_empty() and not (@is_busy and @due.is_empty()) }
@@ -29,6 +32,12 @@ pub type Instrument {
     if @is_trusted { old @is_trusted }
   }
   claim every method except [pass_control, distrust] { @held.starts_with(old @held) }
+
+  // A stopped instrument has no work, and keeps no part of a round for when it's resumed.
+  claim if @mode is :stopped { not @is_busy and not @is_trusted and @due.is_empty() }
+  claim every method except [resume] {
+    if old @mode is :stopped { @mode is :stopped }
+  }
 
 pub Instrument is store.Row
 
@@ -41,6 +50,9 @@ pub fn Instrument.new() -> Instrument {
 pub fn Instrument.is_measuring_ore(self) -> Bool { @is_busy and @due.is_empty() }
 
 pub fn Instrument.is_measuring_control(self) -> Bool { @is_busy and not @due.is_empty() }
+
+// Whether it has an open job or provisional ore.
+pub fn Instrument.has_work(self) -> Bool { @is_busy or not @held.is_empty() }
 
 // An idle instrument is overdue too, since an old round says little about today's ore.
 pub fn Instrument.is_overdue(self, now: Moment) -> Bool {
@@ -60,7 +72,7 @@ pub fn Instrument.start_job(
   stretch_size: Size,
   is_ore_waiting: Bool,
 ) -> Work? {
-  require not @is_busy, @last_job < 1 << 56
+  require @mode is not :stopped, not @is_busy, @last_job < 1 << 56
 
   claim (result is some(:ore))
     == (is_ore_waiting
@@ -148,4 +160,18 @@ pub fn Instrument.distrust(edit self) -> List<JobNumber> {
   @is_trusted = false
   @due.clear()
   replace(edit @held, [])
+}
+
+pub fn Instrument.stop(edit self) {
+  require not @has_work()
+
+  @is_trusted = false
+  @due.clear()
+  @mode = :stopped
+}
+
+pub fn Instrument.resume(edit self) {
+  require @mode is :stopped
+
+  @mode = :running
 }

@@ -16,9 +16,8 @@ import ./state { database }
 import ./talk
 import ./watchdog
 
-// No control passes unjudged: only these two can close a job, and their claims say with what
-// status.
-claim never uses Job.close except [commands.record, commands.expire_if_overdue]
+// No control passes unjudged: only these can close a job, and their claims say with what status.
+claim never uses Job.close except [commands.record, commands.expire_if_overdue, commands.stop]
 
 // Only an answer can flag a sample that has a portion left, and its claims say when.
 claim never uses Sample.spoil except [commands.record]

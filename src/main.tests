@@ -143,7 +143,7 @@ test "each kind of client has its own commands" {
     expect send("lab", "NEXT") == "ERR forbidden"
     for request in [
       "SUBMIT S-1 10 1", "SAMPLE S-1", "BENCH", "RESULTS 0", "FOLLOW 0", "FLAGGED", "HISTORY S-1 0",
-      "JOBS icp 0",
+      "JOBS icp 0", "STOP xrf", "RESUME icp",
     ] {
       expect send("icp", request) == "ERR forbidden"
     }
@@ -928,5 +928,90 @@ test "the server only starts if max_spoiled is a whole number from 1 to 100" {
     start([])
     expected: List<Int> = if value is "1" | "100" { [] } else { [2] }
     expect since.exit_codes() == expected
+  })
+}
+
+test "STOP takes back an instrument's open job and its provisional ore" {
+  with_server(() => {
+    reach_second_sample()
+    for _ in 0..2 { expect send("lab", "STOP icp") == "OK stopped" }
+    expect send("icp", "ACK 3") == "OK doubted"
+    expect send("icp", "ACK 4") == "OK expired"
+    expect send("icp", "READING 4 0.5") == "ERR closed"
+    expect send("icp", "READING 3 0.62") == "OK doubted"
+    expect stages() == "OK waiting 20.000, OK flagged 0.000"
+    expect send("lab", "BENCH") == "OK 0"
+  })
+}
+
+// Leaves icp with sample A provisional, and with job 4 open, which has the last portion of B.
+fn reach_second_sample() {
+  submit("A", 30)
+  submit("B", 10)
+  pass_round("icp")
+  expect measure("icp", "0.62") == "provisional"
+  expect send("icp", "NEXT") == "OK job 4"
+}
+
+test "a stopped instrument gets nothing until it's resumed, and then a whole new round" {
+  steps = each(0..=steps_of_a_stretch.size)
+  with_server(() => {
+    submit("A", 30)
+    for request in steps_of_a_stretch[..steps] { expect send("icp", request).starts_with("OK") }
+    expect send("lab", "STOP icp") == "OK stopped"
+    submit("B", 30)
+    cut_power_and_restart()
+    expect send("icp", "NEXT") == "OK stopped"
+
+    expect send("lab", "RESUME icp") == "OK running"
+    expect send("lab", "RESUME icp") == "ERR running"
+    reach_ore("icp", job: steps.ceil_div(2) + 3)
+  })
+}
+
+test "ore that STOP takes back doesn't count toward max_spoiled" {
+  with_server(() => {
+    set_max_spoiled(2)
+    submit_500_portions("A")
+    reach_ore("icp", job: 3)
+    expect send("lab", "STOP icp") == "OK stopped"
+    spoil("xrf", job: 3)
+    expect send("lab", "SAMPLE A") == "OK waiting 249.000"
+  })
+}
+
+test "an order needs a known instrument, and no other words" {
+  with_server(() => {
+    for (request, rejection) in [
+      ("STOP nobody", "missing"),
+      ("STOP lab", "missing"),
+      ("RESUME nobody", "missing"),
+      ("RESUME icp", "running"),
+      ("RESUME icp now", "bad"),
+      ("STOP", "bad"),
+      ("STOP icp xrf", "bad"),
+      ("STOP a/b", "bad"),
+    ] {
+      expect send("lab", request) == "ERR {rejection}"
+    }
+  })
+}
+
+test "a STOP that races the last control comes wholly before or after the release" {
+  with_server(() => {
+    reach_last_control()
+    replies = simulate(
+      only: [],
+      () => tasks.all(() => send("icp", "READING 6 1"), () => send("lab", "STOP icp")),
+    )
+    if replies.0 == "OK passed" {
+      expect stages() == "OK released 10.000, OK released 0.000"
+    } else {
+      expect replies.0 == "ERR closed"
+      expect stages() == "OK waiting 10.000, OK flagged 0.000"
+    }
+
+    expect replies.1 == "OK stopped"
+    expect send("icp", "NEXT") == "OK stopped"
   })
 }

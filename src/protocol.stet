@@ -12,6 +12,9 @@ pub type LabRequest =
   | submit(name: Name, mass: Mass, portion: Portion)
   | query(Query)
   | follow(after: Size)
+  | order(instrument: Name, order: Order)
+
+pub type Order = stop | resume
 
 pub type Query =
   | sample(name: Name)
@@ -50,6 +53,8 @@ pub fn parse(line: [u8]) -> Request {
     ["FLAGGED", after] => :lab(:query(:flagged(parse_name(after))))
     ["HISTORY", name, after] => :lab(:query(:history(parse_name(name), parse_number(after))))
     ["JOBS", name, after] => :lab(:query(:jobs(parse_name(name), parse_number(after))))
+    ["STOP", name] => :lab(:order(parse_name(name), :stop))
+    ["RESUME", name] => :lab(:order(parse_name(name), :resume))
     ["NEXT"] => :instrument(:next)
     ["READING", job, reading] => :instrument(:answer(parse_number(job), parse_reading(reading)))
     ["FAULT", job] | ["READING", job, _, _, ..] => :instrument(:answer(parse_number(job), none))
@@ -61,7 +66,7 @@ pub fn parse(line: [u8]) -> Request {
 
 fn is_command(word: Str) -> Bool {
   word is "SUBMIT" | "SAMPLE" | "BENCH" | "RESULTS" | "FOLLOW" | "FLAGGED" | "HISTORY" | "JOBS"
-    | "NEXT" | "READING" | "FAULT" | "ACK"
+    | "STOP" | "RESUME" | "NEXT" | "READING" | "FAULT" | "ACK"
 }
 
 fn parse_name(word: Str) -> Name { Name.of(word) else fail Rejection.bad }

@@ -3,7 +3,8 @@ pub type Rejection =
   | unknown       // There's no such command.
   | forbidden     // The command is for the other kind of client.
   | bad           // An argument is missing, extra, malformed or out of range.
-  | missing       // There's no such sample, or this instrument has no such job.
+  | missing       // There's no such sample or instrument, or this instrument has no such job.
   | exists        // A sample already has that name.
   | insufficient  // The sample is too small to measure even once.
   | closed        // The job is over, and that isn't the answer that it has.
+  | running       // The instrument isn't stopped, so it can't be resumed.

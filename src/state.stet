@@ -139,6 +139,11 @@ pub fn State.first_in_queue(self) -> Name? { @samples.all_by(it => it.queue).lim
 
 pub fn State.instrument(self, name: Name) -> Instrument { @instruments.get(name) else Instrument() }
 
+// An instrument is known if it has a token now, or was ever saved, which takes a job or a stop.
+pub fn State.check_known(self, name: Name, with_tokens: [Name]) {
+  if not @instruments.has(name) and not with_tokens.has(name) { fail Rejection.missing }
+}
+
 pub fn State.job(self, key: JobKey) -> Job { @jobs.get(key) else fail Rejection.missing }
 
 // For a job that the stored data refers to.

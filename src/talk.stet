@@ -8,7 +8,7 @@ import server/store
 import ./access { Caller, Tokens }
 import ./commands
 import ./plan { Plan }
-import ./protocol { InstrumentRequest, LabRequest }
+import ./protocol { InstrumentRequest, LabRequest, Order }
 import ./queries
 import ./rejection { Rejection }
 import ./state { database }
@@ -29,7 +29,7 @@ pub fn handle_connection(edit connection: listener.Connection, plan: Plan, token
   loop {
     connection.mark_idle()  // A shutdown doesn't wait for a connection that is between requests.
     line = connection.read_line(max_line_size)
-    respond(edit connection, plan, caller, line) catch e {
+    respond(edit connection, plan, tokens, caller, line) catch e {
       match e {
         // The client may be speaking another protocol, so its later lines mustn't run as commands.
         Rejection(:unknown) => return connection.send("ERR unknown\n")
@@ -50,9 +50,15 @@ fn log_in(edit connection: listener.Connection, tokens: Tokens) -> Caller? {
   tokens.identify(connection.socket, token)
 }
 
-fn respond(edit connection: listener.Connection, plan: Plan, caller: Caller, line: [u8]) {
+fn respond(
+  edit connection: listener.Connection,
+  plan: Plan,
+  tokens: Tokens,
+  caller: Caller,
+  line: [u8],
+) {
   reply = match (caller, protocol.parse(line)) {
-    (:lab, :lab(request)) => respond_to_lab(edit connection, request)
+    (:lab, :lab(request)) => respond_to_lab(edit connection, tokens, request)
     (:instrument(name), :instrument(request)) => respond_to_instrument(plan, name, request)
     (:lab, :instrument(_)) | (:instrument(_), :lab(_)) => fail Rejection.forbidden
   }
@@ -60,7 +66,11 @@ fn respond(edit connection: listener.Connection, plan: Plan, caller: Caller, lin
   connection.send("{reply}\n")
 }
 
-fn respond_to_lab(edit connection: listener.Connection, request: LabRequest) -> Text {
+fn respond_to_lab(
+  edit connection: listener.Connection,
+  tokens: Tokens,
+  request: LabRequest,
+) -> Text {
   match request {
     :submit(name, mass, portion) => {
       database.change(
@@ -75,7 +85,23 @@ fn respond_to_lab(edit connection: listener.Connection, request: LabRequest) -> 
       follow_results(edit connection, after)
       "END"
     }
+    :order(name, order) => give_order(tokens, name, order)
   }
+}
+
+fn give_order(tokens: Tokens, name: Name, order: Order) -> Text {
+  with_tokens = tokens.instrument_names()
+  mode = database.change(rules.no_caller(), (state, tx) => {
+    state.check_known(name, with_tokens)
+    match order {
+      :stop => commands.stop(edit state, name, tx.now)
+      :resume => commands.resume(edit state, name, tx.now)
+    }
+
+    state.instrument(name).mode
+  })
+
+  "OK {mode.name}"
 }
 
 // Sends each result after this one as it's released, until the client sends a line. They're read
@@ -99,11 +125,15 @@ fn follow_results(edit connection: listener.Connection, after: Int) {
 fn respond_to_instrument(plan: Plan, name: Name, request: InstrumentRequest) -> Text {
   match request {
     :next => {
-      job = database.change(
+      assignment = database.change(
         rules.no_caller(),
         (state, tx) => commands.next_job(edit state, plan, name, tx.now),
       )
-      if job is some(number) { "OK job {number}" } else { "OK idle" }
+      match assignment {
+        :job(number) => "OK job {number}"
+        :idle => "OK idle"
+        :stopped => "OK stopped"
+      }
     }
     :answer(job, reading) => {
       status = database.change(
