@@ -7,7 +7,11 @@ import ./units { Name }
 
 pub type Caller = lab | instrument(Name)
 
-pub type Tokens { lab: config.Tokens, instruments: config.Tokens }
+pub type Tokens {
+  lab: config.Tokens,
+  instruments: config.Tokens,
+  pub readonly instrument_names: List<Name>,
+}
 
 pub fn tokens_from_env() -> Tokens {
   lab = config.tokens_from_env("LAB_TOKENS")
@@ -17,19 +21,14 @@ pub fn tokens_from_env() -> Tokens {
   }
 
   // The message leaves the name out, since it may be a token in the wrong place.
-  if instruments.names().any(name => Name.of(name) is none) {
-    fail config.exit_error(
+  instrument_names = instruments.names().map(name => {
+    Name.of(name) else fail config.exit_error(
       2,
       "each name in INSTRUMENT_TOKENS has to be 1 to 64 letters, digits, '-', '_' and '.'",
     )
-  }
+  })
 
-  Tokens { lab, instruments }
-}
-
-// The instruments that have a token now.
-pub fn Tokens.instrument_names(self) -> List<Name> {
-  @instruments.names().map(name => Name.of(name) else panic("the names were checked at startup"))
+  Tokens { lab, instruments, instrument_names }
 }
 
 // Looking in both lists is one try, and only a token that's in neither counts as a wrong guess.

@@ -1,6 +1,7 @@
 // The commands that write. Each one edits a draft of the State, which is discarded if it fails.
 import ./audit
 import ./controls { Control, Failure, Point, could_be_ore, is_near_grade }
+import ./events { Event, EventKind }
 import ./instruments { Instrument, JobNumber }
 import ./jobs { Job, JobKey, Material, Status }
 import ./ledger { is_balanced }
@@ -232,7 +233,7 @@ pub fn stop(edit state: State, name: Name, now: Moment) {
   expire_if_overdue(edit state, name, now)
   if state.instrument(name).mode is :stopped { return }
   take_back_work(edit state, name)
-  mark_stopped(edit state, name)
+  mark_stopped(edit state, name, :stop, now)
 }
 
 pub fn resume(edit state: State, name: Name, now: Moment) {
@@ -240,12 +241,24 @@ pub fn resume(edit state: State, name: Name, now: Moment) {
   var instrument = state.instrument(name)
   if instrument.mode is not :stopped { fail Rejection.running }
   instrument.resume()
-  state.instruments.put(name, instrument)
+  save_with_event(edit state, name, instrument, :resume, now)
 }
 
-fn mark_stopped(edit state: State, name: Name) {
+fn mark_stopped(edit state: State, name: Name, cause: EventKind, now: Moment) {
   var instrument = state.instrument(name)
   instrument.stop()
+  save_with_event(edit state, name, instrument, cause, now)
+}
+
+fn save_with_event(
+  edit state: State,
+  name: Name,
+  take instrument: Instrument,
+  kind: EventKind,
+  now: Moment,
+) {
+  event = Event { kind, last_job: instrument.last_job, time: now }
+  state.events.insert((name, instrument.last_event), event)
   state.instruments.put(name, instrument)
 }
 

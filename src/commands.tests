@@ -27,6 +27,8 @@ data ModelJob {
   status: Text = "open",
 }
 
+data ModelEvent { instrument: Name, kind: Text, last_job: Int, minute: Int }
+
 data Model {
   plan: ModelPlan,
   samples: List<ModelSample> = [],
@@ -38,6 +40,7 @@ data Model {
   standards_at_blank: Map<Text, List<ModelStandard>> = Map(),
   deadlines: Map<Text, Int> = Map(),
   modes: Map<Text, Text> = Map(),
+  events: List<ModelEvent> = [],
 }
 
 fn Model.mode(self, name: Name) -> Text { @modes.get(name) else "running" }
@@ -153,12 +156,21 @@ fn Model.go_wrong(edit self, name: Name) {
   }
 }
 
-fn Model.stop(edit self, name: Name) {
+fn Model.stop(edit self, name: Name, kind: Str, minute: Int) {
+  if @mode(name) == "stopped" { return }
   @go_wrong(name)
   @modes[name] = "stopped"
+  @note(name, kind, minute)
 }
 
-fn Model.resume(edit self, name: Name) { @modes[name] = "running" }
+fn Model.resume(edit self, name: Name, minute: Int) {
+  @modes[name] = "running"
+  @note(name, "resume", minute)
+}
+
+fn Model.note(edit self, name: Name, kind: Str, minute: Int) {
+  @events.push(ModelEvent { instrument: name, kind, last_job: @jobs_of(name).size, minute })
+}
 
 fn Model.send_back(edit self, name: Str, gives_up: Bool = false) {
   for edit sample in @samples {
@@ -171,7 +183,17 @@ fn Model.send_back(edit self, name: Str, gives_up: Bool = false) {
 const instrument_names: List<Name> = ["icp", "xrf"]
 
 fn expect_agreement(state: State, model: Model) {
-  for name in instrument_names { expect state.instrument(name).mode.name == model.mode(name) }
+  for name in instrument_names {
+    expect state.instrument(name).mode.name == model.mode(name)
+
+    events = model.events.filter(event => event.instrument == name)
+    expect state.events.count_under(name) == events.size
+    for index, event in events {
+      saved = state.events.get((name, index + 1)) else panic("events are numbered from 1")
+      expect saved.kind.name == event.kind and saved.last_job == event.last_job
+      expect saved.time == to_moment(event.minute)
+    }
+  }
 
   for sample in model.samples {
     expect state.sample(sample.name).stage.name == sample.stage
@@ -228,6 +250,8 @@ fn draw_plan(edit rng: Rng) -> ModelPlan {
   }
 }
 
+fn to_moment(minute: Int) -> Moment { Moment.epoch() + 1m * minute }
+
 fn to_grade(ppm: Int) -> Grade { Grade.of(Percent.units(ppm)) else panic("it's in range") }
 
 fn to_sigmas(tenths: Int) -> SigmaLimit {
@@ -279,14 +303,15 @@ fn draw_reading(edit rng: Rng, plan: ModelPlan, job: ModelJob, bias: Int) -> Int
 }
 
 // Gives one of the lab's orders to both. A stopped instrument is mostly resumed.
-fn give_order(edit rng: Rng, edit state: State, edit model: Model, name: Name, now: Moment) {
+fn give_order(edit rng: Rng, edit state: State, edit model: Model, name: Name, minute: Int) {
+  now = to_moment(minute)
   is_stopped = model.mode(name) == "stopped"
   if rng.below(4) >= (if is_stopped { 3 } else { 1 }) {
     stop(edit state, name, now)
-    model.stop(name)
+    model.stop(name, "stop", minute)
   } else if is_stopped {
     resume(edit state, name, now)
-    model.resume(name)
+    model.resume(name, minute)
   } else {
     expect resume(edit state, name, now) fails Rejection.running
   }
@@ -310,7 +335,7 @@ fn run_lab(seed: u64) -> Model {
     which = rng.below(2)
     name = instrument_names[which]
     if rng.below(80) == 79 { minute += pick(edit rng, [1, 29, 30]) }
-    now = Moment.epoch() + 1m * minute
+    now = to_moment(minute)
     if minute >= (model.deadlines.get(name) else 0) { model.go_wrong(name) }
 
     if rng.below(10) == 0 {
@@ -320,7 +345,7 @@ fn run_lab(seed: u64) -> Model {
       submit(edit state, sample, Grams(10 * portions + 5), 10)
       model.samples.push(ModelSample { name: sample, portions })
     } else if rng.below(if model.mode(name) == "stopped" { 2 } else { steps_per_order }) == 1 {
-      give_order(edit rng, edit state, edit model, name, now)
+      give_order(edit rng, edit state, edit model, name, minute)
     } else if model.open_job(name) is some(index) and rng.below(10) < 9 {
       ppm = draw_reading(edit rng, model.plan, model.jobs[index], biases[which])
       reading: Reading? = if ppm is some(units) { Reading.of(Percent.units(units)) } else { none }
@@ -348,12 +373,13 @@ test "the commands agree with the model, and never break a rule" (seed: u64) {
 }
 
 // Generated seeds can repeat, so this has 200 that differ.
-test "the model's runs reach every status and stage" {
+test "the model's runs reach every status, stage and event" {
   set_time_limit(120s)
   var reached = Set<Text>()
   for seed in 0..200 {
     model = run_lab(u64(seed))
     for job in model.jobs { reached.add(job.status) }
+    for event in model.events { reached.add("{event.kind} event") }
     for sample in model.samples {
       is_set_aside = sample.stage == "flagged" and sample.portions > 0
       reached.add(if is_set_aside { "flagged with a portion" } else { "{sample.stage} sample" })
@@ -375,7 +401,9 @@ test "the model's runs reach every status and stage" {
     "provisional",
     "released",
     "released sample",
+    "resume event",
     "spoiled",
+    "stop event",
     "waiting sample",
   ]
 }

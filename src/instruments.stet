@@ -23,6 +23,7 @@ pub type Instrument {
   pub readonly held: List<JobNumber> = [],  // The ore that it has read since that round.
   pub deadline: Moment = Moment.epoch(),  // When its last job, or its last answer, is too old.
   pub readonly mode: Mode = :running,
+  pub readonly last_event: Size = 0,  // There's one for each stop, and one for each resumption.
 }
   // Ore is only ever measured or held after a round that passed.
   claim if not @is_trusted { @held.is_empty() and not (@is_busy and @due.is_empty()) }
@@ -163,15 +164,17 @@ pub fn Instrument.distrust(edit self) -> List<JobNumber> {
 }
 
 pub fn Instrument.stop(edit self) {
-  require not @has_work()
+  require @mode is not :stopped, not @has_work(), @last_event < 1 << 56
 
   @is_trusted = false
   @due.clear()
   @mode = :stopped
+  @last_event += 1
 }
 
 pub fn Instrument.resume(edit self) {
-  require @mode is :stopped
+  require @mode is :stopped, @last_event < 1 << 56
 
   @mode = :running
+  @last_event += 1
 }

@@ -1,5 +1,6 @@
 // These tests run the real main on a simulated network, disk and clock.
 import tasks
+import time
 import server/scenarios {
   checkpoint, close, move_clock, power_loss, send_sigterm, set_disk_fault, start, wait, write_bytes,
   write_file,
@@ -69,12 +70,14 @@ fn pass_round(instrument: Str) {
 // Each sample has a portion of 10 g.
 fn submit(name: Str, grams: Int) { expect send("lab", "SUBMIT {name} {grams} 10") == "OK" }
 
-// Returns the lines of a JOBS or a HISTORY, without their times.
+// Returns the lines of a JOBS, a HISTORY or a SERVICE, without their times.
 fn list_jobs(request: Str) -> List<Text> {
   lines = send("lab", request).lines()
   expect lines[0] == "OK {lines.size - 1}"
   lines[1..].map(line => line.words().filter(word => not word.starts_with("2027-")).join(" "))
 }
+
+fn list_events(instrument: Str) -> List<Text> { list_jobs("SERVICE {instrument} 0") }
 
 test "a submitted sample survives a power failure" {
   with_server(() => {
@@ -143,7 +146,7 @@ test "each kind of client has its own commands" {
     expect send("lab", "NEXT") == "ERR forbidden"
     for request in [
       "SUBMIT S-1 10 1", "SAMPLE S-1", "BENCH", "RESULTS 0", "FOLLOW 0", "FLAGGED", "HISTORY S-1 0",
-      "JOBS icp 0", "STOP xrf", "RESUME icp",
+      "JOBS icp 0", "SERVICE icp 0", "STOP xrf", "RESUME icp",
     ] {
       expect send("icp", request) == "ERR forbidden"
     }
@@ -941,6 +944,7 @@ test "STOP takes back an instrument's open job and its provisional ore" {
     expect send("icp", "READING 3 0.62") == "OK doubted"
     expect stages() == "OK waiting 20.000, OK flagged 0.000"
     expect send("lab", "BENCH") == "OK 0"
+    expect list_events("icp") == ["icp 1 stop 4"]
   })
 }
 
@@ -980,7 +984,7 @@ test "ore that STOP takes back doesn't count toward max_spoiled" {
   })
 }
 
-test "an order needs a known instrument, and no other words" {
+test "an order or a SERVICE needs a known instrument, and no other words" {
   with_server(() => {
     for (request, rejection) in [
       ("STOP nobody", "missing"),
@@ -991,9 +995,14 @@ test "an order needs a known instrument, and no other words" {
       ("STOP", "bad"),
       ("STOP icp xrf", "bad"),
       ("STOP a/b", "bad"),
+      ("SERVICE nobody 0", "missing"),
+      ("SERVICE icp", "bad"),
+      ("SERVICE icp -1", "bad"),
     ] {
       expect send("lab", request) == "ERR {rejection}"
     }
+
+    expect list_events("icp") == []
   })
 }
 
@@ -1013,5 +1022,70 @@ test "a STOP that races the last control comes wholly before or after the releas
 
     expect replies.1 == "OK stopped"
     expect send("icp", "NEXT") == "OK stopped"
+  })
+}
+
+test "each instrument's events are numbered from 1, and timed as its jobs are" {
+  with_server(() => {
+    submit("A", 30)
+    expect send("icp", "NEXT") == "OK job 1"
+    for order in ["STOP icp", "STOP xrf", "RESUME icp"] { _ = send("lab", order) }
+
+    cut_power_and_restart()
+    expect list_events("icp") == ["icp 1 stop 1", "icp 2 resume 1"]
+    expect list_events("xrf") == ["xrf 1 stop 0"]
+    expect list_jobs("SERVICE icp 1") == ["icp 2 resume 1"]
+    expect list_jobs("SERVICE icp 2") == []
+
+    started = time.parse(send("lab", "JOBS icp 0").words().list()[6])
+    stopped = time.parse(send("lab", "SERVICE icp 0").words().list()[6])
+    expect started is some(first) and stopped is some(second) and 0s <= second - first < 1m
+  })
+}
+
+// Restarts the server with no token for xrf.
+fn retire_xrf() {
+  power_loss()
+  start(["INSTRUMENT_TOKENS=icp:token-that-belongs-to-icp"])
+  close("lab")
+  log_in("lab", "lab")
+}
+
+test "an instrument without a token is known only if it has had a job or an event" {
+  with_server(() => {
+    past = each("idle", "job", "event")
+    if past == "job" { submit("A", 30) }
+    if past == "event" { expect send("lab", "STOP xrf") == "OK stopped" }
+    expect send("xrf", "NEXT") == match past {
+      "job" => "OK job 1"
+      "event" => "OK stopped"
+      else => "OK idle"
+    }
+
+    retire_xrf()
+    if past == "idle" {
+      for request in ["STOP xrf", "SERVICE xrf 0"] { expect send("lab", request) == "ERR missing" }
+    } else {
+      expect send("lab", "STOP xrf") == "OK stopped"
+      expect list_events("xrf") == ["xrf 1 stop {if past == "job" { 1 } else { 0 }}"]
+    }
+  })
+}
+
+test "whatever fails, a STOP takes back all of the work with one event, or does nothing" {
+  set_time_limit(120s)
+  with_server(() => {
+    reach_second_sample()
+    reply = simulate(() => send("lab", "STOP icp"))
+    cut_power_and_restart()
+    if list_events("icp").is_empty() {
+      expect reply != "OK stopped"
+      expect stages() == "OK measuring 20.000, OK measuring 0.000"
+    } else {
+      expect stages() == "OK waiting 20.000, OK flagged 0.000"
+    }
+
+    expect send("lab", "STOP icp") == "OK stopped"
+    expect list_events("icp") == ["icp 1 stop 4"]
   })
 }

@@ -7,8 +7,8 @@ import ./units { Name }
 
 const page_size = 100
 
-// Returns the reply.
-pub fn run(state: State, query: Query) -> Text {
+// Returns the reply. `with_tokens` names the instruments that have a token now.
+pub fn run(state: State, with_tokens: [Name], query: Query) -> Text {
   match query {
     :sample(name) => {
       sample = state.sample(name)
@@ -19,6 +19,10 @@ pub fn run(state: State, query: Query) -> Text {
     :flagged(after) => listing(flagged_after(state, after))
     :history(sample, after) => listing(history_after(state, sample, after))
     :jobs(instrument, after) => listing(jobs_after(state, instrument, after))
+    :service(instrument, after) => {
+      state.check_known(instrument, with_tokens)
+      listing(events_after(state, instrument, after))
+    }
   }
 }
 
@@ -55,6 +59,13 @@ fn describe_job(key: JobKey, job: Job) -> Text {
   material = describe_material(job.material)
   reading: Text = if job.reading is some(value) { "{value}" } else { "-" }
   "{key.0} {key.1} {material} {job.started} {reading} {job.status.describe()}"
+}
+
+fn events_after(state: State, instrument: Name, after: Size) -> List<Text> {
+  later = state.events.all().under(instrument).after((instrument, after))
+  later.limit(page_size).to_list().map(((key, event)) => {
+    "{key.0} {key.1} {event.kind.name} {event.last_job} {event.time}"
+  })
 }
 
 fn open_jobs(state: State) -> List<Text> {

@@ -3,6 +3,7 @@ import server/saved_state
 import server/store
 import ./audit
 import ./controls { Point }
+import ./events { Event, EventKey }
 import ./instruments { Instrument, JobNumber }
 import ./jobs { Job, JobKey }
 import ./promises
@@ -48,6 +49,7 @@ pub type State {
   pub instruments: store.Table<Name, Instrument> = store.Table(),
   pub jobs: store.Table<JobKey, Job, store.OnDisk, JobIndexes> = store.Table(),
   pub results: store.Table<Int, Assay, store.OnDisk, AssayIndexes> = store.Table(),
+  pub events: store.Table<EventKey, Event, store.OnDisk> = store.Table(),
 }
 
 pub State is store.Tables
@@ -69,6 +71,10 @@ pub State is saved_state.Stored {
     results_stay = after.results.all_old_rows(before.results, _ => false)
     kept_results = tx.keeps_rule("a result is never changed or removed", results_stay)
     proved require kept_results
+
+    events_stay = after.events.all_old_rows(before.events, _ => false)
+    kept_events = tx.keeps_rule("an event is never changed or removed", events_stay)
+    proved require kept_events
 
     samples_stay = after.samples.all_changes(before.samples, (_, old_sample, new_sample) => {
       was = old_sample else return true
@@ -139,7 +145,7 @@ pub fn State.first_in_queue(self) -> Name? { @samples.all_by(it => it.queue).lim
 
 pub fn State.instrument(self, name: Name) -> Instrument { @instruments.get(name) else Instrument() }
 
-// An instrument is known if it has a token now, or was ever saved, which takes a job or a stop.
+// An instrument is known if it has a token now, or was ever saved, which takes a job or an event.
 pub fn State.check_known(self, name: Name, with_tokens: [Name]) {
   if not @instruments.has(name) and not with_tokens.has(name) { fail Rejection.missing }
 }

@@ -345,3 +345,14 @@ test "a job, its sample and its result are released together or not at all" {
 
   expect was_allowed == (has_job == has_sample and has_sample == has_result)
 }
+
+test "an event can't be rewritten or removed" {
+  var before = State {}
+  event = Event { kind: :stop, last_job: 0, time: Moment.epoch() }
+  before.events.insert(("icp", 1), event)
+  rule = "an event is never changed or removed"
+  expect broken_rule(before, state => state.events.remove(("icp", 1))) == rule
+  for other in [Event { ..event, last_job: 1 }, Event { ..event, time: event.time + 1s }] {
+    expect broken_rule(before, state => state.events.put(("icp", 1), other)) == rule
+  }
+}

@@ -79,7 +79,10 @@ fn respond_to_lab(
       )
       "OK"
     }
-    :query(query) => store.read_state(database.state(), state => queries.run(state, query))
+    :query(query) => store.read_state(
+      database.state(),
+      state => queries.run(state, tokens.instrument_names, query),
+    )
     :follow(after) => {
       connection.send("OK\n")
       follow_results(edit connection, after)
@@ -90,9 +93,8 @@ fn respond_to_lab(
 }
 
 fn give_order(tokens: Tokens, name: Name, order: Order) -> Text {
-  with_tokens = tokens.instrument_names()
   mode = database.change(rules.no_caller(), (state, tx) => {
-    state.check_known(name, with_tokens)
+    state.check_known(name, tokens.instrument_names)
     match order {
       :stop => commands.stop(edit state, name, tx.now)
       :resume => commands.resume(edit state, name, tx.now)
