@@ -70,7 +70,7 @@ pub fn next_job(edit state: State, plan: Plan, name: Name, now: Moment) -> Assig
   claim succeeds
     and if is_orderly(old state) and result is not :job(_) { has_nothing_pending(state, name) }
 
-  expire_if_overdue(edit state, name, now)
+  expire_if_overdue(edit state, plan, name, now)
   spec before = state
   proof rounds.pending_jobs_are_known(before, name)
   var instrument = state.instrument(name)
@@ -171,7 +171,7 @@ pub fn record(
   }
 
   name = key.0
-  expire_if_overdue(edit state, name, now)
+  expire_if_overdue(edit state, plan, name, now)
   spec before = state
   job = state.job(key)
   if job.status is not :open {
@@ -206,11 +206,17 @@ pub fn record(
   // An instrument that has just timed out has no open job, so this one hasn't.
   prove if is_orderly(old state) { identical(before, old state) }
   proof if is_orderly(before) { rounds.answer_keeps_order(before, state, name, status) }
+
+  if status is :failed(_) { strike(edit state, plan, name, none, now) }
+  if status is :spoiled and job.material is :ore(sample, _) and instrument.is_to_blame(sample) {
+    strike(edit state, plan, name, sample, now)
+  }
+
   status
 }
 
 // Treats an instrument that has been silent for too long as if it had failed a control.
-pub fn expire_if_overdue(edit state: State, name: Name, now: Moment) {
+pub fn expire_if_overdue(edit state: State, plan: Plan, name: Name, now: Moment) {
   claim keeps_records(old state, state)
   claim keeps_promises(old state, state)
 
@@ -225,23 +231,39 @@ pub fn expire_if_overdue(edit state: State, name: Name, now: Moment) {
   claim spares_all(old state, state)
 
   proof rounds.pending_jobs_are_known(state, name)
-  if state.instrument(name).is_overdue(now) { take_back_work(edit state, name) }
+  if state.instrument(name).is_overdue(now) { time_out(edit state, plan, name, now) }
+}
+
+// The caller has found that the instrument's time is up. One that was idle gets no strike.
+pub fn time_out(edit state: State, plan: Plan, name: Name, now: Moment) {
+  had_work = state.instrument(name).has_work()
+  take_back_work(edit state, name)
+  if had_work { strike(edit state, plan, name, none, now) }
 }
 
 // Stops an instrument that's suspect, and takes back its work as a timeout would.
-pub fn stop(edit state: State, name: Name, now: Moment) {
-  expire_if_overdue(edit state, name, now)
+pub fn stop(edit state: State, plan: Plan, name: Name, now: Moment) {
+  expire_if_overdue(edit state, plan, name, now)
   if state.instrument(name).mode is :stopped { return }
   take_back_work(edit state, name)
   mark_stopped(edit state, name, :stop, now)
 }
 
-pub fn resume(edit state: State, name: Name, now: Moment) {
-  expire_if_overdue(edit state, name, now)
+pub fn resume(edit state: State, plan: Plan, name: Name, now: Moment) {
+  expire_if_overdue(edit state, plan, name, now)
   var instrument = state.instrument(name)
   if instrument.mode is not :stopped { fail Rejection.running }
   instrument.resume()
   save_with_event(edit state, name, instrument, :resume, now)
+}
+
+// Whatever earns a strike has left the instrument with no work, so it can stop at once.
+fn strike(edit state: State, plan: Plan, name: Name, spoiled: Name?, now: Moment) {
+  var instrument = state.instrument(name)
+  instrument.strike(spoiled)
+  is_out = instrument.strikes >= plan.max_strikes
+  state.instruments.put(name, instrument)
+  if is_out { mark_stopped(edit state, name, :strikes, now) }
 }
 
 fn mark_stopped(edit state: State, name: Name, cause: EventKind, now: Moment) {

@@ -15,6 +15,7 @@ data ModelPlan {
   stretch_size: Int,
   timeout: Int,
   max_spoiled: Int,
+  max_strikes: Int,
 }
 
 data ModelSample { name: Name, portions: Int, stage: Text = "waiting" }
@@ -41,9 +42,22 @@ data Model {
   deadlines: Map<Text, Int> = Map(),
   modes: Map<Text, Text> = Map(),
   events: List<ModelEvent> = [],
+
+  // What gave each of an instrument's strikes: "control", "timeout" or the name of a sample.
+  strikes: Map<Text, List<Text>> = Map(),
 }
 
 fn Model.mode(self, name: Name) -> Text { @modes.get(name) else "running" }
+
+fn Model.strikes_of(self, name: Name) -> List<Text> { @strikes.get(name) else [] }
+
+fn Model.has_job(self, name: Name, status: Str) -> Bool {
+  @jobs.any(job => job.instrument == name and job.status == status)
+}
+
+fn Model.has_work(self, name: Name) -> Bool {
+  @has_job(name, "open") or @has_job(name, "provisional")
+}
 
 fn Model.jobs_of(self, name: Name) -> List<ModelJob> { @jobs.filter(job => job.instrument == name) }
 
@@ -97,18 +111,25 @@ fn Model.answer(edit self, name: Name, index: Int, reading: Int?, minute: Int) {
     if not is_usable {
       spoiled = @jobs.count(job => job.material == material and job.status == "spoiled")
       @send_back(material, gives_up: spoiled >= @plan.max_spoiled)
+      is_excused = @has_job(name, "provisional") or @strikes_of(name).has(material)
+      if not is_excused { @strike(name, material, minute) }
     }
 
     return
   }
 
   @jobs[index].status = @verdict(@jobs[index])
-  if @jobs[index].status != "passed" { return @go_wrong(name) }
+  if @jobs[index].status != "passed" {
+    @go_wrong(name)
+    return @strike(name, "control", minute)
+  }
+
   @trails.get_or_insert(name, []).push(material)
   if not @standards_at_blank[name].all(it => @trails[name].has(it.name)) { return }
   for edit job in @jobs {
     if job.instrument != name or job.status != "provisional" { continue }
     job.status = "released"
+    @strikes[name] = []
     @results.push((job.material, job.reading))
     for edit sample in @samples {
       if sample.name == job.material { sample.stage = "released" }
@@ -156,6 +177,17 @@ fn Model.go_wrong(edit self, name: Name) {
   }
 }
 
+fn Model.time_out(edit self, name: Name, minute: Int) {
+  had_work = @has_work(name)
+  @go_wrong(name)
+  if had_work { @strike(name, "timeout", minute) }
+}
+
+fn Model.strike(edit self, name: Name, source: Str, minute: Int) {
+  @strikes.get_or_insert(name, []).push(source)
+  if @strikes[name].size >= @plan.max_strikes { @stop(name, "strikes", minute) }
+}
+
 fn Model.stop(edit self, name: Name, kind: Str, minute: Int) {
   if @mode(name) == "stopped" { return }
   @go_wrong(name)
@@ -165,6 +197,7 @@ fn Model.stop(edit self, name: Name, kind: Str, minute: Int) {
 
 fn Model.resume(edit self, name: Name, minute: Int) {
   @modes[name] = "running"
+  @strikes[name] = []
   @note(name, "resume", minute)
 }
 
@@ -185,6 +218,7 @@ const instrument_names: List<Name> = ["icp", "xrf"]
 fn expect_agreement(state: State, model: Model) {
   for name in instrument_names {
     expect state.instrument(name).mode.name == model.mode(name)
+    expect state.instrument(name).strikes == model.strikes_of(name).size
 
     events = model.events.filter(event => event.instrument == name)
     expect state.events.count_under(name) == events.size
@@ -247,6 +281,7 @@ fn draw_plan(edit rng: Rng) -> ModelPlan {
     stretch_size: pick(edit rng, [3, 1, 2, 6]),
     timeout: pick(edit rng, [30, 1, 60]),
     max_spoiled: pick(edit rng, [3, 1, 2, 100]),
+    max_strikes: pick(edit rng, [5, 1, 2, 3, 100]),
   }
 }
 
@@ -273,6 +308,7 @@ fn ModelPlan.to_plan(self) -> Plan {
     stretch_size: @stretch_size,
     timeout_minutes: @timeout,
     max_spoiled: @max_spoiled,
+    max_strikes: @max_strikes,
   }
 }
 
@@ -304,16 +340,16 @@ fn draw_reading(edit rng: Rng, plan: ModelPlan, job: ModelJob, bias: Int) -> Int
 
 // Gives one of the lab's orders to both. A stopped instrument is mostly resumed.
 fn give_order(edit rng: Rng, edit state: State, edit model: Model, name: Name, minute: Int) {
-  now = to_moment(minute)
+  (plan, now) = (model.plan.to_plan(), to_moment(minute))
   is_stopped = model.mode(name) == "stopped"
   if rng.below(4) >= (if is_stopped { 3 } else { 1 }) {
-    stop(edit state, name, now)
+    stop(edit state, plan, name, now)
     model.stop(name, "stop", minute)
   } else if is_stopped {
-    resume(edit state, name, now)
+    resume(edit state, plan, name, now)
     model.resume(name, minute)
   } else {
-    expect resume(edit state, name, now) fails Rejection.running
+    expect resume(edit state, plan, name, now) fails Rejection.running
   }
 }
 
@@ -336,12 +372,12 @@ fn run_lab(seed: u64) -> Model {
     name = instrument_names[which]
     if rng.below(80) == 79 { minute += pick(edit rng, [1, 29, 30]) }
     now = to_moment(minute)
-    if minute >= (model.deadlines.get(name) else 0) { model.go_wrong(name) }
+    if minute >= (model.deadlines.get(name) else 0) { model.time_out(name, minute) }
 
     if rng.below(10) == 0 {
       sample = Name.of("S{model.samples.size}") else panic("that's a name")
       portions = pick(edit rng, [1, 2, 3, 8])
-      expire_if_overdue(edit state, name, now)
+      expire_if_overdue(edit state, plan, name, now)
       submit(edit state, sample, Grams(10 * portions + 5), 10)
       model.samples.push(ModelSample { name: sample, portions })
     } else if rng.below(if model.mode(name) == "stopped" { 2 } else { steps_per_order }) == 1 {
@@ -404,6 +440,7 @@ test "the model's runs reach every status, stage and event" {
     "resume event",
     "spoiled",
     "stop event",
+    "strikes event",
     "waiting sample",
   ]
 }

@@ -6,6 +6,7 @@ must not panic
 
 import server/store
 import ./controls { Control }
+import ./units { Name }
 
 pub type JobNumber = Size
 
@@ -24,6 +25,8 @@ pub type Instrument {
   pub deadline: Moment = Moment.epoch(),  // When its last job, or its last answer, is too old.
   pub readonly mode: Mode = :running,
   pub readonly last_event: Size = 0,  // There's one for each stop, and one for each resumption.
+  pub readonly strikes: Size = 0,  // Since it last released a result or was resumed.
+  pub readonly struck_by: List<Name> = [],  // The samples whose spoiled jobs gave some of those.
 }
   // Ore is only ever measured or held after a round that passed.
   claim if not @is_trusted { @held.is_empty() and not (@is_busy and @due.is_empty()) }
@@ -149,6 +152,7 @@ pub fn Instrument.pass_control(edit self) -> List<JobNumber> {
   _ = @due.remove(0)
   if not @due.is_empty() { return [] }
   @is_trusted = true
+  if not @held.is_empty() { @clear_strikes() }
   replace(edit @held, [])
 }
 
@@ -161,6 +165,24 @@ pub fn Instrument.distrust(edit self) -> List<JobNumber> {
   @is_trusted = false
   @due.clear()
   replace(edit @held, [])
+}
+
+// Whether spoiling this sample earns a strike. It doesn't if the instrument has just read other
+// ore, and one sample that won't read can't stop a sound instrument by being tried again.
+pub fn Instrument.is_to_blame(self, sample: Name) -> Bool {
+  @held.is_empty() and not @struck_by.has(sample)
+}
+
+pub fn Instrument.strike(edit self, spoiled: Name?) {
+  require @strikes < 1 << 56
+
+  @strikes += 1
+  if spoiled is some(sample) { @struck_by.push(sample) }
+}
+
+fn Instrument.clear_strikes(edit self) {
+  @strikes = 0
+  @struck_by.clear()
 }
 
 pub fn Instrument.stop(edit self) {
@@ -177,4 +199,5 @@ pub fn Instrument.resume(edit self) {
 
   @mode = :running
   @last_event += 1
+  @clear_strikes()
 }

@@ -17,7 +17,7 @@ import ./talk
 import ./watchdog
 
 // No control passes unjudged: only these can close a job, and their claims say with what status.
-claim never uses Job.close except [commands.record, commands.expire_if_overdue, commands.stop]
+claim never uses Job.close except [commands.record, commands.time_out, commands.stop]
 
 // Only an answer can flag a sample that has a portion left, and its claims say when.
 claim never uses Sample.spoil except [commands.record]
@@ -36,7 +36,7 @@ fn run_listener(address: net.Address, plan: Plan, tokens: access.Tokens) {
     port => Console.line("listening on {address.line_with_port(port)}"),
     connection => talk.handle_connection(edit connection, plan, tokens),
     talk.send_goodbye,
-    background: () => watchdog.run(plan.timeout()),
+    background: () => watchdog.run(plan),
   )
   if not has_listened { tasks.quit(1) }
 }

@@ -79,6 +79,12 @@ fn list_jobs(request: Str) -> List<Text> {
 
 fn list_events(instrument: Str) -> List<Text> { list_jobs("SERVICE {instrument} 0") }
 
+// Returns the instrument's state and its strikes.
+fn standing(instrument: Str) -> Text {
+  lines = send("lab", "INSTRUMENTS").lines()
+  lines[1..].filter_map(line => line.strip_prefix("{instrument} ")).join(", ")
+}
+
 test "a submitted sample survives a power failure" {
   with_server(() => {
     expect send("lab", "SUBMIT S-1 30 2.5") == "OK"
@@ -146,7 +152,7 @@ test "each kind of client has its own commands" {
     expect send("lab", "NEXT") == "ERR forbidden"
     for request in [
       "SUBMIT S-1 10 1", "SAMPLE S-1", "BENCH", "RESULTS 0", "FOLLOW 0", "FLAGGED", "HISTORY S-1 0",
-      "JOBS icp 0", "SERVICE icp 0", "STOP xrf", "RESUME icp",
+      "JOBS icp 0", "INSTRUMENTS", "SERVICE icp 0", "STOP xrf", "RESUME icp",
     ] {
       expect send("icp", request) == "ERR forbidden"
     }
@@ -923,10 +929,11 @@ test "whatever fails, a spoiled job counts exactly once" {
   })
 }
 
-test "the server only starts if max_spoiled is a whole number from 1 to 100" {
+test "the server only starts if max_spoiled and max_strikes are whole numbers from 1 to 100" {
+  field = each("max_spoiled", "max_strikes")
   value = each("1", "100", "0", "101", "-1", "2.5", `"3"`, "null", "true")
   scenarios.run(main, autostart: false, settings: server_settings, () => {
-    write_plan_with("max_spoiled", value)
+    write_plan_with(field, value)
     since = checkpoint()
     start([])
     expected: List<Int> = if value is "1" | "100" { [] } else { [2] }
@@ -944,6 +951,7 @@ test "STOP takes back an instrument's open job and its provisional ore" {
     expect send("icp", "READING 3 0.62") == "OK doubted"
     expect stages() == "OK waiting 20.000, OK flagged 0.000"
     expect send("lab", "BENCH") == "OK 0"
+    expect standing("icp") == "stopped 0"
     expect list_events("icp") == ["icp 1 stop 4"]
   })
 }
@@ -998,6 +1006,7 @@ test "an order or a SERVICE needs a known instrument, and no other words" {
       ("SERVICE nobody 0", "missing"),
       ("SERVICE icp", "bad"),
       ("SERVICE icp -1", "bad"),
+      ("INSTRUMENTS icp", "bad"),
     ] {
       expect send("lab", request) == "ERR {rejection}"
     }
@@ -1036,11 +1045,17 @@ test "each instrument's events are numbered from 1, and timed as its jobs are" {
     expect list_events("xrf") == ["xrf 1 stop 0"]
     expect list_jobs("SERVICE icp 1") == ["icp 2 resume 1"]
     expect list_jobs("SERVICE icp 2") == []
-
-    started = time.parse(send("lab", "JOBS icp 0").words().list()[6])
-    stopped = time.parse(send("lab", "SERVICE icp 0").words().list()[6])
-    expect started is some(first) and stopped is some(second) and 0s <= second - first < 1m
+    expect 0s <= time_to_first_event("icp") < 1m
   })
+}
+
+// How long after its first job the instrument had its first event.
+fn time_to_first_event(instrument: Str) -> Duration {
+  first_time("SERVICE {instrument} 0") - first_time("JOBS {instrument} 0")
+}
+
+fn first_time(request: Str) -> Moment {
+  time.parse(send("lab", request).lines()[1].words().list()[4]) else panic("it's a time")
 }
 
 // Restarts the server with no token for xrf.
@@ -1063,6 +1078,12 @@ test "an instrument without a token is known only if it has had a job or an even
     }
 
     retire_xrf()
+    expect send("lab", "INSTRUMENTS") == match past {
+      "job" => "OK 2\nicp running 0\nxrf running 0"
+      "event" => "OK 2\nicp running 0\nxrf stopped 0"
+      else => "OK 1\nicp running 0"
+    }
+
     if past == "idle" {
       for request in ["STOP xrf", "SERVICE xrf 0"] { expect send("lab", request) == "ERR missing" }
     } else {
@@ -1087,5 +1108,151 @@ test "whatever fails, a STOP takes back all of the work with one event, or does 
 
     expect send("lab", "STOP icp") == "OK stopped"
     expect list_events("icp") == ["icp 1 stop 4"]
+  })
+}
+
+test "INSTRUMENTS lists each instrument once, in order of name" {
+  with_server(() => {
+    expect send("lab", "STOP icp") == "OK stopped"
+    power_loss()
+    start(["INSTRUMENT_TOKENS=xrf:token-1,aas:token-2,xrf:token-3,Z:token-4"])
+    log_in("lab-again", "lab")
+    expect send("lab-again", "INSTRUMENTS")
+      == "OK 4\nZ running 0\naas running 0\nicp stopped 0\nxrf running 0"
+  })
+}
+
+// Restarts the server under a plan with this limit.
+fn set_max_strikes(limit: Int) {
+  write_plan_with("max_strikes", "{limit}")
+  cut_power_and_restart()
+}
+
+fn fail_blank() { expect measure("icp", "0.2") == "failed blank" }
+
+test "an instrument is stopped at its fifth strike, and another measures its ore" {
+  with_server(() => {
+    reach_closing_blank()
+    for _ in 4..=7 { fail_blank() }
+    expect send("icp", "READING 7 0.2") == "OK failed blank"
+    expect send("lab", "INSTRUMENTS") == "OK 2\nicp running 4\nxrf running 0"
+
+    fail_blank()
+    expect send("icp", "NEXT") == "OK stopped"
+    set_max_strikes(100)
+    expect send("icp", "READING 8 0.2") == "OK failed blank"
+    expect send("icp", "NEXT") == "OK stopped"
+    expect standing("icp") == "stopped 5"
+    expect list_events("icp") == ["icp 1 strikes 8"]
+    expect send("lab", "SAMPLE A") == "OK waiting 20.000"
+
+    reach_ore("xrf", job: 3)
+    expect send("lab", "BENCH") == "OK 1\nxrf 3 ore A"
+    expect send("lab", "RESUME icp") == "OK running"
+    expect standing("icp") == "running 0"
+  })
+}
+
+test "a release clears an instrument's strikes, but a round that passes doesn't" {
+  is_released = each(true, false)
+  with_server(() => {
+    set_max_strikes(2)
+    reach_closing_blank()
+    fail_blank()
+    pass_round("icp")
+    expect standing("icp") == "running 1"
+
+    expect measure("icp", "0.62") == "provisional"
+    if is_released { pass_round("icp") } else { fail_blank() }
+    expect standing("icp") == if is_released { "running 0" } else { "stopped 2" }
+  })
+}
+
+test "a sample that won't read gives one strike, however often it's spoiled" {
+  with_server(() => {
+    set_max_strikes(2)
+    for name in ["A", "B"] { submit_500_portions(name) }
+    spoil("icp", job: 3)
+    cut_power_and_restart()
+    for job in [6, 9] { spoil("icp", job) }
+    expect send("lab", "SAMPLE A") == "OK flagged 248.500"
+    expect standing("icp") == "running 1"
+
+    spoil("icp", job: 12)
+    expect standing("icp") == "stopped 2"
+    expect send("lab", "SAMPLE B") == "OK waiting 249.500"
+
+    expect send("lab", "RESUME icp") == "OK running"
+    spoil("icp", job: 15)
+    expect standing("icp") == "running 1"
+  })
+}
+
+test "a spoiled job gives no strike to an instrument that has provisional ore" {
+  with_server(() => {
+    reach_second_sample()
+    expect send("icp", "FAULT 4") == "OK spoiled"
+    expect standing("icp") == "running 0"
+  })
+}
+
+test "a lower max_strikes stops nothing until the next strike" {
+  with_server(() => {
+    submit("A", 30)
+    for _ in 0..2 { fail_blank() }
+    set_max_strikes(1)
+    pass_round("icp")
+    expect measure("icp", "0.62") == "provisional"
+    expect standing("icp") == "running 2"
+    fail_blank()
+    expect standing("icp") == "stopped 3"
+  })
+}
+
+test "a timeout gives one strike if it takes work back, and otherwise none" {
+  steps = each(1..=steps_of_a_stretch.size)
+  with_server(() => {
+    set_timeout(1)
+    submit("A", 30)
+    for request in steps_of_a_stretch[..steps] { expect send("icp", request).starts_with("OK") }
+    wait(3m)
+    expect standing("icp") == if steps is 2 | 4 | 10 { "running 0" } else { "running 1" }
+  })
+}
+
+test "a timeout that's due comes before an order, even if the watchdog hasn't looked" {
+  with_server(() => {
+    reach_second_sample()
+    move_clock(30m)
+    expect send("lab", "STOP icp") == "OK stopped"
+    expect standing("icp") == "stopped 1"
+  })
+}
+
+test "a stop by the watchdog is timed by the clock, and not by a deadline that's far off" {
+  with_server(() => {
+    set_timeout(525_600)
+    reach_second_sample()
+    write_plan_with("timeout_minutes", `1, "max_strikes": 1`)
+    cut_power_and_restart()
+    wait(70s)
+    expect list_events("icp") == ["icp 1 strikes 4"]
+    expect 1m <= time_to_first_event("icp") < 5m
+  })
+}
+
+test "whatever fails, the last strike and its stop are saved together, once" {
+  set_time_limit(120s)
+  with_server(() => {
+    set_max_strikes(1)
+    reach_closing_blank()
+    _ = simulate(() => send("icp", "READING 4 0.2"))
+    cut_power_and_restart()
+    is_open = send("icp", "ACK 4") == "OK open"
+    expect standing("icp") == if is_open { "running 0" } else { "stopped 1" }
+
+    expect send("icp", "READING 4 0.2") == "OK failed blank"
+    expect standing("icp") == "stopped 1"
+    expect list_events("icp") == ["icp 1 strikes 4"]
   })
 }

@@ -6,6 +6,7 @@ import ./samples { SpoilLimit }
 
 pub type StretchSize = Int where 1 <= it <= 200
 pub type Minutes = Int where 1 <= it <= 525_600
+pub type StrikeLimit = Int where 1 <= it <= 100
 
 pub data Plan {
   standards: List<Standard>,
@@ -13,6 +14,7 @@ pub data Plan {
   stretch_size: StretchSize = 20,  // The most ore samples between two rounds.
   timeout_minutes: Minutes = 30,   // How long an instrument may go without a new job or an answer.
   max_spoiled: SpoilLimit = 3,     // How many spoiled jobs it takes to flag a sample.
+  max_strikes: StrikeLimit = 5,    // How many strikes it takes to stop an instrument.
 }
   where 1 <= standards.size <= 20, "there have to be 1 to 20 standards",
     has_distinct_names(standards), "two standards have the same name"

@@ -23,6 +23,7 @@ pub type Query =
   | flagged(after: Name?)
   | history(sample: Name, after: Size)
   | jobs(instrument: Name, after: JobNumber)
+  | instruments
   | service(instrument: Name, after: Size)
 
 pub type InstrumentRequest = next | answer(job: JobNumber, reading: Reading?) | ack(job: JobNumber)
@@ -54,6 +55,7 @@ pub fn parse(line: [u8]) -> Request {
     ["FLAGGED", after] => :lab(:query(:flagged(parse_name(after))))
     ["HISTORY", name, after] => :lab(:query(:history(parse_name(name), parse_number(after))))
     ["JOBS", name, after] => :lab(:query(:jobs(parse_name(name), parse_number(after))))
+    ["INSTRUMENTS"] => :lab(:query(:instruments))
     ["SERVICE", name, after] => :lab(:query(:service(parse_name(name), parse_number(after))))
     ["STOP", name] => :lab(:order(parse_name(name), :stop))
     ["RESUME", name] => :lab(:order(parse_name(name), :resume))
@@ -68,7 +70,7 @@ pub fn parse(line: [u8]) -> Request {
 
 fn is_command(word: Str) -> Bool {
   word is "SUBMIT" | "SAMPLE" | "BENCH" | "RESULTS" | "FOLLOW" | "FLAGGED" | "HISTORY" | "JOBS"
-    | "SERVICE" | "STOP" | "RESUME" | "NEXT" | "READING" | "FAULT" | "ACK"
+    | "INSTRUMENTS" | "SERVICE" | "STOP" | "RESUME" | "NEXT" | "READING" | "FAULT" | "ACK"
 }
 
 fn parse_name(word: Str) -> Name { Name.of(word) else fail Rejection.bad }

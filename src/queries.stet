@@ -19,6 +19,7 @@ pub fn run(state: State, with_tokens: [Name], query: Query) -> Text {
     :flagged(after) => listing(flagged_after(state, after))
     :history(sample, after) => listing(history_after(state, sample, after))
     :jobs(instrument, after) => listing(jobs_after(state, instrument, after))
+    :instruments => listing(known_instruments(state, with_tokens))
     :service(instrument, after) => {
       state.check_known(instrument, with_tokens)
       listing(events_after(state, instrument, after))
@@ -59,6 +60,16 @@ fn describe_job(key: JobKey, job: Job) -> Text {
   material = describe_material(job.material)
   reading: Text = if job.reading is some(value) { "{value}" } else { "-" }
   "{key.0} {key.1} {material} {job.started} {reading} {job.status.describe()}"
+}
+
+fn known_instruments(state: State, with_tokens: [Name]) -> List<Text> {
+  var names = state.instruments.all().keys() + with_tokens
+  names.sort()
+  names.dedup()
+  names.map(name => {
+    instrument = state.instrument(name)
+    "{name} {instrument.mode.name} {instrument.strikes}"
+  })
 }
 
 fn events_after(state: State, instrument: Name, after: Size) -> List<Text> {

@@ -58,7 +58,7 @@ fn respond(
   line: [u8],
 ) {
   reply = match (caller, protocol.parse(line)) {
-    (:lab, :lab(request)) => respond_to_lab(edit connection, tokens, request)
+    (:lab, :lab(request)) => respond_to_lab(edit connection, plan, tokens, request)
     (:instrument(name), :instrument(request)) => respond_to_instrument(plan, name, request)
     (:lab, :instrument(_)) | (:instrument(_), :lab(_)) => fail Rejection.forbidden
   }
@@ -68,6 +68,7 @@ fn respond(
 
 fn respond_to_lab(
   edit connection: listener.Connection,
+  plan: Plan,
   tokens: Tokens,
   request: LabRequest,
 ) -> Text {
@@ -88,16 +89,16 @@ fn respond_to_lab(
       follow_results(edit connection, after)
       "END"
     }
-    :order(name, order) => give_order(tokens, name, order)
+    :order(name, order) => give_order(plan, tokens, name, order)
   }
 }
 
-fn give_order(tokens: Tokens, name: Name, order: Order) -> Text {
+fn give_order(plan: Plan, tokens: Tokens, name: Name, order: Order) -> Text {
   mode = database.change(rules.no_caller(), (state, tx) => {
     state.check_known(name, tokens.instrument_names)
     match order {
-      :stop => commands.stop(edit state, name, tx.now)
-      :resume => commands.resume(edit state, name, tx.now)
+      :stop => commands.stop(edit state, plan, name, tx.now)
+      :resume => commands.resume(edit state, plan, name, tx.now)
     }
 
     state.instrument(name).mode

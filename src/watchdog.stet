@@ -6,13 +6,14 @@ import tasks
 import server/rules
 import ./commands
 import ./instruments { Instrument }
+import ./plan { Plan }
 import ./state { database }
 import ./units { Name }
 
 // Every new job or answer changes an Instrument, so one that's the same has been silent.
 data Silence { instrument: Instrument, since: MonotonicTime }
 
-pub fn run(timeout: Duration) {
+pub fn run(plan: Plan) {
   var silences = Map<Name, Silence>()
   while tasks.sleep(5s) is :woke {
     for (name, instrument) in database.state().instruments.all().to_list() {
@@ -20,16 +21,16 @@ pub fn run(timeout: Duration) {
         silences[name] = Silence { instrument, since: Clock.monotonic() }
       }
 
-      has_timed_out = Clock.monotonic() - silences[name].since >= timeout
+      has_timed_out = Clock.monotonic() - silences[name].since >= plan.timeout()
       now = if has_timed_out { instrument.deadline } else { Clock.now() }
-      if instrument.is_overdue(now) { expire_if_unchanged(name, instrument, now) }
+      if instrument.is_overdue(now) { expire_if_unchanged(plan, name, instrument) }
     }
   }
 }
 
-fn expire_if_unchanged(name: Name, seen: Instrument, now: Moment) {
-  database.change(rules.no_caller(), (state, _) => {
-    if state.instrument(name) == seen { commands.expire_if_overdue(edit state, name, now) }
+fn expire_if_unchanged(plan: Plan, name: Name, seen: Instrument) {
+  database.change(rules.no_caller(), (state, tx) => {
+    if state.instrument(name) == seen { commands.time_out(edit state, plan, name, tx.now) }
   }) catch e {
     Log.line("can't take back the samples of {name} yet: {e}")
   }

@@ -100,7 +100,11 @@ def spoil_everything():
 
     for number in range(1, 101):
         lab.ask(f"SUBMIT small-{number:03} 1 1")
-    while instrument.ask("NEXT") != ["OK", "idle"]:
+    while (reply := instrument.ask("NEXT")) != ["OK", "idle"]:
+        if reply == ["OK", "stopped"]:
+            assert lab.list("INSTRUMENTS")[0] == ["icp-0", "stopped", "100"]
+            lab.ask("RESUME icp-0")
+            continue
         [(_, job, kind, material)] = lab.list("BENCH")
         instrument.ask(f"FAULT {job}" if kind == "ore" else f"READING {job} {STANDARDS.get(material, 0)}")
 
@@ -109,6 +113,10 @@ def spoil_everything():
     assert [line[0] for line in lab.list("FLAGGED")] == [f"small-{n:03}" for n in range(100)]
     assert lab.list("FLAGGED small-099") == [["small-100", "0.000"]]
 
+    # The blank and each sample gave one strike, which makes 102.
+    assert [line[2] for line in lab.list("SERVICE icp-0 0")] == ["strikes", "resume"]
+    assert lab.list("INSTRUMENTS")[0] == ["icp-0", "running", "2"]
+
 
 with open("plan.json", "w") as plan:
     json.dump({
@@ -116,6 +124,7 @@ with open("plan.json", "w") as plan:
         "limits": {"blank": 0.005, "drift": [{"readings": 100, "sigmas": 0}]},
         "stretch_size": 200,
         "max_spoiled": 100,
+        "max_strikes": 100,
     }, plan)
 
 server = start_server()
