@@ -212,6 +212,7 @@ pub fn record(
     strike(edit state, plan, name, sample, now)
   }
 
+  stop_if_parked(edit state, name, now)
   status
 }
 
@@ -239,6 +240,7 @@ pub fn time_out(edit state: State, plan: Plan, name: Name, now: Moment) {
   had_work = state.instrument(name).has_work()
   take_back_work(edit state, name)
   if had_work { strike(edit state, plan, name, none, now) }
+  stop_if_parked(edit state, name, now)
 }
 
 // Stops an instrument that's suspect, and takes back its work as a timeout would.
@@ -247,6 +249,16 @@ pub fn stop(edit state: State, plan: Plan, name: Name, now: Moment) {
   if state.instrument(name).mode is :stopped { return }
   take_back_work(edit state, name)
   mark_stopped(edit state, name, :stop, now)
+}
+
+// Stops an instrument as soon as that wastes nothing.
+pub fn park(edit state: State, plan: Plan, name: Name, now: Moment) {
+  expire_if_overdue(edit state, plan, name, now)
+  var instrument = state.instrument(name)
+  if instrument.mode is not :running { return }
+  instrument.park()
+  state.instruments.put(name, instrument)
+  stop_if_parked(edit state, name, now)
 }
 
 pub fn resume(edit state: State, plan: Plan, name: Name, now: Moment) {
@@ -264,6 +276,14 @@ fn strike(edit state: State, plan: Plan, name: Name, spoiled: Name?, now: Moment
   is_out = instrument.strikes >= plan.max_strikes
   state.instruments.put(name, instrument)
   if is_out { mark_stopped(edit state, name, :strikes, now) }
+}
+
+// This comes after any strike, so that a stop for both reasons is put down to the strikes.
+fn stop_if_parked(edit state: State, name: Name, now: Moment) {
+  instrument = state.instrument(name)
+  if instrument.mode is :parking and not instrument.has_work() {
+    mark_stopped(edit state, name, :park, now)
+  }
 }
 
 fn mark_stopped(edit state: State, name: Name, cause: EventKind, now: Moment) {

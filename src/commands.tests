@@ -69,7 +69,7 @@ fn Model.next(edit self, name: Name, minute: Int) {
   if @open_job(name) is not none or @mode(name) == "stopped" { return }
   trail = @trails.get(name) else []
   standards = @standards_at_blank.get(name) else []
-  waiting = @samples.find_where(sample => sample.stage == "waiting")
+  waiting = @samples.find_where(sample => sample.stage == "waiting" and @mode(name) == "running")
   has_room = trail.has("blank")
     and not trail.has("spoiled")
     and trail.count(it => it == "ore") < @plan.stretch_size
@@ -181,6 +181,7 @@ fn Model.time_out(edit self, name: Name, minute: Int) {
   had_work = @has_work(name)
   @go_wrong(name)
   if had_work { @strike(name, "timeout", minute) }
+  @finish_parking(name, minute)
 }
 
 fn Model.strike(edit self, name: Name, source: Str, minute: Int) {
@@ -193,6 +194,14 @@ fn Model.stop(edit self, name: Name, kind: Str, minute: Int) {
   @go_wrong(name)
   @modes[name] = "stopped"
   @note(name, kind, minute)
+}
+
+fn Model.park(edit self, name: Name) {
+  if @mode(name) == "running" { @modes[name] = "parking" }
+}
+
+fn Model.finish_parking(edit self, name: Name, minute: Int) {
+  if @mode(name) == "parking" and not @has_work(name) { @stop(name, "park", minute) }
 }
 
 fn Model.resume(edit self, name: Name, minute: Int) {
@@ -338,13 +347,19 @@ fn draw_reading(edit rng: Rng, plan: ModelPlan, job: ModelJob, bias: Int) -> Int
   }
 }
 
+const orders: List<Str> = ["STOP", "PARK", "PARK", "RESUME"]
+
 // Gives one of the lab's orders to both. A stopped instrument is mostly resumed.
 fn give_order(edit rng: Rng, edit state: State, edit model: Model, name: Name, minute: Int) {
   (plan, now) = (model.plan.to_plan(), to_moment(minute))
   is_stopped = model.mode(name) == "stopped"
-  if rng.below(4) >= (if is_stopped { 3 } else { 1 }) {
+  order = if is_stopped and rng.below(3) > 0 { "RESUME" } else { pick(edit rng, orders) }
+  if order == "STOP" {
     stop(edit state, plan, name, now)
     model.stop(name, "stop", minute)
+  } else if order == "PARK" {
+    park(edit state, plan, name, now)
+    model.park(name)
   } else if is_stopped {
     resume(edit state, plan, name, now)
     model.resume(name, minute)
@@ -394,6 +409,7 @@ fn run_lab(seed: u64) -> Model {
       expect assignment == model.assignment(name)
     }
 
+    model.finish_parking(name, minute)
     var tx = saved_state.fake_tx("", now)
     saved_state.run_rules(before, state, edit tx)
     expect tx.broken_rule is none
@@ -433,6 +449,7 @@ test "the model's runs reach every status, stage and event" {
     "flagged with a portion",
     "measuring sample",
     "open",
+    "park event",
     "passed",
     "provisional",
     "released",

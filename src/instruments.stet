@@ -14,7 +14,10 @@ pub type JobNumber = Size
 pub type Round = List<Control>
   where it.size >= 2, it[0] is :blank, every i in 1..it.size { it[i] is :standard(_) }
 
-pub type Mode = running | stopped
+pub type Mode =
+  | running
+  | parking  // It takes no new ore, and stops once its work is settled.
+  | stopped
 
 pub type Instrument {
   pub readonly last_job: JobNumber = 0,
@@ -78,14 +81,15 @@ pub fn Instrument.start_job(
 ) -> Work? {
   require @mode is not :stopped, not @is_busy, @last_job < 1 << 56
 
+  spec is_ore_offered = is_ore_waiting and old @mode is :running
   claim (result is some(:ore))
-    == (is_ore_waiting
+    == (is_ore_offered
       and old @is_trusted
       and old @due.is_empty()
       and old @held.size < stretch_size)
 
   // Neither waiting ore nor a held reading is left stranded, and no control is wasted.
-  claim (result is none) == (not is_ore_waiting and old @held.is_empty() and old @due.is_empty())
+  claim (result is none) == (not is_ore_offered and old @held.is_empty() and old @due.is_empty())
 
   // A round begins with all of its controls, and none is skipped.
   claim if result is some(:control(control)) {
@@ -102,8 +106,9 @@ pub fn Instrument.start_job(
   }
 
   if @due.is_empty() {
-    if not is_ore_waiting and @held.is_empty() { return none }
-    can_take_ore = is_ore_waiting and @is_trusted and @held.size < stretch_size
+    wants_ore = is_ore_waiting and @mode is :running
+    if not wants_ore and @held.is_empty() { return none }
+    can_take_ore = wants_ore and @is_trusted and @held.size < stretch_size
     if not can_take_ore { @due = [:blank] }
   }
 
@@ -183,6 +188,12 @@ pub fn Instrument.strike(edit self, spoiled: Name?) {
 fn Instrument.clear_strikes(edit self) {
   @strikes = 0
   @struck_by.clear()
+}
+
+pub fn Instrument.park(edit self) {
+  require @mode is :running
+
+  @mode = :parking
 }
 
 pub fn Instrument.stop(edit self) {

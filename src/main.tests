@@ -152,7 +152,7 @@ test "each kind of client has its own commands" {
     expect send("lab", "NEXT") == "ERR forbidden"
     for request in [
       "SUBMIT S-1 10 1", "SAMPLE S-1", "BENCH", "RESULTS 0", "FOLLOW 0", "FLAGGED", "HISTORY S-1 0",
-      "JOBS icp 0", "INSTRUMENTS", "SERVICE icp 0", "STOP xrf", "RESUME icp",
+      "JOBS icp 0", "INSTRUMENTS", "SERVICE icp 0", "STOP xrf", "PARK xrf", "RESUME icp",
     ] {
       expect send("icp", request) == "ERR forbidden"
     }
@@ -997,6 +997,8 @@ test "an order or a SERVICE needs a known instrument, and no other words" {
     for (request, rejection) in [
       ("STOP nobody", "missing"),
       ("STOP lab", "missing"),
+      ("PARK nobody", "missing"),
+      ("PARK", "bad"),
       ("RESUME nobody", "missing"),
       ("RESUME icp", "running"),
       ("RESUME icp now", "bad"),
@@ -1254,5 +1256,105 @@ test "whatever fails, the last strike and its stop are saved together, once" {
     expect send("icp", "READING 4 0.2") == "OK failed blank"
     expect standing("icp") == "stopped 1"
     expect list_events("icp") == ["icp 1 strikes 4"]
+  })
+}
+
+test "a parking instrument settles its ore, takes no more, and stops with the release" {
+  with_server(() => {
+    reach_second_sample()
+    submit("C", 30)
+    for _ in 0..2 { expect send("lab", "PARK icp") == "OK parking" }
+    expect send("lab", "RESUME icp") == "ERR running"
+
+    cut_power_and_restart()
+    expect standing("icp") == "parking 0"
+    expect send("icp", "READING 4 0.5") == "OK provisional"
+    pass_round("icp")
+    expect standing("icp") == "stopped 0"
+    expect stages() == "OK released 20.000, OK released 0.000"
+    expect send("lab", "SAMPLE C") == "OK waiting 30.000"
+    expect send("lab", "PARK icp") == "OK stopped"
+
+    expect send("lab", "RESUME icp") == "OK running"
+    reach_ore("icp", job: 9)
+    expect send("lab", "BENCH") == "OK 1\nicp 9 ore C"
+    expect list_events("icp") == ["icp 1 park 6", "icp 2 resume 6"]
+  })
+}
+
+test "PARK stops an instrument at the first moment that it has no open job or provisional ore" {
+  (steps, steps_at_stop) = each((0, 0), (1, 2), (2, 2), (3, 4), (4, 4), (5, 10), (8, 10), (10, 10))
+  with_server(() => {
+    submit("A", 30)
+    for request in steps_of_a_stretch[..steps] { expect send("icp", request).starts_with("OK") }
+    expect send("lab", "PARK icp")
+      == if steps == steps_at_stop { "OK stopped" } else { "OK parking" }
+    for request in steps_of_a_stretch[steps..steps_at_stop] {
+      expect standing("icp") == "parking 0"
+      expect send("icp", request).starts_with("OK")
+    }
+
+    expect list_events("icp") == ["icp 1 park {steps_at_stop / 2}"]
+    expect send("icp", "NEXT") == "OK stopped"
+  })
+}
+
+test "a failure or a timeout ends parking, and is put down to strikes if it's the last allowed" {
+  (limit, event) = each((1, "strikes"), (2, "park"))
+  answers = each(true, false)
+  with_server(() => {
+    write_plan_with("timeout_minutes", "1, \"max_strikes\": {limit}")
+    cut_power_and_restart()
+    submit("A", 30)
+    pass_round("xrf")
+    reach_ore("icp", job: 3)
+    expect send("lab", "PARK icp") == "OK parking"
+    if answers {
+      expect send("icp", "READING 3 0.62") == "OK provisional"
+      fail_blank()
+    } else {
+      wait(70s)
+    }
+
+    expect send("lab", "INSTRUMENTS") == "OK 2\nicp stopped 1\nxrf running 0"
+    expect list_events("icp") == ["icp 1 {event} {if answers { 4 } else { 3 }}"]
+    expect send("lab", "SAMPLE A") == "OK waiting 20.000"
+  })
+}
+
+test "STOP doesn't wait for a parking instrument" {
+  with_server(() => {
+    reach_second_sample()
+    expect send("lab", "PARK icp") == "OK parking"
+    expect send("lab", "STOP icp") == "OK stopped"
+    expect list_events("icp") == ["icp 1 stop 4"]
+    expect stages() == "OK waiting 20.000, OK flagged 0.000"
+  })
+}
+
+test "PARK gives a silent instrument no more time" {
+  setback = each(0s, 24h)
+  with_server(() => {
+    reach_second_sample()
+    move_clock(-setback)
+    wait(29m)
+    expect send("lab", "PARK icp") == "OK parking"
+    wait(70s)
+    expect standing("icp") == "stopped 1"
+  })
+}
+
+test "a PARK that races NEXT either waits for that ore or keeps it in the queue" {
+  with_server(() => {
+    submit("A", 30)
+    pass_round("icp")
+    replies =
+      simulate(only: [], () => tasks.all(() => send("icp", "NEXT"), () => send("lab", "PARK icp")))
+    if replies.0 == "OK job 3" {
+      expect replies.1 == "OK parking"
+    } else {
+      expect replies == ("OK stopped", "OK stopped")
+      expect send("lab", "SAMPLE A") == "OK waiting 30.000"
+    }
   })
 }

@@ -14,7 +14,7 @@ pub type LabRequest =
   | follow(after: Size)
   | order(instrument: Name, order: Order)
 
-pub type Order = stop | resume
+pub type Order = stop | park | resume
 
 pub type Query =
   | sample(name: Name)
@@ -58,6 +58,7 @@ pub fn parse(line: [u8]) -> Request {
     ["INSTRUMENTS"] => :lab(:query(:instruments))
     ["SERVICE", name, after] => :lab(:query(:service(parse_name(name), parse_number(after))))
     ["STOP", name] => :lab(:order(parse_name(name), :stop))
+    ["PARK", name] => :lab(:order(parse_name(name), :park))
     ["RESUME", name] => :lab(:order(parse_name(name), :resume))
     ["NEXT"] => :instrument(:next)
     ["READING", job, reading] => :instrument(:answer(parse_number(job), parse_reading(reading)))
@@ -70,7 +71,7 @@ pub fn parse(line: [u8]) -> Request {
 
 fn is_command(word: Str) -> Bool {
   word is "SUBMIT" | "SAMPLE" | "BENCH" | "RESULTS" | "FOLLOW" | "FLAGGED" | "HISTORY" | "JOBS"
-    | "INSTRUMENTS" | "SERVICE" | "STOP" | "RESUME" | "NEXT" | "READING" | "FAULT" | "ACK"
+    | "INSTRUMENTS" | "SERVICE" | "STOP" | "PARK" | "RESUME" | "NEXT" | "READING" | "FAULT" | "ACK"
 }
 
 fn parse_name(word: Str) -> Name { Name.of(word) else fail Rejection.bad }

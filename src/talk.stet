@@ -98,6 +98,7 @@ fn give_order(plan: Plan, tokens: Tokens, name: Name, order: Order) -> Text {
     state.check_known(name, tokens.instrument_names)
     match order {
       :stop => commands.stop(edit state, plan, name, tx.now)
+      :park => commands.park(edit state, plan, name, tx.now)
       :resume => commands.resume(edit state, plan, name, tx.now)
     }
 

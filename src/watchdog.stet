@@ -5,20 +5,24 @@
 import tasks
 import server/rules
 import ./commands
-import ./instruments { Instrument }
+import ./instruments { Instrument, JobNumber }
 import ./plan { Plan }
 import ./state { database }
 import ./units { Name }
 
-// Every new job or answer changes an Instrument, so one that's the same has been silent.
-data Silence { instrument: Instrument, since: MonotonicTime }
+// Every new job or answer changes this, so an instrument that keeps it has been silent. It leaves
+// out what the lab can change, since PARK mustn't give a dead instrument more time.
+data Progress { last_job: JobNumber, is_busy: Bool }
+
+data Silence { progress: Progress, since: MonotonicTime }
 
 pub fn run(plan: Plan) {
   var silences = Map<Name, Silence>()
   while tasks.sleep(5s) is :woke {
     for (name, instrument) in database.state().instruments.all().to_list() {
-      if silences.get(name)?.instrument != instrument {
-        silences[name] = Silence { instrument, since: Clock.monotonic() }
+      progress = Progress { last_job: instrument.last_job, is_busy: instrument.is_busy }
+      if silences.get(name)?.progress != progress {
+        silences[name] = Silence { progress, since: Clock.monotonic() }
       }
 
       has_timed_out = Clock.monotonic() - silences[name].since >= plan.timeout()
