@@ -261,12 +261,13 @@ pub fn park(edit state: State, plan: Plan, name: Name, now: Moment) {
   stop_if_parked(edit state, name, now)
 }
 
-pub fn resume(edit state: State, plan: Plan, name: Name, now: Moment) {
+pub fn resume(edit state: State, plan: Plan, name: Name, is_recalibrated: Bool, now: Moment) {
   expire_if_overdue(edit state, plan, name, now)
   var instrument = state.instrument(name)
   if instrument.mode is not :stopped { fail Rejection.running }
-  instrument.resume()
-  save_with_event(edit state, name, instrument, :resume, now)
+  instrument.resume(is_recalibrated)
+  kind: EventKind = if is_recalibrated { :recalibrated } else { :resume }
+  save_with_event(edit state, name, instrument, kind, now)
 }
 
 // Whatever earns a strike has left the instrument with no work, so it can stop at once.

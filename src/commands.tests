@@ -152,8 +152,11 @@ fn Model.verdict(self, job: ModelJob) -> Text {
 
   if [1, -1].any(side => job.is_out(side, @plan.sudden)) { return "failed sudden" }
 
-  chart = @jobs.filter(it => {
-    it.instrument == job.instrument and it.material == job.material and it.reading is not none
+  recalibration =
+    @events.last_where(it => it.instrument == job.instrument and it.kind == "recalibrated")
+  counted = @jobs_of(job.instrument)
+  chart = counted[(recalibration?.last_job else 0)..].filter(it => {
+    it.material == job.material and it.reading is not none
   })
 
   for (count, limit) in @plan.drift {
@@ -204,10 +207,10 @@ fn Model.finish_parking(edit self, name: Name, minute: Int) {
   if @mode(name) == "parking" and not @has_work(name) { @stop(name, "park", minute) }
 }
 
-fn Model.resume(edit self, name: Name, minute: Int) {
+fn Model.resume(edit self, name: Name, kind: Str, minute: Int) {
   @modes[name] = "running"
   @strikes[name] = []
-  @note(name, "resume", minute)
+  @note(name, kind, minute)
 }
 
 fn Model.note(edit self, name: Name, kind: Str, minute: Int) {
@@ -361,10 +364,11 @@ fn give_order(edit rng: Rng, edit state: State, edit model: Model, name: Name, m
     park(edit state, plan, name, now)
     model.park(name)
   } else if is_stopped {
-    resume(edit state, plan, name, now)
-    model.resume(name, minute)
+    kind = pick(edit rng, ["resume", "recalibrated"])
+    resume(edit state, plan, name, kind == "recalibrated", now)
+    model.resume(name, kind, minute)
   } else {
-    expect resume(edit state, plan, name, now) fails Rejection.running
+    expect resume(edit state, plan, name, rng.below(2) == 0, now) fails Rejection.running
   }
 }
 
@@ -452,6 +456,7 @@ test "the model's runs reach every status, stage and event" {
     "park event",
     "passed",
     "provisional",
+    "recalibrated event",
     "released",
     "released sample",
     "resume event",

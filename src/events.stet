@@ -6,7 +6,7 @@ import ./units { Name }
 // Each instrument's events are numbered from 1.
 pub type EventKey = (Name, Size)
 
-pub type EventKind = strikes | stop | park | resume
+pub type EventKind = strikes | stop | park | resume | recalibrated
 
 // It happened after `last_job` had closed, and before the next job was handed out.
 pub data Event { kind: EventKind, last_job: JobNumber, time: Moment }

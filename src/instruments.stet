@@ -30,6 +30,7 @@ pub type Instrument {
   pub readonly last_event: Size = 0,  // There's one for each stop, and one for each resumption.
   pub readonly strikes: Size = 0,  // Since it last released a result or was resumed.
   pub readonly struck_by: List<Name> = [],  // The samples whose spoiled jobs gave some of those.
+  pub readonly recalibrated_after: JobNumber = 0,  // Only later jobs count toward drift.
 }
   // Ore is only ever measured or held after a round that passed.
   claim if not @is_trusted { @held.is_empty() and not (@is_busy and @due.is_empty()) }
@@ -205,10 +206,11 @@ pub fn Instrument.stop(edit self) {
   @last_event += 1
 }
 
-pub fn Instrument.resume(edit self) {
+pub fn Instrument.resume(edit self, is_recalibrated: Bool) {
   require @mode is :stopped, @last_event < 1 << 56
 
   @mode = :running
   @last_event += 1
   @clear_strikes()
+  if is_recalibrated { @recalibrated_after = @last_job }
 }

@@ -151,8 +151,20 @@ test "each kind of client has its own commands" {
   with_server(() => {
     expect send("lab", "NEXT") == "ERR forbidden"
     for request in [
-      "SUBMIT S-1 10 1", "SAMPLE S-1", "BENCH", "RESULTS 0", "FOLLOW 0", "FLAGGED", "HISTORY S-1 0",
-      "JOBS icp 0", "INSTRUMENTS", "SERVICE icp 0", "STOP xrf", "PARK xrf", "RESUME icp",
+      "SUBMIT S-1 10 1",
+      "SAMPLE S-1",
+      "BENCH",
+      "RESULTS 0",
+      "FOLLOW 0",
+      "FLAGGED",
+      "HISTORY S-1 0",
+      "JOBS icp 0",
+      "INSTRUMENTS",
+      "SERVICE icp 0",
+      "STOP xrf",
+      "PARK xrf",
+      "RESUME icp",
+      "RESUME icp recalibrated",
     ] {
       expect send("icp", request) == "ERR forbidden"
     }
@@ -1001,7 +1013,9 @@ test "an order or a SERVICE needs a known instrument, and no other words" {
       ("PARK", "bad"),
       ("RESUME nobody", "missing"),
       ("RESUME icp", "running"),
+      ("RESUME icp recalibrated", "running"),
       ("RESUME icp now", "bad"),
+      ("RESUME icp recalibrated now", "bad"),
       ("STOP", "bad"),
       ("STOP icp xrf", "bad"),
       ("STOP a/b", "bad"),
@@ -1356,5 +1370,42 @@ test "a PARK that races NEXT either waits for that ore or keeps it in the queue"
       expect replies == ("OK stopped", "OK stopped")
       expect send("lab", "SAMPLE A") == "OK waiting 30.000"
     }
+  })
+}
+
+// Has icp pass a blank and read the standard 2.5 deviations high, and returns the verdict.
+fn read_high() -> Text {
+  expect measure("icp", "0") == "passed"
+  measure("icp", "1.025")
+}
+
+test "a plain RESUME keeps an instrument's drift" {
+  with_server(() => {
+    submit("A", 30)
+    expect read_high() == "passed"
+    expect send("lab", "PARK icp") == "OK stopped"
+    expect send("lab", "RESUME icp") == "OK running"
+    expect read_high() == "failed drift"
+  })
+}
+
+test "after a recalibration, only later readings count toward drift, though JOBS shows them all" {
+  is_resumed_again = each(false, true)
+  with_server(() => {
+    submit("A", 30)
+    expect read_high() == "passed"
+    expect send("lab", "PARK icp") == "OK stopped"
+    expect send("lab", "RESUME icp recalibrated") == "OK running"
+    expect list_events("icp") == ["icp 1 park 2", "icp 2 recalibrated 2"]
+    if is_resumed_again {
+      expect send("lab", "STOP icp") == "OK stopped"
+      expect send("lab", "RESUME icp") == "OK running"
+    }
+
+    cut_power_and_restart()
+    expect read_high() == "passed"
+    expect list_jobs("JOBS icp 1")[0] == "icp 2 standard mid 1.0250 passed"
+    expect measure("icp", "0.62") == "provisional"
+    expect read_high() == "failed drift"
   })
 }

@@ -14,7 +14,7 @@ pub type LabRequest =
   | follow(after: Size)
   | order(instrument: Name, order: Order)
 
-pub type Order = stop | park | resume
+pub type Order = stop | park | resume(is_recalibrated: Bool)
 
 pub type Query =
   | sample(name: Name)
@@ -59,7 +59,8 @@ pub fn parse(line: [u8]) -> Request {
     ["SERVICE", name, after] => :lab(:query(:service(parse_name(name), parse_number(after))))
     ["STOP", name] => :lab(:order(parse_name(name), :stop))
     ["PARK", name] => :lab(:order(parse_name(name), :park))
-    ["RESUME", name] => :lab(:order(parse_name(name), :resume))
+    ["RESUME", name] => :lab(:order(parse_name(name), :resume(false)))
+    ["RESUME", name, "recalibrated"] => :lab(:order(parse_name(name), :resume(true)))
     ["NEXT"] => :instrument(:next)
     ["READING", job, reading] => :instrument(:answer(parse_number(job), parse_reading(reading)))
     ["FAULT", job] | ["READING", job, _, _, ..] => :instrument(:answer(parse_number(job), none))

@@ -158,8 +158,11 @@ pub fn State.known_job(self, key: JobKey) -> Job {
 }
 
 // Returns an instrument's latest readings of a standard, newest first, including those that failed.
+// It leaves out any from before the instrument was last recalibrated.
 pub fn State.chart(self, instrument: Name, standard: Name, size: Int) -> List<Point> {
-  latest = @jobs.all_with_key(it => it.chart, (instrument, standard)).reversed().limit(size)
+  readings = @jobs.all_with_key(it => it.chart, (instrument, standard))
+  last_excluded: JobKey = (instrument, @instrument(instrument).recalibrated_after)
+  latest = readings.after(last_excluded).reversed().limit(size)
   latest.values().map(job => match (job.material, job.reading) {
     (:control(:standard(certified)), some(reading)) => Point { standard: certified, reading }
     else => panic("a chart has only readings of standards")

@@ -99,7 +99,7 @@ fn give_order(plan: Plan, tokens: Tokens, name: Name, order: Order) -> Text {
     match order {
       :stop => commands.stop(edit state, plan, name, tx.now)
       :park => commands.park(edit state, plan, name, tx.now)
-      :resume => commands.resume(edit state, plan, name, tx.now)
+      :resume(is_recalibrated) => commands.resume(edit state, plan, name, is_recalibrated, tx.now)
     }
 
     state.instrument(name).mode
