@@ -1,6 +1,7 @@
 // Checks a change against the log of jobs, as an auditor would. It doesn't consult an Instrument,
 // so a mistake in that bookkeeping can't be repeated here.
 import ./controls { Standard }
+import ./instruments { JobNumber }
 import ./jobs { Job, JobKey, Status }
 import ./samples { Sample, Stage }
 import ./state { Assay, State }
@@ -52,7 +53,8 @@ pub fn is_whole_round(state: State, last: JobKey) -> Bool {
   false
 }
 
-// Whether a result is a reading that was taken of its sample, between two rounds that passed.
+// Whether a result is a reading that was taken of its sample, between two rounds that passed,
+// with no event between those.
 pub fn is_supported(state: State, assay: Assay) -> Bool {
   key: JobKey = (assay.instrument, assay.job)
   job = state.jobs.get(key) else return false
@@ -60,23 +62,38 @@ pub fn is_supported(state: State, assay: Assay) -> Bool {
     and sample == assay.sample
     and job.reading == assay.grade
     and job.status is :released
-    and follows_good_round(state, key)
-    and precedes_good_round(state, key)
+    and good_round_before(state, key) is some(opened)
+    and good_round_after(state, key) is some(closed)
+    and not has_event_between(state, key.0, opened, closed)
 }
 
-fn follows_good_round(state: State, key: JobKey) -> Bool {
+// This and the next return the last job of the round.
+fn good_round_before(state: State, key: JobKey) -> JobNumber? {
   for row in state.jobs.all().under(key.0).before(key).reversed() {
     status = row.value().status
-    if status is not :released { return status is :passed(true) }
+    if status is not :released {
+      return if status is :passed(true) { row.key().1 } else { none }
+    }
   }
 
-  false
+  none
 }
 
-fn precedes_good_round(state: State, key: JobKey) -> Bool {
+fn good_round_after(state: State, key: JobKey) -> JobNumber? {
   for row in state.jobs.all().under(key.0).after(key) {
     status = row.value().status
-    if status is not :released | :spoiled | :passed(false) { return status is :passed(true) }
+    if status is not :released | :spoiled | :passed(false) {
+      return if status is :passed(true) { row.key().1 } else { none }
+    }
+  }
+
+  none
+}
+
+fn has_event_between(state: State, name: Name, earlier: JobNumber, later: JobNumber) -> Bool {
+  for row in state.events.all().under(name).reversed() {
+    last_job = row.value().last_job
+    if last_job < later { return last_job >= earlier }
   }
 
   false

@@ -111,7 +111,10 @@ pub State is saved_state.Stored {
       before.results,
       (_, _, assay) => assay is not some(added) or audit.is_supported(after, added),
     )
-    tx.guard_rule("a result lies between two rounds that passed", are_supported)
+    tx.guard_rule(
+      "a result lies between two rounds that passed, with no event between",
+      are_supported,
+    )
 
     are_followed_up = after.jobs.all_changes(
       before.jobs,

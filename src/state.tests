@@ -54,6 +54,18 @@ test "another instrument's round doesn't count" {
   expect not can_publish(state)
 }
 
+test "a result can't have an event between its rounds, unless that's another instrument's" {
+  statuses: List<Status> = [:passed(false), :passed(true), :released, :passed(false), :passed(true)]
+  (last_job, instrument): (JobNumber, Name) = (each(0, 2, 3, 4, 5), each("icp", "xrf"))
+  var state = with_jobs(statuses)
+  for index, after_job in [0, last_job, 5] {
+    event = Event { kind: :stop, last_job: after_job, time: Moment.epoch() }
+    state.events.insert((instrument, index + 1), event)
+  }
+
+  expect can_publish(state, Assay { ..assay, job: 3 }) == (instrument == "xrf" or last_job is 0 | 5)
+}
+
 test "a result has to be what was read" {
   state = with_jobs([:passed(true), :released, :passed(true)])
   expect not can_publish(state, Assay { ..assay, grade: 2 })
