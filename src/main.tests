@@ -1138,6 +1138,15 @@ test "INSTRUMENTS lists each instrument once, in order of name" {
   })
 }
 
+test "INSTRUMENTS isn't cut off at 100" {
+  with_server(() => {
+    power_loss()
+    start(["INSTRUMENT_TOKENS=" + List.filled_by(101, n => "icp-{n}:token-{n}").join(",")])
+    log_in("lab-again", "lab")
+    expect send("lab-again", "INSTRUMENTS").lines().size == 1 + 101
+  })
+}
+
 // Restarts the server under a plan with this limit.
 fn set_max_strikes(limit: Int) {
   write_plan_with("max_strikes", "{limit}")

@@ -118,6 +118,37 @@ def spoil_everything():
     assert lab.list("INSTRUMENTS")[0] == ["icp-0", "running", "2"]
 
 
+def interrupt_full_stretches():
+    """Stops an instrument that holds 200 samples, parks it with 200, and pages through its events."""
+    instrument, lab = Client("icp-1"), Client("lab")
+
+    def measure(jobs):
+        for _ in range(jobs):
+            instrument.ask("NEXT")
+            [(_, job, kind, material)] = lab.list("BENCH")
+            instrument.ask(f"READING {job} {STANDARDS.get(material, 0)}")
+
+    assert lab.ask("PARK icp-1") == ["OK", "stopped"]
+    for number in range(201):
+        lab.ask(f"SUBMIT held-{number:03} 2 1")
+    for order, state in [("STOP", "stopped"), ("PARK", "parking")]:
+        lab.ask("RESUME icp-1 recalibrated")
+        measure(21 + 200)
+        assert lab.ask(f"{order} icp-1") == ["OK", state]
+        assert lab.list(f"RESULTS {SAMPLES}") == []
+
+    measure(21)
+    assert instrument.ask("NEXT") == ["OK", "stopped"]
+    assert [len(lab.list(f"RESULTS {SAMPLES + after}")) for after in (100, 200)] == [100, 0]
+    assert lab.ask("SAMPLE held-200") == ["OK", "waiting", "2.000"]
+
+    for _ in range(48):
+        lab.ask("RESUME icp-1")
+        lab.ask("STOP icp-1")
+    pages = [[int(line[1]) for line in lab.list(f"SERVICE icp-1 {after}")] for after in (0, 100)]
+    assert pages == [list(range(1, 101)), [101]]
+
+
 with open("plan.json", "w") as plan:
     json.dump({
         "standards": [{"name": name, "grade": grade, "sd": 0.01} for name, grade in STANDARDS.items()],
@@ -152,6 +183,7 @@ try:
     assert follow() == results
     assert len(lab.list("JOBS icp-0 0")) == 100
     spoil_everything()
+    interrupt_full_stretches()
 
     server.terminate()
     assert server.wait(10) == 0
