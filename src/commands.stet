@@ -2,7 +2,7 @@
 import ./audit
 import ./controls { Control, Failure, Point, could_be_ore, is_near_grade }
 import ./events { Event, EventKind }
-import ./instruments { Instrument, JobNumber }
+import ./instruments { Instrument, JobNumber, Strike }
 import ./jobs { Job, JobKey, Material, Status }
 import ./ledger { is_balanced }
 import ./plan { Plan }
@@ -10,6 +10,7 @@ import ./promises { keeps_promises }
 import ./rejection { Rejection }
 import ./rounds { has_nothing_pending, instrument_of, is_orderly, status_at }
 import ./samples { Sample }
+import ./service { adds_event, adds_no_event, keeps_standing, keeps_work, stops_if_due }
 import ./spoils { is_flagged_early, spares_all, spoiled_count }
 import ./state { Assay, State }
 import ./units { Mass, Name, Portion, Reading }
@@ -170,6 +171,29 @@ pub fn record(
     rounds.releases_all(old state, state, key.0)
   }
 
+  // An answer that's sent again counts once.
+  claim if is_in_time and (old state).jobs.row(key)?.status is not some(:open) {
+    identical(state, old state)
+  }
+
+  // A failed control is a strike, and so is ore that's spoiled with no excuse. A release clears
+  // them.
+  spec was = instrument_of(old state, key.0)
+  claim if is_in_time
+      and succeeds
+      and (old state).jobs.row(key) is some(asked)
+      and asked.status is :open {
+    is_strike = result is :failed(_)
+      or (result is :spoiled
+        and was.held.is_empty()
+        and asked.material is :ore(sample, _)
+        and not was.struck_by.has(sample))
+    has_released = result is :passed(true) and not was.held.is_empty()
+    instrument_of(state, key.0).strikes
+        == (if has_released { 0 } else if is_strike { was.strikes + 1 } else { was.strikes })
+      and stops_if_due(old state, state, key.0, is_strike, plan.max_strikes, now)
+  }
+
   name = key.0
   expire_if_overdue(edit state, plan, name, now)
   spec before = state
@@ -207,12 +231,7 @@ pub fn record(
   prove if is_orderly(old state) { identical(before, old state) }
   proof if is_orderly(before) { rounds.answer_keeps_order(before, state, name, status) }
 
-  if status is :failed(_) { strike(edit state, plan, name, none, now) }
-  if status is :spoiled and job.material is :ore(sample, _) and instrument.is_to_blame(sample) {
-    strike(edit state, plan, name, sample, now)
-  }
-
-  stop_if_parked(edit state, name, now)
+  take_stock(edit state, plan, name, strike_for(instrument, job.material, status), now)
   status
 }
 
@@ -231,20 +250,43 @@ pub fn expire_if_overdue(edit state: State, plan: Plan, name: Name, now: Moment)
   claim only_takes_back(old state, state)
   claim spares_all(old state, state)
 
+  claim if instrument_of(old state, name).is_overdue(now) {
+    times_out(old state, state, plan, name, now)
+  } else {
+    identical(state, old state)
+  }
+
   proof rounds.pending_jobs_are_known(state, name)
   if state.instrument(name).is_overdue(now) { time_out(edit state, plan, name, now) }
 }
 
-// The caller has found that the instrument's time is up. One that was idle gets no strike.
+// The caller has found that the instrument's time is up.
 pub fn time_out(edit state: State, plan: Plan, name: Name, now: Moment) {
-  had_work = state.instrument(name).has_work()
+  claim keeps_records(old state, state)
+  claim keeps_promises(old state, state)
+  claim takes_back_work(old state, state, name) and times_out(old state, state, plan, name, now)
+
+  strike: Strike? = if state.instrument(name).has_work() { :timeout } else { none }
   take_back_work(edit state, name)
-  if had_work { strike(edit state, plan, name, none, now) }
-  stop_if_parked(edit state, name, now)
+  take_stock(edit state, plan, name, strike, now)
 }
 
 // Stops an instrument that's suspect, and takes back its work as a timeout would.
 pub fn stop(edit state: State, plan: Plan, name: Name, now: Moment) {
+  claim keeps_records(old state, state)
+  claim keeps_promises(old state, state)
+  claim instrument_of(state, name).mode is :stopped
+  claim only_takes_back(old state, state) and spares_all(old state, state)
+
+  // It gives no strike, though a timeout that was due first may.
+  spec was = instrument_of(old state, name)
+  claim if was.mode is :stopped {
+    identical(state, old state)
+  } else if not was.is_overdue(now) {
+    adds_event(old state, state, name, :stop, now)
+      and instrument_of(state, name).strikes == was.strikes
+  }
+
   expire_if_overdue(edit state, plan, name, now)
   if state.instrument(name).mode is :stopped { return }
   take_back_work(edit state, name)
@@ -253,60 +295,118 @@ pub fn stop(edit state: State, plan: Plan, name: Name, now: Moment) {
 
 // Stops an instrument as soon as that wastes nothing.
 pub fn park(edit state: State, plan: Plan, name: Name, now: Moment) {
+  claim keeps_records(old state, state)
+  claim keeps_promises(old state, state)
+
+  spec was = instrument_of(old state, name)
+  claim if not was.is_overdue(now) {
+    keeps_work(old state, state, name)
+      and if was.mode is not :running {
+        identical(state, old state)
+      } else if was.is_busy or not was.held.is_empty() {
+        adds_no_event(old state, state, name) and instrument_of(state, name).mode is :parking
+      } else {
+        adds_event(old state, state, name, :park, now)
+      }
+  }
+
   expire_if_overdue(edit state, plan, name, now)
   var instrument = state.instrument(name)
   if instrument.mode is not :running { return }
   instrument.park()
-  state.instruments.put(name, instrument)
-  stop_if_parked(edit state, name, now)
+  save_standing(edit state, name, instrument)
+  take_stock(edit state, plan, name, none, now)
 }
 
 pub fn resume(edit state: State, plan: Plan, name: Name, is_recalibrated: Bool, now: Moment) {
+  claim keeps_records(old state, state)
+  claim keeps_promises(old state, state)
+
+  spec was = instrument_of(old state, name)
+  claim if not was.is_overdue(now) { succeeds == (was.mode is :stopped) }
+  claim if was.mode is :stopped {
+    it = instrument_of(state, name)
+    adds_event(old state, state, name, if is_recalibrated { :recalibrated } else { :resume }, now)
+      and it.strikes == 0
+      and not it.is_trusted
+      and it.due.is_empty()
+      and it.recalibrated_after
+        == if is_recalibrated { was.last_job } else { was.recalibrated_after }
+  }
+
   expire_if_overdue(edit state, plan, name, now)
   var instrument = state.instrument(name)
   if instrument.mode is not :stopped { fail Rejection.running }
   instrument.resume(is_recalibrated)
-  kind: EventKind = if is_recalibrated { :recalibrated } else { :resume }
-  save_with_event(edit state, name, instrument, kind, now)
+  save_standing(edit state, name, instrument)
+  log_event(edit state, name, if is_recalibrated { :recalibrated } else { :resume }, now)
 }
 
-// Whatever earns a strike has left the instrument with no work, so it can stop at once.
-fn strike(edit state: State, plan: Plan, name: Name, spoiled: Name?, now: Moment) {
+// Returns the strike that an answer has earned, if any.
+fn strike_for(instrument: Instrument, material: Material, status: Status) -> Strike? {
+  match (status, material) {
+    (:failed(_), _) => :failed_control
+    (:spoiled, :ore(sample, _)) if instrument.is_to_blame(sample) => :spoiled(sample)
+    else => none
+  }
+}
+
+// Counts any strike, and stops the instrument if that's its last or it has finished parking.
+// Whatever earns a strike has left it with no work, so it can stop at once.
+fn take_stock(edit state: State, plan: Plan, name: Name, strike: Strike?, now: Moment) {
+  claim keeps_work(old state, state, name)
+  claim stops_if_due(old state, state, name, strike is not none, plan.max_strikes, now)
+  claim counts_strike(old state, state, name, strike is not none)
+
   var instrument = state.instrument(name)
-  instrument.strike(spoiled)
-  is_out = instrument.strikes >= plan.max_strikes
-  state.instruments.put(name, instrument)
-  if is_out { mark_stopped(edit state, name, :strikes, now) }
-}
+  if strike is some(earned) {
+    instrument.count_strike(earned)
+    save_standing(edit state, name, instrument)
+  }
 
-// This comes after any strike, so that a stop for both reasons is put down to the strikes.
-fn stop_if_parked(edit state: State, name: Name, now: Moment) {
-  instrument = state.instrument(name)
-  if instrument.mode is :parking and not instrument.has_work() {
+  if strike is not none and instrument.strikes >= plan.max_strikes {
+    mark_stopped(edit state, name, :strikes, now)
+  } else if instrument.mode is :parking and not instrument.has_work() {
     mark_stopped(edit state, name, :park, now)
   }
 }
 
 fn mark_stopped(edit state: State, name: Name, cause: EventKind, now: Moment) {
+  proved require cause is :strikes | :stop | :park
+  claim keeps_work(old state, state, name) and adds_event(old state, state, name, cause, now)
+  claim counts_strike(old state, state, name, false)
+
   var instrument = state.instrument(name)
   instrument.stop()
-  save_with_event(edit state, name, instrument, cause, now)
+  save_standing(edit state, name, instrument)
+  log_event(edit state, name, cause, now)
 }
 
-fn save_with_event(
-  edit state: State,
-  name: Name,
-  take instrument: Instrument,
-  kind: EventKind,
-  now: Moment,
-) {
+// Saves a change to an instrument that touches none of its jobs.
+fn save_standing(edit state: State, name: Name, instrument: Instrument) {
+  proved require rounds.has_same_work(instrument_of(state, name), instrument)
+  claim keeps_work(old state, state, name) and identical(state.events, old state.events)
+  claim identical(instrument_of(state, name), instrument)
+
+  state.instruments.put(name, instrument)
+  proof rounds.standing_doesnt_matter(old state, state, name)
+}
+
+fn log_event(edit state: State, name: Name, kind: EventKind, now: Moment) {
+  claim keeps_work(old state, state, name)
+
+  instrument = state.instrument(name)
   event = Event { kind, last_job: instrument.last_job, time: now }
   state.events.insert((name, instrument.last_event), event)
-  state.instruments.put(name, instrument)
+  proof rounds.samples_dont_matter(old state, state)
 }
 
 // Expires an instrument's open job, and doubts its provisional ore.
 fn take_back_work(edit state: State, name: Name) {
+  claim keeps_records(old state, state)
+  claim keeps_promises(old state, state)
+  claim takes_back_work(old state, state, name) and keeps_standing(old state, state, name)
+
   var instrument = state.instrument(name)
   if instrument.is_busy { expire_job(edit state, (name, instrument.last_job)) }
   doubt_stretch(edit state, name, instrument.distrust())
@@ -472,6 +572,29 @@ spec fn only_takes_back(before: State, after: State) -> Bool {
   }
 }
 
+spec fn takes_back_work(before: State, after: State, name: Name) -> Bool {
+  it = instrument_of(after, name)
+  only_takes_back(before, after)
+    and spares_all(before, after)
+    and not it.is_trusted
+    and not it.is_busy
+    and it.last_job == instrument_of(before, name).last_job
+    and if is_orderly(before) { has_nothing_pending(after, name) }
+}
+
+// A timeout is a strike if the instrument had an open job or provisional ore.
+spec fn times_out(before: State, after: State, plan: Plan, name: Name, now: Moment) -> Bool {
+  was = instrument_of(before, name)
+  is_strike = was.is_busy or not was.held.is_empty()
+  counts_strike(before, after, name, is_strike)
+    and stops_if_due(before, after, name, is_strike, plan.max_strikes, now)
+}
+
+spec fn counts_strike(before: State, after: State, name: Name, is_strike: Bool) -> Bool {
+  (was, it) = (instrument_of(before, name), instrument_of(after, name))
+  it.strikes == was.strikes + (if is_strike { 1 } else { 0 })
+}
+
 // What State.rules needs of each step that hands out no job.
 spec fn keeps_records(before: State, after: State) -> Bool {
   (every name: Name {
@@ -490,7 +613,7 @@ spec fn keeps_records(before: State, after: State) -> Bool {
     }
 }
 
-// This job now has this reading and status, and no other job or instrument has changed.
+// This job now has this reading and status, and no other job, instrument or event has changed.
 spec fn closes(
   before: State,
   after: State,
@@ -499,19 +622,22 @@ spec fn closes(
   status: Status,
 ) -> Bool {
   identical(after.instruments, before.instruments)
+    and identical(after.events, before.events)
     and after.jobs.differs_only_at(before.jobs, key)
     and after.jobs.row(key) is some(job)
     and job.status == status
     and job.reading == reading
 }
 
-// These jobs now have this status, and no other job or instrument has changed.
+// These jobs now have this status, and no other job, instrument or event has changed.
 spec fn settles(before: State, after: State, name: Name, held: [JobNumber], fate: Status) -> Bool {
-  identical(after.instruments, before.instruments) and every key: JobKey {
-    if key.0 == name and held.has(key.1) {
-      after.jobs.row(key)?.status == fate
-    } else {
-      after.jobs.row(key) == before.jobs.row(key)
+  identical(after.instruments, before.instruments)
+    and identical(after.events, before.events)
+    and every key: JobKey {
+      if key.0 == name and held.has(key.1) {
+        after.jobs.row(key)?.status == fate
+      } else {
+        after.jobs.row(key) == before.jobs.row(key)
+      }
     }
-  }
 }

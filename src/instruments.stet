@@ -19,6 +19,8 @@ pub type Mode =
   | parking  // It takes no new ore, and stops once its work is settled.
   | stopped
 
+pub type Strike = failed_control | timeout | spoiled(sample: Name)
+
 pub type Instrument {
   pub readonly last_job: JobNumber = 0,
   pub readonly is_busy: Bool = false,  // The last job is still open.
@@ -179,11 +181,11 @@ pub fn Instrument.is_to_blame(self, sample: Name) -> Bool {
   @held.is_empty() and not @struck_by.has(sample)
 }
 
-pub fn Instrument.strike(edit self, spoiled: Name?) {
+pub fn Instrument.count_strike(edit self, strike: Strike) {
   require @strikes < 1 << 56
 
   @strikes += 1
-  if spoiled is some(sample) { @struck_by.push(sample) }
+  if strike is :spoiled(sample) { @struck_by.push(sample) }
 }
 
 fn Instrument.clear_strikes(edit self) {

@@ -339,6 +339,28 @@ pub proof fn samples_dont_matter(before: State, after: State) {
   }
 }
 
+// The two differ only in their service, except that one with no work may have forgotten its round.
+pub spec fn has_same_work(was: Instrument, it: Instrument) -> Bool {
+  it.last_job == was.last_job
+    and it.is_busy == was.is_busy
+    and it.held == was.held
+    and it.deadline == was.deadline
+    and ((it.is_trusted == was.is_trusted and it.due == was.due)
+      or (not it.is_trusted and it.due.is_empty()))
+}
+
+pub proof fn standing_doesnt_matter(before: State, after: State, name: Name) {
+  require identical(after.jobs, before.jobs)
+  require after.instruments.differs_only_at(before.instruments, name)
+  require has_same_work(instrument_of(before, name), instrument_of(after, name))
+  claim if is_orderly(before) { is_orderly(after) }
+
+  if is_orderly(before) {
+    unfold is_orderly(before)
+    step_keeps_order(before, after, name)
+  }
+}
+
 pub proof fn released_is_between_rounds(state: State, name: Name, number: Int) {
   require is_orderly(state), status_at(state, name, number) is some(:released)
   claim is_between_good_rounds(state, name, number)
