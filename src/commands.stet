@@ -30,6 +30,7 @@ pub fn submit(edit state: State, name: Name, mass: Mass, portion: Portion) {
   if state.samples.has(name) { fail Rejection.exists }
   state.samples.insert(name, Sample(state.samples.size() + 1, mass, portion))
   proof rounds.samples_dont_matter(old state, state)
+  proof service.step_keeps_breaks(old state, state, name)
 }
 
 pub type Assignment = job(JobNumber) | idle | stopped
@@ -67,6 +68,15 @@ pub fn next_job(edit state: State, plan: Plan, name: Name, now: Moment) -> Assig
     }
   }
 
+  // Only a running instrument gets ore, and only a stopped one is told that it's stopped.
+  claim every key: JobKey {
+    if (old state).jobs.row(key) is none and state.jobs.row(key)?.material is some(:ore(_, _)) {
+      earlier.mode is :running
+    }
+  }
+
+  claim succeeds and (result is :stopped) == (instrument_of(state, name).mode is :stopped)
+
   // An instrument is never told to idle while it has ore that waits for a round.
   claim succeeds
     and if is_orderly(old state) and result is not :job(_) { has_nothing_pending(state, name) }
@@ -98,6 +108,7 @@ pub fn next_job(edit state: State, plan: Plan, name: Name, now: Moment) -> Assig
   prove if work is :ore { identical(before, old state) }
   prove if is_balanced(before) { is_balanced(state) }
   proof if is_orderly(before) { rounds.opening_keeps_order(before, state, name) }
+  proof service.step_keeps_breaks(before, state, name)
   :job(number)
 }
 
@@ -230,6 +241,7 @@ pub fn record(
   // An instrument that has just timed out has no open job, so this one hasn't.
   prove if is_orderly(old state) { identical(before, old state) }
   proof if is_orderly(before) { rounds.answer_keeps_order(before, state, name, status) }
+  proof service.step_keeps_breaks(before, state, name)
 
   take_stock(edit state, plan, name, strike_for(instrument, job.material, status), now)
   status
@@ -251,7 +263,7 @@ pub fn expire_if_overdue(edit state: State, plan: Plan, name: Name, now: Moment)
   claim spares_all(old state, state)
 
   claim if instrument_of(old state, name).is_overdue(now) {
-    times_out(old state, state, plan, name, now)
+    takes_back_work(old state, state, name) and times_out(old state, state, plan, name, now)
   } else {
     identical(state, old state)
   }
@@ -390,15 +402,25 @@ fn save_standing(edit state: State, name: Name, instrument: Instrument) {
 
   state.instruments.put(name, instrument)
   proof rounds.standing_doesnt_matter(old state, state, name)
+  proof service.step_keeps_breaks(old state, state, name)
 }
 
 fn log_event(edit state: State, name: Name, kind: EventKind, now: Moment) {
-  claim keeps_work(old state, state, name)
+  proved require service.starts_afresh(instrument_of(state, name))
+  claim keeps_work(old state, state, name) and identical(state.instruments, old state.instruments)
+
+  spec it = instrument_of(old state, name)
+  claim service.logs(old state, state, (name, it.last_event), Event {
+    kind,
+    last_job: it.last_job,
+    time: now,
+  })
 
   instrument = state.instrument(name)
   event = Event { kind, last_job: instrument.last_job, time: now }
   state.events.insert((name, instrument.last_event), event)
   proof rounds.samples_dont_matter(old state, state)
+  proof service.event_keeps_breaks(old state, state, (name, instrument.last_event))
 }
 
 // Expires an instrument's open job, and doubts its provisional ore.
@@ -416,6 +438,7 @@ fn take_back_work(edit state: State, name: Name) {
   }
 
   proof rounds.pending_jobs_are_known(state, name)
+  proof service.step_keeps_breaks(old state, state, name)
 }
 
 fn judge(state: State, plan: Plan, name: Name, control: Control, answer: Reading?) -> Failure? {
@@ -576,6 +599,7 @@ spec fn takes_back_work(before: State, after: State, name: Name) -> Bool {
   it = instrument_of(after, name)
   only_takes_back(before, after)
     and spares_all(before, after)
+    and after.instruments.differs_only_at(before.instruments, name)
     and not it.is_trusted
     and not it.is_busy
     and it.last_job == instrument_of(before, name).last_job
@@ -593,6 +617,7 @@ spec fn times_out(before: State, after: State, plan: Plan, name: Name, now: Mome
 spec fn counts_strike(before: State, after: State, name: Name, is_strike: Bool) -> Bool {
   (was, it) = (instrument_of(before, name), instrument_of(after, name))
   it.strikes == was.strikes + (if is_strike { 1 } else { 0 })
+    and it.recalibrated_after == was.recalibrated_after
 }
 
 // What State.rules needs of each step that hands out no job.

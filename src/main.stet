@@ -9,6 +9,7 @@ import server/saved_state
 import server/saved_state_disk
 import ./access
 import ./commands
+import ./instruments { Instrument }
 import ./jobs { Job }
 import ./plan { Plan }
 import ./samples { Sample }
@@ -21,6 +22,9 @@ claim never uses Job.close except [commands.record, commands.time_out, commands.
 
 // Only an answer can flag a sample that has a portion left, and its claims say when.
 claim never uses Sample.spoil except [commands.record]
+
+// A stopped instrument stays stopped until the lab's RESUME.
+claim never uses Instrument.resume except [commands.resume]
 
 data Options is cli.Cli {
   listen: net.Address,  // where instruments and the lab connect

@@ -1,14 +1,21 @@
-// The spec's two main rules in its own terms. `State.rules` has every change keep them.
+// The spec's two main rules in its own terms, and those on stopping an instrument.
+// `State.rules` has every change keep them.
 import ./instruments { JobNumber }
 import ./jobs { JobKey }
 import ./ledger { is_balanced, sample_of }
 import ./rounds { ends_good_round, is_between_good_rounds, is_orderly, job_at, status_at }
+import ./service {
+  breaks_at_events, events_split_nothing, keeps_breaks, records_service, stopped_have_no_work,
+}
 import ./spoils { counts_spoils }
 import ./state { State }
 
-// What each change has to do. A new State is balanced and orderly, so every later one is too.
+// What each change has to do. A new State is balanced and orderly, and breaks at its events, so
+// every later one does too.
 pub spec fn keeps_promises(before: State, after: State) -> Bool {
   counts_spoils(before, after)
+    and records_service(before, after)
+    and keeps_breaks(before, after)
     and (if is_balanced(before) { is_balanced(after) and requeues_or_flags(before, after) })
     and if is_orderly(before) { is_orderly(after) }
 }
@@ -73,4 +80,13 @@ pub proof fn promises_follow(state: State) {
       }
     }
   }
+}
+
+// So do the two rules on an instrument that's taken out of service.
+pub proof fn service_promises_follow(state: State) {
+  require is_orderly(state), breaks_at_events(state)
+  claim stopped_have_no_work(state) and events_split_nothing(state)
+
+  service.stops_leave_no_work(state)
+  service.breaks_split_nothing(state)
 }

@@ -33,7 +33,7 @@ pub spec fn is_between_good_rounds(state: State, name: Name, number: Int) -> Boo
   }
 }
 
-spec fn is_good_stretch(state: State, name: Name, opened: Int, closed: Int) -> Bool {
+pub spec fn is_good_stretch(state: State, name: Name, opened: Int, closed: Int) -> Bool {
   ends_good_round(state, name, opened)
     and (every number in opened + 1..closed {
       status_at(state, name, number) is some(:released | :spoiled)
@@ -56,7 +56,7 @@ pub spec fn is_good_round(state: State, name: Name, first: Int) -> Bool {
   }
 }
 
-spec fn round_end(state: State, name: Name, first: Int) -> Int {
+pub spec fn round_end(state: State, name: Name, first: Int) -> Int {
   first + (job_at(state, name, first)?.standards.size else 0)
 }
 

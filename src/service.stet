@@ -1,9 +1,65 @@
-// When an instrument stops and resumes, for proofs. The commands' claims use these terms.
+// When an instrument stops and resumes, for proofs. `State.rules` has every change keep to
+// `records_service` and keep `breaks_at_events` true, and the commands' claims use the other terms.
+part proofs/service
+
 import ./events { Event, EventKey, EventKind }
+import ./instruments { Instrument, JobNumber }
+import ./jobs { JobKey }
 import ./ledger { is_balanced }
-import ./rounds { instrument_of, is_orderly }
+import ./rounds {
+  has_nothing_pending, instrument_of, is_good_round, is_good_stretch, is_orderly, job_at, round_end,
+  status_at,
+}
 import ./state { State }
 import ./units { Name }
+
+// A stopped instrument is given no job, and whatever stops, resumes or recalibrates one adds an
+// event, dated by its latest job.
+pub spec fn records_service(before: State, after: State) -> Bool {
+  every name: Name {
+    (was, it) = (instrument_of(before, name), instrument_of(after, name))
+    key: EventKey = (name, it.last_event)
+    (if was.mode is :stopped or it.mode is :stopped { it.last_job == was.last_job })
+      and if (was.mode is :stopped) != (it.mode is :stopped)
+          or it.recalibrated_after != was.recalibrated_after {
+            before.events.row(key) is none
+              and after.events.row(key) is some(event)
+              and event.last_job == it.last_job
+              and (event.kind is :strikes | :stop | :park) == (it.mode is :stopped)
+          }
+  }
+}
+
+// A stopped instrument has no open or provisional job.
+pub spec fn stopped_have_no_work(state: State) -> Bool {
+  opaque
+  every name: Name {
+    if instrument_of(state, name).mode is :stopped { has_nothing_pending(state, name) }
+  }
+}
+
+// No event comes in the middle of a good round, or between the two rounds around a released job.
+pub spec fn events_split_nothing(state: State) -> Bool {
+  opaque
+  every key: EventKey {
+    if state.events.row(key) is some(event) { splits_nothing(state, key.0, event.last_job) }
+  }
+}
+
+spec fn splits_nothing(state: State, name: Name, last_job: Int) -> Bool {
+  (every first: JobNumber {
+    if is_good_round(state, name, first) { not (first <= last_job < round_end(state, name, first)) }
+  })
+    and every opened: JobNumber {
+      every closed: JobNumber {
+        if is_good_stretch(state, name, opened, closed) and any number in opened + 1..closed {
+          status_at(state, name, number) is some(:released)
+        } {
+          not (opened <= last_job < round_end(state, name, closed))
+        }
+      }
+    }
+}
 
 // No sample, job or result changes, and nor does the work that any instrument has.
 pub spec fn keeps_work(before: State, after: State, name: Name) -> Bool {
@@ -18,7 +74,8 @@ pub spec fn keeps_work(before: State, after: State, name: Name) -> Bool {
     and it.deadline == was.deadline
     and (was.is_trusted or not it.is_trusted)
     and (if is_balanced(before) { is_balanced(after) })
-    and if is_orderly(before) { is_orderly(after) }
+    and (if is_orderly(before) { is_orderly(after) })
+    and keeps_breaks(before, after)
 }
 
 // The instrument has one more event, and is stopped or running as that says.
@@ -30,12 +87,19 @@ pub spec fn adds_event(
   now: Moment,
 ) -> Bool {
   (was, it) = (instrument_of(before, name), instrument_of(after, name))
-  key: EventKey = (name, it.last_event)
   it.last_event == was.last_event + 1
-    and after.events.differs_only_at(before.events, key)
-    and before.events.row(key) is none
-    and after.events.row(key) == Event { kind, last_job: was.last_job, time: now }
+    and logs(before, after, (name, it.last_event), Event {
+      kind,
+      last_job: was.last_job,
+      time: now,
+    })
     and if kind is :resume | :recalibrated { it.mode is :running } else { it.mode is :stopped }
+}
+
+pub spec fn logs(before: State, after: State, key: EventKey, event: Event) -> Bool {
+  after.events.differs_only_at(before.events, key)
+    and before.events.row(key) is none
+    and after.events.row(key) == event
 }
 
 pub spec fn adds_no_event(before: State, after: State, name: Name) -> Bool {
@@ -66,8 +130,7 @@ pub spec fn stops_if_due(
 // Only the instrument's work changes, and nothing that the lab is told of its service.
 pub spec fn keeps_standing(before: State, after: State, name: Name) -> Bool {
   (was, it) = (instrument_of(before, name), instrument_of(after, name))
-  after.instruments.differs_only_at(before.instruments, name)
-    and adds_no_event(before, after, name)
+  adds_no_event(before, after, name)
     and it.mode == was.mode
     and it.strikes == was.strikes
     and it.recalibrated_after == was.recalibrated_after

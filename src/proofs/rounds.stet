@@ -339,7 +339,7 @@ pub proof fn samples_dont_matter(before: State, after: State) {
   }
 }
 
-// The two differ only in their service, except that one with no work may have forgotten its round.
+// Both have the same jobs in hand, though one that has none may have forgotten its round.
 pub spec fn has_same_work(was: Instrument, it: Instrument) -> Bool {
   it.last_job == was.last_job
     and it.is_busy == was.is_busy
