@@ -83,7 +83,6 @@ pub fn next_job(edit state: State, plan: Plan, name: Name, now: Moment) -> Assig
 
   expire_if_overdue(edit state, plan, name, now)
   spec before = state
-  proof rounds.pending_jobs_are_known(before, name)
   var instrument = state.instrument(name)
   if instrument.mode is :stopped { return :stopped }
   if instrument.is_busy { return :job(instrument.last_job) }
@@ -268,7 +267,6 @@ pub fn expire_if_overdue(edit state: State, plan: Plan, name: Name, now: Moment)
     identical(state, old state)
   }
 
-  proof rounds.pending_jobs_are_known(state, name)
   if state.instrument(name).is_overdue(now) { time_out(edit state, plan, name, now) }
 }
 

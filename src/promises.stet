@@ -86,7 +86,4 @@ pub proof fn promises_follow(state: State) {
 pub proof fn service_promises_follow(state: State) {
   require is_orderly(state), breaks_at_events(state)
   claim stopped_have_no_work(state) and events_split_nothing(state)
-
-  service.stops_leave_no_work(state)
-  service.breaks_split_nothing(state)
 }

@@ -74,10 +74,6 @@ pub spec fn carries_on(before: State, after: State, name: Name) -> Bool {
 proof fn break_stays(before: State, after: State, name: Name, other: Name, last_job: JobNumber) {
   require carries_on(before, after, name), is_break(before, other, last_job)
   claim is_break(after, other, last_job)
-
-  prove every number in 0..last_job + 1 {
-    status_at(after, other, number) == status_at(before, other, number)
-  }
 }
 
 pub proof fn step_keeps_breaks(before: State, after: State, name: Name) {
@@ -98,17 +94,6 @@ pub proof fn step_keeps_breaks(before: State, after: State, name: Name) {
 proof fn fresh_start_is_break(state: State, name: Name) {
   require is_orderly(state), starts_afresh(instrument_of(state, name))
   claim is_break(state, name, instrument_of(state, name).last_job)
-
-  rounds.pending_jobs_are_known(state, name)
-  prove every number: Int {
-    if status_at(state, name, number) is some(:released) {
-      any end in number + 1..instrument_of(state, name).last_job + 1 {
-        status_at(state, name, end) is some(:passed(true))
-      }
-    }
-  } by {
-    rounds.released_is_between_rounds(state, name, number)
-  }
 }
 
 pub proof fn event_keeps_breaks(before: State, after: State, key: EventKey) {
@@ -119,33 +104,6 @@ pub proof fn event_keeps_breaks(before: State, after: State, key: EventKey) {
   claim keeps_breaks(before, after)
 
   if is_orderly(before) { fresh_start_is_break(before, key.0) }
-}
-
-proof fn break_splits_nothing(state: State, name: Name, last_job: JobNumber) {
-  require is_orderly(state), is_break(state, name, last_job)
-  claim splits_nothing(state, name, last_job)
-}
-
-pub proof fn breaks_split_nothing(state: State) {
-  require is_orderly(state), breaks_at_events(state)
-  claim events_split_nothing(state)
-
-  prove every key: EventKey {
-    if state.events.row(key) is some(event) { splits_nothing(state, key.0, event.last_job) }
-  } by {
-    if state.events.row(key) is some(saved) { break_splits_nothing(state, key.0, saved.last_job) }
-  }
-}
-
-pub proof fn stops_leave_no_work(state: State) {
-  require is_orderly(state)
-  claim stopped_have_no_work(state)
-
-  prove every name: Name {
-    if instrument_of(state, name).mode is :stopped { has_nothing_pending(state, name) }
-  } by {
-    rounds.pending_jobs_are_known(state, name)
-  }
 }
 
 pub proof fn new_state_has_its_breaks() { claim breaks_at_events(State {}) }
