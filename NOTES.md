@@ -59,4 +59,5 @@
 - Jobs that were spoiled under a version without `max_spoiled` don't count toward it. That version
   can't open the data once this one has counted a spoiled job.
 - Data from a version without strikes opens with every instrument running on 0 strikes, and with its
-  drift as it was.
+  drift as it was. That version can't open the data while it holds a strike, a parking instrument or
+  an event.

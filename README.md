@@ -4,6 +4,7 @@ in among them. Each instrument alternates between a **round** of controls (a bla
 standard) and a **stretch** of ore. A reading is provisional until the round after it has passed, and
 then goes to the results feed. If a control fails, the stretch is requeued, and any sample with too
 little material left is flagged. So is a sample that won't read. Every accepted reading is kept.
+An instrument that keeps going wrong is stopped, until the lab resumes it.
 
 ## Running it
     stet build
@@ -31,6 +32,17 @@ Then, with `nc 127.0.0.1 7000` in two terminals:
 | icp-1 | `READING 5 1.19`, `ACK 3` | `OK passed`, `OK released` |
 | lab | `RESULTS 0` | `OK 1`, `1 DH7-001 0.6200 icp-1 3` |
 
+To take icp-1 out of service, recalibrate it and bring it back:
+
+| Client | Sends | Gets |
+|-|-|-|
+| lab | `STOP icp-1` if it's suspect, or `PARK icp-1` to let it settle its ore first | `OK stopped`, or `OK parking` |
+| lab | `INSTRUMENTS`, until it shows as stopped | `OK 2`, `icp-1 stopped 0`, `icp-2 running 0` |
+| icp-1 | `NEXT` | `OK stopped` |
+| lab | `RESUME icp-1 recalibrated`, once the work is done | `OK running` |
+| icp-1 | `NEXT` | `OK job 6`, a blank, if any ore is waiting |
+| lab | `SERVICE icp-1 0` | `OK 2`, `icp-1 1 stop 5 time`, `icp-1 2 recalibrated 5 time` |
+
 ## The plan
 plan.json is an example. Grades are in percent copper, with up to four decimal places.
 
@@ -43,10 +55,16 @@ plan.json is an example. Grades are in percent copper, with up to four decimal p
 | `stretch_size` | The most ore samples between two rounds, up to 200 | 20 |
 | `timeout_minutes` | An instrument that takes no new job and gives no answer for this long is treated as if it had failed a control | 30 |
 | `max_spoiled` | A sample is flagged when a job of it is spoiled and it then has this many spoiled jobs or more, from 1 to 100 | 3 |
+| `max_strikes` | An instrument is stopped when it gets a strike and then has this many or more, from 1 to 100 | 5 |
 
 Spoiled jobs are counted over all instruments and restarts, and needn't be in a row. Doubted and expired
 jobs don't count, and changing the plan flags or frees nothing by itself. A flag is final, but the
 sample keeps the material that's left, which the lab may submit under a new name.
+
+An instrument gets a **strike** for each failed control, and for each timeout that expires a job or
+doubts ore. It also gets one for a spoiled job, unless it has provisional ore, or that sample gave one
+of its present strikes. Its strikes return to 0 only when it releases a result or is resumed, and not
+when a round passes. Changing the plan stops or resumes nothing by itself.
 
 ## The protocol
 A request is one line of words, up to 1,024 bytes. The first has to be `LOGIN token`, so a token can't
@@ -55,7 +73,7 @@ to three decimal places, up to a million.
 
 | An instrument sends | To |
 |-|-|
-| `NEXT` | Get `OK job N`, which stays the same until it's answered, or `OK idle`, to ask again later |
+| `NEXT` | Get `OK job N`, which stays the same until it's answered, or else `OK idle` or `OK stopped`, to ask again later |
 | `READING job percent` | Answer a job, and get its status |
 | `FAULT job` | Say that it couldn't be read, and get its status |
 | `ACK job` | Get a job's status now |
@@ -69,7 +87,7 @@ never rounded.
 
 | A job's status | Means |
 |-|-|
-| `open`, `expired` | It has no answer yet, or had none in time |
+| `open`, `expired` | It has no answer yet, or had none before a timeout or a STOP |
 | `provisional` | Ore that waits for the next round. It becomes `released` or `doubted` |
 | `spoiled` | Ore that had a fault or an impossible reading. That sample is requeued or flagged, and a round is next |
 | `passed`, `failed why` | A control's verdict. `why` is `blank`, `sudden`, `drift` or `fault` |
@@ -84,13 +102,29 @@ never rounded.
 | `FLAGGED [after]` | List the flagged samples after that name, as `name grams-left` |
 | `JOBS instrument after` | List its jobs after that number, as `instrument job kind name started reading status` |
 | `HISTORY sample after` | List its jobs in the same way, skipping the first `after` |
+| `STOP instrument` | Stop it at once. Its open job expires and its provisional ore is doubted, with no strike |
+| `PARK instrument` | Give it no new ore, and stop it as soon as it has no open job and no provisional ore |
+| `RESUME instrument` | Set a stopped one running, or else get `ERR running`. It has to pass a whole new round before any ore |
+| `RESUME instrument recalibrated` | Do the same, and leave all of its earlier readings out of its drift from now on |
+| `INSTRUMENTS` | List the known instruments in order of name, as `name state strikes` |
+| `SERVICE instrument after` | List its events after that number, as `instrument number event last-job time` |
 
-A listing is `OK n` and then n lines. All but BENCH give 100 at most, so ask again for more.
+A listing is `OK n` and then n lines. All but BENCH and INSTRUMENTS give 100 at most, so ask again for
+more.
+
+An instrument is `running`, `parking` or `stopped`, and STOP, PARK and RESUME reply with `OK` and its
+new state. STOP or PARK of a stopped one changes nothing, and nor does PARK of a parking one. Failures,
+timeouts, strikes and STOP still apply while it's parking. It has an **event** each time that it stops
+(`strikes`, `stop` or `park`) or is resumed (`resume` or `recalibrated`), and `last-job` is its latest
+job then, or 0. It's **known** if it has a token now, or has ever had a job or an event. Any other
+name gets `ERR missing` from these three and from SERVICE.
 
 A rejection is `ERR` and a word from src/rejection.stet, and changes nothing. The connection is
 closed after `ERR unknown`, `ERR denied` (a bad LOGIN) and `ERR down` (the server is full or its disk
 is failing), and after an hour's silence, except in FOLLOW. After `ERR down` or no reply, send the
-request again: none has its effect twice, though a SUBMIT that was saved gets `ERR exists`.
+request again: none has its effect twice, though a SUBMIT that was saved gets `ERR exists`. STOP, PARK
+and RESUME are the exception, as they act on the state as it then is. So look at SERVICE before you
+repeat a RESUME, since the instrument may have been resumed and stopped again.
 
 ## Limits
 - A control is a whole round. A failure sends back all the ore since the last round that passed whole,
@@ -107,9 +141,10 @@ request again: none has its effect twice, though a SUBMIT that was saved gets `E
 - The timeout runs while the server is down, so a long outage sends back the ore that was in progress.
 - Drift doesn't recall results. It shows only after several rounds, and the stretches between those
   stay released.
-- An instrument is never stopped. One that keeps failing gets only controls until a round passes. One
-  that passes its controls but spoils all its ore can flag every sample in turn, at a cost of
-  `max_spoiled` portions each.
+- Any release clears an instrument's strikes. So a biased one keeps running for as long as it passes
+  both rounds around a stretch before `max_strikes` more. Stopping it recalls no results.
+- An instrument that passes its controls but spoils all its ore can still flag up to `max_strikes`
+  samples before it's stopped. And that many unreadable samples in a row stop a sound instrument.
 
 ## How sure it is
 **Proved of every change to the saved data,** including those of commands that are added later
@@ -124,11 +159,11 @@ request again: none has its effect twice, though a SUBMIT that was saved gets `E
   changes, and no job, result or sample is removed.
 - A sample loses one portion each time it's handed out, and nothing otherwise. Released and flagged
   are final.
-- A job begins open, and can't pass without a reading. Only the commands for an answer and a timeout
-  can make a verdict (src/main.stet), and theirs are described below.
+- A job begins open, and can't pass without a reading. Only the commands for an answer, a timeout
+  and STOP can close one (src/main.stet), and the last two only expire it.
 - A sample's count of spoiled jobs goes up by one as a job of it is spoiled, and never changes
-  otherwise. Only that change can flag it with a portion left, so one that a failed control or a
-  timeout sends back is never flagged while it has one (src/spoils.stet).
+  otherwise. Only that change can flag it with a portion left, so one that a failed control, a
+  timeout or STOP sends back is never flagged while it has one (src/spoils.stet).
 
 **Proved of today's commands** (src/commands.stet)
 - A new sample that's large enough is queued. Handing it out uses up a portion. If a failed
@@ -148,10 +183,26 @@ request again: none has its effect twice, though a SUBMIT that was saved gets `E
 - An instrument isn't told to idle while it has provisional ore. Expiring it does nothing before its
   deadline, and leaves it no open or provisional job after.
 
+**Proved of taking an instrument out of service** (src/service.stet, src/commands.stet)
+- Of every change: a stopped instrument is given no job, and has none that's open or provisional.
+- Of every change: no result has an event between the round before it and the round after it, or in
+  the middle of either.
+- Of every change: one that stops, resumes or recalibrates an instrument adds an event, and no event is
+  changed or removed.
+- Today only RESUME's command resumes an instrument (src/main.stet). It clears the strikes, leaves no
+  part of a round standing, and marks a recalibration exactly when it's told of one.
+- An answer in time or a timeout gives a strike as described above, and a repeated answer gives none.
+  A release clears them. Which samples gave the present strikes is only tested.
+- An answer in time or a timeout stops an instrument exactly when its strike reaches `max_strikes`, or
+  else when it leaves a parking one with no work, and the event says which.
+- STOP leaves an instrument stopped. Unless a timeout was due, it gives no strike, and PARK changes no
+  job, sample or result. A parking instrument gets no ore.
+
 **Where the proofs stop**
-- The first three rules, and the last three about commands, are proved for a store that began empty
-  under this version. Blanks that an earlier version saved list no standards, so on such a store
-  there are just the checks below, which accept those blanks' rounds if they had any standard.
+- The first three rules, the last three about commands and the first two about service are proved for
+  a store that began empty under this version. Blanks that an earlier version saved list no standards,
+  so on such a store there are just the checks below, which accept those blanks' rounds if they had
+  any standard.
 - That a command is given the lab's plan, the right time, the caller's own name and the answer that
   was parsed is only tested.
 - They cover the calls that return, and take the store's word for what it reads and writes. A command
@@ -160,18 +211,20 @@ request again: none has its effect twice, though a SUBMIT that was saved gets `E
 **Checked on every change,** which isn't saved if it breaks one (src/audit.stet)
 - A round that passes is its blank and just the standards that the blank lists.
 - A result is its sample's own reading, and the instrument's log shows a round that passed on each
-  side of it, with no failure between. No sample has two results.
+  side of it, with no failure or event between. No sample has two results.
+- No event is changed or removed.
 - A failed control leaves nothing provisional since the last good round, and each doubted sample is
   requeued or flagged.
 - A sample or a job that has changed agrees with the other, and with its result.
 - The fourth and fifth proved rules, again, and the first sentence of the sixth.
 
 **Only tested**
-- Finding a chart's earlier readings, and the first sample in the queue. Both use an index on disk,
-  which a proof can't see into.
+- Finding a chart's earlier readings, without those from before a recalibration, and the first sample
+  in the queue. Both use an index on disk, which a proof can't see into.
 - That no command panics or is refused by a check above. A plain model of the lab tests that, along
   with which job comes next, under varied plans that change partway.
 - The watchdog, which also times out a silent instrument whose saved deadline is too far off.
 - How a reading is rounded, and which values are faults.
-- Reading the plan, sign-in, the rest of parsing, the replies, the listings and the feed.
+- Reading the plan, sign-in, the rest of parsing, which instruments are known, the replies, the listings
+  and the feed.
 - That what was answered with OK survives a crash, a power failure or a bad disk.

@@ -15,9 +15,9 @@ pub type Status =
   | open         // There's no answer yet.
   | provisional  // Ore that waits for the next round.
   | released     // Ore whose reading is in the results.
-  | doubted      // Ore whose next round didn't pass.
+  | doubted      // Ore whose next round didn't pass, or never came.
   | spoiled      // Ore that gave no reading, or an impossible one.
-  | expired      // There was no answer in time.
+  | expired      // There was no answer before a timeout or a STOP.
   | passed(ends_round: Bool)
   | failed(Failure)
 
