@@ -144,7 +144,7 @@ repeat a RESUME, since the instrument may have been resumed and stopped again.
 - Any release clears an instrument's strikes. So a biased one keeps running for as long as it passes
   both rounds around a stretch before `max_strikes` more. Stopping it recalls no results.
 - An instrument that passes its controls but spoils all its ore can still flag up to `max_strikes`
-  samples before it's stopped. And that many unreadable samples in a row stop a sound instrument.
+  samples before it's stopped. And that many unreadable samples in a row can stop a sound one.
 
 ## How sure it is
 **Proved of every change to the saved data,** including those of commands that are added later
