@@ -1,8 +1,9 @@
 # Notes
 
 ## Open questions about the spec
-- A spoiled job gives no strike if "that sample gave one of its present strikes". Does a timeout that
-  expired or doubted the sample count as that? Today it doesn't: only a spoiled job of it does.
+- A rushed sample goes out "at the first chance, ahead of other work, to whichever instrument asks".
+  May it overfill a stretch, or go to a parking instrument? Today it may not: it goes ahead of other
+  ore, wherever ore could have gone, and never ahead of a control that's due.
 
 ## Rules that must always hold
 1. A result is released only when the controls before and after it on the same instrument have
@@ -23,10 +24,15 @@
 9. No result is released with a stop or a recalibration between the round before it and the round
    after it.
 10. An event is never changed or removed.
+11. No ordinary sample is handed out while a rushed one is waiting.
+12. Samples that aren't rushed keep their order among themselves.
 
 ## Other rules
-- The queue is first come, first served, and a requeued sample keeps its place. Any instrument may
-  take it, including the one that failed, once that has passed a round.
+- Rushed samples go first, in the order in which they were first rushed, and the rest are first come,
+  first served. A requeued sample keeps its place. Any instrument may take it, including the one that
+  failed, once that has passed a round.
+- An instrument with a provisional reading of a rushed sample takes only rushed samples for the rest
+  of that stretch, and ends it if none is waiting. That holds even if the RUSH came after the reading.
 - A portion is used up when its job is handed out, even if no reading comes back.
 - Names are case-sensitive.
 - A stretch ends early if the queue is empty. With no ore waiting or provisional, no round is begun.
@@ -44,6 +50,8 @@
   new round, but gets no strike.
 - STOP, PARK and RESUME act after any timeout whose deadline has gone by, so that timeout still gives
   its strike. None of them gives an instrument more time.
+- A sample "gave" a strike only if a spoiled job of it did, and never by a timeout. The owner has
+  settled this.
 - An event's time is when the server made the change, which for a timeout may be after the deadline.
 - A parking instrument whose last work ends in a failure or a timeout has the event `park`, unless
   that was its last allowed strike. One with no provisional ore doesn't finish a round that it began.
@@ -61,3 +69,4 @@
 - Data from a version without strikes opens with every instrument running on 0 strikes, and with its
   drift as it was. That version can't open the data while it holds a strike, a parking instrument or
   an event.
+- Data from a version without RUSH opens with nothing rushed.
