@@ -33,6 +33,12 @@ pub fn submit(edit state: State, name: Name, mass: Mass, portion: Portion) {
   proof service.step_keeps_breaks(old state, state, name)
 }
 
+// Puts a sample ahead of all those that aren't rushed, and behind those that are.
+pub fn rush(edit state: State, name: Name) {
+  place = (state.last_rush_place() else 0) + 1
+  if not state.samples.update(name, it => it.rush(place)) { fail Rejection.missing }
+}
+
 pub type Assignment = job(JobNumber) | idle | stopped
 
 // Returns the job that the instrument should measure. That stays the same until it's answered, so

@@ -33,6 +33,7 @@ data ModelEvent { instrument: Name, kind: Text, last_job: Int, minute: Int }
 data Model {
   plan: ModelPlan,
   samples: List<ModelSample> = [],
+  rushed: List<Text> = [],  // In the order that they were first rushed.
   jobs: List<ModelJob> = [],
   results: List<(Text, Int?)> = [],
 
@@ -65,11 +66,21 @@ fn Model.open_job(self, name: Name) -> Int? {
   @jobs.find_where(job => job.instrument == name and job.status == "open")
 }
 
+// Returns where the sample is that's next in line.
+fn Model.first_waiting(self) -> Int? {
+  for name in @rushed {
+    found = @samples.find_where(sample => sample.name == name and sample.stage == "waiting")
+    if found is not none { return found }
+  }
+
+  @samples.find_where(sample => sample.stage == "waiting")
+}
+
 fn Model.next(edit self, name: Name, minute: Int) {
   if @open_job(name) is not none or @mode(name) == "stopped" { return }
   trail = @trails.get(name) else []
   standards = @standards_at_blank.get(name) else []
-  waiting = @samples.find_where(sample => sample.stage == "waiting" and @mode(name) == "running")
+  waiting: Int? = if @mode(name) == "running" { @first_waiting() } else { none }
   has_room = trail.has("blank")
     and not trail.has("spoiled")
     and trail.count(it => it == "ore") < @plan.stretch_size
@@ -243,6 +254,7 @@ fn expect_agreement(state: State, model: Model) {
 
   for sample in model.samples {
     expect state.sample(sample.name).stage.name == sample.stage
+    expect state.sample(sample.name).is_rushed() == model.rushed.has(sample.name)
     expect state.sample(sample.name).remaining == Grams(10 * sample.portions + 5)
   }
 
@@ -266,6 +278,12 @@ fn expect_agreement(state: State, model: Model) {
   })
 
   expect jobs == model.jobs.sorted_by(job => job.instrument[..])
+}
+
+fn expect_rules_kept(before: State, after: State, now: Moment) {
+  var tx = saved_state.fake_tx("", now)
+  saved_state.run_rules(before, after, edit tx)
+  expect tx.broken_rule is none
 }
 
 fn pick<T: Copy>(edit rng: Rng, choices: [T]) -> T {
@@ -372,18 +390,36 @@ fn give_order(edit rng: Rng, edit state: State, edit model: Model, name: Name, m
   }
 }
 
+// Rushes one of the latest samples in both, whatever its stage.
+fn rush_any(edit rng: Rng, edit state: State, edit model: Model) {
+  sample = rng.choice(model.samples.last_items(8)) else return
+  if sample.stage is "released" | "flagged" {
+    expect rush(edit state, sample.name) fails Rejection.closed
+  } else {
+    rush(edit state, sample.name)
+    model.rushed.push_unique(sample.name)
+  }
+}
+
 // Takes 250 steps in both, compares them after each, and returns the model as it ends.
 fn run_lab(seed: u64) -> Model {
   var rng = random.new(seed)
   biases = [pick(edit rng, [0, 3, -3]), pick(edit rng, [0, 12, -21])]
   steps_per_plan = pick(edit rng, [1_000, 60, 15])
   steps_per_order = pick(edit rng, [1_000, 40, 12])
+  steps_per_rush = pick(edit rng, [1_000, 20, 4])
   var state = State {}, model = Model { plan: draw_plan(edit rng) }, minute = 0
   var plan = model.plan.to_plan()
   for _ in 0..250 {
     if rng.below(steps_per_plan) == 1 {
       model.plan = draw_plan(edit rng)
       plan = model.plan.to_plan()
+    }
+
+    if rng.below(steps_per_rush) == 1 {
+      unrushed = copy state
+      rush_any(edit rng, edit state, edit model)
+      expect_rules_kept(unrushed, state, to_moment(minute))
     }
 
     before = copy state
@@ -414,9 +450,7 @@ fn run_lab(seed: u64) -> Model {
     }
 
     model.finish_parking(name, minute)
-    var tx = saved_state.fake_tx("", now)
-    saved_state.run_rules(before, state, edit tx)
-    expect tx.broken_rule is none
+    expect_rules_kept(before, state, now)
     expect_agreement(state, model)
   }
 

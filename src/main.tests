@@ -152,6 +152,7 @@ test "each kind of client has its own commands" {
     expect send("lab", "NEXT") == "ERR forbidden"
     for request in [
       "SUBMIT S-1 10 1",
+      "RUSH S-1",
       "SAMPLE S-1",
       "BENCH",
       "RESULTS 0",
@@ -1416,5 +1417,145 @@ test "after a recalibration, only later readings count toward drift, though JOBS
     expect list_jobs("JOBS icp 1")[0] == "icp 2 standard mid 1.0250 passed"
     expect measure("icp", "0.62") == "provisional"
     expect read_high() == "failed drift"
+  })
+}
+
+// Leaves icp with sample A provisional from job 3, and with B, C and D waiting.
+fn reach_backlog() {
+  for name in ["A", "B", "C", "D"] { submit(name, 30) }
+  pass_round("icp")
+  expect measure("icp", "0.62") == "provisional"
+}
+
+fn rush(name: Str) { expect send("lab", "RUSH {name}") == "OK" }
+
+// Has an instrument take its next job, and returns its number and material, as in "4 ore D".
+fn take_job(instrument: Str) -> Text {
+  job = send(instrument, "NEXT").trim_prefix("OK job ")
+  lines = send("lab", "BENCH").lines()
+  "{job} " + lines.filter_map(line => line.strip_prefix("{instrument} {job} ")).join(", ")
+}
+
+// Expects these to be the instrument's next jobs, and reads each as 0.5.
+fn read_ore(instrument: Str, jobs: [Str]) {
+  for job in jobs {
+    expect take_job(instrument) == job
+    expect measure(instrument, "0.5") == "provisional"
+  }
+}
+
+test "rushed samples go in the order that they were first rushed, even after a restart" {
+  with_server(() => {
+    reach_backlog()
+    for name in ["D", "C", "D"] { rush(name) }
+    cut_power_and_restart()
+    read_ore("icp", ["4 ore D", "5 ore C"])
+    expect send("lab", "SAMPLE B") == "OK waiting 30.000"
+  })
+}
+
+test "RUSH doesn't interrupt an open job" {
+  with_server(() => {
+    reach_backlog()
+    expect take_job("icp") == "4 ore B"
+    rush("D")
+    expect send("icp", "NEXT") == "OK job 4"
+    read_ore("icp", ["4 ore B", "5 ore D"])
+  })
+}
+
+test "a rushed sample that's requeued is still rushed, and goes to whichever instrument asks" {
+  with_server(() => {
+    reach_backlog()
+    pass_round("xrf")
+    read_ore("xrf", ["3 ore B"])
+    rush("D")
+    read_ore("icp", ["4 ore D"])
+    expect send("lab", "STOP icp") == "OK stopped"
+    expect take_job("xrf") == "4 ore D"
+  })
+}
+
+test "a requeued sample keeps its place ahead of one that was rushed while it was measuring" {
+  setback = each("spoiled", "timeout", "stop")
+  with_server(() => {
+    reach_backlog()
+    rush("D")
+    expect take_job("icp") == "4 ore D"
+    rush("C")
+    match setback {
+      "spoiled" => expect send("icp", "FAULT 4") == "OK spoiled"
+      "timeout" => wait(31m)
+      else => expect send("lab", "STOP icp") == "OK stopped"
+    }
+
+    pass_round("xrf")
+    read_ore("xrf", ["3 ore D", "4 ore C"])
+  })
+}
+
+test "RUSH needs one sample that's waiting or measuring" {
+  with_server(() => {
+    reach_backlog()
+    expect send("lab", "RUSH nobody") == "ERR missing"
+    for request in ["RUSH", "RUSH C D", "RUSH a/b"] { expect send("lab", request) == "ERR bad" }
+    expect send("icp", "RUSH D") == "ERR forbidden"
+
+    submit("E", 10)
+    rush("E")
+    expect take_job("icp") == "4 ore E"
+    expect send("icp", "FAULT 4") == "OK spoiled"
+    expect send("lab", "SAMPLE E") == "OK flagged 0.000"
+    pass_round("icp")
+    for name in ["A", "E"] { expect send("lab", "RUSH {name}") == "ERR closed" }
+    expect take_job("icp") == "7 ore B"
+  })
+}
+
+test "a rushed sample doesn't overfill a stretch, or cut a round short" {
+  with_server(() => {
+    write_plan_with("stretch_size", "1")
+    cut_power_and_restart()
+    reach_backlog()
+    rush("D")
+    pass_round("icp")
+    expect take_job("icp") == "6 ore D"
+  })
+}
+
+test "a parking instrument doesn't get a rushed sample" {
+  with_server(() => {
+    reach_backlog()
+    expect send("lab", "PARK icp") == "OK parking"
+    rush("D")
+    pass_round("icp")
+    expect send("icp", "NEXT") == "OK stopped"
+    expect send("lab", "SAMPLE D") == "OK waiting 30.000"
+  })
+}
+
+test "two instruments that ask at once get the two samples that were rushed at once" {
+  with_server(() => {
+    reach_backlog()
+    pass_round("xrf")
+    for name in ["C", "D"] { log_in(name, "lab") }
+    simulate(only: [], () => {
+      expect tasks.map(["C", "D"], name => send(name, "RUSH {name}")) == ["OK", "OK"]
+      expect tasks.map(["icp", "xrf"], name => send(name, "NEXT")) == ["OK job 4", "OK job 3"]
+    })
+
+    for name in ["C", "D"] { expect send("lab", "SAMPLE {name}") == "OK measuring 20.000" }
+  })
+}
+
+test "whatever fails, a RUSH that got OK is kept, and so is its place" {
+  set_time_limit(120s)
+  with_server(() => {
+    reach_backlog()
+    reply = simulate(() => send("lab", "RUSH D"))
+    cut_power_and_restart()
+    if reply != "OK" { rush("D") }
+    rush("C")
+    read_ore("icp", ["4 ore D", "5 ore C"])
   })
 }

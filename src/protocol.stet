@@ -10,6 +10,7 @@ pub type Request = lab(LabRequest) | instrument(InstrumentRequest)
 
 pub type LabRequest =
   | submit(name: Name, mass: Mass, portion: Portion)
+  | rush(sample: Name)
   | query(Query)
   | follow(after: Size)
   | order(instrument: Name, order: Order)
@@ -47,6 +48,7 @@ pub fn parse(line: [u8]) -> Request {
   match text.words().list()[..] {
     ["SUBMIT", name, mass, portion] =>
       :lab(:submit(parse_name(name), parse_mass(mass), parse_portion(portion)))
+    ["RUSH", name] => :lab(:rush(parse_name(name)))
     ["SAMPLE", name] => :lab(:query(:sample(parse_name(name))))
     ["BENCH"] => :lab(:query(:bench))
     ["RESULTS", after] => :lab(:query(:results(parse_number(after))))
@@ -71,8 +73,9 @@ pub fn parse(line: [u8]) -> Request {
 }
 
 fn is_command(word: Str) -> Bool {
-  word is "SUBMIT" | "SAMPLE" | "BENCH" | "RESULTS" | "FOLLOW" | "FLAGGED" | "HISTORY" | "JOBS"
-    | "INSTRUMENTS" | "SERVICE" | "STOP" | "PARK" | "RESUME" | "NEXT" | "READING" | "FAULT" | "ACK"
+  word is "SUBMIT" | "RUSH" | "SAMPLE" | "BENCH" | "RESULTS" | "FOLLOW" | "FLAGGED" | "HISTORY"
+    | "JOBS" | "INSTRUMENTS" | "SERVICE" | "STOP" | "PARK" | "RESUME" | "NEXT" | "READING" | "FAULT"
+    | "ACK"
 }
 
 fn parse_name(word: Str) -> Name { Name.of(word) else fail Rejection.bad }

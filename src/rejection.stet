@@ -6,5 +6,5 @@ pub type Rejection =
   | missing       // There's no such sample or instrument, or this instrument has no such job.
   | exists        // A sample already has that name.
   | insufficient  // The sample is too small to measure even once.
-  | closed        // The job is over, and that isn't the answer that it has.
+  | closed        // The job is over and has another answer, or the sample is released or flagged.
   | running       // The instrument isn't stopped, so it can't be resumed.

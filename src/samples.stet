@@ -14,7 +14,7 @@ pub type Stage =
 pub type SpoilLimit = Int where 1 <= it <= 100
 
 pub type Sample {
-  pub readonly arrival: Int,  // Its place in the queue.
+  pub readonly arrival: Int,  // Its place in the queue, unless it's rushed.
   pub readonly portion: Portion,
   pub readonly remaining: Mass,
   pub readonly attempts: Size = 0,
@@ -22,6 +22,7 @@ pub type Sample {
 
   // How many of its jobs were spoiled, leaving out any from before this was saved.
   pub readonly spoiled: Size = 0,
+  pub readonly rush_place: Int? = none,  // If it's rushed, its place among those that are.
 }
   where stage is not :waiting or remaining >= portion,
     stage is not :flagged or remaining < portion or spoiled > 0
@@ -36,6 +37,19 @@ pub fn Sample.new(arrival: Int, mass: Mass, portion: Portion) -> Sample {
 
   if mass < portion { fail Rejection.insufficient }
   Sample { arrival, portion, remaining: mass }
+}
+
+pub fn Sample.is_rushed(self) -> Bool { @rush_place is not none }
+
+// Waiting samples are handed out in this order, so the rushed ones go first.
+pub fn Sample.turn(self) -> (Int, Int) {
+  if @rush_place is some(place) { (0, place) } else { (1, @arrival) }
+}
+
+// One that's already rushed keeps the place that it has.
+pub fn Sample.rush(edit self, place: Int) {
+  if @stage is :released | :flagged { fail Rejection.closed }
+  if not @is_rushed() { @rush_place = place }
 }
 
 // The portion is used up from here on, whether or not a reading comes back.

@@ -11,11 +11,19 @@ import ./rejection { Rejection }
 import ./samples { Sample }
 import ./units { Name, Reading }
 
-pub data SampleIndexes { queue: store.Index<Int>, flagged: store.Index<Name> }
+pub data SampleIndexes {
+  queue: store.Index<(Int, Int)>,
+  rushed: store.Index<Int>,  // by place, until they're released or flagged
+  flagged: store.Index<Name>,
+}
 
 pub SampleIndexes is store.Indexes<Name, Sample> {
   fn add_keys(edit self, name: Name, sample: Sample) {
-    if sample.stage is :waiting { @queue.add(sample.arrival) }
+    if sample.stage is :waiting { @queue.add(sample.turn()) }
+    if sample.stage is :waiting | :measuring and sample.rush_place is some(place) {
+      @rushed.add(place)
+    }
+
     if sample.stage is :flagged { @flagged.add(name) }
   }
 }
@@ -145,6 +153,11 @@ pub State is saved_state.Stored {
 pub fn State.sample(self, name: Name) -> Sample { @samples.get(name) else fail Rejection.missing }
 
 pub fn State.first_in_queue(self) -> Name? { @samples.all_by(it => it.queue).limit(1).keys().pop() }
+
+// Returns the last place that a waiting or measuring sample has among the rushed, if any has one.
+pub fn State.last_rush_place(self) -> Int? {
+  @samples.all_by(it => it.rushed).reversed().limit(1).values().pop()?.rush_place
+}
 
 pub fn State.instrument(self, name: Name) -> Instrument { @instruments.get(name) else Instrument() }
 

@@ -80,6 +80,10 @@ fn respond_to_lab(
       )
       "OK"
     }
+    :rush(name) => {
+      database.change(rules.no_caller(), (state, _) => commands.rush(edit state, name))
+      "OK"
+    }
     :query(query) => store.read_state(
       database.state(),
       state => queries.run(state, tokens.instrument_names, query),
