@@ -93,7 +93,7 @@ pub fn next_job(edit state: State, plan: Plan, name: Name, now: Moment) -> Assig
   if instrument.mode is :stopped { return :stopped }
   if instrument.is_busy { return :job(instrument.last_job) }
 
-  first = state.first_in_queue()
+  first = sample_to_offer(state, name, instrument.held)
   work = instrument.start_job(plan.round(), plan.stretch_size, first is not none) else return :idle
   material: Material = match work {
     :control(control) => :control(control)
@@ -356,6 +356,23 @@ pub fn resume(edit state: State, plan: Plan, name: Name, is_recalibrated: Bool, 
   instrument.resume(is_recalibrated)
   save_standing(edit state, name, instrument)
   log_event(edit state, name, if is_recalibrated { :recalibrated } else { :resume }, now)
+}
+
+// Returns the first sample in the queue, unless it would hold up a rushed sample's result. An
+// instrument that's offered none ends its stretch.
+fn sample_to_offer(state: State, name: Name, held: [JobNumber]) -> Name? {
+  first = try state.first_in_queue()
+  if state.known_sample(first).is_rushed() or not holds_rushed_ore(state, name, held) {
+    first
+  } else {
+    none
+  }
+}
+
+fn holds_rushed_ore(state: State, name: Name, held: [JobNumber]) -> Bool {
+  // Usually nothing is rushed, and then there's no need to read the whole stretch from the disk.
+  if state.last_rush_place() is none { return false }
+  held.any(number => state.known_sample(held_reading(state, (name, number)).0).is_rushed())
 }
 
 // Returns the strike that an answer has earned, if any.

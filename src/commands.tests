@@ -84,12 +84,16 @@ fn Model.next(edit self, name: Name, minute: Int) {
   has_room = trail.has("blank")
     and not trail.has("spoiled")
     and trail.count(it => it == "ore") < @plan.stretch_size
+  takes_only_rushed =
+    @jobs_of(name).any(it => it.status == "provisional" and @rushed.has(it.material))
 
   var job = ModelJob { instrument: name, material: "blank" }
   if trail.has("blank") and standards.get(trail.size - 1) is some(standard) {
     job.material = standard.name
     job.standard = standard
-  } else if has_room and waiting is some(index) {
+  } else if has_room
+      and waiting is some(index)
+      and (not takes_only_rushed or @rushed.has(@samples[index].name)) {
     @samples[index].portions -= 1
     @samples[index].stage = "measuring"
     job.material = @samples[index].name
@@ -472,6 +476,7 @@ test "the model's runs reach every status, stage and event" {
     for event in model.events { reached.add("{event.kind} event") }
     for sample in model.samples {
       is_set_aside = sample.stage == "flagged" and sample.portions > 0
+      if model.rushed.has(sample.name) { reached.add("rushed {sample.stage}") }
       reached.add(if is_set_aside { "flagged with a portion" } else { "{sample.stage} sample" })
     }
   }
@@ -494,6 +499,10 @@ test "the model's runs reach every status, stage and event" {
     "released",
     "released sample",
     "resume event",
+    "rushed flagged",
+    "rushed measuring",
+    "rushed released",
+    "rushed waiting",
     "spoiled",
     "stop event",
     "strikes event",

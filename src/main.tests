@@ -1450,6 +1450,7 @@ test "rushed samples go in the order that they were first rushed, even after a r
     for name in ["D", "C", "D"] { rush(name) }
     cut_power_and_restart()
     read_ore("icp", ["4 ore D", "5 ore C"])
+    expect take_job("icp") == "6 blank -"
     expect send("lab", "SAMPLE B") == "OK waiting 30.000"
   })
 }
@@ -1471,8 +1472,10 @@ test "a rushed sample that's requeued is still rushed, and goes to whichever ins
     read_ore("xrf", ["3 ore B"])
     rush("D")
     read_ore("icp", ["4 ore D"])
-    expect send("lab", "STOP icp") == "OK stopped"
+    fail_blank()
     expect take_job("xrf") == "4 ore D"
+    expect send("lab", "SAMPLE D") == "OK measuring 10.000"
+    expect send("lab", "SAMPLE A") == "OK waiting 20.000"
   })
 }
 
@@ -1557,5 +1560,51 @@ test "whatever fails, a RUSH that got OK is kept, and so is its place" {
     if reply != "OK" { rush("D") }
     rush("C")
     read_ore("icp", ["4 ore D", "5 ore C"])
+  })
+}
+
+test "a rushed sample's result doesn't wait for the stretch to fill, and the rest keep their order" {
+  with_server(() => {
+    reach_backlog()
+    rush("D")
+    read_ore("icp", ["4 ore D"])
+    pass_round("icp")
+    expect send("lab", "RESULTS 0") == "OK 2\n1 A 0.6200 icp 3\n2 D 0.5000 icp 4"
+    read_ore("icp", ["7 ore B", "8 ore C"])
+  })
+}
+
+test "rushing a sample that's already provisional ends its stretch" {
+  with_server(() => {
+    reach_backlog()
+    rush("A")
+    pass_round("icp")
+    expect send("lab", "SAMPLE A") == "OK released 20.000"
+    expect take_job("icp") == "6 ore B"
+  })
+}
+
+test "a stretch ends for a rushed reading that isn't its last, or was still open at the RUSH" {
+  rushed = each("A", "B")
+  with_server(() => {
+    reach_backlog()
+    expect take_job("icp") == "4 ore B"
+    rush(rushed)
+    cut_power_and_restart()
+    read_ore("icp", ["4 ore B"])
+    expect take_job("icp") == "5 blank -"
+  })
+}
+
+test "only the instrument that has the rushed reading ends its stretch" {
+  with_server(() => {
+    reach_backlog()
+    pass_round("xrf")
+    read_ore("xrf", ["3 ore B"])
+    rush("D")
+    read_ore("icp", ["4 ore D"])
+    expect take_job("xrf") == "4 ore C"
+    submit("E", 30)
+    expect take_job("icp") == "5 blank -"
   })
 }

@@ -152,6 +152,11 @@ pub State is saved_state.Stored {
 
 pub fn State.sample(self, name: Name) -> Sample { @samples.get(name) else fail Rejection.missing }
 
+// For a sample that the stored data refers to.
+pub fn State.known_sample(self, name: Name) -> Sample {
+  @samples.get(name) else panic("a sample is never removed")
+}
+
 pub fn State.first_in_queue(self) -> Name? { @samples.all_by(it => it.queue).limit(1).keys().pop() }
 
 // Returns the last place that a waiting or measuring sample has among the rushed, if any has one.
