@@ -19,10 +19,12 @@ pub fn job_may_become(was: Job, job: Job) -> Bool {
   }
 }
 
-// A sample keeps its place, only loses material as it's handed out, and stays released or flagged.
+// A sample keeps its place, and any that it has among the rushed. It only loses material as it's
+// handed out, and stays released or flagged.
 pub fn sample_may_become(was: Sample, sample: Sample) -> Bool {
   if was.stage is :released | :flagged { return sample == was }
   if sample.arrival != was.arrival or sample.portion != was.portion { return false }
+  if was.rush_place is not none and sample.rush_place != was.rush_place { return false }
   if sample.attempts == was.attempts {
     return sample.remaining == was.remaining
       and (was.stage is :measuring or sample.stage is :waiting)
@@ -32,6 +34,21 @@ pub fn sample_may_become(was: Sample, sample: Sample) -> Bool {
     and sample.stage is :measuring
     and sample.attempts == was.attempts + 1
     and sample.remaining == was.remaining - was.portion
+}
+
+// Whether a sample that has just been handed out was due before the first that's still waiting.
+pub fn went_in_turn(state: State, sample: Sample) -> Bool {
+  first = state.first_in_queue() else return true
+  goes_before(sample, state.known_sample(first))
+}
+
+pub fn goes_before(one: Sample, other: Sample) -> Bool {
+  match (one.rush_place, other.rush_place) {
+    (some(place), some(other_place)) => place < other_place
+    (some(_), none) => true
+    (none, some(_)) => false
+    (none, none) => one.arrival < other.arrival
+  }
 }
 
 // Whether the round that ends with this job is a blank and then just the standards that the blank

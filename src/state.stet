@@ -143,6 +143,13 @@ pub State is saved_state.Stored {
 
     tx.guard_rule("a sample, its jobs and its result agree", samples_agree and jobs_agree)
 
+    went_in_turn = after.samples.all_changes(before.samples, (_, was, sample) => {
+      changed = sample else return true
+      changed.attempts == (was?.attempts else 0) or audit.went_in_turn(after, changed)
+    })
+
+    tx.guard_rule("samples are handed out in order, with the rushed ones first", went_in_turn)
+
     // This is about every row, so it's proved and never run.
     if not tx.skips_proof {
       proved require promises.keeps_promises(before, after)

@@ -368,3 +368,33 @@ test "an event can't be rewritten or removed" {
     expect broken_rule(before, state => state.events.put(("icp", 1), other)) == rule
   }
 }
+
+test "a rushed sample stays rushed, and keeps its place among the rushed" {
+  ordinary = measured_sample(40, attempts: 1)
+  var rushed = copy ordinary, moved = copy ordinary
+  rushed.rush(1)
+  moved.rush(2)
+  expect can_replace_sample(ordinary, rushed)
+  expect not can_replace_sample(rushed, ordinary)
+  expect not can_replace_sample(rushed, moved)
+}
+
+test "a sample can't be handed out ahead of its turn" {
+  names: List<Name> = ["C", "B", "A"]
+  (rushed, first): (List<Name>, Name) = each(([], "C"), (["B"], "B"), (["A", "C"], "A"))
+  var before = State {}
+  for index, name in names {
+    var sample = Sample(index + 1, 20, 10)
+    if rushed.find(name) is some(place) { sample.rush(place) }
+    before.samples.insert(name, sample)
+  }
+
+  for name in names {
+    was_allowed = is_allowed(before, state => {
+      _ = state.samples.update(name, sample => sample.take_portion())
+      hand_out(edit state, "icp", :ore(name, 1))
+    })
+
+    expect was_allowed == (name == first)
+  }
+}
