@@ -149,6 +149,35 @@ def interrupt_full_stretches():
     assert pages == [list(range(1, 101)), [101]]
 
 
+def rush_past_backlog():
+    """Rushes the last 201 of 600 samples in reverse, which is one more than a stretch holds."""
+    lab = Client("lab")
+
+    def measure(name, jobs):
+        """Returns the ore among the instrument's next jobs."""
+        instrument, ore = Client(name), []
+        for _ in range(jobs):
+            instrument.ask("NEXT")
+            [(_, job, kind, material)] = lab.list("BENCH")
+            instrument.ask(f"READING {job} {STANDARDS.get(material, 0)}")
+            ore += [material] if kind == "ore" else []
+        return ore
+
+    backlog = [sample_name(SAMPLES + number) for number in range(600)]
+    rushed = backlog[:-202:-1]
+    for name in backlog:
+        lab.ask(f"SUBMIT {name} 1 1")
+    for name in rushed + rushed[::-1]:
+        lab.ask(f"RUSH {name}")
+
+    assert measure("icp-2", 200 + 21 + 1) == rushed
+    assert measure("icp-3", 200 + 21) == ["held-200"] + backlog[:199]
+    assert lab.ask(f"SAMPLE {rushed[-1]}") == ["OK", "measuring", "0.000"]
+    assert measure("icp-2", 21) == []
+    assert lab.ask(f"SAMPLE {rushed[-1]}") == ["OK", "released", "0.000"]
+    assert measure("icp-2", 1) == [backlog[199]]
+
+
 with open("plan.json", "w") as plan:
     json.dump({
         "standards": [{"name": name, "grade": grade, "sd": 0.01} for name, grade in STANDARDS.items()],
@@ -184,6 +213,7 @@ try:
     assert len(lab.list("JOBS icp-0 0")) == 100
     spoil_everything()
     interrupt_full_stretches()
+    rush_past_backlog()
 
     server.terminate()
     assert server.wait(10) == 0
