@@ -362,17 +362,16 @@ pub fn resume(edit state: State, plan: Plan, name: Name, is_recalibrated: Bool, 
 // instrument that's offered none ends its stretch.
 fn sample_to_offer(state: State, name: Name, held: [JobNumber]) -> Name? {
   first = try state.first_in_queue()
-  if state.known_sample(first).is_rushed() or not holds_rushed_ore(state, name, held) {
-    first
-  } else {
-    none
-  }
-}
 
-fn holds_rushed_ore(state: State, name: Name, held: [JobNumber]) -> Bool {
-  // Usually nothing is rushed, and then there's no need to read the whole stretch from the disk.
-  if state.last_rush_place() is none { return false }
-  held.any(number => state.known_sample(held_reading(state, (name, number)).0).is_rushed())
+  // Usually nothing is rushed, and then there's no need to read any samples from the disk.
+  if state.last_rush_place() is none or state.known_sample(first).is_rushed() { return first }
+
+  for number in held {
+    (sample, _) = held_reading(state, (name, number))
+    if state.known_sample(sample).is_rushed() { return none }
+  }
+
+  first
 }
 
 // Returns the strike that an answer has earned, if any.
