@@ -42,7 +42,7 @@ pub fn went_in_turn(state: State, sample: Sample) -> Bool {
   goes_before(sample, state.known_sample(first))
 }
 
-pub fn goes_before(one: Sample, other: Sample) -> Bool {
+fn goes_before(one: Sample, other: Sample) -> Bool {
   match (one.rush_place, other.rush_place) {
     (some(place), some(other_place)) => place < other_place
     (some(_), none) => true

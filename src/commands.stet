@@ -25,6 +25,7 @@ pub fn submit(edit state: State, name: Name, mass: Mass, portion: Portion) {
       and it.stage is :waiting
       and it.remaining == mass
       and it.portion == portion
+      and it.rush_place is none
   }
 
   if state.samples.has(name) { fail Rejection.exists }
@@ -35,8 +36,36 @@ pub fn submit(edit state: State, name: Name, mass: Mass, portion: Portion) {
 
 // Puts a sample ahead of all those that aren't rushed, and behind those that are.
 pub fn rush(edit state: State, name: Name) {
+  claim keeps_promises(old state, state)
+
+  claim match (old state).samples.row(name)?.stage {
+    none => fails Rejection.missing
+    some(:released | :flagged) => fails Rejection.closed
+    some(:waiting | :measuring) => succeeds
+  }
+
+  // A second RUSH changes nothing, and a first one gets a place behind the last that was found.
+  claim if succeeds and (old state).samples.row(name) is some(was) {
+    state.samples.row(name) is some(it)
+      and it.rush_place is some(given)
+      and if was.is_rushed() {
+        it == was
+      } else {
+        last State.last_rush_place() returned found and given > (found else 0)
+      }
+  }
+
+  // It interrupts no job, wastes no ore and moves no other sample.
+  claim identical(state, State { ..old state, samples: state.samples })
+  claim state.samples.differs_only_at(old state.samples, name)
+  claim if (old state).samples.row(name) is some(was) {
+    state.samples.row(name) is some(it) and it.stage == was.stage and it.remaining == was.remaining
+  }
+
   place = (state.last_rush_place() else 0) + 1
   if not state.samples.update(name, it => it.rush(place)) { fail Rejection.missing }
+  proof rounds.samples_dont_matter(old state, state)
+  proof service.step_keeps_breaks(old state, state, name)
 }
 
 pub type Assignment = job(JobNumber) | idle | stopped
@@ -79,6 +108,35 @@ pub fn next_job(edit state: State, plan: Plan, name: Name, now: Moment) -> Assig
     if (old state).jobs.row(key) is none and state.jobs.row(key)?.material is some(:ore(_, _)) {
       earlier.mode is :running
     }
+  }
+
+  // The ore is the first that was found in the queue. Ordinary ore doesn't hold up a rushed result,
+  // unless the index showed nothing as rushed.
+  claim every key: JobKey {
+    if (old state).jobs.row(key) is none
+        and state.jobs.row(key)?.material is some(:ore(sample, _)) {
+      last State.first_in_queue() returned found
+        and found == sample
+        and if holds_up_rush(old state, name, earlier.held, sample) {
+          last State.last_rush_place() returned place and place is none
+        }
+    }
+  }
+
+  // An instrument that's free to take ore gets that sample, unless it holds up a rushed result.
+  claim if now < earlier.deadline
+      and earlier.mode is :running
+      and earlier.is_trusted
+      and not earlier.is_busy
+      and earlier.due.is_empty()
+      and earlier.held.size < plan.stretch_size {
+    last State.first_in_queue() returned found
+      and if found is some(sample) and not holds_up_rush(old state, name, earlier.held, sample) {
+        succeeds
+          and result is :job(number)
+          and state.jobs.row((name, number))?.material is some(:ore(given, _))
+          and given == sample
+      }
   }
 
   claim succeeds and (result is :stopped) == (instrument_of(state, name).mode is :stopped)
@@ -361,12 +419,23 @@ pub fn resume(edit state: State, plan: Plan, name: Name, is_recalibrated: Bool, 
 // Returns the first sample in the queue, unless it would hold up a rushed sample's result. An
 // instrument that's offered none ends its stretch.
 fn sample_to_offer(state: State, name: Name, held: [JobNumber]) -> Name? {
+  claim last State.first_in_queue() returned found and match (found, result) {
+    (none, _) => result is none
+    (some(sample), none) => holds_up_rush(state, name, held, sample)
+    (some(sample), some(offered)) => offered == sample
+      and if holds_up_rush(state, name, held, sample) {
+        last State.last_rush_place() returned place and place is none
+      }
+  }
+
   first = try state.first_in_queue()
 
   // Usually nothing is rushed, and then there's no need to read any samples from the disk.
   if state.last_rush_place() is none or state.known_sample(first).is_rushed() { return first }
 
-  for number in held {
+  for done, number in held {
+    invariant not holds_rushed_ore(state, name, held[..done])
+
     (sample, _) = held_reading(state, (name, number))
     if state.known_sample(sample).is_rushed() { return none }
   }
@@ -592,6 +661,21 @@ spec fn is_verdict(plan: Plan, material: Material, answer: Reading?, status: Sta
       (:standard(_), true) => status is :passed(_) | :failed(:drift)
       (:standard(_), false) => status is :failed(:sudden)
     }
+  }
+}
+
+// Whether this sample is ordinary, and would join a stretch that has a rushed sample's reading.
+spec fn holds_up_rush(state: State, name: Name, held: [JobNumber], sample: Name) -> Bool {
+  not is_rushed(state, sample) and holds_rushed_ore(state, name, held)
+}
+
+spec fn is_rushed(state: State, name: Name) -> Bool {
+  state.samples.row(name) is some(it) and it.rush_place is not none
+}
+
+spec fn holds_rushed_ore(state: State, name: Name, held: [JobNumber]) -> Bool {
+  any number in held {
+    state.jobs.row((name, number))?.material is some(:ore(sample, _)) and is_rushed(state, sample)
   }
 }
 

@@ -26,6 +26,9 @@ claim never uses Sample.spoil except [commands.record]
 // A stopped instrument stays stopped until the lab's RESUME.
 claim never uses Instrument.resume except [commands.resume]
 
+// Only the lab's RUSH moves a sample up the queue.
+claim never uses Sample.rush except [commands.rush]
+
 data Options is cli.Cli {
   listen: net.Address,  // where instruments and the lab connect
   data: cli.File,       // the folder that holds the queue and every reading

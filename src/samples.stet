@@ -46,6 +46,16 @@ pub fn Sample.turn(self) -> (Int, Int) {
   if @rush_place is some(place) { (0, place) } else { (1, @arrival) }
 }
 
+// No ordinary sample has its turn before a rushed one, and each kind keeps its own order.
+pub proof fn turns_are_in_order(one: Sample, other: Sample) {
+  claim (one.turn() < other.turn()) == match (one.rush_place, other.rush_place) {
+    (some(place), some(other_place)) => place < other_place
+    (some(_), none) => true
+    (none, some(_)) => false
+    (none, none) => one.arrival < other.arrival
+  }
+}
+
 // One that's already rushed keeps the place that it has.
 pub fn Sample.rush(edit self, place: Int) {
   if @stage is :released | :flagged { fail Rejection.closed }
