@@ -1214,6 +1214,17 @@ test "a sample that won't read gives one strike, however often it's spoiled" {
   })
 }
 
+test "a timeout's strike wasn't given by its sample, so spoiling that sample gives another" {
+  with_server(() => {
+    submit_500_portions("A")
+    reach_ore("icp", job: 3)
+    wait(31m)
+    expect standing("icp") == "running 1"
+    spoil("icp", job: 6)
+    expect standing("icp") == "running 2"
+  })
+}
+
 test "a spoiled job gives no strike to an instrument that has provisional ore" {
   with_server(() => {
     reach_second_sample()
