@@ -28,11 +28,8 @@
 12. Samples that aren't rushed keep their order among themselves.
 
 ## Other rules
-- Rushed samples go first, in the order in which they were first rushed, and the rest are first come,
-  first served. A requeued sample keeps its place. Any instrument may take it, including the one that
-  failed, once that has passed a round.
-- An instrument with a provisional reading of a rushed sample takes only rushed samples for the rest
-  of that stretch, and ends it if none is waiting. That holds even if the RUSH came after the reading.
+- A requeued sample keeps its place, whether or not it's rushed. Any instrument may take it, including
+  the one that failed, once that has passed a round.
 - A portion is used up when its job is handed out, even if no reading comes back.
 - Names are case-sensitive.
 - A stretch ends early if the queue is empty. With no ore waiting or provisional, no round is begun.
@@ -69,4 +66,5 @@
 - Data from a version without strikes opens with every instrument running on 0 strikes, and with its
   drift as it was. That version can't open the data while it holds a strike, a parking instrument or
   an event.
-- Data from a version without RUSH opens with nothing rushed.
+- Data from a version without RUSH opens with nothing rushed, and the first start rebuilds the samples'
+  indexes. That version can't open the data once a sample has been rushed.

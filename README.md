@@ -4,7 +4,8 @@ in among them. Each instrument alternates between a **round** of controls (a bla
 standard) and a **stretch** of ore. A reading is provisional until the round after it has passed, and
 then goes to the results feed. If a control fails, the stretch is requeued, and any sample with too
 little material left is flagged. So is a sample that won't read. Every accepted reading is kept.
-An instrument that keeps going wrong is stopped, until the lab resumes it.
+An instrument that keeps going wrong is stopped, until the lab resumes it. The lab can rush a sample
+whose grade is needed at once.
 
 ## Running it
     stet build
@@ -95,6 +96,7 @@ never rounded.
 | The lab sends | To |
 |-|-|
 | `SUBMIT name grams portion` | Queue a sample. Each measurement uses up `portion` grams |
+| `RUSH sample` | Mark a waiting or measuring sample as rushed. A released or flagged one gets `ERR closed`, and an unknown one `ERR missing` |
 | `SAMPLE name` | Get `OK stage grams-left`. It's `waiting`, `measuring` (which includes provisional), `released` or `flagged` |
 | `BENCH` | List what to load for each open job, as `instrument job kind name` |
 | `RESULTS after` | List the results after that number, as `number sample grade instrument job` |
@@ -112,6 +114,13 @@ never rounded.
 A listing is `OK n` and then n lines. All but BENCH and INSTRUMENTS give 100 at most, so ask again for
 more.
 
+A **rushed** sample goes ahead of all ordinary ore, to the first instrument that asks and may take ore.
+Rushed samples go in the order in which they were first rushed, and the rest in the order that they
+were submitted. One that's requeued is still rushed and keeps its place, and rushing one again gets
+`OK` and changes nothing. Once an instrument has a provisional reading of a rushed sample, even if
+the RUSH came after the reading, it takes only rushed samples for the rest of that stretch, and ends
+the stretch if none is waiting. So the result doesn't wait for the stretch to fill.
+
 An instrument is `running`, `parking` or `stopped`, and STOP, PARK and RESUME reply with `OK` and its
 new state. STOP or PARK of a stopped one changes nothing, and nor does PARK of a parking one. Failures,
 timeouts, strikes and STOP still apply while it's parking. It has an **event** each time that it stops
@@ -122,9 +131,10 @@ name gets `ERR missing` from these three and from SERVICE.
 A rejection is `ERR` and a word from src/rejection.stet, and changes nothing. The connection is
 closed after `ERR unknown`, `ERR denied` (a bad LOGIN) and `ERR down` (the server is full or its disk
 is failing), and after an hour's silence, except in FOLLOW. After `ERR down` or no reply, send the
-request again: none has its effect twice, though a SUBMIT that was saved gets `ERR exists`. STOP, PARK
-and RESUME are the exception, as they act on the state as it then is. So look at SERVICE before you
-repeat a RESUME, since the instrument may have been resumed and stopped again.
+request again: none has its effect twice, though a SUBMIT that was saved gets `ERR exists`, and a
+RUSH gets `ERR closed` if its sample has since been released or flagged. STOP, PARK and RESUME are the
+exception, as they act on the state as it then is. So look at SERVICE before you repeat a RESUME, since
+the instrument may have been resumed and stopped again.
 
 ## Limits
 - A control is a whole round. A failure sends back all the ore since the last round that passed whole,
@@ -145,6 +155,10 @@ repeat a RESUME, since the instrument may have been resumed and stopped again.
   both rounds around a stretch before `max_strikes` more. Stopping it recalls no results.
 - An instrument that passes its controls but spoils all its ore can still flag up to `max_strikes`
   samples before it's stopped. And that many unreadable samples in a row can stop a sound one.
+- A rushed sample still waits for an open job, and for a round that has begun or is due, as one is after
+  a full stretch or a spoiled job. A parking or stopped instrument doesn't get it.
+- A rush can't be undone, and no listing shows it. Ordinary samples wait for as long as rushed ones keep
+  coming, and each stretch that ends early uses up a round of controls.
 
 ## How sure it is
 **Proved of every change to the saved data,** including those of commands that are added later
@@ -198,6 +212,18 @@ repeat a RESUME, since the instrument may have been resumed and stopped again.
 - STOP leaves an instrument stopped. Unless a timeout was due, it gives no strike, and PARK changes no
   job, sample or result. A parking instrument gets no ore.
 
+**Proved of rushing** (src/commands.stet, src/samples.stet)
+- Of every change: a rushed sample stays rushed, and no sample's place changes except by being rushed.
+  Today only RUSH's command rushes one (src/main.stet).
+- RUSH succeeds exactly for a waiting or measuring sample, and leaves it rushed. It touches no job,
+  instrument, result or other sample, and uses no material. A second one changes nothing.
+- The queue's sort key puts every rushed sample before every ordinary one, the rushed by their places,
+  and the rest by their arrival. The ore that's handed out is the first that was found in the queue,
+  and a new rush gets a place behind the last that was found. Finding those is only tested.
+- An instrument that may take ore gets that first sample, unless it's ordinary and the instrument has
+  a provisional reading of a rushed one. Then it gets no ore, provided that the lookup of rushed
+  samples finds any, which is only tested.
+
 **Where the proofs stop**
 - The first three rules, the last three about commands and the first two about service are proved for
   a store that began empty under this version. Blanks that an earlier version saved list no standards,
@@ -216,11 +242,13 @@ repeat a RESUME, since the instrument may have been resumed and stopped again.
 - A failed control leaves nothing provisional since the last good round, and each doubted sample is
   requeued or flagged.
 - A sample or a job that has changed agrees with the other, and with its result.
+- A sample that's handed out was due before the first that's then found in the queue. So it's rushed if
+  that one is, and otherwise ordinary samples go by their arrival.
 - The fourth and fifth proved rules, again, and the first sentence of the sixth.
 
 **Only tested**
-- Finding a chart's earlier readings, without those from before a recalibration, and the first sample
-  in the queue. Both use an index on disk, which a proof can't see into.
+- Finding a chart's earlier readings, without those from before a recalibration, the first sample in
+  the queue, and the last that's rushed. Each uses an index on disk, which a proof can't see into.
 - That no command panics or is refused by a check above. A plain model of the lab tests that, along
   with which job comes next, under varied plans that change partway.
 - The watchdog, which also times out a silent instrument whose saved deadline is too far off.
