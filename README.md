@@ -161,98 +161,98 @@ the instrument may have been resumed and stopped again.
   coming, and each stretch that ends early uses up a round of controls.
 
 ## How sure it is
-**Proved of every change to the saved data,** including those of commands that are added later
-- A result is a reading of its own sample, with a whole round that passed on each side of it on that
-  instrument, and no failure between them. A whole round is a blank and every standard that the
-  blank's job lists (src/promises.stet, src/rounds.stet).
-- A failed control or an expired job takes back every sample since the last good round, and none of
-  those readings is ever released. The change that takes a sample back requeues or flags it.
-- A measuring sample has exactly one open or provisional job, and a waiting or flagged one has none.
-  A released sample or job has its result, and no sample has two (src/ledger.stet).
-- A job that has closed never changes, except from provisional to released or doubted. No result
-  changes, and no job, result or sample is removed.
-- A sample loses one portion each time it's handed out, and nothing otherwise. Released and flagged
-  are final.
-- A job begins open, and can't pass without a reading. Only the commands for an answer, a timeout
-  and STOP can close one (src/main.stet), and the last two only expire it.
-- A sample's count of spoiled jobs goes up by one as a job of it is spoiled, and never changes
-  otherwise. Only that change can flag it with a portion left, so one that a failed control, a
-  timeout or STOP sends back is never flagged while it has one (src/spoils.stet).
+A **whole round** is a blank and every standard that the blank's job lists. Rules marked † are proved
+only for data that began empty under this version.
 
-**Proved of today's commands** (src/commands.stet)
-- A new sample that's large enough is queued. Handing it out uses up a portion. If a failed
-  control or a timeout sends it back, it's requeued if a portion is left, and otherwise flagged.
+**Proved of every change to the saved data,** including those of commands that are added later
+(src/promises.stet, src/state.stet)
+- A result is a reading of its own sample. A whole round passed on each side of it on that instrument,
+  with no failure between them. †
+- A failed control or an expired job requeues or flags every sample since the last good round, and none
+  of those readings is ever released. †
+- A measuring sample has exactly one open or provisional job, and a waiting or flagged one has none.
+  A released sample has exactly one result. †
+- A job begins open, and can't pass without a reading. Only an answer, a timeout or STOP can close it,
+  and the last two only expire it.
+- A job that has closed never changes, except from provisional to released or doubted. No result or
+  event changes, and no job, result, event or sample is removed.
+- A sample loses one portion each time it's handed out, and nothing otherwise. It only waits while it
+  has a portion left. Released and flagged are final.
+- Each spoiled job counts once against its sample, and nothing else counts. Only a spoiled job can flag
+  a sample that has a portion left, so a failed control, a timeout or STOP never does.
+- A stopped instrument is given no job, and has none that's open or provisional. †
+- No result has an event between the round before it and the round after it, or in the middle of
+  either. †
+- Stopping, resuming or recalibrating an instrument always adds an event.
+- A rushed sample stays rushed, and no sample's place changes except by being rushed.
+
+**Proved of measuring** (src/commands.stet, src/protocol.stet)
+- A new sample that's large enough is queued.
+- A blank's job lists all of the plan's standards.
+- A READING with a job's number and any value is an answer to that job, if the line is UTF-8 and
+  isn't too long. Otherwise it gets `ERR unknown` and the job stays open, so a control gets another try.
+- An answer that comes in time is saved, and closes its job. Ore is provisional exactly when its
+  reading is possible.
+- A control fails if it has no reading, or is beyond the blank or sudden limit. Otherwise a blank
+  passes, and a standard fails exactly when it shows drift with the earlier readings that were found.
+  Enough are asked for to cover every drift rule.
 - A sample whose job is spoiled keeps what's left. It's requeued if that's a portion or more and its
   count is then under `max_spoiled`, and otherwise flagged.
-- A READING with a job's number and any value is parsed as an answer to that job (src/protocol.stet).
-- A blank's job lists all of the plan's standards.
-- An answer that comes in time is saved, and closes its job. Ore is provisional exactly when its
-  reading is possible. A control fails if it has no reading or is beyond the blank or sudden limit, and
-  otherwise exactly when its chart shows drift. The chart that's asked for is long enough for every
-  drift rule.
+- The control that ends a good round releases all of that instrument's provisional ore, and an
+  instrument isn't told to idle while it has any. †
 - A new job, or its first answer if that's in time, sets the instrument's deadline by the plan's
   timeout. Once that has gone by, or its stretch is full, its next job isn't ore.
-- An answer that comes after the deadline passes no control and releases nothing.
-- The control that ends a good round releases all of that instrument's provisional ore.
-- An instrument isn't told to idle while it has provisional ore. Expiring it does nothing before its
-  deadline, and leaves it no open or provisional job after.
+- An answer that comes after the deadline passes no control and releases nothing. †
+- A timeout leaves the instrument no open or provisional job. †
 
-**Proved of taking an instrument out of service** (src/service.stet, src/commands.stet)
-- Of every change: a stopped instrument is given no job, and has none that's open or provisional.
-- Of every change: no result has an event between the round before it and the round after it, or in
-  the middle of either.
-- Of every change: one that stops, resumes or recalibrates an instrument adds an event, and no event is
-  changed or removed.
-- Today only RESUME's command resumes an instrument (src/main.stet). It clears the strikes, leaves no
-  part of a round standing, and marks a recalibration exactly when it's told of one.
-- An answer in time or a timeout gives a strike as described above, and a repeated answer gives none.
-  A release clears them. Which samples gave the present strikes is only tested.
+**Proved of taking an instrument out of service** (src/commands.stet, src/main.stet)
+- An answer in time or a timeout gives a strike as described under "The plan", and a repeated answer
+  gives none. A release clears the strikes. Which samples gave the present ones is only tested.
 - An answer in time or a timeout stops an instrument exactly when its strike reaches `max_strikes`, or
-  else when it leaves a parking one with no work, and the event says which.
-- STOP leaves an instrument stopped. Unless a timeout was due, it gives no strike, and PARK changes no
+  else when it leaves a parking one with no work. The event says which.
+- STOP leaves an instrument stopped. Unless a timeout was due, STOP gives no strike, and PARK changes no
   job, sample or result. A parking instrument gets no ore.
+- Only RESUME resumes an instrument. It clears the strikes, leaves no part of a round standing, and
+  marks a recalibration exactly when it's told of one.
 
-**Proved of rushing** (src/commands.stet, src/samples.stet)
-- Of every change: a rushed sample stays rushed, and no sample's place changes except by being rushed.
-  Today only RUSH's command rushes one (src/main.stet).
-- RUSH succeeds exactly for a waiting or measuring sample, and leaves it rushed. It touches no job,
-  instrument, result or other sample, and uses no material. A second one changes nothing.
-- The queue's sort key puts every rushed sample before every ordinary one, the rushed by their places,
-  and the rest by their arrival. The ore that's handed out is the first that was found in the queue,
-  and a new rush gets a place behind the last that was found. Finding those is only tested.
-- An instrument that may take ore gets that first sample, unless it's ordinary and the instrument has
-  a provisional reading of a rushed one. Then it gets no ore, provided that the lookup of rushed
-  samples finds any, which is only tested.
+**Proved of rushing** (src/commands.stet, src/samples.stet, src/main.stet)
+- Only RUSH rushes a sample, and it succeeds exactly for a waiting or measuring one. It touches no job,
+  instrument, result or other sample, and uses no material. A second RUSH changes nothing.
+- No ordinary sample is handed out while a rushed one is waiting, and each kind keeps its order. Only
+  part of that is proved: rushed samples sort first, each kind sorts by its place, a new rush gets a
+  place behind the last that was found, and the ore that's handed out is the first that was found.
+  That ordinary samples get their places in the order of SUBMIT is only tested.
+- A running instrument that's ready for ore gets that first sample. But once it has a provisional
+  reading of a rushed sample, it gets no ordinary ore, provided that a rushed sample was found.
 
 **Where the proofs stop**
-- The first three rules, the last three about commands and the first two about service are proved for
-  a store that began empty under this version. Blanks that an earlier version saved list no standards,
-  so on such a store there are just the checks below, which accept those blanks' rounds if they had
-  any standard.
-- That a command is given the lab's plan, the right time, the caller's own name and the answer that
-  was parsed is only tested.
-- They cover the calls that return, and take the store's word for what it reads and writes. A command
-  that panics saves nothing.
+- Wherever a rule says "found", the finding is only tested, since it uses an index on disk that a proof
+  can't see into. So is leaving out the readings from before a recalibration.
+- What a timeout does is proved, but that it comes at the right time is only tested. It can come before
+  the saved deadline, if the clock was put back or the plan's timeout was shortened.
+- That a command is given the lab's plan, the right time, the caller's own name and the request that
+  was sent is only tested.
+- Data from an earlier version has just the checks below in place of the rules marked †. If a blank is
+  too old to list its standards, those checks ask only that its round had some standard.
+- The proofs cover the calls that return, and take the store's word for what it reads and writes. A
+  command that panics saves nothing.
 
 **Checked on every change,** which isn't saved if it breaks one (src/audit.stet)
-- A round that passes is its blank and just the standards that the blank lists.
+- A round that passes is a whole round, with nothing else in it.
 - A result is its sample's own reading, and the instrument's log shows a round that passed on each
   side of it, with no failure or event between. No sample has two results.
-- No event is changed or removed.
 - A failed control leaves nothing provisional since the last good round, and each doubted sample is
   requeued or flagged.
 - A sample or a job that has changed agrees with the other, and with its result.
-- A sample that's handed out was due before the first that's then found in the queue. So it's rushed if
-  that one is, and otherwise ordinary samples go by their arrival.
-- The fourth and fifth proved rules, again, and the first sentence of the sixth.
+- A sample that's handed out was due before the next that's found in the queue. This wouldn't notice a
+  sample that the index had left out.
+- The proved rules on how a job begins, on what never changes or is removed, on portions and on
+  places are checked as well.
 
-**Only tested**
-- Finding a chart's earlier readings, without those from before a recalibration, the first sample in
-  the queue, and the last that's rushed. Each uses an index on disk, which a proof can't see into.
+**Only tested,** besides what's named above
 - That no command panics or is refused by a check above. A plain model of the lab tests that, along
   with which job comes next, under varied plans that change partway.
-- The watchdog, which also times out a silent instrument whose saved deadline is too far off.
 - How a reading is rounded, and which values are faults.
-- Reading the plan, sign-in, the rest of parsing, which instruments are known, the replies, the listings
-  and the feed.
+- Reading the plan, sign-in, who may send which command, the rest of parsing, which instruments are
+  known, the replies, the listings and the feed.
 - That what was answered with OK survives a crash, a power failure or a bad disk.
