@@ -1619,3 +1619,38 @@ test "only the instrument that has the rushed reading ends its stretch" {
     expect take_job("icp") == "5 blank -"
   })
 }
+
+fn standard_json(name: Str, grade: Str, sd: Str) -> Text {
+  "\{\"name\": \"{name}\", \"grade\": {grade}, \"sd\": {sd}}"
+}
+
+fn write_plan(standards: [Text], sudden_sigmas: Str) {
+  limits = "\{\"blank\": 0.005, \"sudden_sigmas\": {sudden_sigmas}}"
+  write_file("plan.json", "\{\"standards\": [{standards.join(", ")}], \"limits\": {limits}}")
+}
+
+test "a plan in which a standard could pass on zero is refused by name, before any data is made" {
+  (sd, sudden_sigmas, has_low, culprit): (Str, Str, Bool, Str?) = each(
+    ("2", "3", false, "CU-MID"),
+    ("0.4", "3", false, "CU-MID"),
+    ("0.3999", "3", false, none),
+    ("0.02", "60", false, "CU-MID"),
+    ("0.02", "59.99", false, none),
+    ("0.02", "3", true, "CU-LOW"),
+    ("1.2121", "0.99", false, none),  // Their product would be 1.2 if it were rounded.
+  )
+  var standards: List<Text> = [standard_json("CU-MID", "1.2", sd)]
+  if has_low { standards.push(standard_json("CU-LOW", "0.03", "0.01")) }
+  scenarios.run(main, autostart: false, settings: server_settings, () => {
+    write_plan(standards, sudden_sigmas)
+    since = checkpoint()
+    start([])
+    expect scenarios.main_host().edit_disk(disk => disk.is_folder("data")) == (culprit is none)
+    if culprit is some(name) {
+      expect since.exit_codes() == [2]
+      expect since.was_logged("{name} could pass on a reading of zero")
+    } else {
+      log_in_everyone()
+    }
+  })
+}
