@@ -210,6 +210,16 @@ pub fn record(
       and if verdict is some(failure) { result == :failed(failure) } else { result is :passed(_) }
   }
 
+  // An instrument that reads zero for everything never passes a standard.
+  claim if is_in_time
+      and (old state).jobs.row(key) is some(asked)
+      and asked.status is :open
+      and asked.material is :control(:standard(_))
+      and reading is some(value)
+      and value <= 0 {
+    succeeds and result is :failed(:sudden)
+  }
+
   // Spoiled ore keeps what's left. It's requeued if that's a portion and it's under the limit.
   claim if is_in_time
       and (old state).jobs.row(key) is some(asked)

@@ -9,6 +9,7 @@ import server/saved_state
 import server/saved_state_disk
 import ./access
 import ./commands
+import ./controls { is_near_grade }
 import ./instruments { Instrument }
 import ./jobs { Job }
 import ./plan { Plan }
@@ -36,6 +37,11 @@ data Options is cli.Cli {
 }
 
 fn run_listener(address: net.Address, plan: Plan, tokens: access.Tokens) {
+  // No plan is used whose limits would take a dead instrument's zero for a standard's grade.
+  proved require every standard in plan.standards {
+    not is_near_grade(plan.limits, :standard(standard), 0)
+  }
+
   has_listened = listener.serve(
     address.host,
     address.port,

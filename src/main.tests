@@ -1654,3 +1654,21 @@ test "a plan in which a standard could pass on zero is refused by name, before a
     }
   })
 }
+
+// Each plan is sound, but the first one's standard is judged by the second one's limit.
+test "a standard doesn't pass on zero in a round that began under another plan" {
+  (reading, status, fate) = each(
+    ("0", "failed sudden", "doubted"),
+    ("-0.0001", "failed sudden", "doubted"),
+    ("2", "passed", "released"),
+  )
+  with_server(() => {
+    write_plan([standard_json("mid", "1", "0.3")], sudden_sigmas: "3")
+    cut_power_and_restart()
+    reach_last_control()
+    write_plan([standard_json("mid", "1", "0.01")], sudden_sigmas: "4")
+    cut_power_and_restart()
+    expect measure("icp", reading) == status
+    expect send("icp", "ACK 3") == "OK {fate}"
+  })
+}
