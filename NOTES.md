@@ -26,6 +26,7 @@
 10. An event is never changed or removed.
 11. No ordinary sample is handed out while a rushed one is waiting.
 12. Samples that aren't rushed keep their order among themselves.
+13. The server never starts with a plan under which a standard could pass on a reading of zero.
 
 ## Other rules
 - A requeued sample keeps its place, whether or not it's rushed. Any instrument may take it, including

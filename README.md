@@ -49,7 +49,7 @@ plan.json is an example. Grades are in percent copper, with up to four decimal p
 
 | Field | Meaning | Default |
 |-|-|-|
-| `standards` | 1 to 20 of `{"name", "grade", "sd"}`, where `sd` is the standard deviation | |
+| `standards` | 1 to 20 of `{"name", "grade", "sd"}`, where `sd` is the standard deviation, in percent copper like the grade | |
 | `limits.blank` | The furthest from zero that a blank may read | |
 | `limits.sudden_sigmas` | A standard fails if it's more than this many deviations from its grade | 3 |
 | `limits.drift` | A list of `{"readings", "sigmas"}`. A standard fails if its last `readings` (2 to 100) on that instrument are all more than `sigmas` deviations out, on the same side | 2 beyond 2, 4 beyond 1, and 10 beyond 0 |
@@ -57,6 +57,10 @@ plan.json is an example. Grades are in percent copper, with up to four decimal p
 | `timeout_minutes` | An instrument that takes no new job and gives no answer for this long is treated as if it had failed a control | 30 |
 | `max_spoiled` | A sample is flagged when a job of it is spoiled and it then has this many spoiled jobs or more, from 1 to 100 | 3 |
 | `max_strikes` | An instrument is stopped when it gets a strike and then has this many or more, from 1 to 100 | 5 |
+
+Each standard's `grade` has to be more than `sudden_sigmas` times its `sd`, or a dead instrument's zero
+would be within its limits. Otherwise the server names that standard, and exits with 2 before it touches
+the data.
 
 Spoiled jobs are counted over all instruments and restarts, and needn't be in a row. Doubted and expired
 jobs don't count, and changing the plan flags or frees nothing by itself. A flag is final, but the

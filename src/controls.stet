@@ -46,6 +46,13 @@ pub fn Limits.is_possible(self, reading: Reading) -> Bool {
   -@blank <= reading <= 100
 }
 
+// Whether a reading of zero is within this standard's sudden limit.
+pub fn Limits.reaches_zero(self, standard: Standard) -> Bool {
+  claim result == (100 * standard.grade.units <= @sudden_sigmas.units * standard.sd.units)
+
+  Point { standard, reading: 0 }.side(@sudden_sigmas) is :within
+}
+
 // Returns why a blank failed, or none if it passed.
 pub fn Limits.judge_blank(self, reading: Reading) -> Failure? {
   claim (result is none) == (-@blank.units <= reading.units <= @blank.units)

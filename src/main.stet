@@ -60,6 +60,7 @@ fn main() {
   system.private_file_modes()  // so that this machine's other users can't read what it saves
   options = cli.read<Options>("assay-queue")
   plan = settings.load(() => settings.read_json<Plan>(cli.given<Options>().plan.path()))
+  plan.check_standards()
   tokens = access.tokens_from_env()
   with saved_state.Store = saved_state_disk.open_in(database, options.data.path()) {
     database.upkeep().run(() => run_listener(options.listen, plan, tokens))

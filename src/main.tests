@@ -1642,6 +1642,7 @@ test "a plan in which a standard could pass on zero is refused by name, before a
   var standards: List<Text> = [standard_json("CU-MID", "1.2", sd)]
   if has_low { standards.push(standard_json("CU-LOW", "0.03", "0.01")) }
   scenarios.run(main, autostart: false, settings: server_settings, () => {
+    scenarios.main_host().edit_disk(disk => disk.folders.clear())  // A scene begins with data/.
     write_plan(standards, sudden_sigmas)
     since = checkpoint()
     start([])

@@ -1,6 +1,7 @@
 // The lab's quality control plan, which is read from a JSON file at startup.
 import json { Json }
-import ./controls { Control, Limits, Standard }
+import settings
+import ./controls { Control, Limits, Standard, is_near_grade }
 import ./instruments { Round }
 import ./samples { SpoilLimit }
 
@@ -23,6 +24,18 @@ pub Plan is Json
 
 fn has_distinct_names(standards: [Standard]) -> Bool {
   standards.all(one => standards.count(other => other.name == one.name) == 1)
+}
+
+// Refuses a plan that couldn't tell a dead instrument from a sound one. This isn't a `where`, whose
+// message couldn't name the standard.
+pub fn Plan.check_standards(self) {
+  claim fails == any standard in @standards { is_near_grade(@limits, :standard(standard), 0) }
+
+  name = @standards.first_where(standard => @limits.reaches_zero(standard))?.name else return
+  fail settings.invalid(
+    "--plan",
+    "standard {name} could pass on a reading of zero, as its grade is at most sudden_sigmas * sd",
+  )
 }
 
 // The blank comes first, where it catches what the ore left behind.
