@@ -59,7 +59,8 @@
 - After 30 wrong tokens, a public address gets one try every 2 seconds, and `ERR denied` otherwise,
   even for a right one. Tokens of 16 bytes or more are exempt.
 - The plan and the tokens are read at startup. A round whose blank has been handed out keeps its
-  standards, and is judged by the new limits. No earlier verdict changes.
+  standards, and is judged by the new limits. Even if those would allow it, a standard that reads zero
+  or less gets `failed sudden`, for the sake of rule 13. No earlier verdict changes.
 - Data from a version whose blanks didn't list their standards still opens, but that version can't
   open it again afterwards.
 - Jobs that were spoiled under a version without `max_spoiled` don't count toward it. That version

@@ -668,8 +668,8 @@ spec fn is_verdict(plan: Plan, material: Material, answer: Reading?, status: Sta
     ) {
       (:blank, true) => status is :passed(_)
       (:blank, false) => status is :failed(:blank)
-      (:standard(_), true) => status is :passed(_) | :failed(:drift)
-      (:standard(_), false) => status is :failed(:sudden)
+      (:standard(_), true) if reading > 0 => status is :passed(_) | :failed(:drift)
+      (:standard(_), _) => status is :failed(:sudden)
     }
   }
 }

@@ -66,7 +66,8 @@ pub fn Limits.judge_blank(self, reading: Reading) -> Failure? {
 pub fn Limits.judge_standard(self, chart: [Point]) -> Failure? {
   require not chart.is_empty()
 
-  spec is_sudden = is_high(chart[0], @sudden_sigmas) or is_low(chart[0], @sudden_sigmas)
+  spec is_sudden =
+    chart[0].reading <= 0 or is_high(chart[0], @sudden_sigmas) or is_low(chart[0], @sudden_sigmas)
   claim (result is none)
     == (not is_sudden and every rule in @drift { not shows_drift(chart, rule) })
 
@@ -75,7 +76,8 @@ pub fn Limits.judge_standard(self, chart: [Point]) -> Failure? {
   // An instrument that reads the known grade exactly is never blamed for its past.
   claim if chart[0].reading == chart[0].standard.grade { result is none }
 
-  if chart[0].side(@sudden_sigmas) is not :within { return :sudden }
+  // The limit alone could allow zero, for a standard that a round has kept from an earlier plan.
+  if chart[0].reading <= 0 or chart[0].side(@sudden_sigmas) is not :within { return :sudden }
   if @drift.any(rule => rule.is_broken_by(chart)) { :drift } else { none }
 }
 
