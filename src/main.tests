@@ -52,8 +52,8 @@ fn cut_power_and_restart() {
 
 // Sends a request on the named connection, which stays open. Returns the reply, which is empty if
 // there wasn't one.
-fn send(connection: Str, request: Str) -> Text {
-  write_bytes(connection, "{request}\n", 10s).bytes().utf8_lossy().trim_end()
+fn send(connection: Str, request: [u8]) -> Text {
+  write_bytes(connection, concat([request, "\n"]), 10s).bytes().utf8_lossy().trim_end()
 }
 
 // Has an instrument take its next job and report this reading, and returns the job's status.
@@ -1671,5 +1671,65 @@ test "a standard doesn't pass on zero in a round that began under another plan" 
     cut_power_and_restart()
     expect measure("icp", reading) == status
     expect send("icp", "ACK 3") == "OK {fate}"
+  })
+}
+
+// Leaves icp with sample A provisional, and with job 5, the standard after it, open.
+fn reach_closing_standard() {
+  reach_closing_blank()
+  expect measure("icp", "0") == "passed"
+  expect send("icp", "NEXT") == "OK job 5"
+}
+
+test "a control that reports trouble has failed, whatever its words, and gets no second try" {
+  line = each(
+    concat(["READING 5 9.9 ", [0xb1], "0.02"]),
+    concat(["READING 5 1", [0xff]]),
+    concat(["FAULT 5 lamp out"]),
+    concat(["FAULT 5 40", [0xb0], "C"]),
+    concat(["FAULT 5 1"]),
+  )
+  with_server(() => {
+    reach_closing_standard()
+    for _ in 0..2 { expect send("icp", line) == "OK failed fault" }
+    expect send("icp", "FAULT 5") == "OK failed fault"
+    expect send("icp", "READING 5 1") == "ERR closed"
+    expect send("icp", "ACK 3") == "OK doubted"
+    expect list_jobs("JOBS icp 4") == ["icp 5 standard mid - failed fault"]
+    expect send("lab", "SAMPLE A") == "OK waiting 20.000"
+    expect standing("icp") == "running 1"
+  })
+}
+
+test "a line that doesn't answer the open job leaves it open" {
+  with_server(() => {
+    reach_closing_standard()
+    for line in ["READING 5", "FAULT", "FAULT x y"] { expect send("icp", line) == "ERR bad" }
+    expect send("icp", "FAULT 9 lamp out") == "ERR missing"
+    expect send("icp", concat(["READING 9 ", [0xb1]])) == "ERR missing"
+    expect send("lab", "FAULT 5 lamp out") == "ERR forbidden"
+    for line in [
+      concat(["READING 5", [0xb1], " 1\n"]),
+      concat(["NEXT ", [0xb1], "\n"]),
+      concat(["READING 5 9.9 ", "x".repeat(1_100), "\n"]),
+    ] {
+      reply = write_bytes("icp", line, 1s)
+      expect reply.bytes() == "ERR unknown\n"
+      expect reply.is_closed()
+      close("icp")
+      log_in("icp", "icp")
+    }
+
+    expect send("icp", "READING 5 1") == "OK passed"
+  })
+}
+
+test "ore whose fault comes with an explanation is spoiled" {
+  with_server(() => {
+    submit("A", 30)
+    reach_ore("icp", job: 3)
+    expect send("icp", "FAULT 3 vial cracked") == "OK spoiled"
+    expect send("lab", "SAMPLE A") == "OK waiting 20.000"
+    expect scenarios.count_files_containing("cracked") == 0
   })
 }
