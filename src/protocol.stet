@@ -36,12 +36,16 @@ pub fn parse_login(line: [u8]) -> Text? {
 }
 
 pub fn parse(line: [u8]) -> Request {
-  // A READING with a value is an answer to its job, whatever that value is.
-  claim if line.utf8() is some(sent)
-      and sent.words().list()[..] is ["READING", word, _, ..]
+  // A FAULT, or a READING with a value, answers its job, whatever bytes follow the job's number.
+  // Only a READING of one word can give a reading.
+  spec words = line.words().list()
+  claim if words[..] is ["READING", word, _, ..] | ["FAULT", word, ..]
       and word.parse_digits(10) is some(number)
       and number <= 1 << 56 {
-    succeeds and result is :instrument(:answer(answered, _)) and answered == number
+    succeeds
+      and result is :instrument(:answer(answered, reading))
+      and answered == number
+      and (reading is none or words[..] is ["READING", _, _])
   }
 
   text = line.utf8() else fail Rejection.unknown

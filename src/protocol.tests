@@ -66,10 +66,24 @@ test "a value that can't be seen is a fault, unless it's ASCII whitespace" {
   expect reading_of(each("\u{200d}", "\u{a0}", "\u{b}")) is none
 }
 
-test "a READING still needs a job's number and a value, and has to be text" {
-  for line in ["READING", "READING 7 \t", "READING -7 0", "READING 7.0 OVER RANGE", "FAULT 7 0"] {
-    expect parse(line) fails Rejection.bad
-  }
+type HighByte = u8 where it >= 128
 
-  expect parse(concat(["READING 7 ", [0xff]])) fails Rejection.unknown
+test "a FAULT is the same whatever follows it, and so is a READING with a byte that isn't ASCII" (
+  before: List<u8>,
+  high: HighByte,
+  after: List<u8>,
+) {
+  fault: Request = :instrument(:answer(7, none))
+  expect parse(concat(["FAULT 7 ", before])) == fault
+  for start in ["FAULT 7 ", "READING 7 ", "READING 7 1.2"] {
+    expect parse(concat([start, before, [high], after])) == fault
+  }
+}
+
+test "an answer still needs a job's number, and a READING needs a value" {
+  expect parse("READING 7 \t") fails Rejection.bad
+  for line in ["READING", "READING -7 0", "READING 7.0 OVER RANGE", "FAULT {(1 << 56) + 1} x"] {
+    expect parse(line) fails Rejection.bad
+    expect parse(concat([line, " ", [0xff]])) fails Rejection.unknown
+  }
 }
