@@ -17,8 +17,9 @@
 5. No sample is lost, and none gets two results. A measuring sample has exactly one open or
    provisional job, a waiting or flagged one has none, and a released one has its result.
 6. Whatever the server has answered with OK survives a crash.
-7. A READING with a value, sent in time for an open job, always closes that job, so no control gets
-   a second try.
+7. An answer (a FAULT, or a READING with a value) sent in time for an open job closes it, whatever bytes
+   follow the job's number, so no control gets a second try. There are two exceptions: a line over
+   1,024 bytes gets `ERR unknown`, and an answer that gets `ERR down` may not have been saved.
 8. A stopped instrument has no open or provisional job, is given no job, and stays stopped until the
    lab resumes it.
 9. No result is released with a stop or a recalibration between the round before it and the round

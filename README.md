@@ -87,8 +87,9 @@ A reading is in percent copper, as in `0.62`, `-.001` or `6.2E-1`, with up to th
 exponent. It may have any count of decimal places, and is rounded to four, with halves away from zero.
 That's the number that is judged, saved, shown and compared with a repeated answer. If what follows
 the job isn't one such number, or is beyond a million percent either way once rounded, the request is
-the same as `FAULT job`. A READING with no value gets `ERR bad`. Masses and the plan's numbers are
-never rounded.
+the same as `FAULT job`. So is a FAULT with further words, as in `FAULT 5 lamp out`. In both, the words
+may hold any bytes, and aren't saved. A READING with no value gets `ERR bad`. Masses and the plan's
+numbers are never rounded.
 
 | A job's status | Means |
 |-|-|
@@ -193,8 +194,9 @@ only for data that began empty under this version.
 **Proved of measuring** (src/commands.stet, src/protocol.stet)
 - A new sample that's large enough is queued.
 - A blank's job lists all of the plan's standards.
-- A READING with a job's number and any value is an answer to that job, if the line is UTF-8 and
-  isn't too long. Otherwise it gets `ERR unknown` and the job stays open, so a control gets another try.
+- A FAULT, or a READING with any value, is an answer to its job, whatever bytes follow the job's number.
+  Only a READING of one word can give a reading. A line that's too long is refused before that, with
+  `ERR unknown`, and its job stays open.
 - An answer that comes in time is saved, and closes its job. Ore is provisional exactly when its
   reading is possible.
 - A control fails if it has no reading, or is beyond the blank or sudden limit. Otherwise a blank

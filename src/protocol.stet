@@ -48,6 +48,8 @@ pub fn parse(line: [u8]) -> Request {
       and (reading is none or words[..] is ["READING", _, _])
   }
 
+  if parse_answer(line) is some(answer) { return :instrument(answer) }
+
   text = line.utf8() else fail Rejection.unknown
   match text.words().list()[..] {
     ["SUBMIT", name, mass, portion] =>
@@ -68,11 +70,18 @@ pub fn parse(line: [u8]) -> Request {
     ["RESUME", name] => :lab(:order(parse_name(name), :resume(false)))
     ["RESUME", name, "recalibrated"] => :lab(:order(parse_name(name), :resume(true)))
     ["NEXT"] => :instrument(:next)
-    ["READING", job, reading] => :instrument(:answer(parse_number(job), parse_reading(reading)))
-    ["FAULT", job] | ["READING", job, _, _, ..] => :instrument(:answer(parse_number(job), none))
     ["ACK", job] => :instrument(:ack(parse_number(job)))
     [word, ..] if is_command(word) => fail Rejection.bad
     else => fail Rejection.unknown
+  }
+}
+
+// This works on bytes, since an answer counts even if what follows its job's number isn't text.
+fn parse_answer(line: [u8]) -> InstrumentRequest? {
+  match line.words().list()[..] {
+    ["READING", job, value] => :answer(try read_number(job), parse_reading(value))
+    ["FAULT", job, ..] | ["READING", job, _, _, ..] => :answer(try read_number(job), none)
+    else => none
   }
 }
 
@@ -90,14 +99,14 @@ fn parse_mass(word: Str) -> Mass { Mass.of(parse_grams(word)) else fail Rejectio
 
 fn parse_portion(word: Str) -> Portion { Portion.of(parse_grams(word)) else fail Rejection.bad }
 
-fn parse_number(word: Str) -> Size {
-  Size.of(word.parse_digits(10) else fail Rejection.bad) else fail Rejection.bad
-}
+fn parse_number(word: Str) -> Size { read_number(word) else fail Rejection.bad }
+
+fn read_number(word: [u8]) -> Size? { Size.of(try word.parse_digits(10)) }
 
 // Returns the number rounded to four places, with halves away from zero. Anything that isn't a
 // number in range is none, which is a fault. Rejecting it would give a control a second try.
-fn parse_reading(word: Str) -> Reading? {
-  Reading.of(try Percent.from_decimal(try read_five_places(word), :half_up))
+fn parse_reading(word: [u8]) -> Reading? {
+  Reading.of(try Percent.from_decimal(try read_five_places(try word.utf8()), :half_up))
 }
 
 type FivePlaces = Decimal(5)  // No later place can change how a reading is rounded.
