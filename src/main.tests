@@ -1733,3 +1733,24 @@ test "ore whose fault comes with an explanation is spoiled" {
     expect scenarios.count_files_containing("cracked") == 0
   })
 }
+
+test "a client that asks after a result which isn't there is told so, and may ask again" {
+  with_server(() => {
+    log_in("feed", "lab")
+    for request in ["RESULTS 1", "FOLLOW 240"] { expect send("feed", request) == "ERR missing" }
+    for request in ["RESULTS 0", "JOBS icp 9999"] { expect send("feed", request) == "OK 0" }
+
+    reach_closing_standard()
+    expect measure("icp", "1") == "passed"
+    for request in ["RESULTS 2", "FOLLOW 2"] { expect send("feed", request) == "ERR missing" }
+    for request in ["RESULTS 1", "HISTORY A 9999", "SERVICE icp 9999"] {
+      expect send("feed", request) == "OK 0"
+    }
+
+    expect send("feed", "FOLLOW 1") == "OK"
+    submit("B", 10)
+    expect measure("icp", "0.3") == "provisional"
+    pass_round("icp")
+    expect receive("feed") == "2 B 0.3000 icp 6\n"
+  })
+}
