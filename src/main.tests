@@ -1754,3 +1754,42 @@ test "a client that asks after a result which isn't there is told so, and may as
     expect receive("feed") == "2 B 0.3000 icp 6\n"
   })
 }
+
+// Has icp release this many results, and returns the lines that the feed should have.
+fn release_results(count: Size) -> List<Text> {
+  for number in 1..=count { submit("S-{number}", 10) }
+  var lines = List<Text>(), job = 0
+  for number in 1..=count {
+    if number % 20 == 1 {
+      pass_round("icp")
+      job += 2
+    }
+
+    expect measure("icp", "0.5") == "provisional"
+    job += 1
+    lines.push("{number} S-{number} 0.5000 icp {job}")
+  }
+
+  if count > 0 { pass_round("icp") }
+  lines
+}
+
+fn as_lines(lines: [Text]) -> Text { lines.map(line => "{line}\n").join("") }
+
+test "RESULTS and FOLLOW take exactly the numbers from which no later result would be missed" {
+  count = each(0, 1, 2, 21, 100)
+  with_server(() => {
+    feed = release_results(count)
+    cut_power_and_restart()
+    for after in List.filled_by(count + 3, number => number) + [1 << 56] {
+      listed = send("lab", "RESULTS {after}")
+      if after > count {
+        expect listed == "ERR missing"
+        expect send("lab", "FOLLOW {after}") == "ERR missing"
+      } else {
+        expect "{listed}\n" == "OK {count - after}\n{as_lines(feed[after..])}"
+        expect send("lab", "FOLLOW {after}\n") == "OK\n{as_lines(feed[after..])}END"
+      }
+    }
+  })
+}
