@@ -117,7 +117,8 @@ numbers are never rounded.
 | `SERVICE instrument after` | List its events after that number, as `instrument number event last-job time` |
 
 A listing is `OK n` and then n lines. All but BENCH and INSTRUMENTS give 100 at most, so ask again for
-more.
+more. RESULTS or FOLLOW with a number greater than the count of released results gets `ERR missing`.
+If you did receive that result, the server has lost data.
 
 A **rushed** sample goes ahead of all ordinary ore, to the first instrument that asks and may take ore.
 Rushed samples go in the order in which they were first rushed, and the rest in the order that they

@@ -15,7 +15,10 @@ pub fn run(state: State, with_tokens: [Name], query: Query) -> Text {
       "OK {sample.stage.name} {sample.remaining}"
     }
     :bench => listing(open_jobs(state))
-    :results(after) => listing(results_after(state, after))
+    :results(after) => {
+      check_released(state, after)
+      listing(results_after(state, after))
+    }
     :flagged(after) => listing(flagged_after(state, after))
     :history(sample, after) => listing(history_after(state, sample, after))
     :jobs(instrument, after) => listing(jobs_after(state, instrument, after))
@@ -31,6 +34,12 @@ fn listing(lines: [Text]) -> Text {
   var reply = "OK {lines.size}"
   for line in lines { reply.add("\n{line}") }
   reply
+}
+
+// A client that has seen more results than there are, as after the data was lost, would miss the
+// next ones.
+pub fn check_released(state: State, last_seen: Int) {
+  if last_seen > state.results.size() { fail Rejection.missing }
 }
 
 pub fn results_after(state: State, after: Int) -> List<Text> {

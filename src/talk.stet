@@ -89,6 +89,7 @@ fn respond_to_lab(
       state => queries.run(state, tokens.instrument_names, query),
     )
     :follow(after) => {
+      store.read_state(database.state(), state => queries.check_released(state, after))
       connection.send("OK\n")
       follow_results(edit connection, after)
       "END"
