@@ -1,4 +1,5 @@
 // These tests run the real main on a simulated network, disk and clock.
+import net
 import tasks
 import time
 import server/scenarios {
@@ -1791,5 +1792,24 @@ test "RESULTS and FOLLOW take exactly the numbers from which no later result wou
         expect send("lab", "FOLLOW {after}\n") == "OK\n{as_lines(feed[after..])}END"
       }
     }
+  })
+}
+
+// Signs in as the lab and sends this input in one write, closes the sending side, and returns all
+// that arrives until the server closes the connection.
+fn pipe_as_lab(input: Str) -> Text {
+  :ok(socket) = Net.connect("127.0.0.1", scenarios.port) else panic("it's listening")
+  expect Net.write(socket, "LOGIN token-that-belongs-to-lab\n{input}") is :sent
+  Net.shutdown(socket)
+  var received = List<u8>()
+  while Net.read(socket, edit received, 4_096) is :ok(_) {}
+  received.utf8_lossy()
+}
+
+test "a FOLLOW that's ended at once still sends all 250 results" {
+  with_server(() => {
+    feed = release_results(250)
+    expect pipe_as_lab("FOLLOW 0\n") == "OK\nOK\n{as_lines(feed)}"
+    expect send("lab", "FOLLOW 20\n\nRESULTS 250") == "OK\n{as_lines(feed[20..])}END\nOK 0"
   })
 }
