@@ -1813,3 +1813,38 @@ test "a FOLLOW that's ended at once still sends all 250 results" {
     expect send("lab", "FOLLOW 20\n\nRESULTS 250") == "OK\n{as_lines(feed[20..])}END\nOK 0"
   })
 }
+
+test "however the client ends a FOLLOW, and however far behind it is, it's brought up to date first" {
+  with_server(() => {
+    feed = release_results(301)
+    for (ending, last_replies) in [
+      ("", ""),
+      ("half a line", ""),
+      ("\n", "END\n"),
+      ("STOP icp\nRESULTS 301\n", "END\nOK 0\n"),
+      ("x".repeat(2_000), "ERR unknown\n"),
+    ] {
+      for after in [0, 1, 2, 100, 101, 102, 200, 201, 202, 300, 301] {
+        expect pipe_as_lab("FOLLOW {after}\n{ending}")
+          == "OK\nOK\n{as_lines(feed[after..])}{last_replies}"
+      }
+    }
+  })
+}
+
+test "a piped FOLLOW that races a release gets the earlier results, and the new one once at most" {
+  set_time_limit(120s)
+  with_server(() => {
+    earlier = "OK\nOK\n{as_lines(release_results(101))}"
+    submit("A", 10)
+    expect measure("icp", "0.62") == "provisional"
+    expect measure("icp", "0") == "passed"
+    expect send("icp", "NEXT") == "OK job 118"
+    (received, verdict) = simulate(
+      only: [],
+      () => tasks.all(() => pipe_as_lab("FOLLOW 0\n"), () => send("icp", "READING 118 1")),
+    )
+    expect verdict == "OK passed"
+    expect received == earlier or received == "{earlier}102 A 0.6200 icp 116\n"
+  })
+}

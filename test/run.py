@@ -89,6 +89,13 @@ def follow():
     return [feed.read() for _ in range(SAMPLES)]
 
 
+def follow_through_pipe():
+    feed = Client("lab")
+    feed.socket.sendall(b"FOLLOW 0\n")
+    feed.socket.shutdown(socket.SHUT_WR)
+    return [line.split() for line in feed.replies]
+
+
 def spoil_everything():
     """Gives one sample 101 attempts, flags 101 samples, and pages through both lists."""
     instrument, lab = Client("icp-0"), Client("lab")
@@ -210,6 +217,7 @@ try:
         listed += page
     assert listed == results
     assert follow() == results
+    assert follow_through_pipe() == [["OK"]] + results
     assert len(lab.list("JOBS icp-0 0")) == 100
     spoil_everything()
     interrupt_full_stretches()
