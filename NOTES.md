@@ -28,6 +28,8 @@
 11. No ordinary sample is handed out while a rushed one is waiting.
 12. Samples that aren't rushed keep their order among themselves.
 13. The server never starts with a plan under which a standard could pass on a reading of zero.
+14. A FOLLOW that the client ends has sent, once each and in order, all that it asked for that was
+    released before it began.
 
 ## Other rules
 - A requeued sample keeps its place, whether or not it's rushed. Any instrument may take it, including
@@ -55,8 +57,8 @@
 - A parking instrument whose last work ends in a failure or a timeout has the event `park`, unless
   that was its last allowed strike. One with no provisional ore doesn't finish a round that it began.
 - A stopped instrument keeps its strikes until it's resumed.
-- FOLLOW stops when the client sends any line, which isn't run, or closes its sending side. That may
-  be before it has caught up, so resume from the last number received.
+- A shutdown gives a FOLLOW up to 4 seconds to send the results that were released before it began,
+  and then resets its connection.
 - After 30 wrong tokens, a public address gets one try every 2 seconds, and `ERR denied` otherwise,
   even for a right one. Tokens of 16 bytes or more are exempt.
 - The plan and the tokens are read at startup. A round whose blank has been handed out keeps its

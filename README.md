@@ -105,7 +105,7 @@ numbers are never rounded.
 | `SAMPLE name` | Get `OK stage grams-left`. It's `waiting`, `measuring` (which includes provisional), `released` or `flagged` |
 | `BENCH` | List what to load for each open job, as `instrument job kind name` |
 | `RESULTS after` | List the results after that number, as `number sample grade instrument job` |
-| `FOLLOW after` | Get `OK`, and then those lines as they're released. Send a line to get `END` |
+| `FOLLOW after` | Get `OK`, all of those lines, and then more as they're released. Send a line to get `END` |
 | `FLAGGED [after]` | List the flagged samples after that name, as `name grams-left` |
 | `JOBS instrument after` | List its jobs after that number, as `instrument job kind name started reading status` |
 | `HISTORY sample after` | List its jobs in the same way, skipping the first `after` |
@@ -119,6 +119,10 @@ numbers are never rounded.
 A listing is `OK n` and then n lines. All but BENCH and INSTRUMENTS give 100 at most, so ask again for
 more. RESULTS or FOLLOW with a number greater than the count of released results gets `ERR missing`.
 If you did receive that result, the server has lost data.
+
+FOLLOW first sends every result asked for that was already released when it began. Only then is it ended
+by a line, which isn't run, or by the client closing its sending side. A shutdown or a broken connection
+may still cut it short, so resume from the last number received.
 
 A **rushed** sample goes ahead of all ordinary ore, to the first instrument that asks and may take ore.
 Rushed samples go in the order in which they were first rushed, and the rest in the order that they

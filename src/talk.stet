@@ -113,18 +113,22 @@ fn give_order(plan: Plan, tokens: Tokens, name: Name, order: Order) -> Text {
   "OK {mode.name}"
 }
 
-// Sends each result after this one as it's released, until the client sends a line. They're read
-// from the store, so a slow client holds up nobody and misses nothing.
+// Sends the results after this one, and then each as it's released, until the client sends a line.
+// They're read from the store, so a slow client holds up nobody and misses nothing.
 fn follow_results(edit connection: listener.Connection, after: Int) {
   usual_timeout = replace(edit connection.idle_timeout, forever)
+  already_released = database.state().results.size()
   var last_sent = after
   loop {
     lines = store.read_state(database.state(), state => queries.results_after(state, last_sent))
     for line in lines { connection.send("{line}\n") }
     last_sent += lines.size
+    connection.mark_idle()
+
+    // A read would end the feed if the client has already sent a line or closed its sending side.
+    if last_sent < already_released { continue }
 
     news = database.watch(state => state.results.has(last_sent + 1))
-    connection.mark_idle()
     if connection.read_line_or(max_line_size, news.key, () => news.is_due()) is not none { break }
   }
 
