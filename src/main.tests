@@ -1848,3 +1848,37 @@ test "a piped FOLLOW that races a release gets the earlier results, and the new 
     expect received == earlier or received == "{earlier}102 A 0.6200 icp 116\n"
   })
 }
+
+// Restarts the server with nobody signed in, and with a second token for icp, the spare's.
+fn give_icp_spare_token() {
+  power_loss()
+  start(["{server_settings[7]},icp:token-that-belongs-to-spare"])
+}
+
+// Expects a LOGIN on a new connection to be refused, and the line after it not to be run.
+fn expect_no_room(client: Str) {
+  reply = write_bytes("one too many", "LOGIN token-that-belongs-to-{client}\nNEXT\n", 1s)
+  expect reply.bytes() == "ERR down\n"
+  expect reply.is_closed()
+  close("one too many")
+}
+
+test "an instrument may have 16 connections over all of its tokens, and the lab any number" {
+  with_server(() => {
+    give_icp_spare_token()
+    for i in 0..16 {
+      log_in("icp-{i}", if i < 8 { "icp" } else { "spare" })
+    }
+
+    for client in ["icp", "spare"] { expect_no_room(client) }
+    for i in 0..16 { expect send("icp-{i}", "NEXT") == "OK idle" }
+    log_in("xrf-0", "xrf")
+    for i in 0..40 { log_in("lab-{i}", "lab") }
+
+    close("icp-0")
+    expect send("icp-1", "EHLO") == "ERR unknown"
+    wait(3s)
+    for i in 16..18 { log_in("icp-{i}", "icp") }
+    expect_no_room("icp")
+  })
+}
