@@ -59,6 +59,8 @@
 - A stopped instrument keeps its strikes until it's resumed.
 - A shutdown gives a FOLLOW up to 4 seconds to send the results that were released before it began,
   and then resets its connection.
+- A connection whose instrument has vanished without closing it, as in a power cut, keeps its place
+  among the 16 until the server notices, which takes an hour at most.
 - After 30 wrong tokens, a public address gets one try every 2 seconds, and `ERR denied` otherwise,
   even for a right one. Tokens of 16 bytes or more are exempt.
 - The plan and the tokens are read at startup. A round whose blank has been handed out keeps its

@@ -138,6 +138,9 @@ timeouts, strikes and STOP still apply while it's parking. It has an **event** e
 job then, or 0. It's **known** if it has a token now, or has ever had a job or an event. Any other
 name gets `ERR missing` from these three and from SERVICE.
 
+An instrument may have 16 connections signed in at once, over all of its tokens. A further LOGIN gets
+`ERR down`. A connection frees its place however it ends, and the lab has no such limit.
+
 A rejection is `ERR` and a word from src/rejection.stet, and changes nothing. The connection is
 closed after `ERR unknown`, `ERR denied` (a bad LOGIN) and `ERR down` (the server is full or its disk
 is failing), and after an hour's silence, except in FOLLOW. After `ERR down` or no reply, send the

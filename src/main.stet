@@ -14,6 +14,7 @@ import ./instruments { Instrument }
 import ./jobs { Job }
 import ./plan { Plan }
 import ./samples { Sample }
+import ./sessions { OpenSessions, Sessions }
 import ./state { database }
 import ./talk
 import ./watchdog
@@ -62,7 +63,8 @@ fn main() {
   plan = settings.load(() => settings.read_json<Plan>(cli.given<Options>().plan.path()))
   plan.check_standards()
   tokens = access.tokens_from_env()
-  with saved_state.Store = saved_state_disk.open_in(database, options.data.path()) {
+  with saved_state.Store = saved_state_disk.open_in(database, options.data.path()),
+      Sessions = OpenSessions() {
     database.upkeep().run(() => run_listener(options.listen, plan, tokens))
   }
 }

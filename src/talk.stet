@@ -11,6 +11,7 @@ import ./plan { Plan }
 import ./protocol { InstrumentRequest, LabRequest, Order }
 import ./queries
 import ./rejection { Rejection }
+import ./sessions { Session, Sessions }
 import ./state { database }
 import ./units { Name }
 
@@ -24,6 +25,11 @@ pub const options: listener.Options = listener.Options {
 
 pub fn handle_connection(edit connection: listener.Connection, plan: Plan, tokens: Tokens) {
   caller = log_in(edit connection, tokens) else return connection.send("ERR denied\n")
+  _session: Session? = match caller {
+    :instrument(name) => Sessions.begin(name) else return connection.send("ERR down\n")
+    :lab => none
+  }
+
   connection.send("OK\n")
   connection.idle_timeout = 1h  // An instrument is silent while it measures.
   loop {
