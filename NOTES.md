@@ -1,9 +1,7 @@
 # Notes
 
 ## Open questions about the spec
-- A rushed sample goes out "at the first chance, ahead of other work, to whichever instrument asks".
-  May it overfill a stretch, or go to a parking instrument? Today it may not: it goes ahead of other
-  ore, wherever ore could have gone, and never ahead of a control that's due.
+None.
 
 ## Rules that must always hold
 1. A result is released only when the controls before and after it on the same instrument have
@@ -34,9 +32,12 @@
 ## Other rules
 - A requeued sample keeps its place, whether or not it's rushed. Any instrument may take it, including
   the one that failed, once that has passed a round.
+- A rushed sample never overfills a stretch, goes to a parking instrument or goes ahead of a control
+  that's due. The owner has settled this.
 - A portion is used up when its job is handed out, even if no reading comes back.
 - Names are case-sensitive.
-- A stretch ends early if the queue is empty. With no ore waiting or provisional, no round is begun.
+- A stretch ends early if the queue is empty. With no ore waiting or provisional, no round is begun,
+  except the one that follows a spoiled job.
 - A round stops at its first failure, and starts again from the blank.
 - A job doesn't say what it is, but the order of controls is fixed, so an instrument can work it out.
 - A reading that's exactly on a limit, once it's rounded, passes.
@@ -49,6 +50,7 @@
   progress, and lengthening it doesn't.
 - An answer that comes after a timeout isn't recorded. An instrument that was idle that long needs a
   new round, but gets no strike.
+- An answer is "in time" if the machine's clock is before the deadline when the server handles it.
 - STOP, PARK and RESUME act after any timeout whose deadline has gone by, so that timeout still gives
   its strike. None of them gives an instrument more time.
 - A sample "gave" a strike only if a spoiled job of it did, and never by a timeout. The owner has

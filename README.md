@@ -156,22 +156,38 @@ the instrument may have been resumed and stopped again.
   vials with BENCH.
 - Blanks aren't checked for drift, so contamination that builds up slowly passes until it's over
   `limits.blank`.
+- Each standard is judged by itself, so a round can pass with all of them just inside their limits on
+  one side. Ore needn't be near any standard's grade.
+- Old readings keep their standard's old grade. After correcting a grade in the plan, use
+  `RESUME instrument recalibrated` to leave them out of the drift.
 - The log has each standard's grade and deviation, but not the plan's `limits`. Keep your old plan
   files, to audit old verdicts.
 - An instrument may have two tokens, so that one can be replaced, but each machine needs its own name.
   Two machines under one name count as one instrument, and each one's controls vouch for the other's
   ore.
 - The timeout runs while the server is down, so a long outage sends back the ore that was in progress.
+  So does a long stall, or putting the clock forward. Each gives the instrument a strike, and flags a
+  sample with no portion left, even one that was read well.
+- A control can get a second try if its answer was over 1,024 bytes, got `ERR down`, or was refused as
+  late while the clock was briefly ahead.
 - Drift doesn't recall results. It shows only after several rounds, and the stretches between those
   stay released.
 - Any release clears an instrument's strikes. So a biased one keeps running for as long as it passes
-  both rounds around a stretch before `max_strikes` more. Stopping it recalls no results.
+  both rounds around a stretch before `max_strikes` more. Stopping it recalls no results. One that
+  spoils most of its ore can keep running in the same way, and flag many samples.
 - An instrument that passes its controls but spoils all its ore can still flag up to `max_strikes`
-  samples before it's stopped. And that many unreadable samples in a row can stop a sound one.
+  samples before it's stopped, even rushed ones. FOLLOW shows no flags, so watch FLAGGED too.
+- `max_strikes` unreadable samples in a row can stop every instrument, however sound, since one sample
+  can give a strike to each that tries it.
 - A rushed sample still waits for an open job, and for a round that has begun or is due, as one is after
   a full stretch or a spoiled job. A parking or stopped instrument doesn't get it.
 - A rush can't be undone, and no listing shows it. Ordinary samples wait for as long as rushed ones keep
-  coming, and each stretch that ends early uses up a round of controls.
+  coming, and each stretch that ends early uses up a round of controls. Many rushed samples fill a
+  stretch, so the first of their results waits for all of it, and later rushes wait behind them.
+- Lost data restarts the numbering of results, and `ERR missing` shows that only until the new count
+  reaches a client's number. A journal that's cut short after a crash loses results too, even with
+  `DATA_THERE=1`.
+- Wrong tokens are only limited from public addresses, so a short token is soon guessed from a local one.
 
 ## How sure it is
 A **whole round** is a blank and every standard that the blank's job lists. Rules marked † are proved
