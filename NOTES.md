@@ -59,8 +59,7 @@ None.
 - A parking instrument whose last work ends in a failure or a timeout has the event `park`, unless
   that was its last allowed strike. One with no provisional ore doesn't finish a round that it began.
 - A stopped instrument keeps its strikes until it's resumed.
-- A shutdown gives a FOLLOW up to 4 seconds to send the results that were released before it began,
-  and then resets its connection.
+- A shutdown may wait up to 4 seconds for a FOLLOW that's still catching up.
 - A connection whose instrument has vanished without closing it, as in a power cut, keeps its place
   among the 16 until the server notices, which takes an hour at most.
 - After 30 wrong tokens, a public address gets one try every 2 seconds, and `ERR denied` otherwise,

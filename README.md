@@ -215,7 +215,8 @@ only for data that began empty under this version.
 - Stopping, resuming or recalibrating an instrument always adds an event.
 - A rushed sample stays rushed, and no sample's place changes except by being rushed.
 
-**Proved of measuring** (src/commands.stet, src/protocol.stet)
+**Proved of measuring** (src/commands.stet, src/protocol.stet, src/main.stet)
+- The server never listens under a plan that has zero within a standard's sudden limit.
 - A new sample that's large enough is queued.
 - A blank's job lists all of the plan's standards.
 - A FAULT, or a READING with any value, is an answer to its job, whatever bytes follow the job's number.
@@ -223,9 +224,10 @@ only for data that began empty under this version.
   `ERR unknown`, and its job stays open.
 - An answer that comes in time is saved, and closes its job. Ore is provisional exactly when its
   reading is possible.
-- A control fails if it has no reading, or is beyond the blank or sudden limit. Otherwise a blank
-  passes, and a standard fails exactly when it shows drift with the earlier readings that were found.
-  Enough are asked for to cover every drift rule.
+- A control fails if it has no reading, or is beyond the blank or sudden limit. So does a standard that
+  reads zero or less, even in a round that began under an earlier plan. Otherwise a blank passes, and a
+  standard fails exactly when it shows drift with the earlier readings that were found. Enough are asked
+  for to cover every drift rule.
 - A sample whose job is spoiled keeps what's left. It's requeued if that's a portion or more and its
   count is then under `max_spoiled`, and otherwise flagged.
 - The control that ends a good round releases all of that instrument's provisional ore, and an
@@ -254,6 +256,10 @@ only for data that began empty under this version.
   That ordinary samples get their places in the order of SUBMIT is only tested.
 - A running instrument that's ready for ore gets that first sample. But once it has a provisional
   reading of a rushed sample, it gets no ordinary ore, provided that a rushed sample was found.
+
+**Proved of connections** (src/sessions.stet)
+- An instrument never holds more than 16 places, and is refused one exactly when it has 16. That each
+  connection takes a place at LOGIN, and frees it when it ends, is only tested.
 
 **Where the proofs stop**
 - Wherever a rule says "found", the finding is only tested, since it uses an index on disk that a proof
