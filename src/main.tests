@@ -1,4 +1,5 @@
 // These tests run the real main on a simulated network, disk and clock.
+import json
 import net
 import tasks
 import time
@@ -9,6 +10,11 @@ import server/scenarios {
 
 with scenarios
 
+const lab_tokens = "LAB_TOKENS=lab:token-that-belongs-to-lab"
+
+const instrument_tokens =
+  "INSTRUMENT_TOKENS=icp:token-that-belongs-to-icp,xrf:token-that-belongs-to-xrf"
+
 const server_settings: List<Str> = [
   "--listen",
   "127.0.0.1:8090",
@@ -16,17 +22,53 @@ const server_settings: List<Str> = [
   "data",
   "--plan",
   "plan.json",
-  "LAB_TOKENS=lab:token-that-belongs-to-lab",
-  "INSTRUMENT_TOKENS=icp:token-that-belongs-to-icp,xrf:token-that-belongs-to-xrf",
+  lab_tokens,
+  instrument_tokens,
 ]
 
-const plan_file = """
-  \{"standards": [\{"name": "mid", "grade": 1, "sd": 0.01}], "limits": \{"blank": 0.005}}
-  """
+data StandardEntry { name: Text = "mid", grade: Text = "1", sd: Text = "0.01" }
+
+// What plan.json holds. Its values are the text of their JSON, so that a test can give a bad one.
+// One that's none is left out of the file, and gets the server's default.
+data PlanFile {
+  standards: List<StandardEntry> = [StandardEntry {}],
+  limits: Text = `{"blank": 0.005}`,
+  stretch_size: Text? = none,
+  timeout_minutes: Text? = none,
+  max_spoiled: Text? = none,
+  max_strikes: Text? = none,
+}
+
+fn write_plan(plan: PlanFile) {
+  standards = plan.standards.map(it => {
+    json.object().text("name", it.name).raw("grade", it.grade).raw("sd", it.sd).finish()
+  })
+
+  var file = json.object().raw_list("standards", standards).raw("limits", plan.limits)
+  for (field, value) in [
+    ("stretch_size", plan.stretch_size),
+    ("timeout_minutes", plan.timeout_minutes),
+    ("max_spoiled", plan.max_spoiled),
+    ("max_strikes", plan.max_strikes),
+  ] {
+    if value is some(given) { file = file.raw(field, given) }
+  }
+
+  write_file("plan.json", file.finish())
+}
+
+// Runs a scenario that starts the server itself, on a machine that has this plan.
+fn before_start(plan: PlanFile, scenario: fn()) {
+  scenarios.run(main, autostart: false, settings: server_settings, () => {
+    write_plan(plan)
+    scenario()
+  })
+}
 
 // Starts the server with three clients signed in, on the connections "lab", "icp" and "xrf".
 fn with_server(scenario: fn()) {
-  scenarios.run(main, settings: server_settings, files: [("plan.json", plan_file)], () => {
+  before_start(PlanFile {}, () => {
+    start([])
     log_in_everyone()
     scenario()
   })
@@ -49,6 +91,11 @@ fn cut_power_and_restart() {
   power_loss()
   start([])
   reconnect_everyone()
+}
+
+fn restart_with(plan: PlanFile) {
+  write_plan(plan)
+  cut_power_and_restart()
 }
 
 // Sends a request on the named connection, which stays open. Returns the reply, which is empty if
@@ -174,36 +221,22 @@ test "each kind of client has its own commands" {
 }
 
 test "the server doesn't start with a token that's ambiguous, or a bad instrument name" {
-  scenarios.run(
-    main,
-    autostart: false,
-    settings: server_settings,
-    files: [("plan.json", plan_file)],
-    () => {
-      since = checkpoint()
-      start([
-        each("INSTRUMENT_TOKENS=icp:token-that-belongs-to-lab", "INSTRUMENT_TOKENS=a/b:secret"),
-      ])
-      expect since.exit_codes() == [2]
-    },
-  )
+  before_start(PlanFile {}, () => {
+    since = checkpoint()
+    start([each("INSTRUMENT_TOKENS=icp:token-that-belongs-to-lab", "INSTRUMENT_TOKENS=a/b:secret")])
+    expect since.exit_codes() == [2]
+  })
 }
 
 // Starts the server with this setting, and expects its log not to have the word SECRET.
 fn expect_secret_kept(setting: Str, is_refused: Bool = true) {
-  scenarios.run(
-    main,
-    autostart: false,
-    settings: server_settings,
-    files: [("plan.json", plan_file)],
-    () => {
-      since = checkpoint()
-      start([setting])
-      expected: List<Int> = if is_refused { [2] } else { [] }
-      expect since.exit_codes() == expected
-      expect not since.was_logged("SECRET")
-    },
-  )
+  before_start(PlanFile {}, () => {
+    since = checkpoint()
+    start([setting])
+    expected: List<Int> = if is_refused { [2] } else { [] }
+    expect since.exit_codes() == expected
+    expect not since.was_logged("SECRET")
+  })
 }
 
 test "a token that's given in place of its name isn't logged" {
@@ -230,27 +263,20 @@ test "no part of a token setting is logged at startup, however it's written" {
 }
 
 test "the server doesn't start with a plan that would weaken the controls by mistake" {
-  mid = `{"name": "mid", "grade": 1, "sd": 0.01}`
-  (standards, limits) = each(
-    ("", `{"blank": 0.005}`),
-    ("{mid}, {mid}", `{"blank": 0.005}`),
-    (`{"name": "mid", "grade": 1, "sd": 0}`, `{"blank": 0.005}`),
-    (mid, `{}`),
-    (mid, `{"blank": 0.005, "suden_sigmas": 2}`),
-    (mid, `{"blank": 0.005, "drift": [{"readings": 101, "sigmas": 0}]}`),
+  mid = StandardEntry {}
+  plan = each(
+    PlanFile { standards: [] },
+    PlanFile { standards: [mid, mid] },
+    PlanFile { standards: [StandardEntry { sd: "0" }] },
+    PlanFile { limits: `{}` },
+    PlanFile { limits: `{"blank": 0.005, "suden_sigmas": 2}` },
+    PlanFile { limits: `{"blank": 0.005, "drift": [{"readings": 101, "sigmas": 0}]}` },
   )
-  file = "\{\"standards\": [{standards}], \"limits\": {limits}}"
-  scenarios.run(
-    main,
-    autostart: false,
-    settings: server_settings,
-    files: [("plan.json", file)],
-    () => {
-      since = checkpoint()
-      start([])
-      expect since.exit_codes() == [2]
-    },
-  )
+  before_start(plan, () => {
+    since = checkpoint()
+    start([])
+    expect since.exit_codes() == [2]
+  })
 }
 
 test "an instrument begins with a blank, which only the lab can tell, and keeps that job" {
@@ -509,16 +535,6 @@ test "an idle instrument's round is good for the timeout, and no longer" {
   })
 }
 
-fn write_plan_with(field: Str, value: Str) {
-  write_file("plan.json", plan_file.replace("}}", "}, \"{field}\": {value}}"))
-}
-
-// Restarts the server under a plan with this timeout.
-fn set_timeout(minutes: Int) {
-  write_plan_with("timeout_minutes", "{minutes}")
-  cut_power_and_restart()
-}
-
 test "putting the clock back doesn't leave samples on a dead instrument" {
   with_server(() => {
     reach_last_control()
@@ -530,9 +546,9 @@ test "putting the clock back doesn't leave samples on a dead instrument" {
 
 test "a shorter timeout frees the samples of an instrument that had already died" {
   with_server(() => {
-    set_timeout(525_600)
+    restart_with(PlanFile { timeout_minutes: "525600" })
     reach_last_control()
-    set_timeout(1)
+    restart_with(PlanFile { timeout_minutes: "1" })
     wait(2m)
     expect stages() == "OK waiting 10.000, OK flagged 0.000"
   })
@@ -556,11 +572,11 @@ test "whatever the date or the earlier plan, an instrument that's silent for the
 ) {
   set_time_limit(120s)
   with_server(() => {
-    set_timeout(first)
+    restart_with(PlanFile { timeout_minutes: "{first}" })
     submit("A", 20)
     for request in steps_of_a_stretch[..steps] { expect send("icp", request).starts_with("OK") }
     jobs = list_jobs("JOBS icp 0")
-    if changed is some(minutes) { set_timeout(minutes) }
+    if changed is some(minutes) { restart_with(PlanFile { timeout_minutes: "{minutes}" }) }
     move_clock(-1m * setback)
 
     timeout = 1m * (changed else first)
@@ -579,7 +595,7 @@ test "whatever the date or the earlier plan, an instrument that's silent for the
 test "an instrument that keeps working never times out, though a silent one beside it does" {
   setback = each(0s, 24h)
   with_server(() => {
-    set_timeout(1)
+    restart_with(PlanFile { timeout_minutes: "1" })
     submit("A", 20)
     expect send("xrf", "NEXT") == "OK job 1"
     for request in steps_of_a_stretch {
@@ -793,8 +809,7 @@ test "the watchdog outlasts a full disk" {
 test "a round that has begun keeps its standards when the plan changes" {
   with_server(() => {
     reach_last_control()
-    write_file("plan.json", plan_file.replace(`"grade": 1`, `"grade": 2`))
-    cut_power_and_restart()
+    restart_with(PlanFile { standards: [StandardEntry { grade: "2" }] })
     expect send("icp", "READING 6 1") == "OK passed"
 
     submit("C", 10)
@@ -810,9 +825,8 @@ test "a round that spoiled ore has called for follows the plan that's in force w
     pass_round("icp")
     expect measure("icp", "0.1") == "provisional"
     expect measure("icp", "101") == "spoiled"
-    high = `{"name": "high", "grade": 5, "sd": 0.01}`
-    write_file("plan.json", plan_file.replace("}]", "}, {high}]"))
-    cut_power_and_restart()
+    high = StandardEntry { name: "high", grade: "5" }
+    restart_with(PlanFile { standards: [StandardEntry {}, high] })
 
     pass_round("icp")
     expect send("icp", "ACK 3") == "OK provisional"
@@ -853,15 +867,9 @@ test "a sample that never reads is flagged at its third spoiled job, and the nex
   })
 }
 
-// Restarts the server under a plan with this limit.
-fn set_max_spoiled(limit: Int) {
-  write_plan_with("max_spoiled", "{limit}")
-  cut_power_and_restart()
-}
-
 test "a sample's spoiled jobs are counted over all instruments" {
   with_server(() => {
-    set_max_spoiled(2)
+    restart_with(PlanFile { max_spoiled: "2" })
     submit_500_portions("A")
     for instrument in ["icp", "xrf"] { spoil(instrument, job: 3) }
     expect send("lab", "SAMPLE A") == "OK flagged 249.000"
@@ -873,7 +881,7 @@ test "a sample's spoiled jobs are counted over all instruments" {
 
 test "doubted jobs don't count against a sample" {
   with_server(() => {
-    set_max_spoiled(1)
+    restart_with(PlanFile { max_spoiled: "1" })
     submit("A", 50)
     for _ in 0..4 {
       pass_round("icp")
@@ -887,7 +895,7 @@ test "doubted jobs don't count against a sample" {
 
 test "an expired job doesn't count against a sample, even if its fault comes late" {
   with_server(() => {
-    set_max_spoiled(2)
+    restart_with(PlanFile { max_spoiled: "2" })
     submit_500_portions("A")
     reach_ore("icp", job: 3)
     move_clock(30m)
@@ -901,7 +909,7 @@ test "a new limit flags or frees nothing until a job is spoiled" {
   with_server(() => {
     submit_500_portions("A")
     for job in [3, 6] { spoil("icp", job) }
-    set_max_spoiled(1)
+    restart_with(PlanFile { max_spoiled: "1" })
     expect send("lab", "SAMPLE A") == "OK waiting 249.000"
 
     pass_round("icp")
@@ -911,14 +919,14 @@ test "a new limit flags or frees nothing until a job is spoiled" {
 
     spoil("icp", job: 13)
     expect send("lab", "SAMPLE A") == "OK flagged 248.000"
-    set_max_spoiled(100)
+    restart_with(PlanFile { max_spoiled: "100" })
     expect send("lab", "SAMPLE A") == "OK flagged 248.000"
   })
 }
 
 test "a fault that's sent twice at once counts once" {
   with_server(() => {
-    set_max_spoiled(2)
+    restart_with(PlanFile { max_spoiled: "2" })
     submit_500_portions("A")
     reach_ore("icp", job: 3)
     log_in("icp-again", "icp")
@@ -944,10 +952,9 @@ test "whatever fails, a spoiled job counts exactly once" {
 }
 
 test "the server only starts if max_spoiled and max_strikes are whole numbers from 1 to 100" {
-  field = each("max_spoiled", "max_strikes")
   value = each("1", "100", "0", "101", "-1", "2.5", `"3"`, "null", "true")
-  scenarios.run(main, autostart: false, settings: server_settings, () => {
-    write_plan_with(field, value)
+  plan = each(PlanFile { max_spoiled: value }, PlanFile { max_strikes: value })
+  before_start(plan, () => {
     since = checkpoint()
     start([])
     expected: List<Int> = if value is "1" | "100" { [] } else { [2] }
@@ -997,7 +1004,7 @@ test "a stopped instrument gets nothing until it's resumed, and then a whole new
 
 test "ore that STOP takes back doesn't count toward max_spoiled" {
   with_server(() => {
-    set_max_spoiled(2)
+    restart_with(PlanFile { max_spoiled: "2" })
     submit_500_portions("A")
     reach_ore("icp", job: 3)
     expect send("lab", "STOP icp") == "OK stopped"
@@ -1149,12 +1156,6 @@ test "INSTRUMENTS isn't cut off at 100" {
   })
 }
 
-// Restarts the server under a plan with this limit.
-fn set_max_strikes(limit: Int) {
-  write_plan_with("max_strikes", "{limit}")
-  cut_power_and_restart()
-}
-
 fn fail_blank() { expect measure("icp", "0.2") == "failed blank" }
 
 test "an instrument is stopped at its fifth strike, and another measures its ore" {
@@ -1166,7 +1167,7 @@ test "an instrument is stopped at its fifth strike, and another measures its ore
 
     fail_blank()
     expect send("icp", "NEXT") == "OK stopped"
-    set_max_strikes(100)
+    restart_with(PlanFile { max_strikes: "100" })
     expect send("icp", "READING 8 0.2") == "OK failed blank"
     expect send("icp", "NEXT") == "OK stopped"
     expect standing("icp") == "stopped 5"
@@ -1183,7 +1184,7 @@ test "an instrument is stopped at its fifth strike, and another measures its ore
 test "a release clears an instrument's strikes, but a round that passes doesn't" {
   is_released = each(true, false)
   with_server(() => {
-    set_max_strikes(2)
+    restart_with(PlanFile { max_strikes: "2" })
     reach_closing_blank()
     fail_blank()
     pass_round("icp")
@@ -1197,7 +1198,7 @@ test "a release clears an instrument's strikes, but a round that passes doesn't"
 
 test "a sample that won't read gives one strike, however often it's spoiled" {
   with_server(() => {
-    set_max_strikes(2)
+    restart_with(PlanFile { max_strikes: "2" })
     for name in ["A", "B"] { submit_500_portions(name) }
     spoil("icp", job: 3)
     cut_power_and_restart()
@@ -1238,7 +1239,7 @@ test "a lower max_strikes stops nothing until the next strike" {
   with_server(() => {
     submit("A", 30)
     for _ in 0..2 { fail_blank() }
-    set_max_strikes(1)
+    restart_with(PlanFile { max_strikes: "1" })
     pass_round("icp")
     expect measure("icp", "0.62") == "provisional"
     expect standing("icp") == "running 2"
@@ -1250,7 +1251,7 @@ test "a lower max_strikes stops nothing until the next strike" {
 test "a timeout gives one strike if it takes work back, and otherwise none" {
   steps = each(1..=steps_of_a_stretch.size)
   with_server(() => {
-    set_timeout(1)
+    restart_with(PlanFile { timeout_minutes: "1" })
     submit("A", 30)
     for request in steps_of_a_stretch[..steps] { expect send("icp", request).starts_with("OK") }
     wait(3m)
@@ -1269,10 +1270,9 @@ test "a timeout that's due comes before an order, even if the watchdog hasn't lo
 
 test "a stop by the watchdog is timed by the clock, and not by a deadline that's far off" {
   with_server(() => {
-    set_timeout(525_600)
+    restart_with(PlanFile { timeout_minutes: "525600" })
     reach_second_sample()
-    write_plan_with("timeout_minutes", `1, "max_strikes": 1`)
-    cut_power_and_restart()
+    restart_with(PlanFile { timeout_minutes: "1", max_strikes: "1" })
     wait(70s)
     expect list_events("icp") == ["icp 1 strikes 4"]
     expect 1m <= time_to_first_event("icp") < 5m
@@ -1282,7 +1282,7 @@ test "a stop by the watchdog is timed by the clock, and not by a deadline that's
 test "whatever fails, the last strike and its stop are saved together, once" {
   set_time_limit(120s)
   with_server(() => {
-    set_max_strikes(1)
+    restart_with(PlanFile { max_strikes: "1" })
     reach_closing_blank()
     _ = simulate(() => send("icp", "READING 4 0.2"))
     cut_power_and_restart()
@@ -1339,8 +1339,7 @@ test "a failure or a timeout ends parking, and is put down to strikes if it's th
   (limit, event) = each((1, "strikes"), (2, "park"))
   answers = each(true, false)
   with_server(() => {
-    write_plan_with("timeout_minutes", "1, \"max_strikes\": {limit}")
-    cut_power_and_restart()
+    restart_with(PlanFile { timeout_minutes: "1", max_strikes: "{limit}" })
     submit("A", 30)
     pass_round("xrf")
     reach_ore("icp", job: 3)
@@ -1529,8 +1528,7 @@ test "RUSH needs one sample that's waiting or measuring" {
 
 test "a rushed sample doesn't overfill a stretch, or cut a round short" {
   with_server(() => {
-    write_plan_with("stretch_size", "1")
-    cut_power_and_restart()
+    restart_with(PlanFile { stretch_size: "1" })
     reach_backlog()
     rush("D")
     pass_round("icp")
@@ -1621,13 +1619,8 @@ test "only the instrument that has the rushed reading ends its stretch" {
   })
 }
 
-fn standard_json(name: Str, grade: Str, sd: Str) -> Text {
-  "\{\"name\": \"{name}\", \"grade\": {grade}, \"sd\": {sd}}"
-}
-
-fn write_plan(standards: [Text], sudden_sigmas: Str) {
-  limits = "\{\"blank\": 0.005, \"sudden_sigmas\": {sudden_sigmas}}"
-  write_file("plan.json", "\{\"standards\": [{standards.join(", ")}], \"limits\": {limits}}")
+fn limits_with(sudden_sigmas: Str) -> Text {
+  json.object().raw("blank", "0.005").raw("sudden_sigmas", sudden_sigmas).finish()
 }
 
 test "a plan in which a standard could pass on zero is refused by name, before any data is made" {
@@ -1640,11 +1633,13 @@ test "a plan in which a standard could pass on zero is refused by name, before a
     ("0.02", "3", true, "CU-LOW"),
     ("1.2121", "0.99", false, none),  // Their product would be 1.2 if it were rounded.
   )
-  var standards: List<Text> = [standard_json("CU-MID", "1.2", sd)]
-  if has_low { standards.push(standard_json("CU-LOW", "0.03", "0.01")) }
-  scenarios.run(main, autostart: false, settings: server_settings, () => {
+  var standards: List<StandardEntry> = [StandardEntry { name: "CU-MID", grade: "1.2", sd }]
+  if has_low {
+    standards.push(StandardEntry { name: "CU-LOW", grade: "0.03", sd: "0.01" })
+  }
+
+  before_start(PlanFile { standards, limits: limits_with(sudden_sigmas) }, () => {
     scenarios.main_host().edit_disk(disk => disk.folders.clear())  // A scene begins with data/.
-    write_plan(standards, sudden_sigmas)
     since = checkpoint()
     start([])
     expect scenarios.main_host().edit_disk(disk => disk.is_folder("data")) == (culprit is none)
@@ -1665,11 +1660,17 @@ test "a standard doesn't pass on zero in a round that began under another plan" 
     ("2", "passed", "released"),
   )
   with_server(() => {
-    write_plan([standard_json("mid", "1", "0.3")], sudden_sigmas: "3")
-    cut_power_and_restart()
+    restart_with(PlanFile {
+      standards: [StandardEntry { sd: "0.3" }],
+      limits: limits_with(sudden_sigmas: "3"),
+    })
+
     reach_last_control()
-    write_plan([standard_json("mid", "1", "0.01")], sudden_sigmas: "4")
-    cut_power_and_restart()
+    restart_with(PlanFile {
+      standards: [StandardEntry { sd: "0.01" }],
+      limits: limits_with(sudden_sigmas: "4"),
+    })
+
     expect measure("icp", reading) == status
     expect send("icp", "ACK 3") == "OK {fate}"
   })
