@@ -118,14 +118,25 @@ fn pass_round(instrument: Str) {
 // Each sample has a portion of 10 g.
 fn submit(name: Str, grams: Int) { expect send("lab", "SUBMIT {name} {grams} 10") == "OK" }
 
-// Returns the lines of a JOBS, a HISTORY or a SERVICE, without their times.
-fn list_jobs(request: Str) -> List<Text> {
+// The simulated clock starts just after 09:00 UTC on 1 March 2027.
+const scenario_start = Moment.from_seconds(1_803_891_600)
+
+// Where the time is among the words of a line of JOBS, HISTORY or SERVICE.
+const time_column = 4
+
+// Returns the lines of one of those listings, each without its time.
+fn list_untimed(request: Str) -> List<Text> {
   lines = send("lab", request).lines()
   expect lines[0] == "OK {lines.size - 1}"
-  lines[1..].map(line => line.words().filter(word => not word.starts_with("2027-")).join(" "))
+  lines[1..].map(line => {
+    var words = line.words().list()
+    shown = time.parse(words.remove(time_column)) else panic("it's a time")
+    expect shown >= scenario_start
+    words.join(" ")
+  })
 }
 
-fn list_events(instrument: Str) -> List<Text> { list_jobs("SERVICE {instrument} 0") }
+fn list_events(instrument: Str) -> List<Text> { list_untimed("SERVICE {instrument} 0") }
 
 // Returns the instrument's state and its strikes.
 fn standing(instrument: Str) -> Text {
@@ -438,7 +449,7 @@ test "a blank that's too high fails though it has five places, and gets no secon
     expect send("icp", "READING 4 0.20001") == "OK failed blank"
     expect send("icp", "READING 4 0") == "ERR closed"
     expect send("icp", "READING 4 0.2") == "OK failed blank"
-    expect list_jobs("JOBS icp 3") == ["icp 4 blank - 0.2000 failed blank"]
+    expect list_untimed("JOBS icp 3") == ["icp 4 blank - 0.2000 failed blank"]
     expect send("icp", "ACK 3") == "OK doubted"
     expect send("lab", "SAMPLE A") == "OK waiting 20.000"
   })
@@ -453,7 +464,7 @@ test "a control whose value is overrange or isn't a number has had a fault" {
     for _ in 0..2 { expect send("icp", "READING 4 {value}") == "OK failed fault" }
     expect send("icp", "FAULT 4") == "OK failed fault"
     expect send("icp", "READING 4 0") == "ERR closed"
-    expect list_jobs("JOBS icp 3") == ["icp 4 blank - - failed fault"]
+    expect list_untimed("JOBS icp 3") == ["icp 4 blank - - failed fault"]
     expect send("lab", "SAMPLE A") == "OK waiting 20.000"
   })
 }
@@ -471,7 +482,7 @@ test "a control is judged and shown by its rounded reading" {
   with_server(() => {
     reach_closing_blank()
     expect measure("icp", value) == status
-    expect list_jobs("JOBS icp 3") == ["icp 4 blank - {shown} {status}"]
+    expect list_untimed("JOBS icp 3") == ["icp 4 blank - {shown} {status}"]
   })
 }
 
@@ -564,6 +575,10 @@ const steps_of_a_stretch: List<Str> = [
   "NEXT", "READING 5 1",
 ]
 
+fn take_steps(count: Int) {
+  for request in steps_of_a_stretch[..count] { expect send("icp", request).starts_with("OK") }
+}
+
 test "whatever the date or the earlier plan, an instrument that's silent for the timeout starts over" (
   steps: Steps,
   first: ShortTimeout,
@@ -574,15 +589,15 @@ test "whatever the date or the earlier plan, an instrument that's silent for the
   with_server(() => {
     restart_with(PlanFile { timeout_minutes: "{first}" })
     submit("A", 20)
-    for request in steps_of_a_stretch[..steps] { expect send("icp", request).starts_with("OK") }
-    jobs = list_jobs("JOBS icp 0")
+    take_steps(steps)
+    jobs = list_untimed("JOBS icp 0")
     if changed is some(minutes) { restart_with(PlanFile { timeout_minutes: "{minutes}" }) }
     move_clock(-1m * setback)
 
     timeout = 1m * (changed else first)
     too_soon = min(timeout, 1m * first) - 15s
     wait(too_soon)
-    expect list_jobs("JOBS icp 0") == jobs
+    expect list_untimed("JOBS icp 0") == jobs
 
     wait(timeout + 15s - too_soon)
     expect not send("lab", "SAMPLE A").contains("measuring")
@@ -621,11 +636,12 @@ test "the lab can see every reading, including those that were doubted" {
     pass_round("icp")
 
     cut_power_and_restart()
-    expect list_jobs("HISTORY A 0") == ["xrf 3 ore A 0.7000 doubted", "icp 3 ore A 0.5000 released"]
-    expect list_jobs("HISTORY A 1") == ["icp 3 ore A 0.5000 released"]
+    expect list_untimed("HISTORY A 0")
+      == ["xrf 3 ore A 0.7000 doubted", "icp 3 ore A 0.5000 released"]
+    expect list_untimed("HISTORY A 1") == ["icp 3 ore A 0.5000 released"]
     expect send("lab", "HISTORY C 0") == "ERR missing"
-    expect list_jobs("JOBS icp 4") == ["icp 5 standard mid 1.0000 passed"]
-    expect list_jobs("JOBS xrf 3")
+    expect list_untimed("JOBS icp 4") == ["icp 5 standard mid 1.0000 passed"]
+    expect list_untimed("JOBS xrf 3")
       == ["xrf 4 ore B 0.8000 doubted", "xrf 5 blank - 0.2000 failed blank"]
     expect send("lab", "FLAGGED") == "OK 1\nB 0.000"
     expect send("lab", "FLAGGED B") == "OK 0"
@@ -790,7 +806,7 @@ test "the watchdog spares an instrument whose answer is still being saved" {
     wait(5s)
     set_disk_fault(:ok)
     wait(1m)
-    expect list_jobs("HISTORY A 0") == ["icp 3 ore A 0.5000 provisional"]
+    expect list_untimed("HISTORY A 0") == ["icp 3 ore A 0.5000 provisional"]
   })
 }
 
@@ -990,7 +1006,7 @@ test "a stopped instrument gets nothing until it's resumed, and then a whole new
   steps = each(0..=steps_of_a_stretch.size)
   with_server(() => {
     submit("A", 30)
-    for request in steps_of_a_stretch[..steps] { expect send("icp", request).starts_with("OK") }
+    take_steps(steps)
     expect send("lab", "STOP icp") == "OK stopped"
     submit("B", 30)
     cut_power_and_restart()
@@ -1068,8 +1084,8 @@ test "each instrument's events are numbered from 1, and timed as its jobs are" {
     cut_power_and_restart()
     expect list_events("icp") == ["icp 1 stop 1", "icp 2 resume 1"]
     expect list_events("xrf") == ["xrf 1 stop 0"]
-    expect list_jobs("SERVICE icp 1") == ["icp 2 resume 1"]
-    expect list_jobs("SERVICE icp 2") == []
+    expect list_untimed("SERVICE icp 1") == ["icp 2 resume 1"]
+    expect list_untimed("SERVICE icp 2") == []
     expect 0s <= time_to_first_event("icp") < 1m
   })
 }
@@ -1080,7 +1096,7 @@ fn time_to_first_event(instrument: Str) -> Duration {
 }
 
 fn first_time(request: Str) -> Moment {
-  time.parse(send("lab", request).lines()[1].words().list()[4]) else panic("it's a time")
+  time.parse(send("lab", request).lines()[1].words().list()[time_column]) else panic("it's a time")
 }
 
 // Restarts the server with no token for xrf.
@@ -1253,7 +1269,7 @@ test "a timeout gives one strike if it takes work back, and otherwise none" {
   with_server(() => {
     restart_with(PlanFile { timeout_minutes: "1" })
     submit("A", 30)
-    for request in steps_of_a_stretch[..steps] { expect send("icp", request).starts_with("OK") }
+    take_steps(steps)
     wait(3m)
     expect standing("icp") == if steps is 2 | 4 | 10 { "running 0" } else { "running 1" }
   })
@@ -1322,7 +1338,7 @@ test "PARK stops an instrument at the first moment that it has no open job or pr
   (steps, steps_at_stop) = each((0, 0), (1, 2), (2, 2), (3, 4), (4, 4), (5, 10), (8, 10), (10, 10))
   with_server(() => {
     submit("A", 30)
-    for request in steps_of_a_stretch[..steps] { expect send("icp", request).starts_with("OK") }
+    take_steps(steps)
     expect send("lab", "PARK icp")
       == if steps == steps_at_stop { "OK stopped" } else { "OK parking" }
     for request in steps_of_a_stretch[steps..steps_at_stop] {
@@ -1425,7 +1441,7 @@ test "after a recalibration, only later readings count toward drift, though JOBS
 
     cut_power_and_restart()
     expect read_high() == "passed"
-    expect list_jobs("JOBS icp 1")[0] == "icp 2 standard mid 1.0250 passed"
+    expect list_untimed("JOBS icp 1")[0] == "icp 2 standard mid 1.0250 passed"
     expect measure("icp", "0.62") == "provisional"
     expect read_high() == "failed drift"
   })
@@ -1619,8 +1635,9 @@ test "only the instrument that has the rushed reading ends its stretch" {
   })
 }
 
-fn limits_with(sudden_sigmas: Str) -> Text {
-  json.object().raw("blank", "0.005").raw("sudden_sigmas", sudden_sigmas).finish()
+fn plan_with(standards: [StandardEntry], sudden_sigmas: Str) -> PlanFile {
+  limits = json.object().raw("blank", "0.005").raw("sudden_sigmas", sudden_sigmas).finish()
+  PlanFile { standards, limits }
 }
 
 test "a plan in which a standard could pass on zero is refused by name, before any data is made" {
@@ -1638,7 +1655,7 @@ test "a plan in which a standard could pass on zero is refused by name, before a
     standards.push(StandardEntry { name: "CU-LOW", grade: "0.03", sd: "0.01" })
   }
 
-  before_start(PlanFile { standards, limits: limits_with(sudden_sigmas) }, () => {
+  before_start(plan_with(standards, sudden_sigmas), () => {
     scenarios.main_host().edit_disk(disk => disk.folders.clear())  // A scene begins with data/.
     since = checkpoint()
     start([])
@@ -1660,16 +1677,10 @@ test "a standard doesn't pass on zero in a round that began under another plan" 
     ("2", "passed", "released"),
   )
   with_server(() => {
-    restart_with(PlanFile {
-      standards: [StandardEntry { sd: "0.3" }],
-      limits: limits_with(sudden_sigmas: "3"),
-    })
+    restart_with(plan_with([StandardEntry { sd: "0.3" }], sudden_sigmas: "3"))
 
     reach_last_control()
-    restart_with(PlanFile {
-      standards: [StandardEntry { sd: "0.01" }],
-      limits: limits_with(sudden_sigmas: "4"),
-    })
+    restart_with(plan_with([StandardEntry { sd: "0.01" }], sudden_sigmas: "4"))
 
     expect measure("icp", reading) == status
     expect send("icp", "ACK 3") == "OK {fate}"
@@ -1697,7 +1708,7 @@ test "a control that reports trouble has failed, whatever its words, and gets no
     expect send("icp", "FAULT 5") == "OK failed fault"
     expect send("icp", "READING 5 1") == "ERR closed"
     expect send("icp", "ACK 3") == "OK doubted"
-    expect list_jobs("JOBS icp 4") == ["icp 5 standard mid - failed fault"]
+    expect list_untimed("JOBS icp 4") == ["icp 5 standard mid - failed fault"]
     expect send("lab", "SAMPLE A") == "OK waiting 20.000"
     expect standing("icp") == "running 1"
   })
@@ -1857,7 +1868,7 @@ test "a piped FOLLOW that races a release gets the earlier results, and the new 
 // Restarts the server with nobody signed in, and with a second token for icp, the spare's.
 fn give_icp_spare_token() {
   power_loss()
-  start(["{server_settings[7]},icp:token-that-belongs-to-spare"])
+  start(["{instrument_tokens},icp:token-that-belongs-to-spare"])
 }
 
 // Expects a LOGIN on a new connection to be refused, and the line after it not to be run.
