@@ -2,147 +2,18 @@
 import json
 import net
 import tasks
-import time
 import server/scenarios {
   checkpoint, close, move_clock, power_loss, send_sigterm, set_disk_fault, start, wait, write_bytes,
-  write_file,
+}
+import ./scenes/helpers {
+  PlanFile, StandardEntry, before_start, cut_power_and_restart, fail_blank, instrument_tokens,
+  list_events, list_untimed, log_in, log_in_everyone, measure, pass_round, reach_closing_blank,
+  reach_closing_standard, reach_last_control, reach_ore, reach_second_sample, read_until_closed,
+  reconnect_everyone, restart_with, send, spoil, stages, standing, steps_of_a_stretch, submit,
+  submit_500_portions, take_steps, time_to_first_event, with_server,
 }
 
 with scenarios
-
-const lab_tokens = "LAB_TOKENS=lab:token-that-belongs-to-lab"
-
-const instrument_tokens =
-  "INSTRUMENT_TOKENS=icp:token-that-belongs-to-icp,xrf:token-that-belongs-to-xrf"
-
-const server_settings: List<Str> = [
-  "--listen",
-  "127.0.0.1:8090",
-  "--data",
-  "data",
-  "--plan",
-  "plan.json",
-  lab_tokens,
-  instrument_tokens,
-]
-
-data StandardEntry { name: Text = "mid", grade: Text = "1", sd: Text = "0.01" }
-
-// What plan.json holds. Its values are the text of their JSON, so that a test can give a bad one.
-// One that's none is left out of the file, and gets the server's default.
-data PlanFile {
-  standards: List<StandardEntry> = [StandardEntry {}],
-  limits: Text = `{"blank": 0.005}`,
-  stretch_size: Text? = none,
-  timeout_minutes: Text? = none,
-  max_spoiled: Text? = none,
-  max_strikes: Text? = none,
-}
-
-fn write_plan(plan: PlanFile) {
-  standards = plan.standards.map(it => {
-    json.object().text("name", it.name).raw("grade", it.grade).raw("sd", it.sd).finish()
-  })
-
-  var file = json.object().raw_list("standards", standards).raw("limits", plan.limits)
-  for (field, value) in [
-    ("stretch_size", plan.stretch_size),
-    ("timeout_minutes", plan.timeout_minutes),
-    ("max_spoiled", plan.max_spoiled),
-    ("max_strikes", plan.max_strikes),
-  ] {
-    if value is some(given) { file = file.raw(field, given) }
-  }
-
-  write_file("plan.json", file.finish())
-}
-
-// Runs a scenario that starts the server itself, on a machine that has this plan.
-fn before_start(plan: PlanFile, scenario: fn()) {
-  scenarios.run(main, autostart: false, settings: server_settings, () => {
-    write_plan(plan)
-    scenario()
-  })
-}
-
-// Starts the server with three clients signed in, on the connections "lab", "icp" and "xrf".
-fn with_server(scenario: fn()) {
-  before_start(PlanFile {}, () => {
-    start([])
-    log_in_everyone()
-    scenario()
-  })
-}
-
-fn log_in(connection: Str, client: Str) {
-  expect send(connection, "LOGIN token-that-belongs-to-{client}") == "OK"
-}
-
-fn log_in_everyone() {
-  for client in ["lab", "icp", "xrf"] { log_in(client, client) }
-}
-
-fn reconnect_everyone() {
-  for client in ["lab", "icp", "xrf"] { close(client) }
-  log_in_everyone()
-}
-
-fn cut_power_and_restart() {
-  power_loss()
-  start([])
-  reconnect_everyone()
-}
-
-fn restart_with(plan: PlanFile) {
-  write_plan(plan)
-  cut_power_and_restart()
-}
-
-// Sends a request on the named connection, which stays open. Returns the reply, which is empty if
-// there wasn't one.
-fn send(connection: Str, request: [u8]) -> Text {
-  write_bytes(connection, concat([request, "\n"]), 10s).bytes().utf8_lossy().trim_end()
-}
-
-// Has an instrument take its next job and report this reading, and returns the job's status.
-fn measure(instrument: Str, reading: Str) -> Text {
-  job = send(instrument, "NEXT").trim_prefix("OK job ")
-  send(instrument, "READING {job} {reading}").trim_prefix("OK ")
-}
-
-fn pass_round(instrument: Str) {
-  expect measure(instrument, "0") == "passed"
-  expect measure(instrument, "1") == "passed"
-}
-
-// Each sample has a portion of 10 g.
-fn submit(name: Str, grams: Int) { expect send("lab", "SUBMIT {name} {grams} 10") == "OK" }
-
-// The simulated clock starts just after 09:00 UTC on 1 March 2027.
-const scenario_start = Moment.from_seconds(1_803_891_600)
-
-// Where the time is among the words of a line of JOBS, HISTORY or SERVICE.
-const time_column = 4
-
-// Returns the lines of one of those listings, each without its time.
-fn list_untimed(request: Str) -> List<Text> {
-  lines = send("lab", request).lines()
-  expect lines[0] == "OK {lines.size - 1}"
-  lines[1..].map(line => {
-    var words = line.words().list()
-    shown = time.parse(words.remove(time_column)) else panic("it's a time")
-    expect shown >= scenario_start
-    words.join(" ")
-  })
-}
-
-fn list_events(instrument: Str) -> List<Text> { list_untimed("SERVICE {instrument} 0") }
-
-// Returns the instrument's state and its strikes.
-fn standing(instrument: Str) -> Text {
-  lines = send("lab", "INSTRUMENTS").lines()
-  lines[1..].filter_map(line => line.strip_prefix("{instrument} ")).join(", ")
-}
 
 test "a submitted sample survives a power failure" {
   with_server(() => {
@@ -435,14 +306,6 @@ test "a control that can't be read has failed" {
   })
 }
 
-// Leaves icp with sample A provisional, and with job 4, the blank after it, open.
-fn reach_closing_blank() {
-  submit("A", 30)
-  pass_round("icp")
-  expect measure("icp", "0.62") == "provisional"
-  expect send("icp", "NEXT") == "OK job 4"
-}
-
 test "a blank that's too high fails though it has five places, and gets no second try" {
   with_server(() => {
     reach_closing_blank()
@@ -569,16 +432,6 @@ type Steps = Int where 1 <= it <= 10
 type ShortTimeout = Int where 1 <= it <= 4
 type Setback = Int where 0 <= it <= 1_000_000  // In minutes.
 
-// Takes icp through a round, one sample and another round.
-const steps_of_a_stretch: List<Str> = [
-  "NEXT", "READING 1 0", "NEXT", "READING 2 1", "NEXT", "READING 3 0.5", "NEXT", "READING 4 0",
-  "NEXT", "READING 5 1",
-]
-
-fn take_steps(count: Int) {
-  for request in steps_of_a_stretch[..count] { expect send("icp", request).starts_with("OK") }
-}
-
 test "whatever the date or the earlier plan, an instrument that's silent for the timeout starts over" (
   steps: Steps,
   first: ShortTimeout,
@@ -681,21 +534,6 @@ test "a shutdown doesn't wait for a follower" {
   })
 }
 
-// Leaves icp with samples A and B provisional, and with job 6, the round's last control, open.
-fn reach_last_control() {
-  submit("A", 20)
-  submit("B", 10)
-  pass_round("icp")
-  for reading in ["0.1", "0.2"] { expect measure("icp", reading) == "provisional" }
-  expect measure("icp", "0") == "passed"
-  expect send("icp", "NEXT") == "OK job 6"
-}
-
-fn stages() -> Text {
-  ["A", "B"].map(name => send("lab", "SAMPLE {name}")).join(", ")
-}
-
-// Each of these runs many times, with a crash, a power loss or a bad disk at each write in turn.
 test "whatever fails, a stretch is released whole or not at all, and only once" {
   set_time_limit(120s)
   with_server(() => {
@@ -851,19 +689,6 @@ test "a round that spoiled ore has called for follows the plan that's in force w
   })
 }
 
-fn submit_500_portions(name: Str) { expect send("lab", "SUBMIT {name} 250 0.5") == "OK" }
-
-// Has an instrument pass a round and take this job, which is ore.
-fn reach_ore(instrument: Str, job: Int) {
-  pass_round(instrument)
-  expect send(instrument, "NEXT") == "OK job {job}"
-}
-
-fn spoil(instrument: Str, job: Int) {
-  reach_ore(instrument, job)
-  expect send(instrument, "FAULT {job}") == "OK spoiled"
-}
-
 test "a sample that never reads is flagged at its third spoiled job, and the next gets its turn" {
   with_server(() => {
     for name in ["A", "B"] { submit_500_portions(name) }
@@ -993,15 +818,6 @@ test "STOP takes back an instrument's open job and its provisional ore" {
   })
 }
 
-// Leaves icp with sample A provisional, and with job 4 open, which has the last portion of B.
-fn reach_second_sample() {
-  submit("A", 30)
-  submit("B", 10)
-  pass_round("icp")
-  expect measure("icp", "0.62") == "provisional"
-  expect send("icp", "NEXT") == "OK job 4"
-}
-
 test "a stopped instrument gets nothing until it's resumed, and then a whole new round" {
   steps = each(0..=steps_of_a_stretch.size)
   with_server(() => {
@@ -1090,15 +906,6 @@ test "each instrument's events are numbered from 1, and timed as its jobs are" {
   })
 }
 
-// How long after its first job the instrument had its first event.
-fn time_to_first_event(instrument: Str) -> Duration {
-  first_time("SERVICE {instrument} 0") - first_time("JOBS {instrument} 0")
-}
-
-fn first_time(request: Str) -> Moment {
-  time.parse(send("lab", request).lines()[1].words().list()[time_column]) else panic("it's a time")
-}
-
 // Restarts the server with no token for xrf.
 fn retire_xrf() {
   power_loss()
@@ -1171,8 +978,6 @@ test "INSTRUMENTS isn't cut off at 100" {
     expect send("lab-again", "INSTRUMENTS").lines().size == 1 + 101
   })
 }
-
-fn fail_blank() { expect measure("icp", "0.2") == "failed blank" }
 
 test "an instrument is stopped at its fifth strike, and another measures its ore" {
   with_server(() => {
@@ -1687,13 +1492,6 @@ test "a standard doesn't pass on zero in a round that began under another plan" 
   })
 }
 
-// Leaves icp with sample A provisional, and with job 5, the standard after it, open.
-fn reach_closing_standard() {
-  reach_closing_blank()
-  expect measure("icp", "0") == "passed"
-  expect send("icp", "NEXT") == "OK job 5"
-}
-
 test "a control that reports trouble has failed, whatever its words, and gets no second try" {
   line = each(
     concat(["READING 5 9.9 ", [0xb1], "0.02"]),
@@ -1814,12 +1612,6 @@ fn pipe_as_lab(input: Str) -> Text {
   expect Net.write(socket, "LOGIN token-that-belongs-to-lab\n{input}") is :sent
   Net.shutdown(socket)
   read_until_closed(socket)
-}
-
-fn read_until_closed(socket: net.Conn) -> Text {
-  var received = List<u8>()
-  while Net.read(socket, edit received, 4_096) is :ok(_) {}
-  received.utf8_lossy()
 }
 
 test "a FOLLOW that's ended at once still sends all 250 results" {
