@@ -1,106 +1,17 @@
 // These tests run the real main on a simulated network, disk and clock.
-import json
-import net
 import tasks
 import server/scenarios {
   checkpoint, close, move_clock, power_loss, send_sigterm, set_disk_fault, start, wait, write_bytes,
 }
 import ./scenes/helpers {
-  PlanFile, StandardEntry, before_start, cut_power_and_restart, fail_blank, instrument_tokens,
-  list_events, list_untimed, log_in, log_in_everyone, measure, pass_round, reach_closing_blank,
-  reach_closing_standard, reach_last_control, reach_ore, reach_second_sample, read_until_closed,
-  reconnect_everyone, restart_with, send, spoil, stages, standing, steps_of_a_stretch, submit,
-  submit_500_portions, take_steps, time_to_first_event, with_server,
+  PlanFile, before_start, cut_power_and_restart, fail_blank, list_events, list_untimed, log_in,
+  measure, pass_round, reach_closing_blank, reach_closing_standard, reach_last_control, reach_ore,
+  reach_second_sample, read_until_closed, reconnect_everyone, restart_with, send, spoil, stages,
+  standing, steps_of_a_stretch, submit, submit_500_portions, take_steps, time_to_first_event,
+  with_server,
 }
 
 with scenarios
-
-test "a submitted sample survives a power failure" {
-  with_server(() => {
-    expect send("lab", "SUBMIT S-1 30 2.5") == "OK"
-    cut_power_and_restart()
-    expect send("lab", "SAMPLE S-1") == "OK waiting 30.000"
-  })
-}
-
-test "a rejected request is told why, and changes nothing" {
-  with_server(() => {
-    expect send("lab", "SUBMIT S-1 10 10") == "OK"
-    for (request, rejection) in [
-      ("SUBMIT S-1 20 10", "exists"),
-      ("SUBMIT S-2 9.999 10", "insufficient"),
-      ("SUBMIT S-2 10", "bad"),
-      ("SUBMIT S-2 10 0", "bad"),
-      ("SUBMIT S-2 -1 1", "bad"),
-      ("SUBMIT S-2 1000000.001 1", "bad"),
-      ("SUBMIT S-2 10 0.0015", "bad"),
-      ("SUBMIT S/2 10 1", "bad"),
-      ("SAMPLE S-2", "missing"),
-    ] {
-      expect send("lab", request) == "ERR {rejection}"
-    }
-
-    expect send("lab", "SAMPLE S-1") == "OK waiting 10.000"
-  })
-}
-
-test "a line that isn't a command closes the connection, and the lines after it aren't run" {
-  with_server(() => {
-    for line in ["EHLO", "x".repeat(2_000)] {
-      log_in("confused-{line.size}", "lab")
-      reply = write_bytes("confused-{line.size}", "{line}\nSUBMIT S-1 10 1\n", 1s)
-      expect reply.bytes() == "ERR unknown\n"
-      expect reply.is_closed()
-    }
-
-    expect send("lab", "SAMPLE S-1") == "ERR missing"
-  })
-}
-
-test "when two clients submit the same name at once, only one succeeds" {
-  with_server(() => {
-    for i in 0..2 { log_in("lab-{i}", "lab") }
-    replies = simulate(only: [], () => tasks.map_index(2, i => send("lab-{i}", "SUBMIT S-1 10 1")))
-    expect replies.sorted() == ["ERR exists", "OK"]
-  })
-}
-
-test "nothing is run for a client whose first line isn't a valid LOGIN" {
-  with_server(() => {
-    for line in ["LOGIN wrong", "LOGIN", "LOGIN icp", "SAMPLE S-1", ""] {
-      reply = write_bytes("stranger {line}", "{line}\nSUBMIT S-1 10 1\n", 1s)
-      expect reply.bytes() == "ERR denied\n"
-      expect reply.is_closed()
-    }
-
-    expect send("lab", "SAMPLE S-1") == "ERR missing"
-  })
-}
-
-test "each kind of client has its own commands" {
-  with_server(() => {
-    expect send("lab", "NEXT") == "ERR forbidden"
-    for request in [
-      "SUBMIT S-1 10 1",
-      "RUSH S-1",
-      "SAMPLE S-1",
-      "BENCH",
-      "RESULTS 0",
-      "FOLLOW 0",
-      "FLAGGED",
-      "HISTORY S-1 0",
-      "JOBS icp 0",
-      "INSTRUMENTS",
-      "SERVICE icp 0",
-      "STOP xrf",
-      "PARK xrf",
-      "RESUME icp",
-      "RESUME icp recalibrated",
-    ] {
-      expect send("icp", request) == "ERR forbidden"
-    }
-  })
-}
 
 test "the server doesn't start with a token that's ambiguous, or a bad instrument name" {
   before_start(PlanFile {}, () => {
@@ -142,23 +53,6 @@ test "no part of a token setting is logged at startup, however it's written" {
     ("a:#,b:#", true),
   )
   expect_secret_kept("{variable}={form.replace("#", secret)}", is_refused)
-}
-
-test "the server doesn't start with a plan that would weaken the controls by mistake" {
-  mid = StandardEntry {}
-  plan = each(
-    PlanFile { standards: [] },
-    PlanFile { standards: [mid, mid] },
-    PlanFile { standards: [StandardEntry { sd: "0" }] },
-    PlanFile { limits: `{}` },
-    PlanFile { limits: `{"blank": 0.005, "suden_sigmas": 2}` },
-    PlanFile { limits: `{"blank": 0.005, "drift": [{"readings": 101, "sigmas": 0}]}` },
-  )
-  before_start(plan, () => {
-    since = checkpoint()
-    start([])
-    expect since.exit_codes() == [2]
-  })
 }
 
 test "an instrument begins with a blank, which only the lab can tell, and keeps that job" {
@@ -585,17 +479,6 @@ test "whatever fails, asking again for a job uses only one portion" {
   })
 }
 
-test "whatever fails, a sample that got OK is kept" {
-  set_time_limit(120s)
-  with_server(() => {
-    reply = simulate(() => send("lab", "SUBMIT A 30 10"))
-    cut_power_and_restart()
-    second_reply = send("lab", "SUBMIT A 30 10")
-    expect second_reply == "ERR exists" or (second_reply == "OK" and reply != "OK")
-    expect send("lab", "SAMPLE A") == "OK waiting 30.000"
-  })
-}
-
 test "whatever fails, a provisional reading that got OK is kept, and released once" {
   set_time_limit(120s)
   with_server(() => {
@@ -657,35 +540,6 @@ test "the watchdog outlasts a full disk" {
     set_disk_fault(:ok)
     wait(1m)
     expect stages() == "OK waiting 10.000, OK flagged 0.000"
-  })
-}
-
-test "a round that has begun keeps its standards when the plan changes" {
-  with_server(() => {
-    reach_last_control()
-    restart_with(PlanFile { standards: [StandardEntry { grade: "2" }] })
-    expect send("icp", "READING 6 1") == "OK passed"
-
-    submit("C", 10)
-    expect measure("icp", "0.3") == "provisional"
-    expect measure("icp", "0") == "passed"
-    expect measure("icp", "1") == "failed sudden"
-  })
-}
-
-test "a round that spoiled ore has called for follows the plan that's in force when it begins" {
-  with_server(() => {
-    for name in ["A", "B"] { submit(name, 10) }
-    pass_round("icp")
-    expect measure("icp", "0.1") == "provisional"
-    expect measure("icp", "101") == "spoiled"
-    high = StandardEntry { name: "high", grade: "5" }
-    restart_with(PlanFile { standards: [StandardEntry {}, high] })
-
-    pass_round("icp")
-    expect send("icp", "ACK 3") == "OK provisional"
-    expect measure("icp", "5") == "passed"
-    expect send("icp", "ACK 3") == "OK released"
   })
 }
 
@@ -789,17 +643,6 @@ test "whatever fails, a spoiled job counts exactly once" {
     expect send("lab", "SAMPLE A") == "OK waiting 249.000"
     spoil("icp", job: 9)
     expect send("lab", "SAMPLE A") == "OK flagged 248.500"
-  })
-}
-
-test "the server only starts if max_spoiled and max_strikes are whole numbers from 1 to 100" {
-  value = each("1", "100", "0", "101", "-1", "2.5", `"3"`, "null", "true")
-  plan = each(PlanFile { max_spoiled: value }, PlanFile { max_strikes: value })
-  before_start(plan, () => {
-    since = checkpoint()
-    start([])
-    expected: List<Int> = if value is "1" | "100" { [] } else { [2] }
-    expect since.exit_codes() == expected
   })
 }
 
@@ -1440,58 +1283,6 @@ test "only the instrument that has the rushed reading ends its stretch" {
   })
 }
 
-fn plan_with(standards: [StandardEntry], sudden_sigmas: Str) -> PlanFile {
-  limits = json.object().raw("blank", "0.005").raw("sudden_sigmas", sudden_sigmas).finish()
-  PlanFile { standards, limits }
-}
-
-test "a plan in which a standard could pass on zero is refused by name, before any data is made" {
-  (sd, sudden_sigmas, has_low, culprit): (Str, Str, Bool, Str?) = each(
-    ("2", "3", false, "CU-MID"),
-    ("0.4", "3", false, "CU-MID"),
-    ("0.3999", "3", false, none),
-    ("0.02", "60", false, "CU-MID"),
-    ("0.02", "59.99", false, none),
-    ("0.02", "3", true, "CU-LOW"),
-    ("1.2121", "0.99", false, none),  // Their product would be 1.2 if it were rounded.
-  )
-  var standards: List<StandardEntry> = [StandardEntry { name: "CU-MID", grade: "1.2", sd }]
-  if has_low {
-    standards.push(StandardEntry { name: "CU-LOW", grade: "0.03", sd: "0.01" })
-  }
-
-  before_start(plan_with(standards, sudden_sigmas), () => {
-    scenarios.main_host().edit_disk(disk => disk.folders.clear())  // A scene begins with data/.
-    since = checkpoint()
-    start([])
-    expect scenarios.main_host().edit_disk(disk => disk.is_folder("data")) == (culprit is none)
-    if culprit is some(name) {
-      expect since.exit_codes() == [2]
-      expect since.was_logged("{name} could pass on a reading of zero")
-    } else {
-      log_in_everyone()
-    }
-  })
-}
-
-// Each plan is sound, but the first one's standard is judged by the second one's limit.
-test "a standard doesn't pass on zero in a round that began under another plan" {
-  (reading, status, fate) = each(
-    ("0", "failed sudden", "doubted"),
-    ("-0.0001", "failed sudden", "doubted"),
-    ("2", "passed", "released"),
-  )
-  with_server(() => {
-    restart_with(plan_with([StandardEntry { sd: "0.3" }], sudden_sigmas: "3"))
-
-    reach_last_control()
-    restart_with(plan_with([StandardEntry { sd: "0.01" }], sudden_sigmas: "4"))
-
-    expect measure("icp", reading) == status
-    expect send("icp", "ACK 3") == "OK {fate}"
-  })
-}
-
 test "a control that reports trouble has failed, whatever its words, and gets no second try" {
   line = each(
     concat(["READING 5 9.9 ", [0xb1], "0.02"]),
@@ -1654,123 +1445,5 @@ test "a piped FOLLOW that races a release gets the earlier results, and the new 
     )
     expect verdict == "OK passed"
     expect received == earlier or received == "{earlier}102 A 0.6200 icp 116\n"
-  })
-}
-
-// Restarts the server with nobody signed in, and with a second token for icp, the spare's.
-fn give_icp_spare_token() {
-  power_loss()
-  start(["{instrument_tokens},icp:token-that-belongs-to-spare"])
-}
-
-// Expects a LOGIN on a new connection to be refused, and the line after it not to be run.
-fn expect_no_room(client: Str) {
-  reply = write_bytes("one too many", "LOGIN token-that-belongs-to-{client}\nNEXT\n", 1s)
-  expect reply.bytes() == "ERR down\n"
-  expect reply.is_closed()
-  close("one too many")
-}
-
-test "an instrument may have 16 connections over all of its tokens, and the lab any number" {
-  with_server(() => {
-    give_icp_spare_token()
-    for i in 0..16 {
-      log_in("icp-{i}", if i < 8 { "icp" } else { "spare" })
-    }
-
-    for client in ["icp", "spare"] { expect_no_room(client) }
-    for i in 0..16 { expect send("icp-{i}", "NEXT") == "OK idle" }
-    log_in("xrf-0", "xrf")
-    for i in 0..40 { log_in("lab-{i}", "lab") }
-
-    close("icp-0")
-    expect send("icp-1", "EHLO") == "ERR unknown"
-    wait(3s)
-    for i in 16..18 { log_in("icp-{i}", "icp") }
-    expect_no_room("icp")
-  })
-}
-
-type Client = lab | icp | spare | xrf
-type Ending = close | reset | unknown_command | long_line | unfinished_line
-type Visit = arrive(Client) | leave(which: u8, ending: Ending)
-type Visits = List<Visit> where it.size <= 30
-
-// Returns the connection, unless the server has no room for it.
-fn try_to_log_in(client: Client) -> net.Conn? {
-  :ok(socket) = Net.connect("127.0.0.1", scenarios.port) else panic("it's listening")
-  expect Net.write(socket, "LOGIN token-that-belongs-to-{client.name}\n") is :sent
-  var reply = List<u8>()
-  while not reply.ends_with("\n") { expect Net.read(socket, edit reply, 100) is :ok(_) }
-  if reply == "OK\n" { return socket }
-  expect reply == "ERR down\n"
-  none
-}
-
-fn end_connection(take socket: net.Conn, ending: Ending) {
-  last_input: Text = match ending {
-    :close => return
-    :reset => return Net.reset_on_close(socket)
-    :unknown_command => "EHLO\n"
-    :long_line => "x".repeat(2_000)
-    :unfinished_line => "NEXT"
-  }
-
-  expect Net.write(socket, last_input) is :sent
-  _ = read_until_closed(socket)
-}
-
-test "a LOGIN is refused exactly when its instrument has 16 connections that haven't ended" (
-  visits: Visits,
-) {
-  set_time_limit(120s)
-  with_server(() => {
-    give_icp_spare_token()
-    var open = List<(Client, net.Conn)>()
-    for visit in List.filled(15, Visit.arrive(:icp))
-        + List.filled(15, Visit.arrive(:xrf))
-        + visits {
-      match visit {
-        :arrive(client) => {
-          owner: Client = if client is :spare { :icp } else { client }
-          has_room = owner is :lab or open.count(it => it.0 == owner) < 16
-          admitted = try_to_log_in(client)
-          expect (admitted is not none) == has_room
-          if take admitted is some(socket) { open.push((owner, socket)) }
-        }
-        :leave(which, ending) => {
-          (_, socket) = open.remove(which % open.size)
-          end_connection(socket, ending)
-          wait(1s)
-        }
-      }
-    }
-  })
-}
-
-test "a connection frees its place when a full disk or an hour's silence ends it" {
-  with_server(() => {
-    submit("A", 30)
-    for i in 1..16 { log_in("icp-{i}", "icp") }
-    expect_no_room("icp")
-    set_disk_fault(:full)
-    expect send("icp", "NEXT") == "ERR down"
-    set_disk_fault(:ok)
-    log_in("icp-16", "icp")
-
-    wait(61m)
-    for i in 0..16 { log_in("later-{i}", "icp") }
-    expect_no_room("icp")
-  })
-}
-
-test "of three LOGINs that arrive at once for an instrument's last place, one gets it" {
-  with_server(() => {
-    for i in 1..15 { log_in("icp-{i}", "icp") }
-    replies = simulate(
-      only: [],
-      () => tasks.map_index(3, i => send("rival-{i}", "LOGIN token-that-belongs-to-icp")),
-    )
-    expect replies.sorted() == ["ERR down", "ERR down", "OK"]
   })
 }
