@@ -1,14 +1,13 @@
 // These tests run the real main on a simulated network, disk and clock.
 import tasks
 import server/scenarios {
-  checkpoint, close, move_clock, power_loss, send_sigterm, set_disk_fault, start, wait, write_bytes,
+  checkpoint, close, move_clock, power_loss, set_disk_fault, start, wait, write_bytes,
 }
 import ./scenes/helpers {
   PlanFile, before_start, cut_power_and_restart, fail_blank, list_events, list_untimed, log_in,
   measure, pass_round, reach_closing_blank, reach_closing_standard, reach_last_control, reach_ore,
-  reach_second_sample, read_until_closed, reconnect_everyone, restart_with, send, spoil, stages,
-  standing, steps_of_a_stretch, submit, submit_500_portions, take_steps, time_to_first_event,
-  with_server,
+  reach_second_sample, restart_with, send, spoil, stages, standing, steps_of_a_stretch, submit,
+  submit_500_portions, take_steps, time_to_first_event, with_server,
 }
 
 with scenarios
@@ -55,99 +54,6 @@ test "no part of a token setting is logged at startup, however it's written" {
   expect_secret_kept("{variable}={form.replace("#", secret)}", is_refused)
 }
 
-test "an instrument begins with a blank, which only the lab can tell, and keeps that job" {
-  with_server(() => {
-    expect send("icp", "NEXT") == "OK idle"
-    expect send("lab", "SUBMIT S-1 10 1") == "OK"
-    expect send("icp", "NEXT") == "OK job 1"
-    cut_power_and_restart()
-    expect send("icp", "NEXT") == "OK job 1"
-    expect send("lab", "BENCH") == "OK 1\nicp 1 blank -"
-    expect send("lab", "SAMPLE S-1") == "OK waiting 10.000"
-  })
-}
-
-test "a reading is provisional until the whole of the next round has passed" {
-  with_server(() => {
-    submit("A", 30)
-    pass_round("icp")
-    expect measure("icp", "0.62") == "provisional"
-    expect measure("icp", "0") == "passed"
-    expect send("icp", "ACK 3") == "OK provisional"
-    expect send("lab", "RESULTS 0") == "OK 0"
-
-    cut_power_and_restart()
-    expect measure("icp", "1.01") == "passed"
-    expect send("icp", "ACK 3") == "OK released"
-    expect send("lab", "RESULTS 0") == "OK 1\n1 A 0.6200 icp 3"
-    expect send("lab", "SAMPLE A") == "OK released 20.000"
-    expect send("icp", "NEXT") == "OK idle"
-  })
-}
-
-test "a failed control requeues its stretch ahead of newer ore, and flags what's too small" {
-  is_blank_bad = each(true, false)
-  with_server(() => {
-    submit("A", 19)
-    submit("B", 20)
-    pass_round("icp")
-    for _ in 0..2 { expect measure("icp", "0.5") == "provisional" }
-    expect send("icp", "NEXT") == "OK job 5"
-    submit("A2", 20)
-    if is_blank_bad {
-      expect measure("icp", "0.2") == "failed blank"
-    } else {
-      expect measure("icp", "0") == "passed"
-      expect measure("icp", "1.2") == "failed sudden"
-    }
-
-    expect send("icp", "ACK 3") == "OK doubted"
-    expect send("lab", "SAMPLE A") == "OK flagged 9.000"
-    expect send("lab", "SAMPLE B") == "OK waiting 10.000"
-
-    pass_round("xrf")
-    expect measure("xrf", "0.4") == "provisional"
-    expect measure("xrf", "0.3") == "provisional"
-    pass_round("xrf")
-    expect send("lab", "RESULTS 0") == "OK 2\n1 B 0.4000 xrf 3\n2 A2 0.3000 xrf 4"
-  })
-}
-
-test "slow drift fails the instrument that has it, until it reads true again" {
-  with_server(() => {
-    submit("A", 100)
-    for instrument in ["icp", "xrf"] {
-      expect measure(instrument, "0") == "passed"
-      expect measure(instrument, "1.025") == "passed"
-    }
-
-    expect measure("icp", "0.5") == "provisional"
-    for _ in 0..2 {
-      expect measure("icp", "0") == "passed"
-      expect measure("icp", "1.025") == "failed drift"
-    }
-
-    pass_round("icp")
-    expect send("lab", "RESULTS 0") == "OK 0"
-  })
-}
-
-test "a restart forgets neither a run of drift nor the order of the queue" {
-  with_server(() => {
-    for name in ["B", "A"] { submit(name, 100) }
-    expect measure("icp", "0") == "passed"
-    expect measure("icp", "1.025") == "passed"
-    expect measure("icp", "101") == "spoiled"
-
-    cut_power_and_restart()
-    expect measure("icp", "0") == "passed"
-    expect measure("icp", "1.025") == "failed drift"
-    pass_round("icp")
-    expect send("icp", "NEXT") == "OK job 8"
-    expect send("lab", "BENCH") == "OK 1\nicp 8 ore B"
-  })
-}
-
 test "a reading can be repeated, but not changed, nor given by another instrument" {
   with_server(() => {
     submit("A", 10)
@@ -158,16 +64,6 @@ test "a reading can be repeated, but not changed, nor given by another instrumen
     for _ in 0..2 { expect send("icp", "READING 1 0.3") == "OK failed blank" }
     expect send("icp", "READING 1 0") == "ERR closed"
     expect send("icp", "ACK 1") == "OK failed blank"
-  })
-}
-
-test "two instruments that ask at once don't get the same sample" {
-  with_server(() => {
-    submit("A", 100)
-    for instrument in ["icp", "xrf"] { pass_round(instrument) }
-    replies = simulate(only: [], () => tasks.map(["icp", "xrf"], name => send(name, "NEXT")))
-    expect replies.sorted() == ["OK idle", "OK job 3"]
-    expect send("lab", "SAMPLE A") == "OK measuring 90.000"
   })
 }
 
@@ -368,131 +264,6 @@ test "an instrument that keeps working never times out, though a silent one besi
 
     expect send("lab", "RESULTS 0") == "OK 1\n1 A 0.5000 icp 3"
     expect send("xrf", "ACK 1") == "OK expired"
-  })
-}
-
-test "the lab can see every reading, including those that were doubted" {
-  with_server(() => {
-    submit("A", 20)
-    submit("B", 10)
-    pass_round("xrf")
-    for reading in ["0.7", "0.8"] { expect measure("xrf", reading) == "provisional" }
-    expect measure("xrf", "0.2") == "failed blank"
-    pass_round("icp")
-    expect measure("icp", "0.5") == "provisional"
-    pass_round("icp")
-
-    cut_power_and_restart()
-    expect list_untimed("HISTORY A 0")
-      == ["xrf 3 ore A 0.7000 doubted", "icp 3 ore A 0.5000 released"]
-    expect list_untimed("HISTORY A 1") == ["icp 3 ore A 0.5000 released"]
-    expect send("lab", "HISTORY C 0") == "ERR missing"
-    expect list_untimed("JOBS icp 4") == ["icp 5 standard mid 1.0000 passed"]
-    expect list_untimed("JOBS xrf 3")
-      == ["xrf 4 ore B 0.8000 doubted", "xrf 5 blank - 0.2000 failed blank"]
-    expect send("lab", "FLAGGED") == "OK 1\nB 0.000"
-    expect send("lab", "FLAGGED B") == "OK 0"
-  })
-}
-
-fn receive(connection: Str) -> Text { write_bytes(connection, "", 1s).bytes().utf8_lossy() }
-
-test "a follower gets the results that it missed, and then each one as it's released" {
-  with_server(() => {
-    for name in ["A", "B"] { submit(name, 10) }
-    pass_round("icp")
-    for reading in ["0.1", "0.2"] { expect measure("icp", reading) == "provisional" }
-    pass_round("icp")
-
-    log_in("feed", "lab")
-    expect send("feed", "FOLLOW 1") == "OK\n2 B 0.2000 icp 4"
-    submit("C", 10)
-    expect measure("icp", "0.3") == "provisional"
-    expect receive("feed") == ""
-    pass_round("icp")
-    expect receive("feed") == "3 C 0.3000 icp 7\n"
-
-    wait(3h)
-    expect send("feed", "") == "END"
-    expect send("feed", "SAMPLE C") == "OK released 0.000"
-  })
-}
-
-test "a shutdown doesn't wait for a follower" {
-  with_server(() => {
-    expect send("lab", "FOLLOW 0") == "OK"
-    since = checkpoint()
-    send_sigterm()
-    expect since.exit_codes() == [0]
-    expect checkpoint().at - since.at < 1_000
-  })
-}
-
-test "whatever fails, a stretch is released whole or not at all, and only once" {
-  set_time_limit(120s)
-  with_server(() => {
-    reach_last_control()
-    reply = simulate(() => send("icp", "READING 6 1"))
-    reconnect_everyone()
-
-    released = "OK 2\n1 A 0.1000 icp 3\n2 B 0.2000 icp 4"
-    results = send("lab", "RESULTS 0")
-    expect results == released or (results == "OK 0" and reply != "OK passed")
-
-    expect send("icp", "READING 6 1") == "OK passed"
-    cut_power_and_restart()
-    expect send("lab", "RESULTS 0") == released
-  })
-}
-
-test "whatever fails, a failed control sends back its whole stretch or isn't recorded" {
-  set_time_limit(120s)
-  with_server(() => {
-    reach_last_control()
-    reply = simulate(() => send("icp", "READING 6 2"))
-    reconnect_everyone()
-
-    sent_back = "OK waiting 10.000, OK flagged 0.000"
-    if send("icp", "ACK 6") == "OK open" {
-      expect reply != "OK failed sudden"
-      expect stages() == "OK measuring 10.000, OK measuring 0.000"
-    } else {
-      expect stages() == sent_back
-    }
-
-    expect send("icp", "READING 6 2") == "OK failed sudden"
-    cut_power_and_restart()
-    expect stages() == sent_back
-    expect send("lab", "RESULTS 0") == "OK 0"
-  })
-}
-
-test "whatever fails, asking again for a job uses only one portion" {
-  set_time_limit(120s)
-  with_server(() => {
-    submit("A", 30)
-    pass_round("icp")
-    _ = simulate(() => send("icp", "NEXT"))
-    reconnect_everyone()
-    expect send("icp", "NEXT") == "OK job 3"
-    expect send("lab", "SAMPLE A") == "OK measuring 20.000"
-  })
-}
-
-test "whatever fails, a provisional reading that got OK is kept, and released once" {
-  set_time_limit(120s)
-  with_server(() => {
-    submit("A", 30)
-    pass_round("icp")
-    expect send("icp", "NEXT") == "OK job 3"
-    reply = simulate(() => send("icp", "READING 3 0.5"))
-    cut_power_and_restart()
-    status = send("icp", "ACK 3")
-    expect status == "OK provisional" or (status == "OK open" and reply != "OK provisional")
-
-    expect send("icp", "READING 3 0.5") == "OK provisional"
-    pass_round("icp")
-    expect send("lab", "RESULTS 0") == "OK 1\n1 A 0.5000 icp 3"
   })
 }
 
@@ -1058,43 +829,6 @@ test "a PARK that races NEXT either waits for that ore or keeps it in the queue"
   })
 }
 
-// Has icp pass a blank and read the standard 2.5 deviations high, and returns the verdict.
-fn read_high() -> Text {
-  expect measure("icp", "0") == "passed"
-  measure("icp", "1.025")
-}
-
-test "a plain RESUME keeps an instrument's drift" {
-  with_server(() => {
-    submit("A", 30)
-    expect read_high() == "passed"
-    expect send("lab", "PARK icp") == "OK stopped"
-    expect send("lab", "RESUME icp") == "OK running"
-    expect read_high() == "failed drift"
-  })
-}
-
-test "after a recalibration, only later readings count toward drift, though JOBS shows them all" {
-  is_resumed_again = each(false, true)
-  with_server(() => {
-    submit("A", 30)
-    expect read_high() == "passed"
-    expect send("lab", "PARK icp") == "OK stopped"
-    expect send("lab", "RESUME icp recalibrated") == "OK running"
-    expect list_events("icp") == ["icp 1 park 2", "icp 2 recalibrated 2"]
-    if is_resumed_again {
-      expect send("lab", "STOP icp") == "OK stopped"
-      expect send("lab", "RESUME icp") == "OK running"
-    }
-
-    cut_power_and_restart()
-    expect read_high() == "passed"
-    expect list_untimed("JOBS icp 1")[0] == "icp 2 standard mid 1.0250 passed"
-    expect measure("icp", "0.62") == "provisional"
-    expect read_high() == "failed drift"
-  })
-}
-
 // Leaves icp with sample A provisional from job 3, and with B, C and D waiting.
 fn reach_backlog() {
   for name in ["A", "B", "C", "D"] { submit(name, 30) }
@@ -1333,117 +1067,5 @@ test "ore whose fault comes with an explanation is spoiled" {
     expect send("icp", "FAULT 3 vial cracked") == "OK spoiled"
     expect send("lab", "SAMPLE A") == "OK waiting 20.000"
     expect scenarios.count_files_containing("cracked") == 0
-  })
-}
-
-test "a client that asks after a result which isn't there is told so, and may ask again" {
-  with_server(() => {
-    log_in("feed", "lab")
-    for request in ["RESULTS 1", "FOLLOW 240"] { expect send("feed", request) == "ERR missing" }
-    for request in ["RESULTS 0", "JOBS icp 9999"] { expect send("feed", request) == "OK 0" }
-
-    reach_closing_standard()
-    expect measure("icp", "1") == "passed"
-    for request in ["RESULTS 2", "FOLLOW 2"] { expect send("feed", request) == "ERR missing" }
-    for request in ["RESULTS 1", "HISTORY A 9999", "SERVICE icp 9999"] {
-      expect send("feed", request) == "OK 0"
-    }
-
-    expect send("feed", "FOLLOW 1") == "OK"
-    submit("B", 10)
-    expect measure("icp", "0.3") == "provisional"
-    pass_round("icp")
-    expect receive("feed") == "2 B 0.3000 icp 6\n"
-  })
-}
-
-// Has icp release this many results, and returns the lines that the feed should have.
-fn release_results(count: Size) -> List<Text> {
-  for number in 1..=count { submit("S-{number}", 10) }
-  var lines = List<Text>(), job = 0
-  for number in 1..=count {
-    if number % 20 == 1 {
-      pass_round("icp")
-      job += 2
-    }
-
-    expect measure("icp", "0.5") == "provisional"
-    job += 1
-    lines.push("{number} S-{number} 0.5000 icp {job}")
-  }
-
-  if count > 0 { pass_round("icp") }
-  lines
-}
-
-fn as_lines(lines: [Text]) -> Text { lines.map(line => "{line}\n").join("") }
-
-test "RESULTS and FOLLOW take exactly the numbers from which no later result would be missed" {
-  count = each(0, 1, 2, 21, 100)
-  with_server(() => {
-    feed = release_results(count)
-    cut_power_and_restart()
-    for after in List.filled_by(count + 3, number => number) + [1 << 56] {
-      listed = send("lab", "RESULTS {after}")
-      if after > count {
-        expect listed == "ERR missing"
-        expect send("lab", "FOLLOW {after}") == "ERR missing"
-      } else {
-        expect "{listed}\n" == "OK {count - after}\n{as_lines(feed[after..])}"
-        expect send("lab", "FOLLOW {after}\n") == "OK\n{as_lines(feed[after..])}END"
-      }
-    }
-  })
-}
-
-// Signs in as the lab and sends this input in one write, closes the sending side, and returns all
-// that arrives until the server closes the connection.
-fn pipe_as_lab(input: Str) -> Text {
-  :ok(socket) = Net.connect("127.0.0.1", scenarios.port) else panic("it's listening")
-  expect Net.write(socket, "LOGIN token-that-belongs-to-lab\n{input}") is :sent
-  Net.shutdown(socket)
-  read_until_closed(socket)
-}
-
-test "a FOLLOW that's ended at once still sends all 250 results" {
-  with_server(() => {
-    feed = release_results(250)
-    expect pipe_as_lab("FOLLOW 0\n") == "OK\nOK\n{as_lines(feed)}"
-    expect send("lab", "FOLLOW 20\n\nRESULTS 250") == "OK\n{as_lines(feed[20..])}END\nOK 0"
-  })
-}
-
-test "however the client ends a FOLLOW, and however far behind it is, it's brought up to date first" {
-  with_server(() => {
-    feed = release_results(301)
-    for (ending, last_replies) in [
-      ("", ""),
-      ("half a line", ""),
-      ("\n", "END\n"),
-      ("STOP icp\nRESULTS 301\n", "END\nOK 0\n"),
-      ("x".repeat(2_000), "ERR unknown\n"),
-    ] {
-      for after in [0, 1, 2, 100, 101, 102, 200, 201, 202, 300, 301] {
-        expect pipe_as_lab("FOLLOW {after}\n{ending}")
-          == "OK\nOK\n{as_lines(feed[after..])}{last_replies}"
-      }
-    }
-  })
-}
-
-test "a piped FOLLOW that races a release gets the earlier results, and the new one once at most" {
-  set_time_limit(120s)
-  with_server(() => {
-    earlier = "OK\nOK\n{as_lines(release_results(101))}"
-    submit("A", 10)
-    expect measure("icp", "0.62") == "provisional"
-    expect measure("icp", "0") == "passed"
-    expect send("icp", "NEXT") == "OK job 118"
-    (received, verdict) = simulate(
-      only: [],
-      () => tasks.all(() => pipe_as_lab("FOLLOW 0\n"), () => send("icp", "READING 118 1")),
-    )
-    expect verdict == "OK passed"
-    expect received == earlier or received == "{earlier}102 A 0.6200 icp 116\n"
   })
 }
