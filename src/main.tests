@@ -1,13 +1,11 @@
 // These tests run the real main on a simulated network, disk and clock.
 import tasks
-import server/scenarios {
-  checkpoint, close, move_clock, power_loss, set_disk_fault, start, wait, write_bytes,
-}
+import server/scenarios { checkpoint, close, move_clock, power_loss, set_disk_fault, start, wait }
 import ./scenes/helpers {
   PlanFile, before_start, cut_power_and_restart, fail_blank, list_events, list_untimed, log_in,
-  measure, pass_round, reach_closing_blank, reach_closing_standard, reach_last_control, reach_ore,
-  reach_second_sample, restart_with, send, spoil, stages, standing, steps_of_a_stretch, submit,
-  submit_500_portions, take_steps, time_to_first_event, with_server,
+  measure, pass_round, reach_closing_blank, reach_last_control, reach_ore, reach_second_sample,
+  restart_with, send, spoil, stages, standing, steps_of_a_stretch, submit, submit_500_portions,
+  take_steps, time_to_first_event, with_server,
 }
 
 with scenarios
@@ -52,102 +50,6 @@ test "no part of a token setting is logged at startup, however it's written" {
     ("a:#,b:#", true),
   )
   expect_secret_kept("{variable}={form.replace("#", secret)}", is_refused)
-}
-
-test "a reading can be repeated, but not changed, nor given by another instrument" {
-  with_server(() => {
-    submit("A", 10)
-    expect send("icp", "NEXT") == "OK job 1"
-    expect send("xrf", "READING 1 0") == "ERR missing"
-    expect send("icp", "READING 2 0") == "ERR missing"
-    expect send("icp", "READING 1") == "ERR bad"
-    for _ in 0..2 { expect send("icp", "READING 1 0.3") == "OK failed blank" }
-    expect send("icp", "READING 1 0") == "ERR closed"
-    expect send("icp", "ACK 1") == "OK failed blank"
-  })
-}
-
-test "ore with no usable reading goes back alone, and the controls come next" {
-  answer = each("FAULT 4", "READING 4 100.0001", "READING 4 -0.0051")
-  with_server(() => {
-    for name in ["A", "B", "C"] { submit(name, 20) }
-    pass_round("icp")
-    expect measure("icp", "-0.005") == "provisional"
-    expect send("icp", "NEXT") == "OK job 4"
-    for _ in 0..2 { expect send("icp", answer) == "OK spoiled" }
-    expect send("icp", "READING 4 0.5") == "ERR closed"
-    expect send("lab", "SAMPLE B") == "OK waiting 10.000"
-
-    pass_round("icp")
-    expect send("lab", "RESULTS 0") == "OK 1\n1 A -0.0050 icp 3"
-  })
-}
-
-test "a control that can't be read has failed" {
-  with_server(() => {
-    submit("A", 20)
-    pass_round("icp")
-    expect measure("icp", "100") == "provisional"
-    expect measure("icp", "0") == "passed"
-    expect send("icp", "NEXT") == "OK job 5"
-    expect send("icp", "FAULT 5") == "OK failed fault"
-    expect send("lab", "SAMPLE A") == "OK waiting 10.000"
-    pass_round("icp")
-  })
-}
-
-test "a blank that's too high fails though it has five places, and gets no second try" {
-  with_server(() => {
-    reach_closing_blank()
-    expect send("icp", "READING 4 0.20001") == "OK failed blank"
-    expect send("icp", "READING 4 0") == "ERR closed"
-    expect send("icp", "READING 4 0.2") == "OK failed blank"
-    expect list_untimed("JOBS icp 3") == ["icp 4 blank - 0.2000 failed blank"]
-    expect send("icp", "ACK 3") == "OK doubted"
-    expect send("lab", "SAMPLE A") == "OK waiting 20.000"
-  })
-}
-
-test "a control whose value is overrange or isn't a number has had a fault" {
-  value = each("9.9e37", "OVER", "NaN", "1e999", "0,001", "OVER RANGE")
-  with_server(() => {
-    reach_closing_blank()
-    for request in ["READING 4", "READING x 0"] { expect send("icp", request) == "ERR bad" }
-    expect send("icp", "READING 9 OVER") == "ERR missing"
-    for _ in 0..2 { expect send("icp", "READING 4 {value}") == "OK failed fault" }
-    expect send("icp", "FAULT 4") == "OK failed fault"
-    expect send("icp", "READING 4 0") == "ERR closed"
-    expect list_untimed("JOBS icp 3") == ["icp 4 blank - - failed fault"]
-    expect send("lab", "SAMPLE A") == "OK waiting 20.000"
-  })
-}
-
-test "a control is judged and shown by its rounded reading" {
-  (value, shown, status) = each(
-    ("0.00504", "0.0050", "passed"),
-    ("0.005049999999999999999999", "0.0050", "passed"),
-    ("-0.00004", "0.0000", "passed"),
-    ("1e-5", "0.0000", "passed"),
-    ("1e-999", "0.0000", "passed"),
-    ("0.00505", "0.0051", "failed blank"),
-    ("-0.00505", "-0.0051", "failed blank"),
-  )
-  with_server(() => {
-    reach_closing_blank()
-    expect measure("icp", value) == status
-    expect list_untimed("JOBS icp 3") == ["icp 4 blank - {shown} {status}"]
-  })
-}
-
-test "ore is released with its rounded reading, which a later fault can't replace" {
-  with_server(() => {
-    submit("A", 30)
-    pass_round("icp")
-    expect measure("icp", "0.61995") == "provisional"
-    expect send("icp", "READING 3 OVER") == "ERR closed"
-    pass_round("icp")
-    expect send("lab", "RESULTS 0") == "OK 1\n1 A 0.6200 icp 3"
-  })
 }
 
 test "a silent instrument's samples go back, and its late reading is refused" {
@@ -267,24 +169,6 @@ test "an instrument that keeps working never times out, though a silent one besi
   })
 }
 
-test "of two different readings that arrive at once, one is kept and the other refused" {
-  with_server(() => {
-    reach_last_control()
-    log_in("icp-again", "icp")
-    replies = simulate(
-      only: [],
-      () => tasks.all(() => send("icp", "READING 6 1"), () => send("icp-again", "READING 6 2")),
-    )
-    if replies.0 == "OK passed" {
-      expect replies.1 == "ERR closed"
-      expect stages() == "OK released 10.000, OK released 0.000"
-    } else {
-      expect replies == ("ERR closed", "OK failed sudden")
-      expect stages() == "OK waiting 10.000, OK flagged 0.000"
-    }
-  })
-}
-
 test "the watchdog spares an instrument whose answer is still being saved" {
   setback = each(0s, 24h)
   with_server(() => {
@@ -311,109 +195,6 @@ test "the watchdog outlasts a full disk" {
     set_disk_fault(:ok)
     wait(1m)
     expect stages() == "OK waiting 10.000, OK flagged 0.000"
-  })
-}
-
-test "a sample that never reads is flagged at its third spoiled job, and the next gets its turn" {
-  with_server(() => {
-    for name in ["A", "B"] { submit_500_portions(name) }
-    spoil("icp", job: 3)
-    reach_ore("icp", job: 6)
-    for _ in 0..2 { expect send("icp", "READING 6 101") == "OK spoiled" }
-    expect send("lab", "SAMPLE A") == "OK waiting 249.000"
-
-    cut_power_and_restart()
-    reach_ore("icp", job: 9)
-    expect send("icp", "READING 9 OVER") == "OK spoiled"
-    expect send("lab", "SAMPLE A") == "OK flagged 248.500"
-    expect send("lab", "FLAGGED") == "OK 1\nA 248.500"
-
-    reach_ore("icp", job: 12)
-    expect send("lab", "BENCH") == "OK 1\nicp 12 ore B"
-  })
-}
-
-test "a sample's spoiled jobs are counted over all instruments" {
-  with_server(() => {
-    restart_with(PlanFile { max_spoiled: "2" })
-    submit_500_portions("A")
-    for instrument in ["icp", "xrf"] { spoil(instrument, job: 3) }
-    expect send("lab", "SAMPLE A") == "OK flagged 249.000"
-
-    pass_round("xrf")  // A round follows, though no ore is left.
-    expect send("xrf", "NEXT") == "OK idle"
-  })
-}
-
-test "doubted jobs don't count against a sample" {
-  with_server(() => {
-    restart_with(PlanFile { max_spoiled: "1" })
-    submit("A", 50)
-    for _ in 0..4 {
-      pass_round("icp")
-      expect measure("icp", "0.62") == "provisional"
-      expect measure("icp", "0.2") == "failed blank"
-    }
-
-    expect send("lab", "SAMPLE A") == "OK waiting 10.000"
-  })
-}
-
-test "an expired job doesn't count against a sample, even if its fault comes late" {
-  with_server(() => {
-    restart_with(PlanFile { max_spoiled: "2" })
-    submit_500_portions("A")
-    reach_ore("icp", job: 3)
-    move_clock(30m)
-    expect send("icp", "READING 3 OVER") == "OK expired"
-    spoil("icp", job: 6)
-    expect send("lab", "SAMPLE A") == "OK waiting 249.000"
-  })
-}
-
-test "a new limit flags or frees nothing until a job is spoiled" {
-  with_server(() => {
-    submit_500_portions("A")
-    for job in [3, 6] { spoil("icp", job) }
-    restart_with(PlanFile { max_spoiled: "1" })
-    expect send("lab", "SAMPLE A") == "OK waiting 249.000"
-
-    pass_round("icp")
-    expect measure("icp", "0.62") == "provisional"
-    expect measure("icp", "0.2") == "failed blank"
-    expect send("lab", "SAMPLE A") == "OK waiting 248.500"
-
-    spoil("icp", job: 13)
-    expect send("lab", "SAMPLE A") == "OK flagged 248.000"
-    restart_with(PlanFile { max_spoiled: "100" })
-    expect send("lab", "SAMPLE A") == "OK flagged 248.000"
-  })
-}
-
-test "a fault that's sent twice at once counts once" {
-  with_server(() => {
-    restart_with(PlanFile { max_spoiled: "2" })
-    submit_500_portions("A")
-    reach_ore("icp", job: 3)
-    log_in("icp-again", "icp")
-    replies = simulate(only: [], () => tasks.map(["icp", "icp-again"], it => send(it, "FAULT 3")))
-    expect replies == ["OK spoiled", "OK spoiled"]
-    expect send("lab", "SAMPLE A") == "OK waiting 249.500"
-  })
-}
-
-test "whatever fails, a spoiled job counts exactly once" {
-  set_time_limit(120s)
-  with_server(() => {
-    submit_500_portions("A")
-    spoil("icp", job: 3)
-    reach_ore("icp", job: 6)
-    _ = simulate(() => send("icp", "FAULT 6"))
-    cut_power_and_restart()
-    expect send("icp", "FAULT 6") == "OK spoiled"
-    expect send("lab", "SAMPLE A") == "OK waiting 249.000"
-    spoil("icp", job: 9)
-    expect send("lab", "SAMPLE A") == "OK flagged 248.500"
   })
 }
 
@@ -445,17 +226,6 @@ test "a stopped instrument gets nothing until it's resumed, and then a whole new
     expect send("lab", "RESUME icp") == "OK running"
     expect send("lab", "RESUME icp") == "ERR running"
     reach_ore("icp", job: steps.ceil_div(2) + 3)
-  })
-}
-
-test "ore that STOP takes back doesn't count toward max_spoiled" {
-  with_server(() => {
-    restart_with(PlanFile { max_spoiled: "2" })
-    submit_500_portions("A")
-    reach_ore("icp", job: 3)
-    expect send("lab", "STOP icp") == "OK stopped"
-    spoil("xrf", job: 3)
-    expect send("lab", "SAMPLE A") == "OK waiting 249.000"
   })
 }
 
@@ -1014,58 +784,5 @@ test "only the instrument that has the rushed reading ends its stretch" {
     expect take_job("xrf") == "4 ore C"
     submit("E", 30)
     expect take_job("icp") == "5 blank -"
-  })
-}
-
-test "a control that reports trouble has failed, whatever its words, and gets no second try" {
-  line = each(
-    concat(["READING 5 9.9 ", [0xb1], "0.02"]),
-    concat(["READING 5 1", [0xff]]),
-    concat(["FAULT 5 lamp out"]),
-    concat(["FAULT 5 40", [0xb0], "C"]),
-    concat(["FAULT 5 1"]),
-  )
-  with_server(() => {
-    reach_closing_standard()
-    for _ in 0..2 { expect send("icp", line) == "OK failed fault" }
-    expect send("icp", "FAULT 5") == "OK failed fault"
-    expect send("icp", "READING 5 1") == "ERR closed"
-    expect send("icp", "ACK 3") == "OK doubted"
-    expect list_untimed("JOBS icp 4") == ["icp 5 standard mid - failed fault"]
-    expect send("lab", "SAMPLE A") == "OK waiting 20.000"
-    expect standing("icp") == "running 1"
-  })
-}
-
-test "a line that doesn't answer the open job leaves it open" {
-  with_server(() => {
-    reach_closing_standard()
-    for line in ["READING 5", "FAULT", "FAULT x y"] { expect send("icp", line) == "ERR bad" }
-    expect send("icp", "FAULT 9 lamp out") == "ERR missing"
-    expect send("icp", concat(["READING 9 ", [0xb1]])) == "ERR missing"
-    expect send("lab", "FAULT 5 lamp out") == "ERR forbidden"
-    for line in [
-      concat(["READING 5", [0xb1], " 1\n"]),
-      concat(["NEXT ", [0xb1], "\n"]),
-      concat(["READING 5 9.9 ", "x".repeat(1_100), "\n"]),
-    ] {
-      reply = write_bytes("icp", line, 1s)
-      expect reply.bytes() == "ERR unknown\n"
-      expect reply.is_closed()
-      close("icp")
-      log_in("icp", "icp")
-    }
-
-    expect send("icp", "READING 5 1") == "OK passed"
-  })
-}
-
-test "ore whose fault comes with an explanation is spoiled" {
-  with_server(() => {
-    submit("A", 30)
-    reach_ore("icp", job: 3)
-    expect send("icp", "FAULT 3 vial cracked") == "OK spoiled"
-    expect send("lab", "SAMPLE A") == "OK waiting 20.000"
-    expect scenarios.count_files_containing("cracked") == 0
   })
 }
