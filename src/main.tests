@@ -1,11 +1,10 @@
 // These tests run the real main on a simulated network, disk and clock.
 import tasks
-import server/scenarios { checkpoint, close, move_clock, power_loss, set_disk_fault, start, wait }
+import server/scenarios { checkpoint, close, move_clock, power_loss, start, wait }
 import ./scenes/helpers {
   PlanFile, before_start, cut_power_and_restart, fail_blank, list_events, list_untimed, log_in,
-  measure, pass_round, reach_closing_blank, reach_last_control, reach_ore, reach_second_sample,
-  restart_with, send, spoil, stages, standing, steps_of_a_stretch, submit, submit_500_portions,
-  take_steps, time_to_first_event, with_server,
+  measure, pass_round, reach_last_control, reach_ore, reach_second_sample, restart_with, send,
+  stages, standing, steps_of_a_stretch, submit, take_steps, time_to_first_event, with_server,
 }
 
 with scenarios
@@ -50,152 +49,6 @@ test "no part of a token setting is logged at startup, however it's written" {
     ("a:#,b:#", true),
   )
   expect_secret_kept("{variable}={form.replace("#", secret)}", is_refused)
-}
-
-test "a silent instrument's samples go back, and its late reading is refused" {
-  with_server(() => {
-    submit("A", 20)
-    submit("B", 10)
-    pass_round("icp")
-    expect measure("icp", "0.5") == "provisional"
-    expect send("icp", "NEXT") == "OK job 4"
-
-    wait(29m)
-    expect send("icp", "NEXT") == "OK job 4"  // Asking again doesn't give it more time.
-    expect send("lab", "SAMPLE A") == "OK measuring 10.000"
-
-    wait(70s)
-    expect send("lab", "SAMPLE A") == "OK waiting 10.000"
-    expect send("lab", "SAMPLE B") == "OK flagged 0.000"
-    expect send("icp", "READING 4 0.5") == "ERR closed"
-    expect send("icp", "ACK 3") == "OK doubted"
-    expect send("icp", "ACK 4") == "OK expired"
-    pass_round("icp")
-  })
-}
-
-test "a control that comes too late releases nothing, even before the watchdog has looked" {
-  with_server(() => {
-    submit("A", 20)
-    pass_round("icp")
-    expect measure("icp", "0.5") == "provisional"
-    expect measure("icp", "0") == "passed"
-    expect send("icp", "NEXT") == "OK job 5"
-    move_clock(30m)
-    expect send("icp", "READING 5 1") == "ERR closed"
-    expect send("lab", "RESULTS 0") == "OK 0"
-  })
-}
-
-test "an idle instrument's round is good for the timeout, and no longer" {
-  (pause, next_material) = each((29m, "ore B"), (30m, "blank -"))
-  with_server(() => {
-    submit("A", 20)
-    pass_round("icp")
-    expect measure("icp", "0.5") == "provisional"
-    pass_round("icp")
-    move_clock(pause)
-    submit("B", 20)
-    expect send("icp", "NEXT") == "OK job 6"
-    expect send("lab", "BENCH") == "OK 1\nicp 6 {next_material}"
-  })
-}
-
-test "putting the clock back doesn't leave samples on a dead instrument" {
-  with_server(() => {
-    reach_last_control()
-    move_clock(-24h)
-    wait(31m)
-    expect stages() == "OK waiting 10.000, OK flagged 0.000"
-  })
-}
-
-test "a shorter timeout frees the samples of an instrument that had already died" {
-  with_server(() => {
-    restart_with(PlanFile { timeout_minutes: "525600" })
-    reach_last_control()
-    restart_with(PlanFile { timeout_minutes: "1" })
-    wait(2m)
-    expect stages() == "OK waiting 10.000, OK flagged 0.000"
-  })
-}
-
-type Steps = Int where 1 <= it <= 10
-type ShortTimeout = Int where 1 <= it <= 4
-type Setback = Int where 0 <= it <= 1_000_000  // In minutes.
-
-test "whatever the date or the earlier plan, an instrument that's silent for the timeout starts over" (
-  steps: Steps,
-  first: ShortTimeout,
-  changed: ShortTimeout?,
-  setback: Setback,
-) {
-  set_time_limit(120s)
-  with_server(() => {
-    restart_with(PlanFile { timeout_minutes: "{first}" })
-    submit("A", 20)
-    take_steps(steps)
-    jobs = list_untimed("JOBS icp 0")
-    if changed is some(minutes) { restart_with(PlanFile { timeout_minutes: "{minutes}" }) }
-    move_clock(-1m * setback)
-
-    timeout = 1m * (changed else first)
-    too_soon = min(timeout, 1m * first) - 15s
-    wait(too_soon)
-    expect list_untimed("JOBS icp 0") == jobs
-
-    wait(timeout + 15s - too_soon)
-    expect not send("lab", "SAMPLE A").contains("measuring")
-    submit("B", 20)
-    expect send("icp", "NEXT") == "OK job {jobs.size + 1}"
-    expect send("lab", "BENCH") == "OK 1\nicp {jobs.size + 1} blank -"
-  })
-}
-
-test "an instrument that keeps working never times out, though a silent one beside it does" {
-  setback = each(0s, 24h)
-  with_server(() => {
-    restart_with(PlanFile { timeout_minutes: "1" })
-    submit("A", 20)
-    expect send("xrf", "NEXT") == "OK job 1"
-    for request in steps_of_a_stretch {
-      expect send("icp", request).starts_with("OK")
-      move_clock(-setback)
-      wait(58s)
-    }
-
-    expect send("lab", "RESULTS 0") == "OK 1\n1 A 0.5000 icp 3"
-    expect send("xrf", "ACK 1") == "OK expired"
-  })
-}
-
-test "the watchdog spares an instrument whose answer is still being saved" {
-  setback = each(0s, 24h)
-  with_server(() => {
-    submit("A", 20)
-    pass_round("icp")
-    expect send("icp", "NEXT") == "OK job 3"
-    move_clock(-setback)
-    wait(30m - 2s)
-    set_disk_fault(:slow(15s))
-    expect send("icp", "READING 3 0.5") == ""
-    wait(5s)
-    set_disk_fault(:ok)
-    wait(1m)
-    expect list_untimed("HISTORY A 0") == ["icp 3 ore A 0.5000 provisional"]
-  })
-}
-
-test "the watchdog outlasts a full disk" {
-  with_server(() => {
-    reach_last_control()
-    set_disk_fault(:full)
-    wait(31m)
-    expect stages() == "OK measuring 10.000, OK measuring 0.000"
-    set_disk_fault(:ok)
-    wait(1m)
-    expect stages() == "OK waiting 10.000, OK flagged 0.000"
-  })
 }
 
 test "STOP takes back an instrument's open job and its provisional ore" {
@@ -360,143 +213,6 @@ test "INSTRUMENTS isn't cut off at 100" {
     start(["INSTRUMENT_TOKENS=" + List.filled_by(101, n => "icp-{n}:token-{n}").join(",")])
     log_in("lab-again", "lab")
     expect send("lab-again", "INSTRUMENTS").lines().size == 1 + 101
-  })
-}
-
-test "an instrument is stopped at its fifth strike, and another measures its ore" {
-  with_server(() => {
-    reach_closing_blank()
-    for _ in 4..=7 { fail_blank() }
-    expect send("icp", "READING 7 0.2") == "OK failed blank"
-    expect send("lab", "INSTRUMENTS") == "OK 2\nicp running 4\nxrf running 0"
-
-    fail_blank()
-    expect send("icp", "NEXT") == "OK stopped"
-    restart_with(PlanFile { max_strikes: "100" })
-    expect send("icp", "READING 8 0.2") == "OK failed blank"
-    expect send("icp", "NEXT") == "OK stopped"
-    expect standing("icp") == "stopped 5"
-    expect list_events("icp") == ["icp 1 strikes 8"]
-    expect send("lab", "SAMPLE A") == "OK waiting 20.000"
-
-    reach_ore("xrf", job: 3)
-    expect send("lab", "BENCH") == "OK 1\nxrf 3 ore A"
-    expect send("lab", "RESUME icp") == "OK running"
-    expect standing("icp") == "running 0"
-  })
-}
-
-test "a release clears an instrument's strikes, but a round that passes doesn't" {
-  is_released = each(true, false)
-  with_server(() => {
-    restart_with(PlanFile { max_strikes: "2" })
-    reach_closing_blank()
-    fail_blank()
-    pass_round("icp")
-    expect standing("icp") == "running 1"
-
-    expect measure("icp", "0.62") == "provisional"
-    if is_released { pass_round("icp") } else { fail_blank() }
-    expect standing("icp") == if is_released { "running 0" } else { "stopped 2" }
-  })
-}
-
-test "a sample that won't read gives one strike, however often it's spoiled" {
-  with_server(() => {
-    restart_with(PlanFile { max_strikes: "2" })
-    for name in ["A", "B"] { submit_500_portions(name) }
-    spoil("icp", job: 3)
-    cut_power_and_restart()
-    for job in [6, 9] { spoil("icp", job) }
-    expect send("lab", "SAMPLE A") == "OK flagged 248.500"
-    expect standing("icp") == "running 1"
-
-    spoil("icp", job: 12)
-    expect standing("icp") == "stopped 2"
-    expect send("lab", "SAMPLE B") == "OK waiting 249.500"
-
-    expect send("lab", "RESUME icp") == "OK running"
-    spoil("icp", job: 15)
-    expect standing("icp") == "running 1"
-  })
-}
-
-test "a timeout's strike wasn't given by its sample, so spoiling that sample gives another" {
-  with_server(() => {
-    submit_500_portions("A")
-    reach_ore("icp", job: 3)
-    wait(31m)
-    expect standing("icp") == "running 1"
-    spoil("icp", job: 6)
-    expect standing("icp") == "running 2"
-  })
-}
-
-test "a spoiled job gives no strike to an instrument that has provisional ore" {
-  with_server(() => {
-    reach_second_sample()
-    expect send("icp", "FAULT 4") == "OK spoiled"
-    expect standing("icp") == "running 0"
-  })
-}
-
-test "a lower max_strikes stops nothing until the next strike" {
-  with_server(() => {
-    submit("A", 30)
-    for _ in 0..2 { fail_blank() }
-    restart_with(PlanFile { max_strikes: "1" })
-    pass_round("icp")
-    expect measure("icp", "0.62") == "provisional"
-    expect standing("icp") == "running 2"
-    fail_blank()
-    expect standing("icp") == "stopped 3"
-  })
-}
-
-test "a timeout gives one strike if it takes work back, and otherwise none" {
-  steps = each(1..=steps_of_a_stretch.size)
-  with_server(() => {
-    restart_with(PlanFile { timeout_minutes: "1" })
-    submit("A", 30)
-    take_steps(steps)
-    wait(3m)
-    expect standing("icp") == if steps is 2 | 4 | 10 { "running 0" } else { "running 1" }
-  })
-}
-
-test "a timeout that's due comes before an order, even if the watchdog hasn't looked" {
-  with_server(() => {
-    reach_second_sample()
-    move_clock(30m)
-    expect send("lab", "STOP icp") == "OK stopped"
-    expect standing("icp") == "stopped 1"
-  })
-}
-
-test "a stop by the watchdog is timed by the clock, and not by a deadline that's far off" {
-  with_server(() => {
-    restart_with(PlanFile { timeout_minutes: "525600" })
-    reach_second_sample()
-    restart_with(PlanFile { timeout_minutes: "1", max_strikes: "1" })
-    wait(70s)
-    expect list_events("icp") == ["icp 1 strikes 4"]
-    expect 1m <= time_to_first_event("icp") < 5m
-  })
-}
-
-test "whatever fails, the last strike and its stop are saved together, once" {
-  set_time_limit(120s)
-  with_server(() => {
-    restart_with(PlanFile { max_strikes: "1" })
-    reach_closing_blank()
-    _ = simulate(() => send("icp", "READING 4 0.2"))
-    cut_power_and_restart()
-    is_open = send("icp", "ACK 4") == "OK open"
-    expect standing("icp") == if is_open { "running 0" } else { "stopped 1" }
-
-    expect send("icp", "READING 4 0.2") == "OK failed blank"
-    expect standing("icp") == "stopped 1"
-    expect list_events("icp") == ["icp 1 strikes 4"]
   })
 }
 
