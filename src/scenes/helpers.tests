@@ -181,6 +181,7 @@ pub fn reach_last_control() {
   expect send("icp", "NEXT") == "OK job 6"
 }
 
+// Returns the replies to SAMPLE A and SAMPLE B.
 pub fn stages() -> Text {
   ["A", "B"].map(name => send("lab", "SAMPLE {name}")).join(", ")
 }
@@ -204,7 +205,7 @@ pub fn list_untimed(request: Str) -> List<Text> {
   lines[1..].map(line => {
     var words = line.words().list()
     shown = time.parse(words.remove(time_column)) else panic("it's a time")
-    expect shown >= scenario_start
+    expect scenario_start <= shown < scenario_start + 24h
     words.join(" ")
   })
 }
