@@ -1,6 +1,6 @@
 // What the server needs in order to start. The tests of a running server are in scenes/.
-import server/scenarios { checkpoint, start }
-import ./scenes/helpers { PlanFile, before_start }
+import server/scenarios { checkpoint, run_command, start }
+import ./scenes/helpers { PlanFile, before_start, send, submit, with_server }
 
 with scenarios
 
@@ -44,4 +44,21 @@ test "no part of a token setting is logged at startup, however it's written" {
     ("a:#,b:#", true),
   )
   expect_secret_kept("{variable}={form.replace("#", secret)}", is_refused)
+}
+
+test "a second server on the same data exits with 3, and the first carries on" {
+  with_server(() => {
+    submit("A", 30)
+    expect run_command("--listen 127.0.0.1:8091 --data data --plan plan.json").exit_code == 3
+    expect send("lab", "SAMPLE A") == "OK waiting 30.000"
+  })
+}
+
+test "with DATA_THERE, a server whose data folder is missing exits with 2, and doesn't make one" {
+  before_start(PlanFile {}, () => {
+    ended = run_command("DATA_THERE=1 --listen 127.0.0.1:8090 --data mistyped --plan plan.json")
+    expect ended.exit_code == 2
+    expect ended.stderr.contains("DATA_THERE")
+    expect not scenarios.main_host().edit_disk(disk => disk.is_folder("mistyped"))
+  })
 }

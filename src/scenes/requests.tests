@@ -66,6 +66,31 @@ test "a line that isn't a command closes the connection, and the lines after it 
   })
 }
 
+test "a line may have tabs, extra spaces and a carriage return, but its command is in capitals" {
+  with_server(() => {
+    expect send("terminal", "LOGIN token-that-belongs-to-lab\r") == "OK"
+    expect send("terminal", "  SUBMIT\tA  30 10 \r") == "OK"
+    expect send("terminal", "SAMPLE A\r") == "OK waiting 30.000"
+
+    reply = write_bytes("terminal", "sample A\n", 1s)
+    expect reply.bytes() == "ERR unknown\n"
+    expect reply.is_closed()
+  })
+}
+
+test "a name is case-sensitive and up to 64 letters long, and a mass may have an exponent" {
+  with_server(() => {
+    expect send("lab", "SUBMIT a 20 10") == "OK"
+    expect send("lab", "SUBMIT A 1e3 0.001") == "OK"
+    expect send("lab", "SAMPLE a") == "OK waiting 20.000"
+    expect send("lab", "SAMPLE A") == "OK waiting 1000.000"
+    expect send("lab", "SUBMIT {"x".repeat(64)} 10 10") == "OK"
+    expect send("lab", "SUBMIT {"x".repeat(65)} 10 10") == "ERR bad"
+    expect send("lab", "JOBS nobody 0") == "OK 0"
+    expect send("lab", "STOP ICP") == "ERR missing"
+  })
+}
+
 test "each kind of client has its own commands" {
   with_server(() => {
     expect send("lab", "NEXT") == "ERR forbidden"

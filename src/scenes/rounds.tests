@@ -2,8 +2,8 @@
 import tasks
 import server/scenarios
 import ./helpers {
-  cut_power_and_restart, list_untimed, measure, pass_round, reach_last_control, reconnect_everyone,
-  send, stages, submit, with_server,
+  cut_power_and_restart, fail_blank, list_untimed, measure, pass_round, reach_last_control,
+  reconnect_everyone, send, stages, submit, with_server,
 }
 
 with scenarios
@@ -87,6 +87,19 @@ test "the lab can see every reading, including those that were doubted" {
       == ["xrf 4 ore B 0.8000 doubted", "xrf 5 blank - 0.2000 failed blank"]
     expect send("lab", "FLAGGED") == "OK 1\nB 0.000"
     expect send("lab", "FLAGGED B") == "OK 0"
+  })
+}
+
+test "flagged samples are listed in byte order, from after any name, and their names stay taken" {
+  with_server(() => {
+    for name in ["a", "S9", "S10"] { submit(name, 10) }
+    pass_round("icp")
+    for _ in 0..3 { expect measure("icp", "0.62") == "provisional" }
+    fail_blank()
+
+    expect send("lab", "FLAGGED") == "OK 3\nS10 0.000\nS9 0.000\na 0.000"
+    expect send("lab", "FLAGGED S5") == "OK 2\nS9 0.000\na 0.000"
+    expect send("lab", "SUBMIT S9 30 10") == "ERR exists"
   })
 }
 

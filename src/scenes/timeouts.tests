@@ -1,8 +1,8 @@
 // Instruments that go silent, and the watchdog that takes back their work.
-import server/scenarios { move_clock, set_disk_fault, wait }
+import server/scenarios { kill, move_clock, set_disk_fault, start, wait }
 import ./helpers {
-  PlanFile, list_untimed, measure, pass_round, reach_last_control, restart_with, send, stages,
-  steps_of_a_stretch, submit, take_steps, with_server,
+  PlanFile, list_untimed, measure, pass_round, reach_last_control, reconnect_everyone, restart_with,
+  send, stages, standing, steps_of_a_stretch, submit, take_steps, with_server,
 }
 
 with scenarios
@@ -10,6 +10,20 @@ with scenarios
 type Steps = Int where 1 <= it <= 10
 type ShortTimeout = Int where 1 <= it <= 4
 type Setback = Int where 0 <= it <= 1_000_000  // In minutes.
+
+// Leaves icp with sample A provisional from job 3, and with a deadline that's a minute away.
+fn read_ore_with_a_minute_left() {
+  restart_with(PlanFile { timeout_minutes: "1" })
+  submit("A", 30)
+  pass_round("icp")
+  expect measure("icp", "0.62") == "provisional"
+}
+
+fn expect_ore_timed_out() {
+  expect send("icp", "ACK 3") == "OK doubted"
+  expect send("lab", "SAMPLE A") == "OK waiting 20.000"
+  expect standing("icp") == "running 1"
+}
 
 test "a silent instrument's samples go back, and its late reading is refused" {
   with_server(() => {
@@ -76,6 +90,30 @@ test "a shorter timeout frees the samples of an instrument that had already died
     restart_with(PlanFile { timeout_minutes: "1" })
     wait(2m)
     expect stages() == "OK waiting 10.000, OK flagged 0.000"
+  })
+}
+
+test "a longer timeout doesn't put off a deadline that's already set" {
+  with_server(() => {
+    read_ore_with_a_minute_left()
+    restart_with(PlanFile { timeout_minutes: "30" })
+    expect send("icp", "ACK 3") == "OK provisional"
+    wait(70s)
+    expect_ore_timed_out()
+  })
+}
+
+test "the timeout runs while the server is down" {
+  with_server(() => {
+    read_ore_with_a_minute_left()
+    kill()
+    wait(70s)
+    start([])
+    reconnect_everyone()
+
+    expect send("icp", "NEXT") == "OK job 4"
+    expect send("lab", "BENCH") == "OK 1\nicp 4 blank -"
+    expect_ore_timed_out()
   })
 }
 
