@@ -19,8 +19,13 @@ fn is_allowed(before: State, make_edit: fn(edit State)) -> Bool {
   broken_rule(before, make_edit) is none
 }
 
-fn closed_job(status: Status, reading: Reading? = 1) -> Job {
-  var job = Job(if status is :passed(_) | :failed(_) { standard } else { ore }, Moment.epoch())
+fn closed_job(
+  material: Material,
+  status: Status,
+  reading: Reading? = 1,
+  started: Moment = Moment.epoch(),
+) -> Job {
+  var job = Job(material, started)
   job.close(reading, status)
   job
 }
@@ -30,7 +35,11 @@ fn with_jobs(statuses: [Status]) -> State {
   var state = State {}, sample = Sample(1, 20, 10) catch _ { panic("it's large enough") }
   sample.take_portion()
   state.samples.insert("A", sample)
-  for index, status in statuses { state.jobs.insert(("icp", index + 1), closed_job(status)) }
+  for index, status in statuses {
+    material = if status is :passed(_) | :failed(_) { standard } else { ore }
+    state.jobs.insert(("icp", index + 1), closed_job(material, status))
+  }
+
   state
 }
 
@@ -50,7 +59,7 @@ test "a result needs a good round on both sides" {
 
 test "another instrument's round doesn't count" {
   var state = with_jobs([:passed(true), :released])
-  state.jobs.insert(("xrf", 3), closed_job(:passed(true)))
+  state.jobs.insert(("xrf", 3), closed_job(standard, :passed(true)))
   expect not can_publish(state)
 }
 
@@ -78,7 +87,7 @@ test "a failure can't leave ore provisional, and doubted ore has to go back" {
   before.jobs.insert(("icp", 4), Job(standard, Moment.epoch()))
   (doubts, sends_back) = (each(true, false), each(true, false))
   was_allowed = is_allowed(before, state => {
-    state.jobs.put(("icp", 4), closed_job(:failed(:sudden)))
+    state.jobs.put(("icp", 4), closed_job(standard, :failed(:sudden)))
     if doubts { _ = state.jobs.update(("icp", 2), job => job.doubt()) }
     if sends_back { _ = state.samples.update("A", sample => sample.send_back()) }
   })
@@ -89,7 +98,7 @@ test "a failure can't leave ore provisional, and doubted ore has to go back" {
 test "a reading, a result or a sample can't be rewritten or removed" {
   var before = with_jobs([:passed(true), :released, :passed(true)])
   before.results.insert(1, assay)
-  expect not is_allowed(before, state => state.jobs.put(("icp", 2), closed_job(:released, 2)))
+  expect not is_allowed(before, state => state.jobs.put(("icp", 2), closed_job(ore, :released, 2)))
   expect not is_allowed(before, state => state.jobs.remove(("icp", 2)))
   expect not is_allowed(before, state => state.results.remove(1))
   expect not is_allowed(before, state => state.samples.remove("A"))
@@ -98,12 +107,6 @@ test "a reading, a result or a sample can't be rewritten or removed" {
 
 const reading_rule = "a reading or a verdict is never changed or removed"
 const sample_rule = "a sample is kept, and loses a portion to each attempt"
-
-fn ore_job(status: Status, reading: Reading? = 1, started: Moment = Moment.epoch()) -> Job {
-  var job = Job(ore, started)
-  job.close(reading, status)
-  job
-}
 
 fn can_replace(was: Job, job: Job) -> Bool {
   var before = with_jobs([])
@@ -126,18 +129,22 @@ test "the only status that changes after an answer is provisional, to released o
   for was in statuses {
     for status in statuses {
       is_settled = was is :provisional and status is :released | :doubted
-      expect can_replace(ore_job(was), ore_job(status)) == (status == was or is_settled)
+      expect can_replace(closed_job(ore, was), closed_job(ore, status))
+        == (status == was or is_settled)
     }
 
-    expect not can_replace(ore_job(was, none), Job(ore, Moment.epoch()))
+    expect not can_replace(closed_job(ore, was, none), Job(ore, Moment.epoch()))
   }
 }
 
 test "a job that closed without a reading can't gain one, and no job's time changes" {
   status: Status = each(:spoiled, :expired, :failed(:fault))
-  expect not can_replace(ore_job(status, none), ore_job(status, 1))
-  expect not can_replace(Job(ore, Moment.epoch()), ore_job(status, none, Moment.epoch() + 1s))
-  expect can_replace(Job(ore, Moment.epoch()), ore_job(status, none))
+  expect not can_replace(closed_job(ore, status, none), closed_job(ore, status, 1))
+  expect not can_replace(
+    Job(ore, Moment.epoch()),
+    closed_job(ore, status, none, Moment.epoch() + 1s),
+  )
+  expect can_replace(Job(ore, Moment.epoch()), closed_job(ore, status, none))
 }
 
 // Returns a sample that is being measured, on the last of these attempts.
@@ -280,9 +287,7 @@ fn before_attempt(attempt: Int) -> State {
   for earlier in 1..attempt {
     sample.take_portion()
     sample.send_back()
-    var job = Job(:ore("A", earlier), Moment.epoch())
-    job.close(none, :spoiled)
-    state.jobs.insert(("xrf", earlier), job)
+    state.jobs.insert(("xrf", earlier), closed_job(:ore("A", earlier), :spoiled, none))
   }
 
   state.samples.insert("A", sample)
@@ -342,7 +347,7 @@ test "a control can't pass without a reading, or without having been handed out"
   expect can_close_control(none, :failed(:fault))
   expect not can_close_control(none, :passed(false))
 
-  passed = closed_job(:passed(false))
+  passed = closed_job(standard, :passed(false))
   expect not is_allowed(State {}, state => state.jobs.insert(("icp", 1), passed))
 }
 
