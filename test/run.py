@@ -1,24 +1,35 @@
 #!/usr/bin/env python3
-"""Runs a busy lab against the built server, with the largest plan that it accepts.
+"""Runs the largest cases against the built server, with the largest plan that it accepts.
 
-Eight instruments work at once, and half of them lose their calibration partway through their first
-stretch. No reading that they take after that may be released. SAMPLES sets the size of the run.
+Each scenario has a server and a data folder of its own. SAMPLES sets the size of the busy lab.
 """
-import json
 import os
 import socket
-import subprocess
 import time
 from concurrent.futures import ThreadPoolExecutor
+from contextlib import contextmanager
 
-PORT = int(os.environ["PORT"])
+from harness import INSTRUMENTS, log_in, running_server
+
 SAMPLES = int(os.environ.get("SAMPLES", 2000))
-INSTRUMENTS = [f"icp-{n}" for n in range(8)]
 STANDARDS = {f"std-{n}": n for n in range(1, 21)}
+ROUND = 1 + len(STANDARDS)  # The jobs in a round.
+STRETCH = 200
+PLAN = {
+    "standards": [{"name": name, "grade": grade, "sd": 0.01} for name, grade in STANDARDS.items()],
+    "limits": {"blank": 0.005, "drift": [{"readings": 100, "sigmas": 0}]},
+    "stretch_size": STRETCH,
+    "max_spoiled": 100,
+    "max_strikes": 100,
+}
 
 
-def token(name):
-    return f"a-token-for-testing-{name}"
+@contextmanager
+def server_that_exits_cleanly(data):
+    with running_server(PLAN, data) as server:
+        yield
+        server.terminate()
+        assert server.wait(10) == 0
 
 
 def sample_name(number):
@@ -29,47 +40,27 @@ def true_grade(sample):
     return int(sample) % 50_000 / 10_000
 
 
-def start_server():
-    server = subprocess.Popen(
-        [os.environ["PROGRAM"], "--listen", f"127.0.0.1:{PORT}", "--data", "data", "--plan", "plan.json"],
-        env={
-            "LAB_TOKENS": f"lab:{token('lab')}",
-            "INSTRUMENT_TOKENS": ",".join(f"{name}:{token(name)}" for name in INSTRUMENTS),
-        },
-        stdout=subprocess.PIPE,
-    )
-    assert server.stdout.readline().startswith(b"listening")
-    return server
-
-
-class Client:
-    def __init__(self, name):
-        self.socket = socket.create_connection(("127.0.0.1", PORT), timeout=60)
-        self.replies = self.socket.makefile("r")
-        assert self.ask(f"LOGIN {token(name)}") == ["OK"]
-
-    def read(self):
-        return self.replies.readline().split()
-
-    def ask(self, request):
-        self.socket.sendall(f"{request}\n".encode())
-        reply = self.read()
-        assert reply[:1] == ["OK"], (request, reply)
-        return reply
-
-    def list(self, request):
-        return [self.read() for _ in range(int(self.ask(request)[1]))]
+def measure(name, jobs):
+    """Has the only busy instrument do this many jobs well, and returns the ore among them."""
+    instrument, bench, ore = log_in(name), log_in("lab"), []
+    for _ in range(jobs):
+        instrument.ask("NEXT")
+        [(_, job, kind, material)] = bench.list("BENCH")
+        instrument.ask(f"READING {job} {STANDARDS.get(material, 0)}")
+        if kind == "ore":
+            ore.append(material)
+    return ore
 
 
 def submit(first):
-    lab = Client("lab")
+    lab = log_in("lab")
     for number in range(first, SAMPLES, 8):
         lab.ask(f"SUBMIT {sample_name(number)} 1000000 1")
 
 
 def run_instrument(name):
     """Measures until there's nothing to do, and returns the number of controls that failed."""
-    instrument, bench = Client(name), Client("lab")
+    instrument, bench = log_in(name), log_in("lab")
     bias, ore_count, failures = 0, 0, 0
     while (reply := instrument.ask("NEXT")) != ["OK", "idle"]:
         [(kind, material)] = [line[2:] for line in bench.list("BENCH") if line[0] == name]
@@ -84,23 +75,60 @@ def run_instrument(name):
 
 
 def follow():
-    feed = Client("lab")
+    feed = log_in("lab")
     feed.ask("FOLLOW 0")
     return [feed.read() for _ in range(SAMPLES)]
 
 
 def follow_through_pipe():
-    feed = Client("lab")
+    feed = log_in("lab")
     feed.socket.sendall(b"FOLLOW 0\n")
     feed.socket.shutdown(socket.SHUT_WR)
     return [line.split() for line in feed.replies]
 
 
+def run_busy_lab():
+    """Has eight instruments work at once, and returns the results.
+
+    Half of them lose their calibration partway through their first stretch. No reading that they
+    take after that may be released.
+    """
+    began = time.monotonic()
+    with ThreadPoolExecutor(9) as pool:
+        list(pool.map(submit, range(8)))
+        feed = pool.submit(follow)
+        assert sum(pool.map(run_instrument, INSTRUMENTS)) == 4
+        results = feed.result()
+    print(f"{SAMPLES} samples in {time.monotonic() - began:.1f} s")
+
+    assert [int(line[0]) for line in results] == list(range(1, SAMPLES + 1))
+    assert sorted(line[1] for line in results) == [sample_name(n) for n in range(SAMPLES)]
+    assert all(float(line[2]) == true_grade(line[1]) for line in results)
+    return results
+
+
+def carry_on_after_kill(results):
+    """Reads the busy lab's results back in each way, and adds one more."""
+    lab, listed = log_in("lab"), []
+    while page := lab.list(f"RESULTS {len(listed)}"):
+        assert len(page) == min(100, SAMPLES - len(listed))
+        listed += page
+    assert listed == results
+    assert follow() == results
+    assert follow_through_pipe() == [["OK"]] + results
+    assert len(lab.list("JOBS icp-0 0")) == 100
+
+    lab.ask("SUBMIT one-more 1 1")
+    assert measure("icp-0", 1 + ROUND) == ["one-more"]  # Its round from before the kill still counts.
+    assert [line[:2] for line in lab.list(f"RESULTS {SAMPLES}")] == [[f"{SAMPLES + 1}", "one-more"]]
+
+
 def spoil_everything():
     """Gives one sample 101 attempts, flags 101 samples, and pages through both lists."""
-    instrument, lab = Client("icp-0"), Client("lab")
+    instrument, lab = log_in("icp-0"), log_in("lab")
     # Only 100 attempts can be spoiled, so the first is doubted, by a blank that fills its line.
     lab.ask("SUBMIT small-000 500 1")
+    measure("icp-0", ROUND)
     assert instrument.ask(f"READING {instrument.ask('NEXT')[2]} 1") == ["OK", "provisional"]
     longest = f"READING {instrument.ask('NEXT')[2]} 0.".ljust(1024, "9")
     assert instrument.ask(longest) == ["OK", "failed", "blank"]
@@ -127,26 +155,19 @@ def spoil_everything():
 
 def interrupt_full_stretches():
     """Stops an instrument that holds 200 samples, parks it with 200, and pages through its events."""
-    instrument, lab = Client("icp-1"), Client("lab")
-
-    def measure(jobs):
-        for _ in range(jobs):
-            instrument.ask("NEXT")
-            [(_, job, kind, material)] = lab.list("BENCH")
-            instrument.ask(f"READING {job} {STANDARDS.get(material, 0)}")
-
+    instrument, lab = log_in("icp-1"), log_in("lab")
     assert lab.ask("PARK icp-1") == ["OK", "stopped"]
-    for number in range(201):
+    for number in range(STRETCH + 1):
         lab.ask(f"SUBMIT held-{number:03} 2 1")
     for order, state in [("STOP", "stopped"), ("PARK", "parking")]:
         lab.ask("RESUME icp-1 recalibrated")
-        measure(21 + 200)
+        measure("icp-1", ROUND + STRETCH)
         assert lab.ask(f"{order} icp-1") == ["OK", state]
-        assert lab.list(f"RESULTS {SAMPLES}") == []
+        assert lab.list("RESULTS 0") == []
 
-    measure(21)
+    measure("icp-1", ROUND)
     assert instrument.ask("NEXT") == ["OK", "stopped"]
-    assert [len(lab.list(f"RESULTS {SAMPLES + after}")) for after in (100, 200)] == [100, 0]
+    assert [len(lab.list(f"RESULTS {after}")) for after in (100, 200)] == [100, 0]
     assert lab.ask("SAMPLE held-200") == ["OK", "waiting", "2.000"]
 
     for _ in range(48):
@@ -157,73 +178,31 @@ def interrupt_full_stretches():
 
 
 def rush_past_backlog():
-    """Rushes the last 201 of 600 samples in reverse, which is one more than a stretch holds."""
-    lab = Client("lab")
-
-    def measure(name, jobs):
-        """Returns the ore among the instrument's next jobs."""
-        instrument, ore = Client(name), []
-        for _ in range(jobs):
-            instrument.ask("NEXT")
-            [(_, job, kind, material)] = lab.list("BENCH")
-            instrument.ask(f"READING {job} {STANDARDS.get(material, 0)}")
-            ore += [material] if kind == "ore" else []
-        return ore
-
-    backlog = [sample_name(SAMPLES + number) for number in range(600)]
-    rushed = backlog[:-202:-1]
+    """Rushes the last 201 of 601 samples in reverse, which is one more than a stretch holds."""
+    lab = log_in("lab")
+    # The oldest sample has the name that sorts last.
+    backlog = ["oldest"] + [sample_name(number) for number in range(600)]
+    rushed = backlog[::-1][:STRETCH + 1]
     for name in backlog:
         lab.ask(f"SUBMIT {name} 1 1")
+    for name in ["icp-2", "icp-3"]:
+        assert measure(name, ROUND) == []
     for name in rushed + rushed[::-1]:
         lab.ask(f"RUSH {name}")
 
-    assert measure("icp-2", 200 + 21 + 1) == rushed
-    assert measure("icp-3", 200 + 21) == ["held-200"] + backlog[:199]
+    assert measure("icp-2", STRETCH + ROUND + 1) == rushed
+    assert measure("icp-3", STRETCH + ROUND) == backlog[:STRETCH]
     assert lab.ask(f"SAMPLE {rushed[-1]}") == ["OK", "measuring", "0.000"]
-    assert measure("icp-2", 21) == []
+    assert measure("icp-2", ROUND) == []
     assert lab.ask(f"SAMPLE {rushed[-1]}") == ["OK", "released", "0.000"]
-    assert measure("icp-2", 1) == [backlog[199]]
+    assert measure("icp-2", 1) == [backlog[STRETCH]]
 
 
-with open("plan.json", "w") as plan:
-    json.dump({
-        "standards": [{"name": name, "grade": grade, "sd": 0.01} for name, grade in STANDARDS.items()],
-        "limits": {"blank": 0.005, "drift": [{"readings": 100, "sigmas": 0}]},
-        "stretch_size": 200,
-        "max_spoiled": 100,
-        "max_strikes": 100,
-    }, plan)
+with running_server(PLAN, "busy_lab"):
+    released = run_busy_lab()
+with server_that_exits_cleanly("busy_lab"):
+    carry_on_after_kill(released)
 
-server = start_server()
-try:
-    began = time.monotonic()
-    with ThreadPoolExecutor(9) as pool:
-        list(pool.map(submit, range(8)))
-        feed = pool.submit(follow)
-        assert sum(pool.map(run_instrument, INSTRUMENTS)) == 4
-        results = feed.result()
-    print(f"{SAMPLES} samples in {time.monotonic() - began:.1f} s")
-
-    assert [int(line[0]) for line in results] == list(range(1, SAMPLES + 1))
-    assert sorted(line[1] for line in results) == [sample_name(n) for n in range(SAMPLES)]
-    assert all(float(line[2]) == true_grade(line[1]) for line in results)
-
-    server.kill()
-    server.wait()
-    server = start_server()
-    lab, listed = Client("lab"), []
-    while page := lab.list(f"RESULTS {len(listed)}"):
-        assert len(page) == min(100, SAMPLES - len(listed))
-        listed += page
-    assert listed == results
-    assert follow() == results
-    assert follow_through_pipe() == [["OK"]] + results
-    assert len(lab.list("JOBS icp-0 0")) == 100
-    spoil_everything()
-    interrupt_full_stretches()
-    rush_past_backlog()
-
-    server.terminate()
-    assert server.wait(10) == 0
-finally:
-    server.kill()
+for scenario in [spoil_everything, interrupt_full_stretches, rush_past_backlog]:
+    with server_that_exits_cleanly(scenario.__name__):
+        scenario()
