@@ -194,7 +194,7 @@ A **whole round** is a blank and every standard that the blank's job lists. Rule
 only for data that began empty under this version.
 
 **Proved of every change to the saved data,** including those of commands that are added later
-(src/promises.stet, src/state.stet)
+(src/specs/promises.stet, src/state.stet)
 - A result is a reading of its own sample. A whole round passed on each side of it on that instrument,
   with no failure between them. †
 - A failed control or an expired job requeues or flags every sample since the last good round, and none

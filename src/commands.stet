@@ -4,14 +4,14 @@ import ./controls { Control, Failure, Point, could_be_ore, is_near_grade }
 import ./events { Event, EventKind }
 import ./instruments { Instrument, JobNumber, Strike }
 import ./jobs { Job, JobKey, Material, Status }
-import ./ledger { is_balanced }
+import ./specs/ledger { is_balanced }
 import ./plan { Plan }
-import ./promises { keeps_promises }
+import ./specs/promises { keeps_promises }
 import ./rejection { Rejection }
-import ./rounds { has_nothing_pending, instrument_of, is_orderly, status_at }
+import ./specs/rounds { has_nothing_pending, instrument_of, is_orderly, status_at }
 import ./samples { Sample }
-import ./service { adds_event, adds_no_event, keeps_standing, keeps_work, stops_if_due }
-import ./spoils { is_flagged_early, spares_all, spoiled_count }
+import ./specs/stops { adds_event, adds_no_event, keeps_standing, keeps_work, stops_if_due }
+import ./specs/spoils { is_flagged_early, spares_all, spoiled_count }
 import ./state { Assay, State }
 import ./units { Mass, Name, Portion, Reading }
 
@@ -31,7 +31,7 @@ pub fn submit(edit state: State, name: Name, mass: Mass, portion: Portion) {
   if state.samples.has(name) { fail Rejection.exists }
   state.samples.insert(name, Sample(state.samples.size() + 1, mass, portion))
   proof rounds.samples_dont_matter(old state, state)
-  proof service.step_keeps_breaks(old state, state, name)
+  proof stops.step_keeps_breaks(old state, state, name)
 }
 
 // Puts a sample ahead of all those that aren't rushed, and behind those that are.
@@ -65,7 +65,7 @@ pub fn rush(edit state: State, name: Name) {
   place = (state.last_rush_place() else 0) + 1
   if not state.samples.update(name, it => it.rush(place)) { fail Rejection.missing }
   proof rounds.samples_dont_matter(old state, state)
-  proof service.step_keeps_breaks(old state, state, name)
+  proof stops.step_keeps_breaks(old state, state, name)
 }
 
 pub type Assignment = job(JobNumber) | idle | stopped
@@ -171,7 +171,7 @@ pub fn next_job(edit state: State, plan: Plan, name: Name, now: Moment) -> Assig
   prove if work is :ore { identical(before, old state) }
   prove if is_balanced(before) { is_balanced(state) }
   proof if is_orderly(before) { rounds.opening_keeps_order(before, state, name) }
-  proof service.step_keeps_breaks(before, state, name)
+  proof stops.step_keeps_breaks(before, state, name)
   :job(number)
 }
 
@@ -314,7 +314,7 @@ pub fn record(
   // An instrument that has just timed out has no open job, so this one hasn't.
   prove if is_orderly(old state) { identical(before, old state) }
   proof if is_orderly(before) { rounds.answer_keeps_order(before, state, name, status) }
-  proof service.step_keeps_breaks(before, state, name)
+  proof stops.step_keeps_breaks(before, state, name)
 
   take_stock(edit state, plan, name, strike_for(instrument, job.material, status), now)
   status
@@ -501,15 +501,15 @@ fn save_standing(edit state: State, name: Name, instrument: Instrument) {
 
   state.instruments.put(name, instrument)
   proof rounds.standing_doesnt_matter(old state, state, name)
-  proof service.step_keeps_breaks(old state, state, name)
+  proof stops.step_keeps_breaks(old state, state, name)
 }
 
 fn log_event(edit state: State, name: Name, kind: EventKind, now: Moment) {
-  proved require service.starts_afresh(instrument_of(state, name))
+  proved require stops.starts_afresh(instrument_of(state, name))
   claim keeps_work(old state, state, name) and identical(state.instruments, old state.instruments)
 
   spec it = instrument_of(old state, name)
-  claim service.logs(old state, state, (name, it.last_event), Event {
+  claim stops.logs(old state, state, (name, it.last_event), Event {
     kind,
     last_job: it.last_job,
     time: now,
@@ -519,7 +519,7 @@ fn log_event(edit state: State, name: Name, kind: EventKind, now: Moment) {
   event = Event { kind, last_job: instrument.last_job, time: now }
   state.events.insert((name, instrument.last_event), event)
   proof rounds.samples_dont_matter(old state, state)
-  proof service.event_keeps_breaks(old state, state, (name, instrument.last_event))
+  proof stops.event_keeps_breaks(old state, state, (name, instrument.last_event))
 }
 
 // Expires an instrument's open job, and doubts its provisional ore.
@@ -537,7 +537,7 @@ fn take_back_work(edit state: State, name: Name) {
   }
 
   proof rounds.pending_jobs_are_known(state, name)
-  proof service.step_keeps_breaks(old state, state, name)
+  proof stops.step_keeps_breaks(old state, state, name)
 }
 
 fn judge(state: State, plan: Plan, name: Name, control: Control, answer: Reading?) -> Failure? {

@@ -6,7 +6,7 @@ import ./controls { Point }
 import ./events { Event, EventKey }
 import ./instruments { Instrument, JobNumber }
 import ./jobs { Job, JobKey }
-import ./promises
+import ./specs/promises
 import ./rejection { Rejection }
 import ./samples { Sample }
 import ./units { Name, Reading }

@@ -1,14 +1,14 @@
 // The spec's two main rules in its own terms, and those on stopping an instrument.
 // `State.rules` has every change keep them.
-import ./instruments { JobNumber }
-import ./jobs { JobKey }
+import ../instruments { JobNumber }
+import ../jobs { JobKey }
 import ./ledger { is_balanced, sample_of }
 import ./rounds { ends_good_round, is_between_good_rounds, is_orderly, job_at, status_at }
-import ./service {
+import ./stops {
   breaks_at_events, events_split_nothing, keeps_breaks, records_service, stopped_have_no_work,
 }
 import ./spoils { counts_spoils }
-import ./state { State }
+import ../state { State }
 
 // What each change has to do. A new State is balanced and orderly, and breaks at its events, so
 // every later one does too.

@@ -1,8 +1,8 @@
 // What "no sample is lost, and none gets two results" means, for proofs. `State.rules` has every
 // change keep it true.
-import ./jobs { JobKey }
-import ./state { State }
-import ./units { Name }
+import ../jobs { JobKey }
+import ../state { State }
+import ../units { Name }
 
 pub spec fn is_balanced(state: State) -> Bool {
   opaque

@@ -1,5 +1,5 @@
 // Why no event splits a round or a stretch: each one leaves a clean break in the log of jobs.
-part of service
+part of stops
 
 pub spec fn keeps_breaks(before: State, after: State) -> Bool {
   if is_orderly(before) and breaks_at_events(before) { breaks_at_events(after) }

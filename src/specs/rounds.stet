@@ -2,12 +2,12 @@
 // jobs alone. `State.rules` has every change keep `is_orderly` true.
 part proofs/rounds
 
-import ./audit
-import ./controls { Control }
-import ./instruments { Instrument, JobNumber }
-import ./jobs { Job, JobKey, Status }
-import ./state { State }
-import ./units { Name }
+import ../audit
+import ../controls { Control }
+import ../instruments { Instrument, JobNumber }
+import ../jobs { Job, JobKey, Status }
+import ../state { State }
+import ../units { Name }
 
 pub spec fn is_orderly(state: State) -> Bool {
   opaque

@@ -1,17 +1,17 @@
 // When an instrument stops and resumes, for proofs. `State.rules` has every change keep to
 // `records_service` and keep `breaks_at_events` true, and the commands' claims use the other terms.
-part proofs/service
+part proofs/stops
 
-import ./events { Event, EventKey, EventKind }
-import ./instruments { Instrument, JobNumber }
-import ./jobs { JobKey }
+import ../events { Event, EventKey, EventKind }
+import ../instruments { Instrument, JobNumber }
+import ../jobs { JobKey }
 import ./ledger { is_balanced }
 import ./rounds {
   has_nothing_pending, instrument_of, is_good_round, is_good_stretch, is_orderly, job_at, round_end,
   status_at,
 }
-import ./state { State }
-import ./units { Name }
+import ../state { State }
+import ../units { Name }
 
 // A stopped instrument is given no job, and whatever stops, resumes or recalibrates one adds an
 // event, dated by its latest job.

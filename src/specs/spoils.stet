@@ -1,8 +1,8 @@
 // When a sample may be flagged with a portion left, for proofs. `State.rules` has every change keep
 // to `counts_spoils`, and `commands.record` claims the part that depends on the plan.
-import ./jobs { JobKey }
-import ./state { State }
-import ./units { Name }
+import ../jobs { JobKey }
+import ../state { State }
+import ../units { Name }
 
 // A sample's count goes up by one as a job of it is spoiled, and otherwise stays the same. No other
 // change flags it with a portion left.
