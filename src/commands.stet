@@ -30,8 +30,8 @@ pub fn submit(edit state: State, name: Name, mass: Mass, portion: Portion) {
 
   if state.samples.has(name) { fail Rejection.exists }
   state.samples.insert(name, Sample(state.samples.size() + 1, mass, portion))
-  proof rounds.samples_dont_matter(old state, state)
-  proof stops.step_keeps_breaks(old state, state, name)
+  proof rounds.same_log_keeps_order(old state, state)
+  proof stops.same_log_keeps_breaks(old state, state)
 }
 
 // Puts a sample ahead of all those that aren't rushed, and behind those that are.
@@ -64,8 +64,8 @@ pub fn rush(edit state: State, name: Name) {
 
   place = (state.last_rush_place() else 0) + 1
   if not state.samples.update(name, it => it.rush(place)) { fail Rejection.missing }
-  proof rounds.samples_dont_matter(old state, state)
-  proof stops.step_keeps_breaks(old state, state, name)
+  proof rounds.same_log_keeps_order(old state, state)
+  proof stops.same_log_keeps_breaks(old state, state)
 }
 
 pub type Assignment = job(JobNumber) | idle | stopped
@@ -316,7 +316,7 @@ pub fn record(
   proof if is_orderly(before) { rounds.answer_keeps_order(before, state, name, status) }
   proof stops.step_keeps_breaks(before, state, name)
 
-  take_stock(edit state, plan, name, strike_for(instrument, job.material, status), now)
+  strike_and_stop_if_due(edit state, plan, name, strike_for(instrument, job.material, status), now)
   status
 }
 
@@ -352,7 +352,7 @@ pub fn time_out(edit state: State, plan: Plan, name: Name, now: Moment) {
 
   strike: Strike? = if state.instrument(name).has_work() { :timeout } else { none }
   take_back_work(edit state, name)
-  take_stock(edit state, plan, name, strike, now)
+  strike_and_stop_if_due(edit state, plan, name, strike, now)
 }
 
 // Stops an instrument that's suspect, and takes back its work as a timeout would.
@@ -399,7 +399,7 @@ pub fn park(edit state: State, plan: Plan, name: Name, now: Moment) {
   if instrument.mode is not :running { return }
   instrument.park()
   save_standing(edit state, name, instrument)
-  take_stock(edit state, plan, name, none, now)
+  strike_and_stop_if_due(edit state, plan, name, none, now)
 }
 
 pub fn resume(edit state: State, plan: Plan, name: Name, is_recalibrated: Bool, now: Moment) {
@@ -464,7 +464,7 @@ fn strike_for(instrument: Instrument, material: Material, status: Status) -> Str
 
 // Counts any strike, and stops the instrument if that's its last or it has finished parking.
 // Whatever earns a strike has left it with no work, so it can stop at once.
-fn take_stock(edit state: State, plan: Plan, name: Name, strike: Strike?, now: Moment) {
+fn strike_and_stop_if_due(edit state: State, plan: Plan, name: Name, strike: Strike?, now: Moment) {
   claim keeps_work(old state, state, name)
   claim stops_if_due(old state, state, name, strike is not none, plan.max_strikes, now)
   claim counts_strike(old state, state, name, strike is not none)
@@ -518,7 +518,7 @@ fn log_event(edit state: State, name: Name, kind: EventKind, now: Moment) {
   instrument = state.instrument(name)
   event = Event { kind, last_job: instrument.last_job, time: now }
   state.events.insert((name, instrument.last_event), event)
-  proof rounds.samples_dont_matter(old state, state)
+  proof rounds.same_log_keeps_order(old state, state)
   proof stops.event_keeps_breaks(old state, state, (name, instrument.last_event))
 }
 

@@ -64,13 +64,16 @@ pub fn Instrument.is_measuring_control(self) -> Bool { @is_busy and not @due.is_
 // Whether it has an open job or provisional ore.
 pub fn Instrument.has_work(self) -> Bool { @is_busy or not @held.is_empty() }
 
-// An idle instrument is overdue too, since an old round says little about today's ore.
+// Whether a timeout would change anything. An idle instrument loses its round, since an old round
+// says little about today's ore.
+pub fn Instrument.can_time_out(self) -> Bool { @is_busy or @is_trusted or not @due.is_empty() }
+
 pub fn Instrument.is_overdue(self, now: Moment) -> Bool {
   // No sample waits forever on an instrument that has gone.
   claim if now >= @deadline and (@is_busy or not @held.is_empty()) { result }
   claim if now < @deadline { not result }
 
-  now >= @deadline and (@is_busy or @is_trusted or not @due.is_empty())
+  now >= @deadline and @can_time_out()
 }
 
 pub type Work = ore | control(Control)

@@ -25,6 +25,8 @@ pub const options: listener.Options = listener.Options {
 
 pub fn handle_connection(edit connection: listener.Connection, plan: Plan, tokens: Tokens) {
   caller = log_in(edit connection, tokens) else return connection.send("ERR denied\n")
+
+  // This holds one of the instrument's places until the function ends.
   _session: Session? = match caller {
     :instrument(name) => Sessions.begin(name) else return connection.send("ERR down\n")
     :lab => none

@@ -25,14 +25,16 @@ pub fn run(plan: Plan) {
         silences[name] = Silence { progress, since: Clock.monotonic() }
       }
 
-      has_timed_out = Clock.monotonic() - silences[name].since >= plan.timeout()
-      now = if has_timed_out { instrument.deadline } else { Clock.now() }
-      if instrument.is_overdue(now) { expire_if_unchanged(plan, name, instrument) }
+      is_silent_too_long = Clock.monotonic() - silences[name].since >= plan.timeout()
+      if instrument.is_overdue(Clock.now()) or (is_silent_too_long and instrument.can_time_out()) {
+        time_out_if_unchanged(plan, name, instrument)
+      }
     }
   }
 }
 
-fn expire_if_unchanged(plan: Plan, name: Name, seen: Instrument) {
+// `seen` is what was on disk, and the instrument may have an answer that was still being saved.
+fn time_out_if_unchanged(plan: Plan, name: Name, seen: Instrument) {
   database.change(rules.no_caller(), (state, tx) => {
     if state.instrument(name) == seen { commands.time_out(edit state, plan, name, tx.now) }
   }) catch e {

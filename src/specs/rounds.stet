@@ -91,6 +91,7 @@ pub spec fn releases_all(before: State, after: State, name: Name) -> Bool {
   }
 }
 
+// This takes any Int, so that a rule can speak of `number - 1` without showing that it's in range.
 pub spec fn job_at(state: State, name: Name, number: Int) -> Job? {
   if 0 <= number <= 1 << 56 { state.jobs.row((name, number)) } else { none }
 }

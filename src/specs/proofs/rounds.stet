@@ -329,7 +329,8 @@ pub proof fn open_job_is_last(state: State, key: JobKey) {
   claim it.is_busy and key.1 == it.last_job
 }
 
-pub proof fn samples_dont_matter(before: State, after: State) {
+// For a change that touches no job or instrument, such as one to the samples or the events.
+pub proof fn same_log_keeps_order(before: State, after: State) {
   require identical(after.jobs, before.jobs), identical(after.instruments, before.instruments)
   claim if is_orderly(before) { is_orderly(after) }
 

@@ -91,6 +91,15 @@ pub proof fn step_keeps_breaks(before: State, after: State, name: Name) {
   }
 }
 
+// For a change that touches no job, instrument or event.
+pub proof fn same_log_keeps_breaks(before: State, after: State) {
+  require identical(after.jobs, before.jobs), identical(after.instruments, before.instruments)
+  require identical(after.events, before.events)
+  claim keeps_breaks(before, after)
+
+  step_keeps_breaks(before, after, "any")  // No instrument has changed, so any name will do.
+}
+
 proof fn fresh_start_is_break(state: State, name: Name) {
   require is_orderly(state), starts_afresh(instrument_of(state, name))
   claim is_break(state, name, instrument_of(state, name).last_job)
