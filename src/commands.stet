@@ -1,19 +1,23 @@
 // The commands that write. Each one edits a draft of the State, which is discarded if it fails.
-import ./audit
-import ./controls { Control, Failure, Point, could_be_ore, is_near_grade }
+import ./controls { Control, Failure, Point }
 import ./events { Event, EventKind }
 import ./instruments { Instrument, JobNumber, Strike }
 import ./jobs { Job, JobKey, Material, Status }
-import ./specs/ledger { is_balanced }
 import ./plan { Plan }
-import ./specs/promises { keeps_promises }
 import ./rejection { Rejection }
-import ./specs/rounds { has_nothing_pending, instrument_of, is_orderly, status_at }
 import ./samples { Sample }
-import ./specs/stops { adds_event, adds_no_event, keeps_standing, keeps_work, stops_if_due }
-import ./specs/spoils { is_flagged_early, spares_all, spoiled_count }
 import ./state { Assay, State }
 import ./units { Mass, Name, Portion, Reading }
+import ./specs/answers { is_verdict }
+import ./specs/assignments { holds_rushed_ore, holds_up_rush }
+import ./specs/ledger { is_balanced }
+import ./specs/promises { keeps_promises }
+import ./specs/rounds { has_nothing_pending, instrument_of, is_orderly, status_at }
+import ./specs/spoils { is_flagged_early, spares_all, spoiled_count, spoils_sample }
+import ./specs/steps { closes, keeps_records, only_takes_back, settles, takes_back_work }
+import ./specs/stops {
+  adds_event, adds_no_event, counts_strike, keeps_standing, keeps_work, stops_if_due, times_out,
+}
 
 pub fn submit(edit state: State, name: Name, mass: Mass, portion: Portion) {
   claim keeps_promises(old state, state)
@@ -650,133 +654,4 @@ fn edit_job(edit state: State, key: JobKey, make_edit: fn(edit Job)) {
 
 fn edit_sample(edit state: State, name: Name, make_edit: fn(edit Sample)) {
   if not state.samples.update(name, make_edit) { panic("a sample is never removed") }
-}
-
-// Whether an answer could earn this status. Only drift depends on more than the answer itself.
-spec fn is_verdict(plan: Plan, material: Material, answer: Reading?, status: Status) -> Bool {
-  match (material, answer) {
-    (:ore(_, _), none) => status is :spoiled
-    (:ore(_, _), some(reading)) => if could_be_ore(plan.limits, reading) {
-      status is :provisional
-    } else {
-      status is :spoiled
-    }
-    (:control(_), none) => status is :failed(:fault)
-    (:control(control), some(reading)) => match (
-      control,
-      is_near_grade(plan.limits, control, reading),
-    ) {
-      (:blank, true) => status is :passed(_)
-      (:blank, false) => status is :failed(:blank)
-      (:standard(_), true) if reading > 0 => status is :passed(_) | :failed(:drift)
-      (:standard(_), _) => status is :failed(:sudden)
-    }
-  }
-}
-
-// Whether this sample is ordinary, and would join a stretch that has a rushed sample's reading.
-spec fn holds_up_rush(state: State, name: Name, held: [JobNumber], sample: Name) -> Bool {
-  not is_rushed(state, sample) and holds_rushed_ore(state, name, held)
-}
-
-spec fn is_rushed(state: State, name: Name) -> Bool {
-  state.samples.row(name) is some(it) and it.rush_place is not none
-}
-
-spec fn holds_rushed_ore(state: State, name: Name, held: [JobNumber]) -> Bool {
-  any number in held {
-    state.jobs.row((name, number))?.material is some(:ore(sample, _)) and is_rushed(state, sample)
-  }
-}
-
-spec fn spoils_sample(before: State, after: State, plan: Plan, name: Name) -> Bool {
-  after.samples.differs_only_at(before.samples, name)
-    and before.samples.row(name) is some(was)
-    and after.samples.row(name) is some(it)
-    and it.spoiled == was.spoiled + 1
-    and it.remaining == was.remaining
-    and if it.spoiled < plan.max_spoiled and it.remaining >= it.portion {
-      it.stage is :waiting
-    } else {
-      it.stage is :flagged
-    }
-}
-
-spec fn only_takes_back(before: State, after: State) -> Bool {
-  every key: JobKey {
-    after.jobs.row(key) == before.jobs.row(key)
-      or after.jobs.row(key)?.status is some(:expired | :doubted)
-  }
-}
-
-spec fn takes_back_work(before: State, after: State, name: Name) -> Bool {
-  it = instrument_of(after, name)
-  only_takes_back(before, after)
-    and spares_all(before, after)
-    and after.instruments.differs_only_at(before.instruments, name)
-    and not it.is_trusted
-    and not it.is_busy
-    and it.last_job == instrument_of(before, name).last_job
-    and if is_orderly(before) { has_nothing_pending(after, name) }
-}
-
-// A timeout is a strike if the instrument had an open job or provisional ore.
-spec fn times_out(before: State, after: State, plan: Plan, name: Name, now: Moment) -> Bool {
-  was = instrument_of(before, name)
-  is_strike = was.is_busy or not was.held.is_empty()
-  counts_strike(before, after, name, is_strike)
-    and stops_if_due(before, after, name, is_strike, plan.max_strikes, now)
-}
-
-spec fn counts_strike(before: State, after: State, name: Name, is_strike: Bool) -> Bool {
-  (was, it) = (instrument_of(before, name), instrument_of(after, name))
-  it.strikes == was.strikes + (if is_strike { 1 } else { 0 })
-    and it.recalibrated_after == was.recalibrated_after
-}
-
-// What State.rules needs of each step that hands out no job.
-spec fn keeps_records(before: State, after: State) -> Bool {
-  (every name: Name {
-    if before.samples.row(name) is some(was) {
-      after.samples.row(name) is some(sample)
-        and audit.sample_may_become(was, sample)
-        and sample.attempts == was.attempts
-    }
-  })
-    and every key: JobKey {
-      if before.jobs.row(key) is some(was) {
-        after.jobs.row(key) is some(job) and audit.job_may_become(was, job)
-      } else {
-        after.jobs.row(key) is none
-      }
-    }
-}
-
-// This job now has this reading and status, and no other job, instrument or event has changed.
-spec fn closes(
-  before: State,
-  after: State,
-  key: JobKey,
-  reading: Reading?,
-  status: Status,
-) -> Bool {
-  identical(after.instruments, before.instruments)
-    and identical(after.events, before.events)
-    and after.jobs.differs_only_at(before.jobs, key)
-    and after.jobs.row(key) is some(job)
-    and job.status == status
-    and job.reading == reading
-}
-
-// These jobs now have this status, and no other job, instrument or event has changed.
-spec fn settles(before: State, after: State, name: Name, held: [JobNumber], fate: Status) -> Bool {
-  identical(after.instruments, before.instruments)
-    and identical(after.events, before.events)
-    and every key: JobKey {
-      if key.0 == name and held.has(key.1) {
-        after.jobs.row(key)?.status == fate
-      } else {
-        after.jobs.row(key) == before.jobs.row(key)
-      }
-    }
 }

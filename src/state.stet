@@ -6,10 +6,10 @@ import ./controls { Point }
 import ./events { Event, EventKey }
 import ./instruments { Instrument, JobNumber }
 import ./jobs { Job, JobKey }
-import ./specs/promises
 import ./rejection { Rejection }
 import ./samples { Sample }
 import ./units { Name, Reading }
+import ./specs/promises
 
 pub data SampleIndexes {
   queue: store.Index<(Int, Int)>,

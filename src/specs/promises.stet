@@ -2,13 +2,13 @@
 // `State.rules` has every change keep them.
 import ../instruments { JobNumber }
 import ../jobs { JobKey }
+import ../state { State }
 import ./ledger { is_balanced, sample_of }
 import ./rounds { ends_good_round, is_between_good_rounds, is_orderly, job_at, status_at }
 import ./stops {
   breaks_at_events, events_split_nothing, keeps_breaks, records_service, stopped_have_no_work,
 }
 import ./spoils { counts_spoils }
-import ../state { State }
 
 // What each change has to do. A new State is balanced and orderly, and breaks at its events, so
 // every later one does too.

@@ -1,6 +1,7 @@
 // When a sample may be flagged with a portion left, for proofs. `State.rules` has every change keep
 // to `counts_spoils`, and `commands.record` claims the part that depends on the plan.
 import ../jobs { JobKey }
+import ../plan { Plan }
 import ../state { State }
 import ../units { Name }
 
@@ -40,4 +41,18 @@ pub spec fn spoiled_count(state: State, name: Name) -> Int {
 
 pub spec fn is_flagged_early(state: State, name: Name) -> Bool {
   state.samples.row(name) is some(it) and it.stage is :flagged and it.remaining >= it.portion
+}
+
+// This sample keeps what's left, and is requeued if that's a portion and it's under the limit.
+pub spec fn spoils_sample(before: State, after: State, plan: Plan, name: Name) -> Bool {
+  after.samples.differs_only_at(before.samples, name)
+    and before.samples.row(name) is some(was)
+    and after.samples.row(name) is some(it)
+    and it.spoiled == was.spoiled + 1
+    and it.remaining == was.remaining
+    and if it.spoiled < plan.max_spoiled and it.remaining >= it.portion {
+      it.stage is :waiting
+    } else {
+      it.stage is :flagged
+    }
 }

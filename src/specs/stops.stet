@@ -5,13 +5,14 @@ part proofs/stops
 import ../events { Event, EventKey, EventKind }
 import ../instruments { Instrument, JobNumber }
 import ../jobs { JobKey }
+import ../plan { Plan }
+import ../state { State }
+import ../units { Name }
 import ./ledger { is_balanced }
 import ./rounds {
   has_nothing_pending, instrument_of, is_good_round, is_good_stretch, is_orderly, job_at, round_end,
   status_at,
 }
-import ../state { State }
-import ../units { Name }
 
 // A stopped instrument is given no job, and whatever stops, resumes or recalibrates one adds an
 // event, dated by its latest job.
@@ -125,6 +126,20 @@ pub spec fn stops_if_due(
   } else {
     adds_no_event(before, after, name) and it.mode == was.mode
   }
+}
+
+// A timeout is a strike if the instrument had an open job or provisional ore.
+pub spec fn times_out(before: State, after: State, plan: Plan, name: Name, now: Moment) -> Bool {
+  was = instrument_of(before, name)
+  is_strike = was.is_busy or not was.held.is_empty()
+  counts_strike(before, after, name, is_strike)
+    and stops_if_due(before, after, name, is_strike, plan.max_strikes, now)
+}
+
+pub spec fn counts_strike(before: State, after: State, name: Name, is_strike: Bool) -> Bool {
+  (was, it) = (instrument_of(before, name), instrument_of(after, name))
+  it.strikes == was.strikes + (if is_strike { 1 } else { 0 })
+    and it.recalibrated_after == was.recalibrated_after
 }
 
 // Only the instrument's work changes, and nothing that the lab is told of its service.
