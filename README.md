@@ -215,7 +215,7 @@ only for data that began empty under this version.
 - Stopping, resuming or recalibrating an instrument always adds an event.
 - A rushed sample stays rushed, and no sample's place changes except by being rushed.
 
-**Proved of measuring** (src/commands.stet, src/protocol.stet, src/main.stet)
+**Proved of measuring** (src/commands/measuring.stet, src/protocol.stet, src/main.stet)
 - The server never listens under a plan that has zero within a standard's sudden limit.
 - A new sample that's large enough is queued.
 - A blank's job lists all of the plan's standards.
@@ -237,7 +237,7 @@ only for data that began empty under this version.
 - An answer that comes after the deadline passes no control and releases nothing. †
 - A timeout leaves the instrument no open or provisional job. †
 
-**Proved of taking an instrument out of service** (src/commands.stet, src/main.stet)
+**Proved of taking an instrument out of service** (src/commands/service.stet, src/main.stet)
 - An answer in time or a timeout gives a strike as described under "The plan", and a repeated answer
   gives none. A release clears the strikes. Which samples gave the present ones is only tested.
 - An answer in time or a timeout stops an instrument exactly when its strike reaches `max_strikes`, or
@@ -247,7 +247,7 @@ only for data that began empty under this version.
 - Only RESUME resumes an instrument. It clears the strikes, leaves no part of a round standing, and
   marks a recalibration exactly when it's told of one.
 
-**Proved of rushing** (src/commands.stet, src/samples.stet, src/main.stet)
+**Proved of rushing** (src/commands/queue.stet, src/samples.stet, src/main.stet)
 - Only RUSH rushes a sample, and it succeeds exactly for a waiting or measuring one. It touches no job,
   instrument, result or other sample, and uses no material. A second RUSH changes nothing.
 - No ordinary sample is handed out while a rushed one is waiting, and each kind keeps its order. Only

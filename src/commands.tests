@@ -3,7 +3,13 @@
 import random { Rng }
 import server/saved_state
 import ./controls { DriftRule, Limits, SigmaLimit, Sigmas, Standard }
-import ./units { Grade, Grams, Percent }
+import ./plan { Plan }
+import ./rejection { Rejection }
+import ./state { State }
+import ./units { Grade, Grams, Name, Percent, Reading }
+import ./commands/measuring { Assignment, next_job, record }
+import ./commands/queue { rush, submit }
+import ./commands/service { expire_if_overdue, park, resume, stop }
 
 data ModelStandard { name: Name, grade: Int, sd: Int }
 

@@ -8,7 +8,6 @@ import server/listener
 import server/saved_state
 import server/saved_state_disk
 import ./access
-import ./commands
 import ./controls { is_near_grade }
 import ./instruments { Instrument }
 import ./jobs { Job }
@@ -18,18 +17,21 @@ import ./sessions { OpenSessions, Sessions }
 import ./state { database }
 import ./talk
 import ./watchdog
+import ./commands/measuring
+import ./commands/queue
+import ./commands/service
 
 // No control passes unjudged: only these can close a job, and their claims say with what status.
-claim never uses Job.close except [commands.record, commands.time_out, commands.stop]
+claim never uses Job.close except [measuring.record, service.time_out, service.stop]
 
 // Only an answer can flag a sample that has a portion left, and its claims say when.
-claim never uses Sample.spoil except [commands.record]
+claim never uses Sample.spoil except [measuring.record]
 
 // A stopped instrument stays stopped until the lab's RESUME.
-claim never uses Instrument.resume except [commands.resume]
+claim never uses Instrument.resume except [service.resume]
 
 // Only the lab's RUSH moves a sample up the queue.
-claim never uses Sample.rush except [commands.rush]
+claim never uses Sample.rush except [queue.rush]
 
 data Options is cli.Cli {
   listen: net.Address,  // where instruments and the lab connect

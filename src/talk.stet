@@ -6,7 +6,6 @@ import server/listener
 import server/rules
 import server/store
 import ./access { Caller, Tokens }
-import ./commands
 import ./plan { Plan }
 import ./protocol { InstrumentRequest, LabRequest, Order }
 import ./queries
@@ -14,6 +13,9 @@ import ./rejection { Rejection }
 import ./sessions { Session, Sessions }
 import ./state { database }
 import ./units { Name }
+import ./commands/measuring
+import ./commands/queue
+import ./commands/service
 
 const max_line_size = 1_024
 
@@ -84,12 +86,12 @@ fn respond_to_lab(
     :submit(name, mass, portion) => {
       database.change(
         rules.no_caller(),
-        (state, _) => commands.submit(edit state, name, mass, portion),
+        (state, _) => queue.submit(edit state, name, mass, portion),
       )
       "OK"
     }
     :rush(name) => {
-      database.change(rules.no_caller(), (state, _) => commands.rush(edit state, name))
+      database.change(rules.no_caller(), (state, _) => queue.rush(edit state, name))
       "OK"
     }
     :query(query) => store.read_state(
@@ -110,9 +112,9 @@ fn give_order(plan: Plan, tokens: Tokens, name: Name, order: Order) -> Text {
   mode = database.change(rules.no_caller(), (state, tx) => {
     state.check_known(name, tokens.instrument_names)
     match order {
-      :stop => commands.stop(edit state, plan, name, tx.now)
-      :park => commands.park(edit state, plan, name, tx.now)
-      :resume(is_recalibrated) => commands.resume(edit state, plan, name, is_recalibrated, tx.now)
+      :stop => service.stop(edit state, plan, name, tx.now)
+      :park => service.park(edit state, plan, name, tx.now)
+      :resume(is_recalibrated) => service.resume(edit state, plan, name, is_recalibrated, tx.now)
     }
 
     state.instrument(name).mode
@@ -148,7 +150,7 @@ fn respond_to_instrument(plan: Plan, name: Name, request: InstrumentRequest) -> 
     :next => {
       assignment = database.change(
         rules.no_caller(),
-        (state, tx) => commands.next_job(edit state, plan, name, tx.now),
+        (state, tx) => measuring.next_job(edit state, plan, name, tx.now),
       )
       match assignment {
         :job(number) => "OK job {number}"
@@ -159,7 +161,7 @@ fn respond_to_instrument(plan: Plan, name: Name, request: InstrumentRequest) -> 
     :answer(job, reading) => {
       status = database.change(
         rules.no_caller(),
-        (state, tx) => commands.record(edit state, plan, (name, job), reading, tx.now),
+        (state, tx) => measuring.record(edit state, plan, (name, job), reading, tx.now),
       )
       "OK {status.describe()}"
     }

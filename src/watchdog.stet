@@ -4,11 +4,11 @@
 // also times each silence itself.
 import tasks
 import server/rules
-import ./commands
 import ./instruments { Instrument, JobNumber }
 import ./plan { Plan }
 import ./state { database }
 import ./units { Name }
+import ./commands/service
 
 // Every new job or answer changes this, so an instrument that keeps it has been silent. It leaves
 // out what the lab can change, since PARK mustn't give a dead instrument more time.
@@ -36,7 +36,7 @@ pub fn run(plan: Plan) {
 // `seen` is what was on disk, and the instrument may have an answer that was still being saved.
 fn time_out_if_unchanged(plan: Plan, name: Name, seen: Instrument) {
   database.change(rules.no_caller(), (state, tx) => {
-    if state.instrument(name) == seen { commands.time_out(edit state, plan, name, tx.now) }
+    if state.instrument(name) == seen { service.time_out(edit state, plan, name, tx.now) }
   }) catch e {
     Log.line("can't take back the samples of {name} yet: {e}")
   }

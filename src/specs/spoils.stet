@@ -1,5 +1,5 @@
 // When a sample may be flagged with a portion left, for proofs. `State.rules` has every change keep
-// to `counts_spoils`, and `commands.record` claims the part that depends on the plan.
+// to `counts_spoils`, and `measuring.record` claims the part that depends on the plan.
 import ../jobs { JobKey }
 import ../plan { Plan }
 import ../state { State }
