@@ -6,14 +6,18 @@ import ../plan { Plan }
 import ../rejection { Rejection }
 import ../state { State }
 import ../units { Name, Reading }
-import ../specs/answers { is_verdict }
-import ../specs/assignments { holds_up_rush }
+import ../specs/answers {
+  awaited_material, is_in_time, is_verdict, passes_no_other_job, strikes_for_answer,
+}
+import ../specs/assignments {
+  holds_up_rush, is_ready_for_ore, may_take_ore, new_job, uses_one_portion,
+}
 import ../specs/ledger { is_balanced }
 import ../specs/promises { keeps_promises }
 import ../specs/rounds { has_nothing_pending, instrument_of, is_orderly, status_at }
-import ../specs/spoils { is_flagged_early, spoiled_count, spoils_sample }
+import ../specs/spoils { flags_early_only_at_limit, spoils_sample }
 import ../specs/steps { keeps_records, only_takes_back }
-import ../specs/stops { stops_if_due }
+import ../specs/stops
 import ./queue { sample_to_offer }
 import ./service { expire_if_overdue, strike_and_stop_if_due }
 import ./settling { close_job, doubt_stretch, edit_sample, release_stretch }
@@ -25,46 +29,29 @@ pub type Assignment = job(JobNumber) | idle | stopped
 pub fn next_job(edit state: State, plan: Plan, name: Name, now: Moment) -> Assignment {
   claim keeps_promises(old state, state)
 
-  // A round that begins now is held to all of this plan's standards, and ore uses up a portion.
+  // A new job is the one that's returned, and gets the whole timeout. A round that begins now is
+  // held to all of this plan's standards, and ore uses up a portion.
+  spec earlier = instrument_of(old state, name)
   claim every key: JobKey {
-    if (old state).jobs.row(key) is none and state.jobs.row(key) is some(job) {
+    if new_job(old state, state, key) is some(job) {
       succeeds
         and result == :job(key.1)
         and key.0 == name
         and job.status is :open
+        and instrument_of(state, name).deadline == now + 1m * plan.timeout_minutes
         and match job.material {
           :control(:blank) => job.standards == plan.standards
           :control(:standard(_)) => true
-          :ore(sample, _) => (old state).samples.row(sample) is some(was)
-            and state.samples.row(sample) is some(it)
-            and it.remaining == was.remaining - was.portion
+          :ore(sample, _) =>
+            may_take_ore(earlier, plan, now) and uses_one_portion(old state, state, sample)
         }
-    }
-  }
-
-  // A new job gets the whole timeout. Ore never follows a stale round, or overfills its stretch.
-  spec earlier = instrument_of(old state, name)
-  claim every key: JobKey {
-    if (old state).jobs.row(key) is none and state.jobs.row(key) is some(job) {
-      instrument_of(state, name).deadline == now + 1m * plan.timeout_minutes
-        and if job.material is :ore(_, _) {
-          now < earlier.deadline and earlier.held.size < plan.stretch_size
-        }
-    }
-  }
-
-  // Only a running instrument gets ore, and only a stopped one is told that it's stopped.
-  claim every key: JobKey {
-    if (old state).jobs.row(key) is none and state.jobs.row(key)?.material is some(:ore(_, _)) {
-      earlier.mode is :running
     }
   }
 
   // The ore is the first that was found in the queue. Ordinary ore doesn't hold up a rushed result,
   // unless the index showed nothing as rushed.
   claim every key: JobKey {
-    if (old state).jobs.row(key) is none
-        and state.jobs.row(key)?.material is some(:ore(sample, _)) {
+    if new_job(old state, state, key)?.material is some(:ore(sample, _)) {
       last State.first_in_queue() returned found
         and found == sample
         and if holds_up_rush(old state, name, earlier.held, sample) {
@@ -73,13 +60,8 @@ pub fn next_job(edit state: State, plan: Plan, name: Name, now: Moment) -> Assig
     }
   }
 
-  // An instrument that's free to take ore gets that sample, unless it holds up a rushed result.
-  claim if now < earlier.deadline
-      and earlier.mode is :running
-      and earlier.is_trusted
-      and not earlier.is_busy
-      and earlier.due.is_empty()
-      and earlier.held.size < plan.stretch_size {
+  // An instrument that's ready for ore gets that sample, unless it holds up a rushed result.
+  claim if is_ready_for_ore(earlier, plan, now) {
     last State.first_in_queue() returned found
       and if found is some(sample) and not holds_up_rush(old state, name, earlier.held, sample) {
         succeeds
@@ -89,6 +71,7 @@ pub fn next_job(edit state: State, plan: Plan, name: Name, now: Moment) -> Assig
       }
   }
 
+  // Only a stopped instrument is told that it's stopped.
   claim succeeds and (result is :stopped) == (instrument_of(state, name).mode is :stopped)
 
   // An instrument is never told to idle while it has ore that waits for a round.
@@ -136,66 +119,32 @@ pub fn record(
 ) -> Status {
   claim keeps_records(old state, state)
   claim keeps_promises(old state, state)
+  claim passes_no_other_job(old state, state, key)
+  claim flags_early_only_at_limit(old state, state, plan)
 
   // What the instrument is told is what's saved.
   claim if succeeds {
     state.jobs.row(key) is some(saved) and saved.status == result and saved.reading == reading
   }
 
-  // An answer that's in time is accepted, is judged by the plan's limits and renews the deadline.
-  spec is_in_time = now < instrument_of(old state, key.0).deadline
-  claim if is_in_time and (old state).jobs.row(key) is some(asked) and asked.status is :open {
+  // An answer in time to an open job is accepted, is judged by the plan's limits and renews the
+  // deadline. It counts against the instrument or the sample as its verdict calls for.
+  claim if awaited_material(old state, key, now) is some(material) {
     succeeds
-      and is_verdict(plan, asked.material, reading, result)
+      and is_verdict(plan, material, reading, result)
       and instrument_of(state, key.0).deadline == now + 1m * plan.timeout_minutes
+      and strikes_for_answer(old state, state, plan, key.0, material, result, now)
+      and if material is :ore(sample, _) and result is :spoiled {
+        spoils_sample(old state, state, plan, sample)
+      }
   }
 
   // That leaves drift open, so also: a control's status is `judge`'s verdict on this answer.
-  claim if is_in_time
-      and (old state).jobs.row(key) is some(asked)
-      and asked.status is :open
-      and asked.material is :control(control) {
+  claim if awaited_material(old state, key, now) is some(:control(control)) {
     succeeds
       and last judge(plan: plan, name: key.0, control: control, answer: reading) returned verdict
       and if verdict is some(failure) { result == :failed(failure) } else { result is :passed(_) }
   }
-
-  // An instrument that reads zero for everything never passes a standard.
-  claim if is_in_time
-      and (old state).jobs.row(key) is some(asked)
-      and asked.status is :open
-      and asked.material is :control(:standard(_))
-      and reading is some(value)
-      and value <= 0 {
-    succeeds and result is :failed(:sudden)
-  }
-
-  // Spoiled ore keeps what's left. It's requeued if that's a portion and it's under the limit.
-  claim if is_in_time
-      and (old state).jobs.row(key) is some(asked)
-      and asked.status is :open
-      and asked.material is :ore(sample, _)
-      and succeeds
-      and result is :spoiled {
-    spoils_sample(old state, state, plan, sample)
-  }
-
-  // No sample that could be measured again is given up on while it's under the limit.
-  claim every sample: Name {
-    if is_flagged_early(state, sample) and not is_flagged_early(old state, sample) {
-      spoiled_count(state, sample) >= plan.max_spoiled
-    }
-  }
-
-  // It passes no control but the one that was answered.
-  claim every other: JobKey {
-    if other != key and state.jobs.row(other)?.status is some(:passed(_)) {
-      state.jobs.row(other) == (old state).jobs.row(other)
-    }
-  }
-
-  // A late answer never passes a control or releases a reading.
-  claim if is_orderly(old state) and not is_in_time { only_takes_back(old state, state) }
 
   // The control that ends a good round releases all the ore that was waiting for it.
   claim if is_orderly(old state)
@@ -206,27 +155,13 @@ pub fn record(
   }
 
   // An answer that's sent again counts once.
-  claim if is_in_time and (old state).jobs.row(key)?.status is not some(:open) {
+  spec in_time = is_in_time(old state, key.0, now)
+  claim if in_time and (old state).jobs.row(key)?.status is not some(:open) {
     identical(state, old state)
   }
 
-  // A failed control is a strike, and so is ore that's spoiled with no excuse. A release clears
-  // them.
-  spec was = instrument_of(old state, key.0)
-  claim if is_in_time
-      and succeeds
-      and (old state).jobs.row(key) is some(asked)
-      and asked.status is :open {
-    is_strike = result is :failed(_)
-      or (result is :spoiled
-        and was.held.is_empty()
-        and asked.material is :ore(sample, _)
-        and not was.struck_by.has(sample))
-    has_released = result is :passed(true) and not was.held.is_empty()
-    instrument_of(state, key.0).strikes
-        == (if has_released { 0 } else if is_strike { was.strikes + 1 } else { was.strikes })
-      and stops_if_due(old state, state, key.0, is_strike, plan.max_strikes, now)
-  }
+  // A late answer never passes a control or releases a reading.
+  claim if is_orderly(old state) and not in_time { only_takes_back(old state, state) }
 
   name = key.0
   expire_if_overdue(edit state, plan, name, now)

@@ -56,3 +56,12 @@ pub spec fn spoils_sample(before: State, after: State, plan: Plan, name: Name) -
       it.stage is :flagged
     }
 }
+
+// No sample that could be measured again is given up on while it's under the limit.
+pub spec fn flags_early_only_at_limit(before: State, after: State, plan: Plan) -> Bool {
+  every name: Name {
+    if is_flagged_early(after, name) and not is_flagged_early(before, name) {
+      spoiled_count(after, name) >= plan.max_spoiled
+    }
+  }
+}
