@@ -1,4 +1,5 @@
 // The stored data, and the rules that every change to it has to follow.
+import server/rules
 import server/saved_state
 import server/store
 import ./audit
@@ -63,6 +64,14 @@ pub type State {
 pub State is store.Tables
 
 pub const database = saved_state.Database<State>.new()
+
+// Runs a command on a draft of the State, with the time, and returns its result once the draft is
+// on disk. Nothing is saved if the command fails. No rule depends on who the caller is.
+pub fn save_change<T: Copy + Owned, E: Copy + Owned>(
+  command: fn(edit State, Moment) -> T fails E,
+) -> T {
+  database.change(rules.no_caller(), (state, tx) => command(edit state, tx.now))
+}
 
 pub State is saved_state.Stored {
   // This runs after every change, and nothing is saved if a rule is broken.

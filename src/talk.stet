@@ -3,7 +3,6 @@
 import error
 import net
 import server/listener
-import server/rules
 import server/store
 import ./access { Caller, Tokens }
 import ./plan { Plan }
@@ -11,7 +10,7 @@ import ./protocol { InstrumentRequest, LabRequest, Order }
 import ./queries
 import ./rejection { Rejection }
 import ./sessions { Session, Sessions }
-import ./state { database }
+import ./state { database, save_change }
 import ./units { Name }
 import ./commands/measuring
 import ./commands/queue
@@ -84,14 +83,11 @@ fn respond_to_lab(
 ) -> Text {
   match request {
     :submit(name, mass, portion) => {
-      database.change(
-        rules.no_caller(),
-        (state, _) => queue.submit(edit state, name, mass, portion),
-      )
+      save_change((state, _) => queue.submit(edit state, name, mass, portion))
       "OK"
     }
     :rush(name) => {
-      database.change(rules.no_caller(), (state, _) => queue.rush(edit state, name))
+      save_change((state, _) => queue.rush(edit state, name))
       "OK"
     }
     :query(query) => store.read_state(
@@ -109,12 +105,12 @@ fn respond_to_lab(
 }
 
 fn give_order(plan: Plan, tokens: Tokens, name: Name, order: Order) -> Text {
-  mode = database.change(rules.no_caller(), (state, tx) => {
+  mode = save_change((state, now) => {
     state.check_known(name, tokens.instrument_names)
     match order {
-      :stop => service.stop(edit state, plan, name, tx.now)
-      :park => service.park(edit state, plan, name, tx.now)
-      :resume(is_recalibrated) => service.resume(edit state, plan, name, is_recalibrated, tx.now)
+      :stop => service.stop(edit state, plan, name, now)
+      :park => service.park(edit state, plan, name, now)
+      :resume(is_recalibrated) => service.resume(edit state, plan, name, is_recalibrated, now)
     }
 
     state.instrument(name).mode
@@ -148,10 +144,7 @@ fn follow_results(edit connection: listener.Connection, after: Int) {
 fn respond_to_instrument(plan: Plan, name: Name, request: InstrumentRequest) -> Text {
   match request {
     :next => {
-      assignment = database.change(
-        rules.no_caller(),
-        (state, tx) => measuring.next_job(edit state, plan, name, tx.now),
-      )
+      assignment = save_change((state, now) => measuring.next_job(edit state, plan, name, now))
       match assignment {
         :job(number) => "OK job {number}"
         :idle => "OK idle"
@@ -159,10 +152,8 @@ fn respond_to_instrument(plan: Plan, name: Name, request: InstrumentRequest) -> 
       }
     }
     :answer(job, reading) => {
-      status = database.change(
-        rules.no_caller(),
-        (state, tx) => measuring.record(edit state, plan, (name, job), reading, tx.now),
-      )
+      status =
+        save_change((state, now) => measuring.record(edit state, plan, (name, job), reading, now))
       "OK {status.describe()}"
     }
     :ack(job) => {

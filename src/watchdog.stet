@@ -3,10 +3,9 @@
 // A saved deadline is too far off once the clock is put back or the timeout is shortened. So this
 // also times each silence itself.
 import tasks
-import server/rules
 import ./instruments { Instrument, JobNumber }
 import ./plan { Plan }
-import ./state { database }
+import ./state { database, save_change }
 import ./units { Name }
 import ./commands/service
 
@@ -35,8 +34,8 @@ pub fn run(plan: Plan) {
 
 // `seen` is what was on disk, and the instrument may have an answer that was still being saved.
 fn time_out_if_unchanged(plan: Plan, name: Name, seen: Instrument) {
-  database.change(rules.no_caller(), (state, tx) => {
-    if state.instrument(name) == seen { service.time_out(edit state, plan, name, tx.now) }
+  save_change((state, now) => {
+    if state.instrument(name) == seen { service.time_out(edit state, plan, name, now) }
   }) catch e {
     Log.line("can't take back the samples of {name} yet: {e}")
   }
