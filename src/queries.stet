@@ -16,7 +16,7 @@ pub fn run(state: State, with_tokens: [Name], query: Query) -> Text {
     }
     :bench => listing(open_jobs(state))
     :results(after) => {
-      check_released(state, after)
+      check_feed_position(state, after)
       listing(results_after(state, after))
     }
     :flagged(after) => listing(flagged_after(state, after))
@@ -38,7 +38,7 @@ fn listing(lines: [Text]) -> Text {
 
 // A client that has seen more results than there are, as after the data was lost, would miss the
 // next ones.
-pub fn check_released(state: State, last_seen: Int) {
+pub fn check_feed_position(state: State, last_seen: Int) {
   if last_seen > state.results.size() { fail Rejection.missing }
 }
 

@@ -94,12 +94,7 @@ fn respond_to_lab(
       database.state(),
       state => queries.run(state, tokens.instrument_names, query),
     )
-    :follow(after) => {
-      store.read_state(database.state(), state => queries.check_released(state, after))
-      connection.send("OK\n")
-      follow_results(edit connection, after)
-      "END"
-    }
+    :follow(after) => follow_results(edit connection, after)
     :order(name, order) => give_order(plan, tokens, name, order)
   }
 }
@@ -119,9 +114,14 @@ fn give_order(plan: Plan, tokens: Tokens, name: Name, order: Order) -> Text {
   "OK {mode.name}"
 }
 
-// Sends the results after this one, and then each as it's released, until the client sends a line.
-// They're read from the store, so a slow client holds up nobody and misses nothing.
-fn follow_results(edit connection: listener.Connection, after: Int) {
+// Runs a FOLLOW, and returns its last line. It sends all the results after this one that are
+// already released, whatever the client does. Then it sends each as it's released, until the client
+// sends a line. They're read from the store, so a slow client holds up nobody and misses nothing.
+fn follow_results(edit connection: listener.Connection, after: Int) -> Text {
+  store.read_state(database.state(), state => queries.check_feed_position(state, after))
+  connection.send("OK\n")
+
+  // A follower may be silent for as long as it likes.
   usual_timeout = replace(edit connection.idle_timeout, forever)
   already_released = database.state().results.size()
   var last_sent = after
@@ -139,6 +139,7 @@ fn follow_results(edit connection: listener.Connection, after: Int) {
   }
 
   connection.idle_timeout = usual_timeout
+  "END"
 }
 
 fn respond_to_instrument(plan: Plan, name: Name, request: InstrumentRequest) -> Text {
