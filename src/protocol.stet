@@ -1,4 +1,7 @@
 // Parses a line into a request. README.md lists the commands.
+//
+// On bad input, a function named `parse…` fails with a Rejection, and one named `try_parse…`
+// returns none.
 must not panic
 
 import decimal
@@ -30,7 +33,7 @@ pub type Query =
 pub type InstrumentRequest = next | answer(job: JobNumber, reading: Reading?) | ack(job: JobNumber)
 
 // Returns the token, if the line is a LOGIN.
-pub fn parse_login(line: [u8]) -> Text? {
+pub fn try_parse_login(line: [u8]) -> Text? {
   ["LOGIN", token] = (try line.utf8()).words().list()[..] else return none
   token
 }
@@ -48,71 +51,93 @@ pub fn parse(line: [u8]) -> Request {
       and (reading is none or words[..] is ["READING", _, _])
   }
 
-  if parse_answer(line) is some(answer) { return :instrument(answer) }
+  parse_words(line.words().list()) catch Rejection(reason) {
+    // An answer counts even if what follows its job's number isn't text, but no other line does.
+    fail if line.utf8() is none { Rejection.unknown } else { reason }
+  }
+}
 
-  text = line.utf8() else fail Rejection.unknown
-  match text.words().list()[..] {
-    ["SUBMIT", name, mass, portion] =>
-      :lab(:submit(parse_name(name), parse_mass(mass), parse_portion(portion)))
-    ["RUSH", name] => :lab(:rush(parse_name(name)))
-    ["SAMPLE", name] => :lab(:query(:sample(parse_name(name))))
-    ["BENCH"] => :lab(:query(:bench))
-    ["RESULTS", after] => :lab(:query(:results(parse_number(after))))
-    ["FOLLOW", after] => :lab(:follow(parse_number(after)))
-    ["FLAGGED"] => :lab(:query(:flagged(none)))
-    ["FLAGGED", after] => :lab(:query(:flagged(parse_name(after))))
-    ["HISTORY", name, after] => :lab(:query(:history(parse_name(name), parse_number(after))))
-    ["JOBS", name, after] => :lab(:query(:jobs(parse_name(name), parse_number(after))))
-    ["INSTRUMENTS"] => :lab(:query(:instruments))
-    ["SERVICE", name, after] => :lab(:query(:service(parse_name(name), parse_number(after))))
-    ["STOP", name] => :lab(:order(parse_name(name), :stop))
-    ["PARK", name] => :lab(:order(parse_name(name), :park))
-    ["RESUME", name] => :lab(:order(parse_name(name), :resume(false)))
-    ["RESUME", name, "recalibrated"] => :lab(:order(parse_name(name), :resume(true)))
-    ["NEXT"] => :instrument(:next)
-    ["ACK", job] => :instrument(:ack(parse_number(job)))
-    [word, ..] if is_command(word) => fail Rejection.bad
+fn parse_words(words: [[u8]]) -> Request {
+  [command, ..] = words else fail Rejection.unknown
+  var rest = Arguments { words: words[1..] }
+  request: Request = match command {
+    "SUBMIT" => :lab(:submit(rest.parse_name(), rest.parse_mass(), rest.parse_portion()))
+    "RUSH" => :lab(:rush(rest.parse_name()))
+    "SAMPLE" => :lab(:query(:sample(rest.parse_name())))
+    "BENCH" => :lab(:query(:bench))
+    "RESULTS" => :lab(:query(:results(rest.parse_number())))
+    "FOLLOW" => :lab(:follow(rest.parse_number()))
+    "FLAGGED" => :lab(:query(:flagged(if rest.is_empty() { none } else { rest.parse_name() })))
+    "HISTORY" => :lab(:query(:history(rest.parse_name(), rest.parse_number())))
+    "JOBS" => :lab(:query(:jobs(rest.parse_name(), rest.parse_number())))
+    "INSTRUMENTS" => :lab(:query(:instruments))
+    "SERVICE" => :lab(:query(:service(rest.parse_name(), rest.parse_number())))
+    "STOP" => :lab(:order(rest.parse_name(), :stop))
+    "PARK" => :lab(:order(rest.parse_name(), :park))
+    "RESUME" => :lab(:order(rest.parse_name(), :resume(rest.skip_if("recalibrated"))))
+    "NEXT" => :instrument(:next)
+    "READING" => :instrument(:answer(rest.parse_number(), rest.parse_value()))
+    "FAULT" => :instrument(:answer(rest.parse_number(), none))
+    "ACK" => :instrument(:ack(rest.parse_number()))
     else => fail Rejection.unknown
   }
+
+  // An answer may have further words, since rejecting it would give a control a second try.
+  if not rest.is_empty() and request is not :instrument(:answer(_, _)) { fail Rejection.bad }
+  request
 }
 
-// This works on bytes, since an answer counts even if what follows its job's number isn't text.
-fn parse_answer(line: [u8]) -> InstrumentRequest? {
-  match line.words().list()[..] {
-    ["READING", job, value] => :answer(try read_number(job), parse_reading(value))
-    ["FAULT", job, ..] | ["READING", job, _, _, ..] => :answer(try read_number(job), none)
-    else => none
-  }
+// The words of a request that haven't been used yet. Each `parse_` method takes the next one.
+type Arguments { words: [[u8]] }
+
+fn Arguments.is_empty(self) -> Bool { @words.is_empty() }
+
+fn Arguments.parse_word(edit self) -> [u8] {
+  [word, ..] = @words else fail Rejection.bad
+  @words = @words[1..]
+  word
 }
 
-fn is_command(word: Str) -> Bool {
-  word is "SUBMIT" | "RUSH" | "SAMPLE" | "BENCH" | "RESULTS" | "FOLLOW" | "FLAGGED" | "HISTORY"
-    | "JOBS" | "INSTRUMENTS" | "SERVICE" | "STOP" | "PARK" | "RESUME" | "NEXT" | "READING" | "FAULT"
-    | "ACK"
+// Takes the next word only if it's this one, and returns whether it was.
+fn Arguments.skip_if(edit self, expected: Str) -> Bool {
+  [word, ..] = @words else return false
+  if word != expected { return false }
+  @words = @words[1..]
+  true
 }
 
-fn parse_name(word: Str) -> Name { Name.of(word) else fail Rejection.bad }
+fn Arguments.parse_text(edit self) -> Str { @parse_word().utf8() else fail Rejection.bad }
 
-fn parse_grams(word: Str) -> Grams { Grams.read(word) else fail Rejection.bad }
+fn Arguments.parse_name(edit self) -> Name { Name.of(@parse_text()) else fail Rejection.bad }
 
-fn parse_mass(word: Str) -> Mass { Mass.of(parse_grams(word)) else fail Rejection.bad }
+fn Arguments.parse_grams(edit self) -> Grams { Grams.read(@parse_text()) else fail Rejection.bad }
 
-fn parse_portion(word: Str) -> Portion { Portion.of(parse_grams(word)) else fail Rejection.bad }
+fn Arguments.parse_mass(edit self) -> Mass { Mass.of(@parse_grams()) else fail Rejection.bad }
 
-fn parse_number(word: Str) -> Size { read_number(word) else fail Rejection.bad }
+fn Arguments.parse_portion(edit self) -> Portion {
+  Portion.of(@parse_grams()) else fail Rejection.bad
+}
 
-fn read_number(word: [u8]) -> Size? { Size.of(try word.parse_digits(10)) }
+fn Arguments.parse_number(edit self) -> Size {
+  number = @parse_word().parse_digits(10) else fail Rejection.bad
+  Size.of(number) else fail Rejection.bad
+}
 
-// Returns the number rounded to four places, with halves away from zero. Anything that isn't a
-// number in range is none, which is a fault. Rejecting it would give a control a second try.
-fn parse_reading(word: [u8]) -> Reading? {
-  Reading.of(try Percent.from_decimal(try read_five_places(try word.utf8()), :half_up))
+// A READING has to have a value. If that's anything but one number, it's none, which is a fault.
+fn Arguments.parse_value(edit self) -> Reading? {
+  reading = try_parse_reading(@parse_word())
+  if @is_empty() { reading } else { none }
+}
+
+// Returns the number rounded to four places, with halves away from zero, if it's then in range.
+fn try_parse_reading(word: [u8]) -> Reading? {
+  Reading.of(try Percent.from_decimal(try try_parse_five_places(try word.utf8()), :half_up))
 }
 
 type FivePlaces = Decimal(5)  // No later place can change how a reading is rounded.
 
 // Accepts the spellings that `FivePlaces.read` does, but drops any further places.
-fn read_five_places(word: Str) -> FivePlaces? {
+fn try_parse_five_places(word: Str) -> FivePlaces? {
   number = try decimal.split(word)
   if has_long_exponent(word) { return none }
 

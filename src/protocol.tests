@@ -87,3 +87,34 @@ test "an answer still needs a job's number, and a READING needs a value" {
     expect parse(concat([line, " ", [0xff]])) fails Rejection.unknown
   }
 }
+
+const requests: List<Str> = [
+  "SUBMIT A 10 1",
+  "RUSH A",
+  "SAMPLE A",
+  "BENCH",
+  "RESULTS 0",
+  "FOLLOW 0",
+  "FLAGGED A",
+  "HISTORY A 0",
+  "JOBS icp 0",
+  "INSTRUMENTS",
+  "SERVICE icp 0",
+  "STOP icp",
+  "PARK icp",
+  "RESUME icp recalibrated",
+  "NEXT",
+  "ACK 1",
+]
+
+test "any request but an answer is bad with an extra word, and unknown if it isn't text" {
+  for request in requests {
+    expect parse(request) succeeds
+    expect parse("{request} 1") fails Rejection.bad
+    for gap in ["", " "] {
+      expect parse(concat([request, gap, [0xff]])) fails Rejection.unknown
+    }
+  }
+
+  expect parse(" ") fails Rejection.unknown
+}

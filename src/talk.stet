@@ -55,7 +55,7 @@ pub fn handle_connection(edit connection: listener.Connection, plan: Plan, token
 
 fn log_in(edit connection: listener.Connection, tokens: Tokens) -> Caller? {
   connection.mark_idle()
-  token = try protocol.parse_login(connection.read_line(max_line_size))
+  token = try protocol.try_parse_login(connection.read_line(max_line_size))
   tokens.identify(connection.socket, token)
 }
 
