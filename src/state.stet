@@ -2,7 +2,7 @@
 import server/rules
 import server/saved_state
 import server/store
-import ./audit
+import ./changes
 import ./controls { Point }
 import ./events { Event, EventKey }
 import ./instruments { Instrument, JobNumber }
@@ -76,90 +76,57 @@ pub fn save_change<T: Copy + Owned, E: Copy + Owned>(
 pub State is saved_state.Stored {
   // This runs after every change, and nothing is saved if a rule is broken.
   fn rules(before: State, after: State, edit tx: saved_state.Tx) {
-    readings_stay = after.jobs.all_changes(before.jobs, (_, old_job, new_job) => {
-      was = old_job else return true
-      new_job is some(job) and audit.job_may_become(was, job)
-    })
-
-    kept_readings =
-      tx.keeps_rule("a reading or a verdict is never changed or removed", readings_stay)
-    proved require kept_readings
-
-    results_stay = after.results.all_old_rows(before.results, _ => false)
-    kept_results = tx.keeps_rule("a result is never changed or removed", results_stay)
-    proved require kept_results
-
-    events_stay = after.events.all_old_rows(before.events, _ => false)
-    kept_events = tx.keeps_rule("an event is never changed or removed", events_stay)
-    proved require kept_events
-
-    samples_stay = after.samples.all_changes(before.samples, (_, old_sample, new_sample) => {
-      was = old_sample else return true
-      new_sample is some(sample) and audit.sample_may_become(was, sample)
-    })
-
-    kept_samples =
-      tx.keeps_rule("a sample is kept, and loses a portion to each attempt", samples_stay)
-    proved require kept_samples
-
-    jobs_begin_open = after.jobs.all_changes(before.jobs, (_, old_job, new_job) => {
-      job = new_job else return true
-      old_job is not none or job.status is :open
-    })
-
-    kept_openings = tx.keeps_rule("a new job is open", jobs_begin_open)
-    proved require kept_openings
-
-    rounds_are_listed = after.jobs.all_changes(before.jobs, (_, old_job, new_job) => {
-      job = new_job else return true
-      old_job is not none or job.material is not :control(:blank) or not job.standards.is_empty()
-    })
-
-    kept_lists = tx.keeps_rule("a new blank lists its round's standards", rounds_are_listed)
-    proved require kept_lists
-
-    rounds_are_whole = after.jobs.all_changes(
-      before.jobs,
-      (key, _, job) => job?.status is not some(:passed(true)) or audit.is_whole_round(after, key),
+    // First come the rules that are proved of every command, and checked as the server runs too.
+    // Stet wants each one's `proved require` directly under it.
+    readings_stay = tx.keeps_rule(
+      "a reading or a verdict is never changed or removed",
+      changes.readings_stay(before, after),
     )
-    tx.guard_rule("a round that passes has left out no control", rounds_are_whole)
+    proved require readings_stay
 
-    are_supported = after.results.all_changes(
-      before.results,
-      (_, _, assay) => assay is not some(added) or audit.is_supported(after, added),
+    results_stay =
+      tx.keeps_rule("a result is never changed or removed", changes.results_stay(before, after))
+    proved require results_stay
+
+    events_stay =
+      tx.keeps_rule("an event is never changed or removed", changes.events_stay(before, after))
+    proved require events_stay
+
+    samples_stay = tx.keeps_rule(
+      "a sample is kept, and loses a portion to each attempt",
+      changes.samples_stay(before, after),
+    )
+    proved require samples_stay
+
+    jobs_begin_open = tx.keeps_rule("a new job is open", changes.jobs_begin_open(before, after))
+    proved require jobs_begin_open
+
+    rounds_are_listed = tx.keeps_rule(
+      "a new blank lists its round's standards",
+      changes.rounds_are_listed(before, after),
+    )
+    proved require rounds_are_listed
+
+    // These rules aren't proved, and are only checked as the server runs.
+    tx.guard_rule(
+      "a round that passes has left out no control",
+      changes.rounds_are_whole(before, after),
     )
     tx.guard_rule(
       "a result lies between two rounds that passed, with no event between",
-      are_supported,
-    )
-
-    are_followed_up = after.jobs.all_changes(
-      before.jobs,
-      (key, _, job) => job is not some(changed) or audit.is_followed_up(after, key, changed),
+      changes.results_are_supported(before, after),
     )
     tx.guard_rule(
       "a failure requeues or flags every sample since the last good round",
-      are_followed_up,
+      changes.failures_are_followed_up(before, after),
+    )
+    tx.guard_rule("a sample, its jobs and its result agree", changes.records_agree(before, after))
+    tx.guard_rule(
+      "samples are handed out in order, with the rushed ones first",
+      changes.samples_go_in_turn(before, after),
     )
 
-    samples_agree = after.samples.all_changes(before.samples, (name, was, sample) => {
-      sample is not some(changed) or audit.sample_has_its_job(after, name, was, changed)
-    })
-
-    jobs_agree = after.jobs.all_changes(before.jobs, (key, was, job) => {
-      job is not some(changed) or audit.job_has_its_sample(after, key, was, changed)
-    })
-
-    tx.guard_rule("a sample, its jobs and its result agree", samples_agree and jobs_agree)
-
-    went_in_turn = after.samples.all_changes(before.samples, (_, was, sample) => {
-      changed = sample else return true
-      changed.attempts == (was?.attempts else 0) or audit.went_in_turn(after, changed)
-    })
-
-    tx.guard_rule("samples are handed out in order, with the rushed ones first", went_in_turn)
-
-    // This is about every row, so it's proved and never run.
+    // The promises are only proved, and never run, since they're about every row.
     if not tx.skips_proof {
       proved require promises.keeps_promises(before, after)
     }
