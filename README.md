@@ -1,51 +1,150 @@
 # Assay queue
-A TCP server that hands ore samples to a laboratory's instruments, with blanks and standards slipped
-in among them. Each instrument alternates between a **round** of controls (a blank, and then every
-standard) and a **stretch** of ore. A reading is provisional until the round after it has passed, and
-then goes to the results feed. If a control fails, the stretch is requeued, and any sample with too
-little material left is flagged. So is a sample that won't read. Every accepted reading is kept.
-An instrument that keeps going wrong is stopped, until the lab resumes it. The lab can rush a sample
-whose grade is needed at once.
+This is a TCP server for the laboratory of a copper mine. It hands out ore samples to the lab's
+instruments, and holds back each result until it has evidence that the instrument was reading true.
+
+An **assay** measures how much copper an ore sample contains, which is the sample's **grade**. An
+instrument can go wrong without anyone noticing, so the server slips **controls** in among the ore. These
+are materials whose grade is already known, and there are two kinds:
+- A **blank** has no copper, so it should read zero. It shows contamination.
+- A **standard** has a certified grade, and should read close to it. It shows a sudden error, or a slow
+  **drift** to one side.
+
+Each measurement, of ore or of a control, is a **job**. An instrument alternates between a **round** of
+controls (a blank, and then every standard) and a **stretch** of ore. An ore reading is **provisional**
+until the round after it has passed, and is then **released** to the results feed. If a control fails,
+the stretch goes back in the queue, and any sample with too little material left for another try is
+**flagged**, which means that it gets no result. So is a sample that won't read.
+
+Every accepted reading is kept. An instrument that keeps going wrong is stopped until the lab resumes
+it, and the lab can rush a sample whose grade is needed at once.
 
 ## Running it
+The lab's **plan** gives its standards, and the limits that a control has to meet. This is plan.json:
+
+    {
+      "standards": [{"name": "CU-MID", "grade": 1.2, "sd": 0.02}],
+      "limits": {"blank": 0.005},
+      "stretch_size": 20,
+      "timeout_minutes": 30,
+      "max_spoiled": 3,
+      "max_strikes": 5
+    }
+
+Under it, a blank has to read within 0.005% of zero. The one standard has to read within three standard
+deviations (`sd`) of 1.2%, which is from 1.14 to 1.26, and mustn't show drift.
+
+Build the server and start it. A client signs in with a token, which says whether it's the lab or an
+instrument, and which one.
+
     stet build
     export LAB_TOKENS=lab:example-token-for-the-lab
     export INSTRUMENT_TOKENS=icp-1:example-token-for-icp-1,icp-2:example-token-for-icp-2
     tmp/main --listen 127.0.0.1:7000 --data data --plan plan.json
 
-Use random tokens of your own, as from `openssl rand -hex 16`. There's no TLS, so keep it on a
-network that you trust. After the first start, set `DATA_THERE=1`, so that a missing data folder stops
-the server and doesn't number jobs and results from 1 again.
+For real work, use random tokens of your own, as from `openssl rand -hex 16`. There's no TLS, so keep
+the server on a network that you trust. After the first start, set `DATA_THERE=1`, so that a missing data
+folder stops the server and doesn't number jobs and results from 1 again.
 
-Then, with `nc 127.0.0.1 7000` in two terminals:
+### Releasing a result
+Run `nc 127.0.0.1 7000` in two more terminals, one for the lab and one for the instrument icp-1. Type
+each request below into its client's terminal. Each client has a minute to sign in. Then the lab submits a
+sample of 30 g, of which each measurement uses 10 g.
 
-| Client | Sends | Gets |
-|-|-|-|
-| lab | `LOGIN example-token-for-the-lab` | `OK` |
-| lab | `SUBMIT DH7-001 30 10` | `OK` |
-| icp-1 | `LOGIN example-token-for-icp-1` | `OK` |
-| icp-1 | `NEXT` | `OK job 1` |
-| lab | `BENCH` | `OK 1`, `icp-1 1 blank -` |
-| icp-1 | `READING 1 0.0004`, `NEXT` | `OK passed`, `OK job 2` |
-| icp-1 | `READING 2 1.21`, `NEXT` | `OK passed`, `OK job 3` |
-| icp-1 | `READING 3 0.62`, `NEXT` | `OK provisional`, `OK job 4` |
-| icp-1 | `READING 4 0`, `NEXT` | `OK passed`, `OK job 5` |
-| icp-1 | `READING 5 1.19`, `ACK 3` | `OK passed`, `OK released` |
-| lab | `RESULTS 0` | `OK 1`, `1 DH7-001 0.6200 icp-1 3` |
+    Client  Sends                            Gets
+    lab     LOGIN example-token-for-the-lab  OK
+    icp-1   LOGIN example-token-for-icp-1    OK
+    lab     SUBMIT DH7-001 30 10             OK
 
-To take icp-1 out of service, recalibrate it and bring it back:
+The instrument has to pass a round before it gets any ore. It's only told a job's number, and the lab
+uses BENCH to see what to load. Job 1 is the blank, and job 2 is the standard.
 
-| Client | Sends | Gets |
-|-|-|-|
-| lab | `STOP icp-1` if it's suspect, or `PARK icp-1` to let it settle its ore first | `OK stopped`, or `OK parking` |
-| lab | `INSTRUMENTS`, until it shows as stopped | `OK 2`, `icp-1 stopped 0`, `icp-2 running 0` |
-| icp-1 | `NEXT` | `OK stopped` |
-| lab | `RESUME icp-1 recalibrated`, once the work is done | `OK running` |
-| icp-1 | `NEXT` | `OK job 6`, a blank, if any ore is waiting |
-| lab | `SERVICE icp-1 0` | `OK 2`, `icp-1 1 stop 5 time`, `icp-1 2 recalibrated 5 time` |
+    icp-1   NEXT                             OK job 1
+    lab     BENCH                            OK 1
+                                             icp-1 1 blank -
+    icp-1   READING 1 0.0004                 OK passed
+    icp-1   NEXT                             OK job 2
+    icp-1   READING 2 1.21                   OK passed
+
+Job 3 is the ore. Its reading of 0.62% isn't a result until a second round has passed.
+
+    icp-1   NEXT                             OK job 3
+    icp-1   READING 3 0.62                   OK provisional
+    lab     RESULTS 0                        OK 0
+    icp-1   NEXT                             OK job 4
+    icp-1   READING 4 0                      OK passed
+    icp-1   NEXT                             OK job 5
+    icp-1   READING 5 1.19                   OK passed
+    icp-1   ACK 3                            OK released
+    lab     RESULTS 0                        OK 1
+                                             1 DH7-001 0.6200 icp-1 3
+
+### When a control fails
+Now icp-1 reads two more samples, but the blank after them is too high, so neither reading is released.
+The first sample goes back in the queue. The second is flagged, since none of it is left.
+
+    lab     SUBMIT DH7-002 30 10             OK
+    lab     SUBMIT DH7-003 10 10             OK
+    icp-1   NEXT                             OK job 6
+    icp-1   READING 6 0.48                   OK provisional
+    icp-1   NEXT                             OK job 7
+    icp-1   READING 7 1.35                   OK provisional
+    icp-1   NEXT                             OK job 8
+    icp-1   READING 8 0.2                    OK failed blank
+    icp-1   ACK 6                            OK doubted
+    lab     SAMPLE DH7-002                   OK waiting 20.000
+    lab     SAMPLE DH7-003                   OK flagged 0.000
+    lab     RESULTS 1                        OK 0
+
+### Taking an instrument out of service
+The lab stops icp-1, recalibrates it and brings it back, and it starts again with a blank. For an
+instrument that isn't suspect, use PARK in place of STOP. That lets it settle its ore first, so wait
+until INSTRUMENTS shows it as stopped.
+
+    lab     STOP icp-1                       OK stopped
+    lab     INSTRUMENTS                      OK 2
+                                             icp-1 stopped 1
+                                             icp-2 running 0
+    icp-1   NEXT                             OK stopped
+    lab     RESUME icp-1 recalibrated        OK running
+    icp-1   NEXT                             OK job 9
+    lab     BENCH                            OK 1
+                                             icp-1 9 blank -
+
+## Backing up the data
+Stop the server with Ctrl-C or SIGTERM, and wait for it to exit, since a copy of files that are being
+written may not open. Then archive the data folder and the plan:
+
+    tar -czf backup.tar.gz data plan.json
+
+Start the server again, and move the archive to another machine. The instruments' timeouts run while the
+server is down, so PARK them first if it will be down for long, and RESUME them afterwards.
+
+To restore a backup, unpack it into a new folder and start the server on that:
+
+    mkdir restored
+    tar -xzf backup.tar.gz -C restored
+    DATA_THERE=1 tmp/main --listen 127.0.0.1:7000 --data restored/data --plan restored/plan.json
+
+Whatever happened after the backup is lost, and the numbers of those jobs and results are used again.
+
+The server can't see such a backup, so its log still asks for one at each start. Once you make them
+regularly, set `BACKUP_SENT=none` to stop that. The log also suggests `stet deploy backup`, which needs a
+release, and hasn't been tried with this program.
+
+## Exit codes
+| Code | Means |
+|-|-|
+| 0 | It was shut down by Ctrl-C or SIGTERM |
+| 1 | It couldn't listen on its address, or had a failure that isn't listed here |
+| 2 | A flag, a token or the plan is bad, the data is missing under `DATA_THERE=1`, or this build can't keep that data |
+| 3 | Another server has the data folder open |
+| 4 | The data is damaged |
+| 101 | It hit a bug outside any request |
+| 102 | It ran out of memory |
+| 143 | A shutdown interrupted a write |
 
 ## The plan
-plan.json is an example. Grades are in percent copper, with up to four decimal places.
+Grades are in percent copper, with up to four decimal places.
 
 | Field | Meaning | Default |
 |-|-|-|
@@ -100,7 +199,7 @@ numbers are never rounded.
 
 | The lab sends | To |
 |-|-|
-| `SUBMIT name grams portion` | Queue a sample. Each measurement uses up `portion` grams |
+| `SUBMIT name grams portion` | Queue a sample. Each job uses up `portion` grams as it's handed out, even if no reading comes back |
 | `RUSH sample` | Mark a waiting or measuring sample as rushed. A released or flagged one gets `ERR closed`, and an unknown one `ERR missing` |
 | `SAMPLE name` | Get `OK stage grams-left`. It's `waiting`, `measuring` (which includes provisional), `released` or `flagged` |
 | `BENCH` | List what to load for each open job, as `instrument job kind name` |
@@ -141,37 +240,49 @@ name gets `ERR missing` from these three and from SERVICE.
 An instrument may have 16 connections signed in at once, over all of its tokens. A further LOGIN gets
 `ERR down`. A connection frees its place however it ends, and the lab has no such limit.
 
-A rejection is `ERR` and a word from src/rejection.stet, and changes nothing. The connection is
-closed after `ERR unknown`, `ERR denied` (a bad LOGIN) and `ERR down` (the server is full or its disk
-is failing), and after an hour's silence, except in FOLLOW. After `ERR down` or no reply, send the
-request again: none has its effect twice, though a SUBMIT that was saved gets `ERR exists`, and a
-RUSH gets `ERR closed` if its sample has since been released or flagged. STOP, PARK and RESUME are the
-exception, as they act on the state as it then is. So look at SERVICE before you repeat a RESUME, since
-the instrument may have been resumed and stopped again.
+A request that's refused gets `ERR` and one of these words. It has changed nothing, unless the word is
+`down`.
+
+| Word | Means |
+|-|-|
+| `denied` | The first line wasn't a LOGIN with a valid token, or the address has made too many wrong guesses |
+| `unknown` | The line isn't a command, is over 1,024 bytes, or isn't UTF-8 and isn't an answer to a job |
+| `down` | The server is full, the instrument already has 16 connections, or the disk is failing |
+| `forbidden` | The command is for the other kind of client |
+| `bad` | An argument is missing, extra, malformed or out of range |
+| `missing` | There's no such sample, instrument or result, or the instrument has no such job |
+| `exists` | A sample already has that name |
+| `insufficient` | The sample is too small to measure even once |
+| `closed` | The job is over and doesn't have this answer, or the sample is released or flagged |
+| `running` | The instrument isn't stopped, so it can't be resumed |
+
+The server closes the connection after the first three, and after an hour's silence, except in FOLLOW.
+
+After `ERR down` or no reply, send the request again: none has its effect twice, though a SUBMIT that
+was saved gets `ERR exists`, and a RUSH gets `ERR closed` if its sample has since been released or
+flagged. STOP, PARK and RESUME are the exception, as they act on the state as it then is. So look at
+SERVICE before you repeat a RESUME, since the instrument may have been resumed and stopped again.
 
 ## Limits
-- A control is a whole round. A failure sends back all the ore since the last round that passed whole,
-  even if a blank or a standard has passed since.
-- Instruments aren't told what a job is. The preparation bench signs in as the lab, and looks up the
-  vials with BENCH.
+**What the controls catch**
+- The "last good" control of SPEC.md is a whole round. A failure sends back all the ore since the last
+  round that passed whole, even if a blank or a standard has passed since.
 - Blanks aren't checked for drift, so contamination that builds up slowly passes until it's over
   `limits.blank`.
 - Each standard is judged by itself, so a round can pass with all of them just inside their limits on
   one side. Ore needn't be near any standard's grade.
+- Drift doesn't recall results. It shows only after several rounds, and the stretches between those
+  stay released.
+- A control can get a second try if its answer was over 1,024 bytes, got `ERR down`, or was refused as
+  late while the clock was briefly ahead.
+
+**Changing the plan**
 - Old readings keep their standard's old grade. After correcting a grade in the plan, use
   `RESUME instrument recalibrated` to leave them out of the drift.
 - The log has each standard's grade and deviation, but not the plan's `limits`. Keep your old plan
   files, to audit old verdicts.
-- An instrument may have two tokens, so that one can be replaced, but each machine needs its own name.
-  Two machines under one name count as one instrument, and each one's controls vouch for the other's
-  ore.
-- The timeout runs while the server is down, so a long outage sends back the ore that was in progress.
-  So does a long stall, or putting the clock forward. Each gives the instrument a strike, and flags a
-  sample with no portion left, even one that was read well.
-- A control can get a second try if its answer was over 1,024 bytes, got `ERR down`, or was refused as
-  late while the clock was briefly ahead.
-- Drift doesn't recall results. It shows only after several rounds, and the stretches between those
-  stay released.
+
+**Strikes**
 - Any release clears an instrument's strikes. So a biased one keeps running for as long as it passes
   both rounds around a stretch before `max_strikes` more. Stopping it recalls no results. One that
   spoils most of its ore can keep running in the same way, and flag many samples.
@@ -179,17 +290,43 @@ the instrument may have been resumed and stopped again.
   samples before it's stopped, even rushed ones. FOLLOW shows no flags, so watch FLAGGED too.
 - `max_strikes` unreadable samples in a row can stop every instrument, however sound, since one sample
   can give a strike to each that tries it.
+
+**Rushing**
 - A rushed sample still waits for an open job, and for a round that has begun or is due, as one is after
   a full stretch or a spoiled job. A parking or stopped instrument doesn't get it.
 - A rush can't be undone, and no listing shows it. Ordinary samples wait for as long as rushed ones keep
   coming, and each stretch that ends early uses up a round of controls. Many rushed samples fill a
   stretch, so the first of their results waits for all of it, and later rushes wait behind them.
+
+**Outages and lost data**
+- The timeout runs while the server is down, so a long outage sends back the ore that was in progress.
+  So does a long stall, or putting the clock forward. Each gives the instrument a strike, and flags a
+  sample with no portion left, even one that was read well.
 - Lost data restarts the numbering of results, and `ERR missing` shows that only until the new count
   reaches a client's number. A journal that's cut short after a crash loses results too, even with
   `DATA_THERE=1`.
+
+**Clients and tokens**
+- Instruments aren't told what a job is. The preparation bench signs in as the lab, and looks up the
+  vials with BENCH.
+- An instrument may have two tokens, so that one can be replaced, but each machine needs its own name.
+  Two machines under one name count as one instrument, and each one's controls vouch for the other's
+  ore.
 - Wrong tokens are only limited from public addresses, so a short token is soon guessed from a local one.
 
-## How sure it is
+## What's proved and what's only tested
+All three rules of SPEC.md are proved of every change to the saved data:
+1. A result is released only when the controls before and after it on the same instrument have passed.
+2. A failed control requeues or flags every sample since the last good round.
+3. Earlier readings are never overwritten.
+
+The proofs of the first two cover only data that began empty under this version. On any data, the server
+also checks all three as it runs, and doesn't save a change that breaks one.
+
+It's only tested that what was saved survives a crash, that a reading is rounded correctly, that the
+right earlier readings are found for drift, and that the replies and the feed show what was saved.
+
+### In detail
 A **whole round** is a blank and every standard that the blank's job lists. Rules marked † are proved
 only for data that began empty under this version.
 
@@ -273,7 +410,7 @@ only for data that began empty under this version.
 - The proofs cover the calls that return, and take the store's word for what it reads and writes. A
   command that panics saves nothing.
 
-**Checked on every change,** which isn't saved if it breaks one (src/audit.stet)
+**Checked on every change,** which isn't saved if it breaks one (src/changes.stet, src/audit.stet)
 - A round that passes is a whole round, with nothing else in it.
 - A result is its sample's own reading, and the instrument's log shows a round that passed on each
   side of it, with no failure or event between. No sample has two results.

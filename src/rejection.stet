@@ -1,4 +1,4 @@
-// Why a request was rejected. The client gets "ERR" and the case's name.
+// Why a request was rejected. The client gets "ERR" and the case's name, as README.md lists.
 pub type Rejection =
   | unknown       // There's no such command.
   | forbidden     // The command is for the other kind of client.
